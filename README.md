@@ -1,0 +1,3 @@
+# widewords
+
+Lowers formulas on very wide integers into straight-line word operations.

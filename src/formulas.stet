@@ -1,0 +1,65 @@
+// What a maintainer's file says, and its value by slow arithmetic.
+import big { Integer, Nat }
+import ./modulus { Modulus }
+
+// One value in a formula. A Size is the position of an earlier node, or for `input`, of an input.
+pub type Node =
+  | input(Size)
+  | constant(Integer)
+  | sum(Size, Size)
+  | difference(Size, Size)
+  | product(Size, Size)
+  | power(Size, Nat)
+
+// An input can be anything from 0 to `most`.
+pub data Input { name: Text, most: Nat }
+
+pub data Output { name: Text, node: Size }
+
+pub data Formulas {
+  modulus: Modulus,
+  inputs: List<Input>,
+  nodes: List<Node>,
+  outputs: List<Output>,
+}
+
+// Returns each output's value, worked out with big integers and division.
+pub fn Formulas.evaluate(self, inputs: [Nat]) -> List<Nat> {
+  var values = List<Nat>()
+  for node in @nodes {
+    exact = match node {
+      :input(at) => inputs[at].to_integer()
+      :constant(number) => number
+      :sum(a, b) => values[a].add(values[b]).to_integer()
+      :difference(a, b) => values[a].to_integer().sub(values[b].to_integer())
+      :product(a, b) => values[a].mul(values[b]).to_integer()
+      :power(base, exponent) => {
+        power = big.pow_mod(values[base], exponent, @modulus.value) else panic("a bad modulus")
+        power.to_integer()
+      }
+    }
+
+    values.push(@modulus.remainder(exact))
+  }
+
+  @outputs.map(output => values[output.node])
+}
+
+test "slow arithmetic works out each kind of node" {
+  formulas = Formulas {
+    modulus: Modulus.of(Nat.from_u64(251)) else panic("251 is just under 256"),
+    inputs: [Input { name: "x", most: Nat.from_u64(999) }],
+    nodes: [
+      :input(0),
+      :constant(Integer.from_int(-2)),
+      :sum(0, 1),
+      :difference(0, 1),
+      :product(0, 1),
+      :power(0, Nat.from_u64(3)),
+    ],
+    outputs: List.filled_by(6, node => Output { name: "r{node}", node }),
+  }
+
+  results = formulas.evaluate([Nat.from_u64(261)])
+  expect results.map(value => "{value}").join(" ") == "10 249 8 12 231 247"
+}

@@ -1,0 +1,35 @@
+import big { Nat }
+
+// A number that's just under a power of two: `value` is 2^bits - gap. So 2^bits can be replaced by
+// the much smaller `gap`, which is how a routine reduces without dividing.
+pub type Modulus { pub readonly value: Nat, pub readonly bits: Size, pub readonly gap: Nat }
+
+// Returns none unless `value` is at least three quarters of the next power of two above it.
+pub fn Modulus.of(value: Nat) -> Modulus? {
+  bits = value.bit_length()
+  limit = power_of_two(bits)
+  gap = limit.checked_sub(value) else panic("a number is below 2 to its bit length")
+  if gap.shl(2).compare(limit) > 0 { return none }
+  Modulus { value, bits, gap }
+}
+
+// Returns what's left of `number`, from 0 up to the modulus, even if it's negative.
+pub fn Modulus.remainder(self, number: big.Integer) -> Nat {
+  division = number.div_rem_floor(@value.to_integer()) else panic("a modulus isn't zero")
+  division.remainder.magnitude
+}
+
+pub fn power_of_two(bits: Size) -> Nat { Nat.from_u64(1).shl(bits) }
+
+test "a modulus is at least three quarters of the next power of two" {
+  numbers = List.filled_by(18, n => u64(n))
+  accepted = numbers.filter(n => Modulus.of(Nat.from_u64(n)) is not none)
+  expect accepted == [3, 6, 7, 12, 13, 14, 15]
+}
+
+test "a remainder is never negative" {
+  modulus = Modulus.of(Nat.from_u64(251)) else panic("251 is just under 256")
+  expect modulus.bits == 8 and modulus.gap == Nat.from_u64(5)
+  expect modulus.remainder(big.Integer.from_int(-1)) == Nat.from_u64(250)
+  expect modulus.remainder(big.Integer.from_int(502)) == Nat.zero()
+}
