@@ -1,0 +1,81 @@
+// The value of `expression` modulo 251, when x is 7 and y is 10.
+fn value_of(expression: Str) -> Text {
+  parsed = parse("modulus 2^8 - 5 input x, y output r = {expression}")
+  "{parsed.evaluate([Nat.from_u64(7), Nat.from_u64(10)])[0]}"
+}
+
+fn problem_with(text: Str) -> Text {
+  _ = parse(text) catch e { return "{e.line}:{e.column}: {e.message}" }
+  "none"
+}
+
+test "operators bind as they do in mathematics" {
+  expect value_of("x + y * 2") == "27"
+  expect value_of("(x + y) * 2") == "34"
+  expect value_of("y - x - 1") == "2"
+  expect value_of("x - y") == "248"
+  expect value_of("-x^2") == "202"
+  expect value_of("-2^2 + 5") == "1"
+  expect value_of("2^3^2") == "10"
+  expect value_of("2 * x^2") == "98"
+  expect value_of("0x1F - 3 * 4") == "19"
+  expect value_of("x * x^(modulus - 2)") == "1"
+  expect value_of("x^0 + 0^0") == "2"
+}
+
+test "a file has named constants, ranges, comments and several outputs" {
+  parsed = parse("""
+    let n = 7  # The exponent
+    modulus 2^n - 1
+    input a
+    input b, c < 10
+    input d <= 2^n * 2
+    output twice = a
+      + a
+    output more = twice + d
+    """)
+
+  expect parsed.modulus.value == Nat.from_u64(127)
+  expect parsed.inputs.map(input => "{input.name} {input.most}") == ["a 126", "b 9", "c 9", "d 256"]
+  expect parsed.outputs.map(output => output.name) == ["twice", "more"]
+
+  results = parsed.evaluate([3, 0, 0, 200].map(n => Nat.from_u64(u64(n))))
+  expect results == [Nat.from_u64(6), Nat.from_u64(79)]
+}
+
+test "a mistake in the declarations is reported where it is" {
+  expect problem_with("") == "1:1: the file declares no modulus"
+  expect problem_with("modulus 7") == "1:10: the file has no output"
+  expect problem_with("modulus 7\nmodulus 7") == "2:1: the modulus is declared twice"
+  expect problem_with("modulus -7") == "1:9: the modulus can't be negative"
+  expect problem_with("modulus 2^8 + 1")
+    == "1:9: the modulus must be just under a power of two: at least three quarters of it"
+  expect problem_with("input x") == "1:1: declare the modulus before any input"
+  expect problem_with("modulus 7\ninput x, x") == "2:10: x is already defined"
+  expect problem_with("modulus 7\ninput let") == "2:7: expected a name"
+  expect problem_with("modulus 7\ninput x < 0") == "2:9: no number from 0 up is in this range"
+  expect problem_with("modulus 7\ninput x < x") == "2:11: an input's limit can't depend on an input"
+}
+
+test "a mistake in a formula is reported where it is" {
+  start = "modulus 7 input x output r =\n"
+  expect problem_with(start + "r") == "2:1: r isn't defined"
+  expect problem_with(start + "2x") == "2:1: 2x isn't a number"
+  expect problem_with(start + "x +") == "2:4: expected a number, a name or a parenthesis"
+  expect problem_with(start + "x / 2")
+    == "2:3: expected an operator, or modulus, input, let or output"
+  expect problem_with(start + "2^x") == "2:3: an exponent can't depend on an input"
+  expect problem_with(start + "x^-1") == "2:3: an exponent can't be negative"
+  expect problem_with(start + "2^2^127") == "2:3: this power is too large"
+  expect problem_with(start + "2^2^50") == "2:3: this power is too large"
+  expect problem_with(start + "1^2^62") == "2:3: this power is too large"
+  expect problem_with(start + "1^2^50 + 0^2^50") == "none"
+  expect problem_with(start + "(".repeat(5000)).ends_with("this expression is nested too deeply")
+}
+
+test "damaged text is read or refused" (position: u8, new_byte: u8?) {
+  var text = copy "modulus 2^8-5 input x,y<=0xff let t=(x+1)*-y output r=t^3 # end".bytes
+  at = Int(position) % text.size
+  if new_byte is some(byte) { text[at] = byte } else { text.truncate(at) }
+  _ = problem_with(text.utf8_lossy())
+}
