@@ -1,0 +1,135 @@
+// Straight-line word operations, each with the largest value that it could give. This module is the
+// only way to add a step, and it refuses any whose bound doesn't fit in a word.
+import big { Nat }
+import ./modulus { power_of_two }
+
+// An operand: a constant, or the result of the step at a position.
+pub type Word = constant(Nat) | step(Size)
+
+pub type Operation =
+  | load(input: Size, piece: Size)
+  | add(Word, Word)
+  | subtract(Word, Word)
+  | multiply(Word, Word)
+  | shift(Word, bits: Size)  // Drops the lowest bits.
+  | mask(Word, bits: Size)   // Keeps the lowest bits.
+
+pub data Step { operation: Operation, most: Nat }
+
+// A step could have needed this many bits, which is more than a word has.
+pub data Overflow { bits: Int }
+
+pub type Bits = Size where it >= 1
+
+pub type Routine {
+  pub readonly word_bits: Bits,
+  pub readonly piece_bits: Bits,
+  pub readonly input_limits: List<Nat>,  // The largest value of each input
+  pub readonly steps: List<Step> = [],
+  positions: Map<Operation, Size> = Map(),  // Lets an operation that's asked for twice be shared.
+}
+
+pub fn Routine.new(word_bits: Bits, piece_bits: Bits, take input_limits: List<Nat>) -> Routine {
+  Routine { word_bits, piece_bits, input_limits }
+}
+
+pub fn zero() -> Word { :constant(Nat.zero()) }
+
+pub fn Word.is_zero(self) -> Bool { self is :constant(value) and value.is_zero() }
+
+fn Word.is_one(self) -> Bool { self is :constant(value) and value.to_u64() == 1 }
+
+pub fn Operation.operands(self) -> List<Word> {
+  match self {
+    :load(_, _) => []
+    :add(a, b) | :subtract(a, b) | :multiply(a, b) => [a, b]
+    :shift(a, _) | :mask(a, _) => [a]
+  }
+}
+
+// Returns the largest value that `word` could hold.
+pub fn Routine.most(self, word: Word) -> Nat {
+  match word {
+    :constant(value) => value
+    :step(at) => @steps[at].most
+  }
+}
+
+pub fn Routine.fits(self, value: Nat) -> Bool { value.bit_length() <= @word_bits }
+
+pub fn Routine.can_add(self, a: Word, b: Word) -> Bool { @fits(@most(a).add(@most(b))) }
+
+pub fn Routine.load(edit self, input: Size, piece: Size) -> Word fails Overflow {
+  @emit(:load(input, piece))
+}
+
+pub fn Routine.add(edit self, a: Word, b: Word) -> Word fails Overflow {
+  if a.is_zero() { return b }
+  if b.is_zero() { return a }
+  @emit(if comes_first(a, b) { :add(a, b) } else { :add(b, a) })
+}
+
+// Only a constant that's at least the bound of `b` is sure not to go below zero.
+pub fn Routine.subtract(edit self, from: Nat, b: Word) -> Word fails Overflow {
+  require from.compare(@most(b)) >= 0
+
+  if b.is_zero() { return :constant(from) }
+  @emit(:subtract(:constant(from), b))
+}
+
+pub fn Routine.multiply(edit self, a: Word, b: Word) -> Word fails Overflow {
+  if a.is_one() { return b }
+  if b.is_one() { return a }
+  @emit(if comes_first(a, b) { :multiply(a, b) } else { :multiply(b, a) })
+}
+
+pub fn Routine.shift(edit self, word: Word, bits: Size) -> Word fails Overflow {
+  @emit(:shift(word, bits))
+}
+
+pub fn Routine.mask(edit self, word: Word, bits: Size) -> Word fails Overflow {
+  if @most(word).bit_length() <= bits { return word }
+  @emit(:mask(word, bits))
+}
+
+// Gives a * b and b * a the same spelling, so that they share a step.
+fn comes_first(a: Word, b: Word) -> Bool {
+  b is :constant(_) or (a is :step(first) and b is :step(second) and first <= second)
+}
+
+fn Routine.emit(edit self, take operation: Operation) -> Word fails Overflow {
+  most = @bound(operation)
+  if not @fits(most) { fail Overflow { bits: most.bit_length() } }
+  if most.is_zero() or is_constant(operation) { return :constant(most) }
+  if @positions.get(operation) is some(at) { return :step(at) }
+
+  @positions[operation] = @steps.size
+  @steps.push(Step { operation, most })
+  :step(@steps.size - 1)
+}
+
+fn is_constant(operation: Operation) -> Bool {
+  operation is not :load(_, _) and operation.operands().all(word => word is :constant(_))
+}
+
+// Returns the largest value that `operation` could give. On constants, that's its exact value.
+fn Routine.bound(self, operation: Operation) -> Nat {
+  match operation {
+    :load(input, piece) => masked_bound(@input_limits[input].shr(piece * @piece_bits), @piece_bits)
+    :add(a, b) => @most(a).add(@most(b))
+    :subtract(a, :constant(b)) => @most(a).checked_sub(b) else panic("`subtract` rules this out")
+    :subtract(a, _) => @most(a)
+    :multiply(a, b) => @most(a).mul(@most(b))
+    :shift(a, bits) => @most(a).shr(bits)
+    :mask(:constant(a), bits) => a.low_bits(bits)
+    :mask(a, bits) => masked_bound(@most(a), bits)
+  }
+}
+
+fn masked_bound(most: Nat, bits: Size) -> Nat {
+  if most.bit_length() <= bits { most } else { all_ones(bits) }
+}
+
+pub fn all_ones(bits: Size) -> Nat {
+  power_of_two(bits).checked_sub(Nat.from_u64(1)) else panic("a power of two is at least 1")
+}

@@ -1,0 +1,60 @@
+import ./machine
+
+fn nat(n: u64) -> Nat { Nat.from_u64(n) }
+
+// A routine with 8-bit words and 4-bit pieces, whose one input is at most 0x5f.
+fn small_routine() -> Routine { Routine(8, 4, [nat(0x5f)]) }
+
+test "each operation tracks its bound, and gives its value" {
+  var code = small_routine()
+  (low, high) = (code.load(0, 0), code.load(0, 1))
+  product = code.multiply(low, high)
+  words = [
+    low,
+    high,
+    product,
+    code.add(low, high),
+    code.subtract(nat(20), low),
+    code.shift(product, 4),
+    code.mask(product, 4),
+  ]
+
+  expect words.map(word => "{code.most(word)}").join(" ") == "15 5 75 20 20 4 15"
+
+  run = machine.execute(code, [nat(0x3b)])
+  expect words.map(word => "{run.read(word)}").join(" ") == "11 3 33 14 9 2 1"
+  expect run.assemble([low, high]).to_int() == 0x3b
+  expect run.first_overflow(code) is none
+}
+
+test "a step may fill a word, and is refused if it could go one over" {
+  var code = small_routine()
+  low = code.load(0, 0)
+  full = code.add(low, :constant(nat(240)))
+  expect code.most(full) == nat(255)
+  expect code.add(low, :constant(nat(241))) fails Overflow { bits: 9 }
+  expect code.multiply(full, full) fails Overflow { bits: 16 }
+}
+
+test "no step is spent on a known value, or twice on the same one" {
+  var code = small_routine()
+  (low, high) = (code.load(0, 0), code.load(0, 1))
+  expect code.load(0, 2) == zero()
+  expect code.add(low, zero()) == low
+  expect code.multiply(low, zero()) == zero()
+  expect code.multiply(:constant(nat(1)), low) == low
+  expect code.shift(low, 4) == zero()
+  expect code.mask(low, 4) == low
+  expect code.mask(:constant(nat(0x73)), 4) == :constant(nat(3))
+  expect code.subtract(nat(9), :constant(nat(2))) == :constant(nat(7))
+  expect code.steps.size == 2
+
+  product = code.multiply(low, high)
+  expect code.multiply(high, low) == product
+}
+
+test "a run on an input that's out of range shows the step that left its bound" {
+  var code = small_routine()
+  _ = (code.load(0, 0), code.load(0, 1))
+  expect machine.execute(code, [nat(0x60)]).first_overflow(code) == 1
+}
