@@ -1,6 +1,7 @@
 // Exact arithmetic on numbers that are spread over several words.
 import big { Nat }
-import ./routine { Overflow, Routine, Word, all_ones, zero }
+import ./modulus { power_of_two }
+import ./routine { Bits, Overflow, Routine, Word, all_ones, zero }
 
 // A number whose piece i counts units of 2^(i * piece_bits). A piece may hold more than piece_bits,
 // and that excess is a carry which has been put off.
@@ -31,6 +32,15 @@ pub fn piece_count(code: Routine, bits: Size) -> Size { bits.ceil_div(code.piece
 // Above its last piece, a number has zeros.
 pub fn Wide.piece(self, at: Size) -> Word {
   if at < @pieces.size { @pieces[at] } else { zero() }
+}
+
+// Returns exactly `count` pieces.
+pub fn Wide.pieces_below(self, count: Size) -> Wide {
+  Wide { pieces: List.filled_by(count, at => @piece(at)) }
+}
+
+pub fn Wide.pieces_from(self, start: Size) -> Wide {
+  Wide { pieces: copy @pieces[min(start, @pieces.size)..] }
 }
 
 fn Wide.set_piece(edit self, at: Size, take word: Word) {
@@ -97,6 +107,21 @@ pub fn Wide.carry(edit self, edit code: Routine, at: Size) fails Overflow {
   (low, high) = split(edit code, @piece(at), code.piece_bits)
   @set_piece(at, low)
   @add_word(edit code, at + 1, high)
+}
+
+// Returns `low` and `high`, such that the number is low + high * 2^bits. Carries that have been put
+// off below the cut stay in `low`.
+pub fn Wide.cut(self, edit code: Routine, bits: Bits) -> (Wide, Wide) fails Overflow {
+  top = piece_count(code, bits) - 1
+  top_bits = bits - top * code.piece_bits
+  (kept, excess) = split(edit code, @piece(top), top_bits)
+  var low = @pieces_below(top), high = Wide {}
+  low.pieces.push(kept)
+  high.add_word(edit code, 0, excess)
+
+  scale = Wide.constant(code, power_of_two(code.piece_bits - top_bits))
+  high.add_product(edit code, @pieces_from(top + 1), scale)
+  (low, high)
 }
 
 // Carries each piece that could be above `limit`.
