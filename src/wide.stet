@@ -125,7 +125,7 @@ pub fn Wide.cut(self, edit code: Routine, bits: Bits) -> (Wide, Wide) fails Over
 }
 
 // Carries each piece that could be above `limit`.
-fn Wide.narrow(edit self, edit code: Routine, limit: Nat) fails Overflow {
+pub fn Wide.narrow(edit self, edit code: Routine, limit: Nat) fails Overflow {
   var at = 0
   while at < @pieces.size {
     if code.most(@pieces[at]).compare(limit) > 0 { @carry(edit code, at) }

@@ -1,0 +1,87 @@
+// The operations whose results are only right modulo the modulus.
+import big { Nat }
+import ./modulus { Modulus }
+import ./reduction { fold }
+import ./routine { Overflow, Routine, Word, all_ones }
+import ./wide { Wide }
+
+// Words have no sign, so this subtracts from a multiple of the modulus whose every piece is large
+// enough: the number's own bounds, with some padding.
+pub fn negate(edit code: Routine, modulus: Modulus, number: Wide) -> Wide fails Overflow {
+  var x = copy number
+  room = all_ones(code.word_bits).checked_sub(all_ones(code.piece_bits))
+    else fail Overflow { bits: code.piece_bits }
+  x.narrow(edit code, room)
+
+  padding = Wide.constant(code, modulus.remainder(x.most(code).to_integer().neg()))
+  var pieces = List<Word>()
+  for at in 0..max(x.pieces.size, padding.pieces.size) {
+    from = code.most(x.piece(at)).add(code.most(padding.piece(at)))
+    pieces.push(code.subtract(from, x.piece(at)))
+  }
+
+  Wide { pieces }
+}
+
+// The product is left long, since a sum of products only has to be folded once.
+pub fn multiply(edit code: Routine, modulus: Modulus, a: Wide, b: Wide) -> Wide fails Overflow {
+  var x = copy a, y = copy b, product = Wide {}
+  fold(edit code, modulus, edit x)
+  fold(edit code, modulus, edit y)
+
+  // Carries in the looser factor may spare the other one.
+  if x.widest(code).compare(y.widest(code)) < 0 { swap(edit x, edit y) }
+  tighten(edit code, modulus, edit x, y)
+  tighten(edit code, modulus, edit y, x)
+  product.add_product(edit code, x, y)
+  product
+}
+
+pub fn power(edit code: Routine, modulus: Modulus, base: Wide, exponent: Nat) -> Wide
+    fails Overflow {
+  if exponent.is_zero() { return Wide.constant(code, Nat.from_u64(1)) }
+
+  var total = copy base
+  for bit in reverse 0..exponent.bit_length() - 1 {
+    total = multiply(edit code, modulus, total, total)
+    if exponent.has_bit(bit) { total = multiply(edit code, modulus, total, base) }
+  }
+
+  total
+}
+
+// Carries the pieces of `x`, lowest first, until its product with `other` needs no carry, or until
+// more would be no help. A factor has n pieces, where the product has n^2 terms that might carry.
+fn tighten(edit code: Routine, modulus: Modulus, edit x: Wide, other: Wide) fails Overflow {
+  loop {
+    before = x.widest(code)
+    for at in 0..x.pieces.size {
+      if not is_worth_carrying(code, x.piece(at)) { continue }
+      if product_fits(code, x, other) { return }
+      x.carry(edit code, at)
+    }
+
+    fold(edit code, modulus, edit x)
+    if x.widest(code).compare(before) >= 0 { return }
+  }
+}
+
+// A piece is always a little over after it takes a carry, so chasing that would never end.
+fn is_worth_carrying(code: Routine, piece: Word) -> Bool {
+  code.most(piece).compare(Nat.from_u64(3).shl(code.piece_bits - 1)) > 0
+}
+
+// Returns true if every column of x * y is sure to fit in a word.
+fn product_fits(code: Routine, x: Wide, y: Wide) -> Bool {
+  if not code.fits(x.widest(code).mul(y.widest(code))) { return false }
+
+  var columns = List.filled(x.pieces.size + y.pieces.size, Nat.zero())
+  for i, a in x.pieces {
+    for j, b in y.pieces {
+      columns[i + j] = columns[i + j].add(code.most(a).mul(code.most(b)))
+      if not code.fits(columns[i + j]) { return false }
+    }
+  }
+
+  true
+}
