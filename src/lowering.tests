@@ -1,0 +1,103 @@
+import big { Nat }
+import ./parser
+import ./trials
+
+fn expect_works(text: Str, word_bits: Int, piece_bits: Int) {
+  source = parser.parse(text)
+  trials.run_trials(source, lower(source, word_bits, piece_bits), 12, 1)
+}
+
+test "well-known moduli work on common machines" {
+  modulus = each(
+    "2^127 - 1",
+    "2^130 - 5",
+    "2^255 - 19",
+    "2^256 - 2^32 - 977",
+    "2^256 - 2^224 + 2^192 + 2^96 - 1",
+    "2^448 - 2^224 - 1",
+  )
+
+  (word_bits, piece_bits) = each((32, 13), (32, 16), (64, 26), (64, 32), (128, 51))
+  text = "modulus {modulus} input x, y let t = x * y - x output r = t^2 + 3 * (t - y)"
+  expect_works(text, word_bits, piece_bits)
+}
+
+test "every pair of inputs gives the right result, on a small machine" {
+  source = parser.parse("modulus 29 input x, y <= 40 output r = (x - y) * (x + y) - y^3")
+  piece_bits = each(1..=5)
+  lowered = lower(source, 2 * piece_bits, piece_bits)
+  for x in 0..=40 {
+    for y in 0..=40 {
+      inputs = [Nat.from_u64(u64(x)), Nat.from_u64(u64(y))]
+      expect trials.find_fault(source, lowered, inputs) is none
+    }
+  }
+}
+
+type Small = Int where 0 <= it <= 5
+type PieceBits = Int where 1 <= it <= 12
+type ModulusBits = Int where 2 <= it <= 24
+
+// A formula on earlier values, which are counted from the latest.
+type Line =
+  | sum(Small, Small)
+  | difference(Small, Small)
+  | product(Small, Small)
+  | power(Small, Small)
+  | scaled(Small, i32)
+
+fn formula_text(lines: [Line]) -> Text {
+  var text = ""
+  for at, line in lines {
+    names = List.filled_by(6, back => "v{at + 1 - back % (at + 2)}")
+    expression = match line {
+      :sum(a, b) => "{names[a]} + {names[b]}"
+      :difference(a, b) => "{names[a]} - {names[b]}"
+      :product(a, b) => "{names[a]} * {names[b]}"
+      :power(a, exponent) => "{names[a]} ^ {exponent}"
+      :scaled(a, factor) => "{names[a]} * {factor}"
+    }
+
+    text.add("let v{at + 2} = {expression}\n")
+  }
+
+  text + "output r = v{lines.size + 1}"
+}
+
+type Lines = List<Line> where it.size <= 6
+
+test "a piece of up to half a word always works" (
+  lines: Lines,
+  modulus_bits: ModulusBits,
+  gap_seed: u32,
+  most: u32,
+  piece_bits: PieceBits,
+  spare_bits: Small,
+) {
+  gap = 1 + Int(gap_seed) % (1 << (modulus_bits - 2))
+  text = "modulus 2^{modulus_bits} - {gap} input v0 <= {most} input v1\n{formula_text(lines)}"
+  expect_works(text, 2 * piece_bits + spare_bits, piece_bits)
+}
+
+test "a larger piece either works or is refused" (
+  lines: Lines,
+  modulus_bits: ModulusBits,
+  piece_bits: PieceBits,
+  spare_bits: Small,
+) {
+  source = parser.parse("modulus 2^{modulus_bits} - 1 input v0, v1\n{formula_text(lines)}")
+  lowered = lower(source, piece_bits + spare_bits, piece_bits) catch Overflow(overflow) {
+    expect overflow.bits > piece_bits + spare_bits
+    return
+  }
+
+  trials.run_trials(source, lowered, 12, 1)
+}
+
+test "a piece of over half a word works for sums, and is refused for products" {
+  expect_works("modulus 2^255 - 19 input x, y output r = x + y - 3 * x", 64, 51)
+
+  source = parser.parse("modulus 2^255 - 19 input x, y output r = x * y")
+  expect lower(source, 64, 33) fails Overflow { bits: 66 }
+  expect lower(source, 64, 64) fails Overflow { bits: 65 }
+}

@@ -1,0 +1,68 @@
+// Runs a routine against slow arithmetic.
+import big { Nat }
+import random
+import ./formulas { Formulas }
+import ./lowering { Lowered }
+import ./machine
+import ./routine { all_ones }
+
+pub type Fault = overflow(step: Size) | wrong_output(name: Text)
+pub data Disagreement { inputs: List<Nat>, fault: Fault }
+
+// How an input is chosen. Evenly random numbers almost never fill a word, or land on the edge of a
+// reduction.
+type Pick = largest | zero | full_pieces | near_largest | near_zero | near_modulus | any_number
+
+// The first trials give every input the same kind of value, and the rest mix them. The same seed
+// gives the same trials.
+pub fn run_trials(source: Formulas, lowered: Lowered, count: Int, seed: u64) fails Disagreement {
+  var rng = random.new(seed)
+  for trial in 0..count {
+    var inputs = List<Nat>()
+    for input in source.inputs {
+      pick = if trial < Pick.all.size {
+        Pick.all[trial]
+      } else if rng.chance(0.5) {
+        Pick.any_number
+      } else {
+        Pick.all[rng.below(Pick.all.size)]
+      }
+
+      inputs.push(draw(edit rng, pick, input.most, source.modulus.value))
+    }
+
+    if find_fault(source, lowered, inputs) is some(fault) { fail Disagreement { inputs, fault } }
+  }
+}
+
+// Returns a number from 0 to `most`.
+fn draw(edit rng: random.Rng, pick: Pick, most: Nat, modulus: Nat) -> Nat {
+  offset = rng.below(5)
+  wanted = match pick {
+    :largest => most.to_integer()
+    :zero => Nat.zero().to_integer()
+    :full_pieces => all_ones(rng.below(most.bit_length() + 1)).to_integer()
+    :near_largest => most.to_integer().sub_int(offset)
+    :near_zero => big.Integer.from_int(offset)
+    :near_modulus => modulus.to_integer().add_int(offset - 2)
+    :any_number => Nat.from_bytes(rng.bytes(most.bit_length() / 8 + 9)).to_integer()
+  }
+
+  division = wanted.div_rem_floor(most.to_integer().add_int(1)) else panic("most + 1 isn't zero")
+  division.remainder.magnitude
+}
+
+pub fn find_fault(source: Formulas, lowered: Lowered, inputs: [Nat]) -> Fault? {
+  run = machine.execute(lowered.code, inputs)
+  if run.first_overflow(lowered.code) is some(step) { return :overflow(step) }
+
+  for at, expected in source.evaluate(inputs) {
+    pieces = lowered.outputs[at].pieces
+    has_carry = pieces.any(piece => run.read(piece).magnitude.bit_length() > run.piece_bits)
+    if has_carry or run.assemble(pieces) != expected.to_integer() {
+      return :wrong_output(source.outputs[at].name)
+    }
+  }
+
+  none
+}
