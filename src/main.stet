@@ -1,11 +1,90 @@
 import cli
+import io
+import system
+import ./formulas
+import ./listing
+import ./lowering
+import ./parser { max_bits }
+import ./trials
 
-// Lowers formulas on wide integers into straight-line word operations.
-data Options {}
+type WordBits = Int where 2 <= it <= max_bits
+type PieceBits = Int where 1 <= it <= max_bits
+type TrialCount = Int where it >= 1
 
-Options is cli.Cli
+// Lowers formulas on wide integers into straight-line word operations. Prints the routine with its
+// bounds, after running it against slow arithmetic.
+data Options {
+  file: cli.FileOrDash,      // the formulas, or - for standard input
+  word_bits: WordBits,       // the size of the machine's word
+  piece_bits: PieceBits,     // the size of each piece of a number
+  trials: TrialCount = 200,  // how many sets of inputs to try
+  seed: u64 = 1,             // chooses those inputs
+}
+
+Options is cli.Cli {
+  file as "FILE",
+  word_bits as "-w --word BITS",
+  piece_bits as "-p --piece BITS",
+  trials as "--trials N",
+  seed as "--seed N"
+}
+
+table Problem | exit_code: u8 {
+  refused     | 1
+  bad_input   | 2
+  lost_output | 3
+  wrong       | 4
+}
+
+data Failure { problem: Problem, message: Text }
+
+fn run(options: Options) fails Failure {
+  source = read_formulas(options.file)
+  lowered = lowering.lower(source, options.word_bits, options.piece_bits) catch overflow {
+    message = "{options.piece_bits}-bit pieces can't work in {options.word_bits}-bit words: "
+      + "a step could need {overflow.bits} bits"
+    fail Failure { problem: :refused, message }
+  }
+
+  trials.run_trials(source, lowered, options.trials, options.seed) catch disagreement {
+    fail Failure { problem: :wrong, message: describe(source, disagreement) }
+  }
+
+  verdict = "# Agreed with slow arithmetic in {options.trials.with_noun("trial", "trials")}.\n"
+  io.with_stdout(add => add(listing.render(source, lowered) + verdict)) catch e {
+    fail Failure { problem: :lost_output, message: "the output is incomplete: {e}" }
+  }
+}
+
+fn read_formulas(file: cli.FileOrDash) -> formulas.Formulas fails Failure {
+  bytes = io.reader_or_stdin(file.path()).read_all() catch e {
+    fail Failure { problem: :bad_input, message: "{e.unquoted()}" }
+  }
+
+  text = bytes.utf8() else fail Failure { problem: :bad_input, message: "{file.text()}: not UTF-8" }
+  parser.parse(text) catch e {
+    fail Failure { problem: :bad_input, message: "{file.text()}:{e.line}:{e.column}: {e.message}" }
+  }
+}
+
+fn describe(source: formulas.Formulas, disagreement: trials.Disagreement) -> Text {
+  var text = match disagreement.fault {
+    :overflow(step) => "step {step} left its bounds"
+    :wrong_output(name) => "{name} isn't what slow arithmetic gives"
+  }
+
+  for at, input in source.inputs { text.add(", with {input.name} = {disagreement.inputs[at]}") }
+  "this is a bug in widewords: {text}"
+}
 
 fn main() -> u8 {
-  _ = cli.read<Options>("widewords") catch e { return cli.report(e) }
+  options = cli.read<Options>("widewords") catch e { return cli.report(e) }
+  run(options) catch failure {
+    return io.report(
+      failure.problem.exit_code,
+      "widewords: {system.unquoted_line(failure.message)}",
+    )
+  }
+
   0
 }

@@ -4,8 +4,9 @@ import scan
 import ./formulas { Formulas, Input, Node, Output }
 import ./modulus { Modulus }
 
-// A power of constants is worked out in full, so a slip such as 2^2^127 would use up all memory.
-const max_power_bits = 1 << 24
+// A word's bounds and a power of constants are worked out in full, so without a limit on their
+// sizes, a slip such as 2^2^127 would use up all memory.
+pub const max_bits = 1 << 24
 
 const word_bytes = ascii_set_where(c => c is 'a'..='z' | 'A'..='Z' | '0'..='9' | '_')
 
@@ -109,7 +110,7 @@ fn Parser.define(edit self) -> (Text, Term) {
 fn Parser.new_name(edit self) -> Text {
   start = @token_start()
   name: Text = @scanner.eat_word(word_bytes)
-  if name.is_empty() or name[0].is_digit() or is_keyword(name) {
+  if name.is_empty() or not name[0].is_letter() or is_keyword(name) {
     fail @scanner.error_at(start, "expected a name")
   }
 
@@ -175,7 +176,7 @@ fn Parser.factor(edit self) -> Term {
 
 fn exact_power(base: Integer, exponent: Integer) -> Integer? {
   count = try Size.of(try exponent.to_int())
-  if i128(base.magnitude.bit_length() - 1) * count > max_power_bits { return none }
+  if i128(base.magnitude.bit_length() - 1) * count > max_bits { return none }
   base.pow(count)
 }
 
@@ -221,8 +222,8 @@ fn Parser.times(edit self, a: Term, b: Term) -> Term {
   @add_node(:product(left, right))
 }
 
-fn Parser.node_of(edit self, term: Term) -> Size {
-  match term {
+fn Parser.node_of(edit self, take term: Term) -> Size {
+  match take term {
     :node(node) => node
     :number(number) => {
       @nodes.push(:constant(number))

@@ -53,6 +53,7 @@ test "a mistake in the declarations is reported where it is" {
   expect problem_with("input x") == "1:1: declare the modulus before any input"
   expect problem_with("modulus 7\ninput x, x") == "2:10: x is already defined"
   expect problem_with("modulus 7\ninput let") == "2:7: expected a name"
+  expect problem_with("modulus 7\ninput _1") == "2:7: expected a name"
   expect problem_with("modulus 7\ninput x < 0") == "2:9: no number from 0 up is in this range"
   expect problem_with("modulus 7\ninput x < x") == "2:11: an input's limit can't depend on an input"
 }

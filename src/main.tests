@@ -1,0 +1,79 @@
+// These tests run the real main on a simulated machine.
+import big
+import server/scenarios { CommandResult, run_command, start_command }
+
+fn with_tool(scene: fn()) {
+  files = [("square", "modulus 251\ninput x\noutput r = x * x\n"), ("typo", "modulus 251\ninput 1")]
+  scenarios.run(main, autostart: false, files: files.map(x => (x.0, x.1.bytes)), scene)
+}
+
+test "prints the routine with its bounds" with scenarios {
+  with_tool(() => {
+    text = "modulus 251 input x < 100 input y < 4 output r = x * y"
+    expect run_command("- --word 16 --piece 8", input: text).stdout == """
+      # Modulus: 2^8 - 5
+      # Words: 16 bits, unsigned
+      # Pieces: 8 bits, lowest first
+      # Input x: 0 to 99
+      # Input y: 0 to 3
+
+      _0 = x[0]                             # <= 99 (7 bits)
+      _1 = y[0]                             # <= 3 (2 bits)
+      _2 = _0 * _1                          # <= 297 (9 bits)
+      _3 = _2 + 5                           # <= 302 (9 bits)
+      _4 = _3 >> 8                          # <= 1 (1 bit)
+      _5 = _3 & 255                         # <= 255 (8 bits)
+      _6 = _4 * 5                           # <= 5 (3 bits)
+      _7 = _2 + _6                          # <= 302 (9 bits)
+      _8 = _7 >> 8                          # <= 1 (1 bit)
+      _9 = _7 & 255                         # <= 255 (8 bits)
+
+      r[0] = _9                             # <= 255 (8 bits)
+
+      # 2 products, 2 sums, 0 differences, 2 shifts, 2 masks
+      # The fullest word uses 9 of its 16 bits.
+      # Agreed with slow arithmetic in 200 trials.
+
+      """
+  })
+}
+
+test "a piece size that can't work is refused, and nothing is printed" with scenarios {
+  with_tool(() => {
+    expect run_command("square -w 8 -p 5") == CommandResult {
+      exit_code: 1,
+      stderr: "widewords: 5-bit pieces can't work in 8-bit words: a step could need 10 bits\n",
+    }
+  })
+}
+
+test "bad input exits with 2" with scenarios {
+  with_tool(() => {
+    expect run_command("typo -w 8 -p 4")
+      == CommandResult { exit_code: 2, stderr: "widewords: typo:2:7: expected a name\n" }
+    expect run_command("lost -w 8 -p 4")
+      == CommandResult { exit_code: 2, stderr: "widewords: lost: no such file or folder\n" }
+
+    scenarios.write_file("binary", [u8(0xff)])
+    expect run_command("binary -w 8 -p 4")
+      == CommandResult { exit_code: 2, stderr: "widewords: binary: not UTF-8\n" }
+    for options in ["-p 4", "-w 1 -p 1", "-w 8 -p 0", "-w 8 -p 4 --trials 0"] {
+      expect run_command("square {options}").exit_code == 2
+    }
+  })
+}
+
+test "a reader that goes away ends the tool with 141" with scenarios {
+  with_tool(() => {
+    process = start_command("square -w 8 -p 4")
+    process.close_output()
+    expect process.wait_for_exit(1m) == 141
+  })
+}
+
+test "a disagreement is reported with its inputs" {
+  source = parser.parse("modulus 251 input x output r = x")
+  disagreement = trials.Disagreement { inputs: [big.Nat.from_u64(7)], fault: :wrong_output("r") }
+  expect describe(source, disagreement)
+    == "this is a bug in widewords: r isn't what slow arithmetic gives, with x = 7"
+}
