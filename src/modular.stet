@@ -16,8 +16,7 @@ pub fn negate(edit code: Routine, modulus: Modulus, number: Wide) -> Wide fails 
   padding = Wide.constant(code, modulus.remainder(x.most(code).to_integer().neg()))
   var pieces = List<Word>()
   for at in 0..max(x.pieces.size, padding.pieces.size) {
-    from = code.most(x.piece(at)).add(code.most(padding.piece(at)))
-    pieces.push(code.subtract(from, x.piece(at)))
+    pieces.push(code.complement(x.piece(at), code.most(padding.piece(at))))
   }
 
   Wide { pieces }

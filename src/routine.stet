@@ -69,12 +69,11 @@ pub fn Routine.add(edit self, a: Word, b: Word) -> Word fails Overflow {
   @emit(if comes_first(a, b) { :add(a, b) } else { :add(b, a) })
 }
 
-// Only a constant that's at least the bound of `b` is sure not to go below zero.
-pub fn Routine.subtract(edit self, from: Nat, b: Word) -> Word fails Overflow {
-  require from.compare(@most(b)) >= 0
-
-  if b.is_zero() { return :constant(from) }
-  @emit(:subtract(:constant(from), b))
+// Subtracts `word` from its own bound plus `padding`. That's the only subtraction, since it can't
+// go below zero.
+pub fn Routine.complement(edit self, word: Word, padding: Nat) -> Word fails Overflow {
+  if word is :constant(_) { return :constant(padding) }
+  @emit(:subtract(:constant(@most(word).add(padding)), word))
 }
 
 pub fn Routine.multiply(edit self, a: Word, b: Word) -> Word fails Overflow {
@@ -117,7 +116,6 @@ fn Routine.bound(self, operation: Operation) -> Nat {
   match operation {
     :load(input, piece) => masked_bound(@input_limits[input].shr(piece * @piece_bits), @piece_bits)
     :add(a, b) => @most(a).add(@most(b))
-    :subtract(a, :constant(b)) => @most(a).checked_sub(b) else panic("`subtract` rules this out")
     :subtract(a, _) => @most(a)
     :multiply(a, b) => @most(a).mul(@most(b))
     :shift(a, bits) => @most(a).shr(bits)

@@ -14,7 +14,7 @@ test "each operation tracks its bound, and gives its value" {
     high,
     product,
     code.add(low, high),
-    code.subtract(nat(20), low),
+    code.complement(low, nat(5)),
     code.shift(product, 4),
     code.mask(product, 4),
   ]
@@ -46,7 +46,7 @@ test "no step is spent on a known value, or twice on the same one" {
   expect code.shift(low, 4) == zero()
   expect code.mask(low, 4) == low
   expect code.mask(:constant(nat(0x73)), 4) == :constant(nat(3))
-  expect code.subtract(nat(9), :constant(nat(2))) == :constant(nat(7))
+  expect code.complement(:constant(nat(2)), nat(7)) == :constant(nat(7))
   expect code.steps.size == 2
 
   product = code.multiply(low, high)
