@@ -2,25 +2,34 @@
 import big { Nat }
 import ./formulas { Formulas }
 import ./lowering { Lowered }
-import ./routine { Operation, Word }
+import ./routine { Operation, Step, Word }
 
 const code_width = 36
 
+// What each printed step is called, by its position in the routine.
+type Names = Map<Size, Text>
+
 pub fn render(source: Formulas, lowered: Lowered) -> Text {
-  code = lowered.code
+  (code, needed) = (lowered.code, lowered.needed_steps())
   var text = header(source, lowered) + "\n"
+  var names = Names(), printed = List<Step>()
   for at, step in code.steps {
-    text.add(line(operand(:step(at)), expression(source, step.operation), step.most))
+    if not needed[at] { continue }
+
+    // A maintainer's names can't begin with an underscore.
+    names[at] = "_{printed.size}"
+    text.add(line(names[at], expression(source, names, step.operation), step.most))
+    printed.push(step)
   }
 
   for at, output in source.outputs {
     text.add("\n")
     for index, piece in lowered.outputs[at].pieces {
-      text.add(line("{output.name}[{index}]", operand(piece), code.most(piece)))
+      text.add(line("{output.name}[{index}]", operand(names, piece), code.most(piece)))
     }
   }
 
-  text + "\n" + summary(lowered)
+  text + "\n" + summary(printed, code.word_bits)
 }
 
 fn header(source: Formulas, lowered: Lowered) -> Text {
@@ -35,8 +44,7 @@ fn header(source: Formulas, lowered: Lowered) -> Text {
   text
 }
 
-fn summary(lowered: Lowered) -> Text {
-  steps = lowered.code.steps
+fn summary(steps: [Step], word_bits: Int) -> Text {
   var widest = 0
   for step in steps { widest = max(widest, step.most.bit_length()) }
 
@@ -48,7 +56,7 @@ fn summary(lowered: Lowered) -> Text {
     steps.count(step => step.operation is :mask(_, _)).with_noun("mask", "masks"),
   ]
 
-  "# {counts.join(", ")}\n# The fullest word uses {widest} of its {lowered.code.word_bits} bits.\n"
+  "# {counts.join(", ")}\n# The fullest word uses {widest} of its {word_bits} bits.\n"
 }
 
 fn line(target: Str, value: Str, most: Nat) -> Text {
@@ -56,26 +64,25 @@ fn line(target: Str, value: Str, most: Nat) -> Text {
   "{statement}  # <= {literal(most)} ({most.bit_length().with_noun("bit", "bits")})\n"
 }
 
-fn expression(source: Formulas, operation: Operation) -> Text {
+fn expression(source: Formulas, names: Names, operation: Operation) -> Text {
   match operation {
     :load(input, piece) => "{source.inputs[input].name}[{piece}]"
-    :add(a, b) => "{operand(a)} + {operand(b)}"
-    :subtract(a, b) => "{operand(a)} - {operand(b)}"
-    :multiply(a, b) => "{operand(a)} * {operand(b)}"
-    :shift(a, bits) => "{operand(a)} >> {bits}"
-    :mask(a, bits) => "{operand(a)} & {literal(routine.all_ones(bits))}"
+    :add(a, b) => "{operand(names, a)} + {operand(names, b)}"
+    :subtract(a, b) => "{operand(names, a)} - {operand(names, b)}"
+    :multiply(a, b) => "{operand(names, a)} * {operand(names, b)}"
+    :shift(a, bits) => "{operand(names, a)} >> {bits}"
+    :mask(a, bits) => "{operand(names, a)} & {literal(routine.all_ones(bits))}"
   }
 }
 
-// A step's name begins with an underscore, which a maintainer's names can't.
-fn operand(word: Word) -> Text {
+fn operand(names: Names, word: Word) -> Text {
   match word {
     :constant(value) => literal(value)
-    :step(at) => "_{at}"
+    :step(at) => names[at]
   }
 }
 
 // Small numbers read best in decimal, and large ones in hex.
-pub fn literal(value: Nat) -> Text {
+fn literal(value: Nat) -> Text {
   if value.bit_length() <= 10 { value.decimal() } else { "0x{value.to_radix(16)}" }
 }

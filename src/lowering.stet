@@ -3,7 +3,7 @@ import ./formulas { Formulas, Node }
 import ./modular
 import ./modulus { Modulus }
 import ./reduction
-import ./routine { Bits, Overflow, Routine }
+import ./routine { Bits, Overflow, Routine, Word }
 import ./wide { Wide }
 
 // A routine, and the pieces of each output.
@@ -45,5 +45,23 @@ fn lower_node(edit code: Routine, modulus: Modulus, node: Node, values: [Wide]) 
     }
     :product(a, b) => modular.multiply(edit code, modulus, values[a], values[b])
     :power(base, exponent) => modular.power(edit code, modulus, values[base], exponent)
+  }
+}
+
+// Returns, for each step, whether an output depends on it. Some don't, such as the masks in a chain
+// of carries that only finds a quotient.
+pub fn Lowered.needed_steps(self) -> List<Bool> {
+  var needed = List.filled(@code.steps.size, false)
+  for output in @outputs { mark(edit needed, output.pieces) }
+  for at, step in reverse @code.steps {
+    if needed[at] { mark(edit needed, step.operation.operands()) }
+  }
+
+  needed
+}
+
+fn mark(edit needed: [Bool], words: [Word]) {
+  for word in words {
+    if word is :step(at) { needed[at] = true }
   }
 }

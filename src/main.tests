@@ -22,15 +22,13 @@ test "prints the routine with its bounds" with scenarios {
       _2 = _0 * _1                          # <= 297 (9 bits)
       _3 = _2 + 5                           # <= 302 (9 bits)
       _4 = _3 >> 8                          # <= 1 (1 bit)
-      _5 = _3 & 255                         # <= 255 (8 bits)
-      _6 = _4 * 5                           # <= 5 (3 bits)
-      _7 = _2 + _6                          # <= 302 (9 bits)
-      _8 = _7 >> 8                          # <= 1 (1 bit)
-      _9 = _7 & 255                         # <= 255 (8 bits)
+      _5 = _4 * 5                           # <= 5 (3 bits)
+      _6 = _2 + _5                          # <= 302 (9 bits)
+      _7 = _6 & 255                         # <= 255 (8 bits)
 
-      r[0] = _9                             # <= 255 (8 bits)
+      r[0] = _7                             # <= 255 (8 bits)
 
-      # 2 products, 2 sums, 0 differences, 2 shifts, 2 masks
+      # 2 products, 2 sums, 0 differences, 1 shift, 1 mask
       # The fullest word uses 9 of its 16 bits.
       # Agreed with slow arithmetic in 200 trials.
 
