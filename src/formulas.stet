@@ -2,6 +2,10 @@
 import big { Integer, Nat }
 import ./modulus { Modulus }
 
+// A word's bounds and a power of constants are worked out in full, so without a limit on their
+// sizes, a slip such as 2^2^127 would use up all memory.
+pub const max_bits = 1 << 24
+
 // One value in a formula. A Size is the position of an earlier node, or for `input`, of an input.
 pub type Node =
   | input(Size)

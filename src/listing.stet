@@ -36,7 +36,7 @@ fn header(source: Formulas, lowered: Lowered) -> Text {
   (word_bits, piece_bits) = (lowered.code.word_bits, lowered.code.piece_bits)
   var text = "# Modulus: 2^{source.modulus.bits} - {literal(source.modulus.gap)}\n"
   text.add("# Words: {word_bits} bits, unsigned\n")
-  text.add("# Pieces: {piece_bits} bits, lowest first\n")
+  text.add("# Pieces: {piece_bits.with_noun("bit", "bits")}, lowest first\n")
   for input in source.inputs {
     text.add("# Input {input.name}: 0 to {literal(input.most)}\n")
   }

@@ -1,16 +1,20 @@
 // Turns formulas into a routine.
-import ./formulas { Formulas, Node }
+import ./formulas { Formulas, Node, max_bits }
 import ./modular
 import ./modulus { Modulus }
 import ./reduction
-import ./routine { Bits, Overflow, Routine, Word }
+import ./routine { Overflow, Routine, Word }
 import ./wide { Wide }
+
+pub type WordBits = Int where 2 <= it <= max_bits
+pub type PieceBits = Int where 1 <= it <= max_bits
 
 // A routine, and the pieces of each output.
 pub data Lowered { code: Routine, outputs: List<Wide> }
 
 // Fails if the piece size can't work for these formulas.
-pub fn lower(source: Formulas, word_bits: Bits, piece_bits: Bits) -> Lowered fails Overflow {
+pub fn lower(source: Formulas, word_bits: WordBits, piece_bits: PieceBits) -> Lowered
+    fails Overflow {
   // A word has to have room for a full piece and a carry.
   if piece_bits >= word_bits { fail Overflow { bits: piece_bits + 1 } }
 
@@ -26,6 +30,20 @@ pub fn lower(source: Formulas, word_bits: Bits, piece_bits: Bits) -> Lowered fai
   }
 
   Lowered { code, outputs }
+}
+
+// Uses the piece size that takes the fewest steps. Pieces below a quarter of a word aren't tried,
+// since they only add products, and nor are those that are wider than the modulus.
+pub fn lower_shortest(source: Formulas, word_bits: WordBits) -> Lowered {
+  var best: Lowered? = none, fewest = Int.max_value()
+  largest = min(word_bits - 1, source.modulus.bits)
+  for piece_bits in reverse min(word_bits.ceil_div(4), largest)..=largest {
+    lowered = lower(source, word_bits, piece_bits) catch Overflow(_) { continue }
+    steps = lowered.length()
+    if steps < fewest { (best, fewest) = (lowered, steps) }
+  }
+
+  best else panic("a piece of up to half a word always works")
 }
 
 fn lower_node(edit code: Routine, modulus: Modulus, node: Node, values: [Wide]) -> Wide
@@ -59,6 +77,8 @@ pub fn Lowered.needed_steps(self) -> List<Bool> {
 
   needed
 }
+
+fn Lowered.length(self) -> Int { @needed_steps().count(is_needed => is_needed) }
 
 fn mark(edit needed: [Bool], words: [Word]) {
   for word in words {

@@ -35,7 +35,7 @@ test "every pair of inputs gives the right result, on a small machine" {
 }
 
 type Small = Int where 0 <= it <= 5
-type PieceBits = Int where 1 <= it <= 12
+type SmallPiece = Int where 1 <= it <= 12
 type ModulusBits = Int where 2 <= it <= 24
 
 // A formula on earlier values, which are counted from the latest.
@@ -71,7 +71,7 @@ test "a piece of up to half a word always works" (
   modulus_bits: ModulusBits,
   gap_seed: u32,
   most: u32,
-  piece_bits: PieceBits,
+  piece_bits: SmallPiece,
   spare_bits: Small,
 ) {
   gap = 1 + Int(gap_seed) % (1 << (modulus_bits - 2))
@@ -82,12 +82,13 @@ test "a piece of up to half a word always works" (
 test "a larger piece either works or is refused" (
   lines: Lines,
   modulus_bits: ModulusBits,
-  piece_bits: PieceBits,
+  piece_bits: SmallPiece,
   spare_bits: Small,
 ) {
   source = parser.parse("modulus 2^{modulus_bits} - 1 input v0, v1\n{formula_text(lines)}")
-  lowered = lower(source, piece_bits + spare_bits, piece_bits) catch Overflow(overflow) {
-    expect overflow.bits > piece_bits + spare_bits
+  word_bits = max(piece_bits + spare_bits, 2)
+  lowered = lower(source, word_bits, piece_bits) catch Overflow(overflow) {
+    expect overflow.bits > word_bits
     return
   }
 
@@ -105,4 +106,15 @@ test "a piece of over half a word works for sums, and is refused for products" {
 test "a formula that no output uses costs nothing" {
   source = parser.parse("modulus 251 input x, y < 16 let unused = x * y output r = y + 1")
   expect lower(source, 16, 8).needed_steps() == [false, true, false, true]
+}
+
+test "no piece size is shorter than the one that's chosen" {
+  formula = each("x + y", "x * y", "(x - y)^5")
+  source = parser.parse("modulus 2^89 - 1 input x, y output r = {formula}")
+  chosen = lower_shortest(source, 32)
+  trials.run_trials(source, chosen, 12, 1)
+  for piece_bits in 1..32 {
+    other = lower(source, 32, piece_bits) catch Overflow(_) { continue }
+    expect chosen.length() <= other.length()
+  }
 }

@@ -1,22 +1,21 @@
 import cli
 import io
 import system
-import ./formulas
+import ./formulas { Formulas }
 import ./listing
-import ./lowering
-import ./parser { max_bits }
+import ./lowering { Lowered, PieceBits, WordBits }
+import ./parser
 import ./trials
 
-type WordBits = Int where 2 <= it <= max_bits
-type PieceBits = Int where 1 <= it <= max_bits
 type TrialCount = Int where it >= 1
 
 // Lowers formulas on wide integers into straight-line word operations. Prints the routine with its
 // bounds, after running it against slow arithmetic.
 data Options {
-  file: cli.FileOrDash,      // the formulas, or - for standard input
-  word_bits: WordBits,       // the size of the machine's word
-  piece_bits: PieceBits,     // the size of each piece of a number
+  file: cli.FileOrDash,  // the formulas, or - for standard input
+  word_bits: WordBits,   // the size of the machine's word
+  // the size of a number's pieces, by default the one with the fewest steps
+  piece_bits: PieceBits?,
   trials: TrialCount = 200,  // how many sets of inputs to try
   seed: u64 = 1,             // chooses those inputs
 }
@@ -40,12 +39,7 @@ data Failure { problem: Problem, message: Text }
 
 fn run(options: Options) fails Failure {
   source = read_formulas(options.file)
-  lowered = lowering.lower(source, options.word_bits, options.piece_bits) catch overflow {
-    message = "{options.piece_bits}-bit pieces can't work in {options.word_bits}-bit words: "
-      + "a step could need {overflow.bits} bits"
-    fail Failure { problem: :refused, message }
-  }
-
+  lowered = generate(source, options.word_bits, options.piece_bits)
   trials.run_trials(source, lowered, options.trials, options.seed) catch disagreement {
     fail Failure { problem: :wrong, message: describe(source, disagreement) }
   }
@@ -56,7 +50,16 @@ fn run(options: Options) fails Failure {
   }
 }
 
-fn read_formulas(file: cli.FileOrDash) -> formulas.Formulas fails Failure {
+fn generate(source: Formulas, word_bits: WordBits, wanted: PieceBits?) -> Lowered fails Failure {
+  piece_bits = wanted else return lowering.lower_shortest(source, word_bits)
+  lowering.lower(source, word_bits, piece_bits) catch overflow {
+    message = "{piece_bits}-bit pieces can't work in {word_bits}-bit words: a step could need "
+      + "{overflow.bits} bits. Try --piece {word_bits / 2} or less, or leave it out"
+    fail Failure { problem: :refused, message }
+  }
+}
+
+fn read_formulas(file: cli.FileOrDash) -> Formulas fails Failure {
   bytes = io.reader_or_stdin(file.path()).read_all() catch e {
     fail Failure { problem: :bad_input, message: "{e.unquoted()}" }
   }
@@ -67,7 +70,7 @@ fn read_formulas(file: cli.FileOrDash) -> formulas.Formulas fails Failure {
   }
 }
 
-fn describe(source: formulas.Formulas, disagreement: trials.Disagreement) -> Text {
+fn describe(source: Formulas, disagreement: trials.Disagreement) -> Text {
   var text = match disagreement.fault {
     :overflow(step) => "step {step} left its bounds"
     :wrong_output(name) => "{name} isn't what slow arithmetic gives"

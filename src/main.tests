@@ -40,8 +40,16 @@ test "a piece size that can't work is refused, and nothing is printed" with scen
   with_tool(() => {
     expect run_command("square -w 8 -p 5") == CommandResult {
       exit_code: 1,
-      stderr: "widewords: 5-bit pieces can't work in 8-bit words: a step could need 10 bits\n",
+      stderr: "widewords: 5-bit pieces can't work in 8-bit words: a step could need 10 bits. "
+        + "Try --piece 4 or less, or leave it out\n",
     }
+  })
+}
+
+test "the piece size is chosen if it's left out" with scenarios {
+  with_tool(() => {
+    expect run_command("square -w 64") == run_command("square -w 64 -p 8")
+    expect run_command("square -w 2").stdout.contains("# Pieces: 1 bit,")
   })
 }
 

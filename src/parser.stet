@@ -1,12 +1,8 @@
 // Reads a file of formulas. README.md describes the language.
 import big { Integer, Nat }
 import scan
-import ./formulas { Formulas, Input, Node, Output }
+import ./formulas { Formulas, Input, Node, Output, max_bits }
 import ./modulus { Modulus }
-
-// A word's bounds and a power of constants are worked out in full, so without a limit on their
-// sizes, a slip such as 2^2^127 would use up all memory.
-pub const max_bits = 1 << 24
 
 const word_bytes = ascii_set_where(c => c is 'a'..='z' | 'A'..='Z' | '0'..='9' | '_')
 
@@ -204,19 +200,19 @@ fn parse_number(word: Str) -> Nat? {
   Nat.parse_decimal(word, word.size)
 }
 
-fn Parser.plus(edit self, a: Term, b: Term) -> Term {
+fn Parser.plus(edit self, take a: Term, take b: Term) -> Term {
   if a is :number(x) and b is :number(y) { return :number(x.add(y)) }
   (left, right) = (@node_of(a), @node_of(b))
   @add_node(:sum(left, right))
 }
 
-fn Parser.minus(edit self, a: Term, b: Term) -> Term {
+fn Parser.minus(edit self, take a: Term, take b: Term) -> Term {
   if a is :number(x) and b is :number(y) { return :number(x.sub(y)) }
   (left, right) = (@node_of(a), @node_of(b))
   @add_node(:difference(left, right))
 }
 
-fn Parser.times(edit self, a: Term, b: Term) -> Term {
+fn Parser.times(edit self, take a: Term, take b: Term) -> Term {
   if a is :number(x) and b is :number(y) { return :number(x.mul(y)) }
   (left, right) = (@node_of(a), @node_of(b))
   @add_node(:product(left, right))

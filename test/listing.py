@@ -14,7 +14,9 @@ rng = random.Random(1)
 
 def generate(text, word, piece):
     """Returns the piece size, and each line's target, code and bound."""
-    command = [os.environ["PROGRAM"], "-", "--word", str(word), "--piece", str(piece)]
+    command = [os.environ["PROGRAM"], "-", "--word", str(word)]
+    if piece:
+        command += ["--piece", str(piece)]
     listing = subprocess.run(command, input=text, text=True, stdout=subprocess.PIPE, check=True)
     lines = []
     for line in listing.stdout.splitlines():
@@ -65,7 +67,7 @@ def is_mersenne_prime(exponent, word, piece):
 
 for modulus in ["2^61 - 1", "2^255 - 19", "2^256 - 2^32 - 977", "2^521 - 1"]:
     for formula in ["y", "x + y", "x - y", "x * y", "-(x - 7 * y)^3 * (y + 0xfffffffff) - x^2"]:
-        for word, piece in [(32, 13), (64, 26), (64, 32), (128, 56)]:
+        for word, piece in [(32, 13), (64, 26), (64, 32), (128, 56), (64, None)]:
             compare(modulus, formula, word, piece)
 
 assert [n for n in range(3, 130) if is_mersenne_prime(n, 32, 14)] == [
