@@ -24,6 +24,8 @@ pub fn negate(edit code: Routine, modulus: Modulus, number: Wide) -> Wide fails 
 
 // The product is left long, since a sum of products only has to be folded once.
 pub fn multiply(edit code: Routine, modulus: Modulus, a: Wide, b: Wide) -> Wide fails Overflow {
+  if a == b { return square(edit code, modulus, a) }
+
   var x = copy a, y = copy b, product = Wide {}
   fold(edit code, modulus, edit x)
   fold(edit code, modulus, edit y)
@@ -36,27 +38,36 @@ pub fn multiply(edit code: Routine, modulus: Modulus, a: Wide, b: Wide) -> Wide 
   product
 }
 
+fn square(edit code: Routine, modulus: Modulus, a: Wide) -> Wide fails Overflow {
+  var x = copy a, product = Wide {}
+  fold(edit code, modulus, edit x)
+  tighten(edit code, modulus, edit x, none)
+  product.add_square(edit code, x)
+  product
+}
+
 pub fn power(edit code: Routine, modulus: Modulus, base: Wide, exponent: Nat) -> Wide
     fails Overflow {
   if exponent.is_zero() { return Wide.constant(code, Nat.from_u64(1)) }
 
   var total = copy base
   for bit in reverse 0..exponent.bit_length() - 1 {
-    total = multiply(edit code, modulus, total, total)
+    total = square(edit code, modulus, total)
     if exponent.has_bit(bit) { total = multiply(edit code, modulus, total, base) }
   }
 
   total
 }
 
-// Carries the pieces of `x`, lowest first, until its product with `other` needs no carry, or until
-// more would be no help. A factor has n pieces, where the product has n^2 terms that might carry.
-fn tighten(edit code: Routine, modulus: Modulus, edit x: Wide, other: Wide) fails Overflow {
+// Carries the pieces of `x`, lowest first, until its product with `other`, or else with itself,
+// needs no carry, or until more would be no help. That's cheaper than leaving it to the product,
+// since a factor has n pieces and the product has n^2 terms.
+fn tighten(edit code: Routine, modulus: Modulus, edit x: Wide, other: Wide?) fails Overflow {
   loop {
     before = x.widest(code)
     for at in 0..x.pieces.size {
       if not is_worth_carrying(code, x.piece(at)) { continue }
-      if product_fits(code, x, other) { return }
+      if product_fits(code, x, other else x) { return }
       x.carry(edit code, at)
     }
 

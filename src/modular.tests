@@ -60,3 +60,11 @@ test "a factor carries only if its product needs it to" {
   expect carries_in_loose_product(11) == 0
   expect carries_in_loose_product(10) == 1
 }
+
+test "a square takes one product for each pair of pieces" {
+  var bench = Bench(16, 4)
+  squared = multiply(edit bench.code, bench.modulus, bench.x, bench.x)
+  expect bench.code.steps.count(step => step.operation is :multiply(_, _)) == 10
+  expect bench.code.steps.count(step => step.operation is :add(_, _)) <= 7
+  expect bench.remainder(squared, prime - 3, 0) == 9
+}

@@ -144,6 +144,19 @@ pub fn Wide.add_product(edit self, edit code: Routine, x: Wide, y: Wide) fails O
   for at, piece in left.pieces { @add_row(edit code, at, piece, right) }
 }
 
+// Adds x * x, with about half the products, since each one off the diagonal appears twice.
+pub fn Wide.add_square(edit self, edit code: Routine, x: Wide) fails Overflow {
+  widest = x.widest(code)
+  if not code.fits(widest.mul(widest).shl(1)) { return @add_product(edit code, x, x) }
+
+  for at, piece in x.pieces {
+    square = code.multiply(piece, piece)
+    @add_word(edit code, 2 * at, square)
+    double = code.add(piece, piece)
+    @add_row(edit code, 2 * at + 1, double, x.pieces_from(at + 1))
+  }
+}
+
 // Adds factor * row, moved up by `start` pieces.
 fn Wide.add_row(edit self, edit code: Routine, start: Size, factor: Word, row: Wide)
     fails Overflow {

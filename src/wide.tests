@@ -60,3 +60,16 @@ test "pieces whose product can't fit are refused" {
   (x, y) = (Wide.load(edit code, 0), Wide.load(edit code, 1))
   expect product.add_product(edit code, x, y) fails Overflow { bits: 16 }
 }
+
+test "a square is exact in the tightest words" (
+  a: u16,
+  piece_bits: PieceBits,
+  spare_bits: SpareBits,
+) {
+  var code = routine_for_two_u16s(2 * piece_bits + spare_bits, piece_bits)
+  (x, y) = (Wide.load(edit code, 0), Wide.load(edit code, 1))
+  var sum = copy x, square = Wide {}
+  sum.add(edit code, y)
+  square.add_square(edit code, sum)
+  expect value_of(code, square, [a, 0xffff]) == (Int(a) + 0xffff).pow(2)
+}
