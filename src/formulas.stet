@@ -49,6 +49,23 @@ pub fn Formulas.evaluate(self, inputs: [Nat]) -> List<Nat> {
   @outputs.map(output => values[output.node])
 }
 
+// Returns how many times each node is used by the others.
+pub fn Formulas.use_counts(self) -> List<Int> {
+  var counts = List.filled(@nodes.size, 0)
+  for node in @nodes {
+    match node {
+      :input(_) | :constant(_) => {}
+      :sum(a, b) | :difference(a, b) | :product(a, b) => {
+        counts[a] += 1
+        counts[b] += 1
+      }
+      :power(base, _) => counts[base] += 1
+    }
+  }
+
+  counts
+}
+
 test "slow arithmetic works out each kind of node" {
   formulas = Formulas {
     modulus: Modulus.of(Nat.from_u64(251)) else panic("251 is just under 256"),

@@ -20,8 +20,12 @@ pub fn lower(source: Formulas, word_bits: WordBits, piece_bits: PieceBits) -> Lo
 
   var code = Routine(word_bits, piece_bits, source.inputs.map(input => input.most))
   var values = List<Wide>(), outputs = List<Wide>()
-  for node in source.nodes {
-    value = lower_node(edit code, source.modulus, node, values)
+  uses = source.use_counts()
+  for at, node in source.nodes {
+    var value = lower_node(edit code, source.modulus, node, values)
+
+    // Otherwise each sum that it's in would be long too, and need a fold of its own.
+    if uses[at] > 1 { reduction.fold(edit code, source.modulus, edit value) }
     values.push(value)
   }
 

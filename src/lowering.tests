@@ -118,3 +118,20 @@ test "no piece size is shorter than the one that's chosen" {
     expect chosen.length() <= other.length()
   }
 }
+
+test "a product is folded once, however it's used" {
+  // Folding multiplies the two upper pieces by the gap, which is 3.
+  formula = each("x * y + y * z", "(t + x) * (t + y)")
+  source = parser.parse("modulus 2^12 - 3 input x, y, z let t = x * z output r = {formula}")
+  lowered = lower(source, 64, 4)
+  needed = lowered.needed_steps()
+  var folds = 0
+  for at, step in lowered.code.steps {
+    if needed[at] and step.operation is :multiply(:step(from), :constant(_)) {
+      if lowered.code.steps[from].operation is not :shift(_, _) { folds += 1 }
+    }
+  }
+
+  // The second formula also folds its own result.
+  expect folds == if formula.contains("t") { 4 } else { 2 }
+}
