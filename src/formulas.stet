@@ -25,6 +25,7 @@ pub data Formulas {
   inputs: List<Input>,
   nodes: List<Node>,
   outputs: List<Output>,
+  titles: Map<Size, Text> = Map(),  // What each statement does, by its first node
 }
 
 // Returns each output's value, worked out with big integers and division.

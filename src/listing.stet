@@ -11,10 +11,12 @@ type Names = Map<Size, Text>
 
 pub fn render(source: Formulas, lowered: Lowered) -> Text {
   (code, needed) = (lowered.code, lowered.needed_steps())
-  var text = header(source, lowered) + "\n"
+  var text = header(source, lowered), heading = ""
   var names = Names(), printed = List<Step>()
   for at, step in code.steps {
+    if lowered.headings.get(at) is some(title) { heading = "\n# {title}\n" }
     if not needed[at] { continue }
+    text.add(replace(edit heading, ""))
 
     // A maintainer's names can't begin with an underscore.
     names[at] = "_{printed.size}"
@@ -23,7 +25,7 @@ pub fn render(source: Formulas, lowered: Lowered) -> Text {
   }
 
   for at, output in source.outputs {
-    text.add("\n")
+    text.add("\n# Output {output.name}\n")
     for index, piece in lowered.outputs[at].pieces {
       text.add(line("{output.name}[{index}]", operand(names, piece), code.most(piece)))
     }

@@ -9,8 +9,8 @@ import ./wide { Wide }
 pub type WordBits = Int where 2 <= it <= max_bits
 pub type PieceBits = Int where 1 <= it <= max_bits
 
-// A routine, and the pieces of each output.
-pub data Lowered { code: Routine, outputs: List<Wide> }
+// A routine, the pieces of each output, and a heading for the first step of each section.
+pub data Lowered { code: Routine, outputs: List<Wide>, headings: Map<Size, Text> }
 
 // Fails if the piece size can't work for these formulas.
 pub fn lower(source: Formulas, word_bits: WordBits, piece_bits: PieceBits) -> Lowered
@@ -19,9 +19,10 @@ pub fn lower(source: Formulas, word_bits: WordBits, piece_bits: PieceBits) -> Lo
   if piece_bits >= word_bits { fail Overflow { bits: piece_bits + 1 } }
 
   var code = Routine(word_bits, piece_bits, source.inputs.map(input => input.most))
-  var values = List<Wide>(), outputs = List<Wide>()
+  var values = List<Wide>(), outputs = List<Wide>(), headings = Map<Size, Text>()
   uses = source.use_counts()
   for at, node in source.nodes {
+    if source.titles.get(at) is some(title) { headings[code.steps.size] = title }
     var value = lower_node(edit code, source.modulus, node, values)
 
     // Otherwise each sum that it's in would be long too, and need a fold of its own.
@@ -30,10 +31,11 @@ pub fn lower(source: Formulas, word_bits: WordBits, piece_bits: PieceBits) -> Lo
   }
 
   for output in source.outputs {
+    headings[code.steps.size] = "Reduce {output.name} fully"
     outputs.push(reduction.reduce_fully(edit code, source.modulus, values[output.node]))
   }
 
-  Lowered { code, outputs }
+  Lowered { code, outputs, headings }
 }
 
 // Uses the piece size that takes the fewest steps. Pieces below a quarter of a word aren't tried,

@@ -17,15 +17,23 @@ test "prints the routine with its bounds" with scenarios {
       # Input x: 0 to 99
       # Input y: 0 to 3
 
+      # Load x
       _0 = x[0]                             # <= 99 (7 bits)
+
+      # Load y
       _1 = y[0]                             # <= 3 (2 bits)
+
+      # Work out r
       _2 = _0 * _1                          # <= 297 (9 bits)
+
+      # Reduce r fully
       _3 = _2 + 5                           # <= 302 (9 bits)
       _4 = _3 >> 8                          # <= 1 (1 bit)
       _5 = _4 * 5                           # <= 5 (3 bits)
       _6 = _2 + _5                          # <= 302 (9 bits)
       _7 = _6 & 255                         # <= 255 (8 bits)
 
+      # Output r
       r[0] = _7                             # <= 255 (8 bits)
 
       # 2 products, 2 sums, 0 differences, 1 shift, 1 mask

@@ -16,6 +16,7 @@ type Parser {
   inputs: List<Input> = [],
   nodes: List<Node> = [],
   outputs: List<Output> = [],
+  titles: Map<Size, Text> = Map(),
 }
 
 pub fn parse(text: Str) -> Formulas fails scan.ParseError {
@@ -28,7 +29,8 @@ pub fn parse(text: Str) -> Formulas fails scan.ParseError {
 
   modulus = parser.modulus else fail parser.scanner.error("the file declares no modulus")
   if parser.outputs.is_empty() { fail parser.scanner.error("the file has no output") }
-  Formulas { modulus, inputs: parser.inputs, nodes: parser.nodes, outputs: parser.outputs }
+  Parser { inputs, nodes, outputs, titles, .. } = take parser
+  Formulas { modulus, inputs, nodes, outputs, titles }
 }
 
 fn Parser.statement(edit self) {
@@ -73,6 +75,7 @@ fn Parser.declare_inputs(edit self, modulus: Integer) {
   var names = List<Text>()
   loop {
     name = @new_name()
+    @titles[@nodes.size] = "Load {name}"
     @names[name] = @add_node(:input(@inputs.size + names.size))
     names.push(name)
     if not @scanner.eat_token(",") { break }
@@ -98,6 +101,7 @@ fn Parser.declare_inputs(edit self, modulus: Integer) {
 fn Parser.define(edit self) -> (Text, Term) {
   name = @new_name()
   @scanner.expect_token("=")
+  @titles[@nodes.size] = "Work out {name}"
   term = @sum()
   @names[name] = term
   (name, term)
