@@ -1,22 +1,71 @@
 // Runs a routine on actual numbers.
-import big { Integer, Nat }
-import ./routine { Operation, Routine, Word }
+import big { Integer, Nat, power }
+import ./routine { Operation, Routine, Step, Word }
 
 // The inputs of one run, the size of their pieces, and what each step gave. The steps are worked
 // out exactly, so that one which leaves its bounds shows, and doesn't wrap.
 pub data Run { piece_bits: Size, inputs: List<Nat>, results: List<Integer> }
 
+// Whether this is a run of `code`, on inputs that are within their ranges. The claims about a
+// routine are about every such run.
+pub spec fn Run.follows(self, code: Routine) -> Bool {
+  @is_within(code.input_limits) and @piece_bits == code.piece_bits and @performs(code.steps)
+}
+
+pub spec fn Run.is_within(self, limits: [Nat]) -> Bool {
+  every at, limit in limits { @input(at) <= limit.value() }
+}
+
+pub spec fn Run.performs(self, steps: [Step]) -> Bool {
+  every at, step in steps { @result(at) == @outcome(step.operation) }
+}
+
+// What an operation means. Nothing wraps here, so an overflow would be a value outside the word.
+pub spec fn Run.outcome(self, operation: Operation) -> Int {
+  match operation {
+    :load(input, piece) => @input(input) / power(2, piece * @piece_bits) % power(2, @piece_bits)
+    :add(a, b) => @value(a) + @value(b)
+    :subtract(a, b) => @value(a) - @value(b)
+    :multiply(a, b) => @value(a) * @value(b)
+    :shift(a, bits) => @value(a).floor_div(power(2, bits))
+    :mask(a, bits) => @value(a).floor_mod(power(2, bits))
+  }
+}
+
+pub spec fn Run.value(self, word: Word) -> Int {
+  match word {
+    :constant(value) => value.value()
+    :step(at) => @result(at)
+  }
+}
+
+pub spec fn Run.input(self, at: Int) -> Int {
+  if 0 <= at < @inputs.size { @inputs[at].value() } else { 0 }
+}
+
+pub spec fn Run.result(self, at: Int) -> Int {
+  if 0 <= at < @results.size { @results[at].value() } else { 0 }
+}
+
 pub fn execute(code: Routine, inputs: [Nat]) -> Run {
+  // So every input in range has a run, and the claims about runs aren't empty.
+  claim result.inputs == inputs
+  claim if result.is_within(code.input_limits) { result.follows(code) }
+
   var run = Run { piece_bits: code.piece_bits, inputs: copy inputs, results: [] }
-  for step in code.steps {
-    result = run.perform(step.operation)
-    run.results.push(result)
+  for at, step in code.steps {
+    invariant run.results.size == at and run.performs(code.steps[..at])
+
+    value = run.perform(step.operation)
+    run.results.push(value)
   }
 
   run
 }
 
 pub fn Run.read(self, word: Word) -> Integer {
+  claim result.value() == @value(word)
+
   match word {
     :constant(value) => value.to_integer()
     :step(at) => @results[at]
@@ -42,6 +91,8 @@ pub fn Run.first_overflow(self, code: Routine) -> Size? {
 }
 
 fn Run.perform(self, operation: Operation) -> Integer {
+  claim result.value() == @outcome(operation)
+
   match operation {
     :load(input, piece) =>
       @inputs[input].shr(piece * @piece_bits).low_bits(@piece_bits).to_integer()

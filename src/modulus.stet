@@ -1,11 +1,15 @@
-import big { Nat }
+import big { Nat, power }
 
 // A number that's just under a power of two: `value` is 2^bits - gap. So 2^bits can be replaced by
 // the much smaller `gap`, which is how a routine reduces without dividing.
 pub type Modulus { pub readonly value: Nat, pub readonly bits: Size, pub readonly gap: Nat }
+  claim @value.value() + @gap.value() == power(2, @bits)
+  claim @value.value() > 0 and @bits >= 1 and 4 * @gap.value() <= power(2, @bits)
 
 // Returns none unless `value` is at least three quarters of the next power of two above it.
 pub fn Modulus.of(value: Nat) -> Modulus? {
+  claim if result is some(modulus) { modulus.value == value }
+
   bits = value.bit_length()
   limit = power_of_two(bits)
   gap = limit.checked_sub(value) else panic("a number is below 2 to its bit length")
@@ -15,11 +19,17 @@ pub fn Modulus.of(value: Nat) -> Modulus? {
 
 // Returns what's left of `number`, from 0 up to the modulus, even if it's negative.
 pub fn Modulus.remainder(self, number: big.Integer) -> Nat {
+  claim result.value() == number.value().floor_mod(@value.value())
+
   division = number.div_rem_floor(@value.to_integer()) else panic("a modulus isn't zero")
   division.remainder.magnitude
 }
 
-pub fn power_of_two(bits: Size) -> Nat { Nat.from_u64(1).shl(bits) }
+pub fn power_of_two(bits: Size) -> Nat {
+  claim result.value() == power(2, bits)
+
+  Nat.from_u64(1).shl(bits)
+}
 
 test "a modulus is at least three quarters of the next power of two" {
   numbers = List.filled_by(18, n => u64(n))

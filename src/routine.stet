@@ -1,6 +1,7 @@
 // Straight-line word operations, each with the largest value that it could give. This module is the
 // only way to add a step, and it refuses any whose bound doesn't fit in a word.
-import big { Nat }
+import big { Nat, power }
+import ./machine { Run }
 import ./modulus { power_of_two }
 
 // An operand: a constant, or the result of the step at a position.
@@ -28,6 +29,18 @@ pub type Routine {
   pub readonly steps: List<Step> = [],
   positions: Map<Operation, Size> = Map(),  // Lets an operation that's asked for twice be shared.
 }
+  // No word is ever below zero or above its bound, for any inputs within their ranges.
+  claim every run: Run {
+    if run.is_within(@input_limits) and run.piece_bits == @piece_bits and run.performs(@steps) {
+      every at, step in @steps { 0 <= run.result(at) <= step.most.value() }
+    }
+  }
+
+  // Every bound fits in a word.
+  claim every step in @steps { step.most.value() < power(2, @word_bits) }
+  // A step only reads earlier steps, and constants that fit in a word.
+  claim every at, step in @steps { step.operation.can_run(at, @word_bits) }
+  claim every operation, at in @positions { at < @steps.size and @steps[at].operation == operation }
 
 pub fn Routine.new(word_bits: Bits, piece_bits: Bits, take input_limits: List<Nat>) -> Routine {
   Routine { word_bits, piece_bits, input_limits }
@@ -47,23 +60,59 @@ pub fn Operation.operands(self) -> List<Word> {
   }
 }
 
+pub spec fn Operation.can_run(self, position: Int, word_bits: Int) -> Bool {
+  match self {
+    :load(_, _) => true
+    :add(a, b) | :subtract(a, b) | :multiply(a, b) =>
+      a.is_readable(position, word_bits) and b.is_readable(position, word_bits)
+    :shift(a, _) | :mask(a, _) => a.is_readable(position, word_bits)
+  }
+}
+
+pub spec fn Word.is_readable(self, position: Int, word_bits: Int) -> Bool {
+  match self {
+    :constant(value) => value.value() < power(2, word_bits)
+    :step(at) => at < position
+  }
+}
+
 // Returns the largest value that `word` could hold.
 pub fn Routine.most(self, word: Word) -> Nat {
+  claim every run: Run {
+    if run.follows(self) { 0 <= run.value(word) <= result.value() }
+  }
+
   match word {
     :constant(value) => value
     :step(at) => @steps[at].most
   }
 }
 
-pub fn Routine.fits(self, value: Nat) -> Bool { value.bit_length() <= @word_bits }
+pub fn Routine.fits(self, value: Nat) -> Bool {
+  claim result == (value.value() < power(2, @word_bits))
+
+  value.bit_length() <= @word_bits
+}
 
 pub fn Routine.can_add(self, a: Word, b: Word) -> Bool { @fits(@most(a).add(@most(b))) }
 
 pub fn Routine.load(edit self, input: Size, piece: Size) -> Word fails Overflow {
+  claim every run: Run {
+    if succeeds and run.follows(self) {
+      run.follows(old self) and run.value(result) == run.outcome(:load(input, piece))
+    }
+  }
+
   @emit(:load(input, piece))
 }
 
 pub fn Routine.add(edit self, a: Word, b: Word) -> Word fails Overflow {
+  claim every run: Run {
+    if succeeds and run.follows(self) {
+      run.follows(old self) and run.value(result) == run.value(a) + run.value(b)
+    }
+  }
+
   if a.is_zero() { return b }
   if b.is_zero() { return a }
   @emit(if comes_first(a, b) { :add(a, b) } else { :add(b, a) })
@@ -72,21 +121,46 @@ pub fn Routine.add(edit self, a: Word, b: Word) -> Word fails Overflow {
 // Subtracts `word` from its own bound plus `padding`. That's the only subtraction, since it can't
 // go below zero.
 pub fn Routine.complement(edit self, word: Word, padding: Nat) -> Word fails Overflow {
+  claim every run: Run {
+    if succeeds and run.follows(self) {
+      run.follows(old self)
+        and run.value(result) == (old self).most(word).value() + padding.value() - run.value(word)
+    }
+  }
+
   if word is :constant(_) { return :constant(padding) }
   @emit(:subtract(:constant(@most(word).add(padding)), word))
 }
 
 pub fn Routine.multiply(edit self, a: Word, b: Word) -> Word fails Overflow {
+  claim every run: Run {
+    if succeeds and run.follows(self) {
+      run.follows(old self) and run.value(result) == run.value(a) * run.value(b)
+    }
+  }
+
   if a.is_one() { return b }
   if b.is_one() { return a }
   @emit(if comes_first(a, b) { :multiply(a, b) } else { :multiply(b, a) })
 }
 
 pub fn Routine.shift(edit self, word: Word, bits: Size) -> Word fails Overflow {
+  claim every run: Run {
+    if succeeds and run.follows(self) {
+      run.follows(old self) and run.value(result) == run.value(word).floor_div(power(2, bits))
+    }
+  }
+
   @emit(:shift(word, bits))
 }
 
 pub fn Routine.mask(edit self, word: Word, bits: Size) -> Word fails Overflow {
+  claim every run: Run {
+    if succeeds and run.follows(self) {
+      run.follows(old self) and run.value(result) == run.value(word).floor_mod(power(2, bits))
+    }
+  }
+
   if @most(word).bit_length() <= bits { return word }
   @emit(:mask(word, bits))
 }
@@ -97,6 +171,13 @@ fn comes_first(a: Word, b: Word) -> Bool {
 }
 
 fn Routine.emit(edit self, take operation: Operation) -> Word fails Overflow {
+  proved require @cannot_underflow(operation)
+  claim every run: Run {
+    if succeeds and run.follows(self) {
+      run.follows(old self) and run.value(result) == run.outcome(old operation)
+    }
+  }
+
   most = @bound(operation)
   if not @fits(most) { fail Overflow { bits: most.bit_length() } }
   if most.is_zero() or is_constant(operation) { return :constant(most) }
@@ -107,12 +188,36 @@ fn Routine.emit(edit self, take operation: Operation) -> Word fails Overflow {
   :step(@steps.size - 1)
 }
 
+spec fn Routine.cannot_underflow(self, operation: Operation) -> Bool {
+  if operation is :subtract(a, b) {
+    a is :constant(from)
+      and b is :step(at)
+      and at < @steps.size
+      and @steps[at].most.value() <= from.value()
+  } else {
+    true
+  }
+}
+
 fn is_constant(operation: Operation) -> Bool {
   operation is not :load(_, _) and operation.operands().all(word => word is :constant(_))
 }
 
 // Returns the largest value that `operation` could give. On constants, that's its exact value.
 fn Routine.bound(self, operation: Operation) -> Nat {
+  proved require @cannot_underflow(operation)
+  claim if @fits(result) and result.value() > 0 and not is_constant(operation) {
+    operation.can_run(@steps.size, @word_bits)
+  }
+
+  claim every run: Run {
+    if run.follows(self) { 0 <= run.outcome(operation) <= result.value() }
+  }
+
+  claim every run: Run {
+    if is_constant(operation) { run.outcome(operation) == result.value() }
+  }
+
   match operation {
     :load(input, piece) => masked_bound(@input_limits[input].shr(piece * @piece_bits), @piece_bits)
     :add(a, b) => @most(a).add(@most(b))
@@ -125,9 +230,13 @@ fn Routine.bound(self, operation: Operation) -> Nat {
 }
 
 fn masked_bound(most: Nat, bits: Size) -> Nat {
+  claim result.value() == min(most.value(), power(2, bits) - 1)
+
   if most.bit_length() <= bits { most } else { all_ones(bits) }
 }
 
 pub fn all_ones(bits: Size) -> Nat {
+  claim result.value() == power(2, bits) - 1
+
   power_of_two(bits).checked_sub(Nat.from_u64(1)) else panic("a power of two is at least 1")
 }
