@@ -39,6 +39,9 @@ pub spec fn Run.value(self, word: Word) -> Int {
   }
 }
 
+// The unit that a number's piece counts.
+pub spec fn Run.weight(self, at: Int) -> Int { power(2, at * @piece_bits) }
+
 pub spec fn Run.input(self, at: Int) -> Int {
   if 0 <= at < @inputs.size { @inputs[at].value() } else { 0 }
 }

@@ -1,5 +1,8 @@
 // Exact arithmetic on numbers that are spread over several words.
-import big { Nat }
+part proofs/wide
+
+import big { Nat, power }
+import ./machine { Run }
 import ./modulus { power_of_two }
 import ./routine { Bits, Overflow, Routine, Word, all_ones, zero }
 
@@ -7,23 +10,71 @@ import ./routine { Bits, Overflow, Routine, Word, all_ones, zero }
 // and that excess is a carry which has been put off.
 pub data Wide { pieces: List<Word> = [] }
 
+// The value that the number has in a run.
+pub spec fn Wide.value(self, run: Run) -> Int { @value_below(run, @pieces.size) }
+
+// The value of its lowest `count` pieces.
+pub spec fn Wide.value_below(self, run: Run, count: Int) -> Int {
+  if count <= 0 { return 0 }
+  @value_below(run, count - 1) + @value_at(run, count - 1) * run.weight(count - 1)
+}
+
+pub spec fn Wide.value_at(self, run: Run, at: Int) -> Int { run.value(@word_at(at)) }
+
+// Whether each of the lowest `count` pieces is within the piece size.
+pub spec fn Wide.is_carried(self, run: Run, count: Int) -> Bool {
+  every at in 0..count { 0 <= @value_at(run, at) < run.weight(1) }
+}
+
+pub spec fn Wide.word_at(self, at: Int) -> Word {
+  if 0 <= at < @pieces.size { @pieces[at] } else { :constant(Nat { limbs: [] }) }
+}
+
 pub fn Wide.constant(code: Routine, value: Nat) -> Wide {
-  var pieces = List<Word>(), rest = value
+  claim every run: Run {
+    if run.piece_bits == code.piece_bits { result.value(run) == value.value() }
+  }
+
+  var x = Wide {}, rest = value
   while not rest.is_zero() {
-    pieces.push(:constant(rest.low_bits(code.piece_bits)))
+    invariant every run: Run {
+      if run.piece_bits == code.piece_bits {
+        x.value(run) + rest.value() * run.weight(x.pieces.size) == value.value()
+      }
+    }
+
+    proof weights_multiply(x.pieces.size, 1)
+    x.push(:constant(rest.low_bits(code.piece_bits)))
     rest = rest.shr(code.piece_bits)
   }
 
-  Wide { pieces }
+  x
 }
 
 pub fn Wide.load(edit code: Routine, input: Size) -> Wide fails Overflow {
-  var pieces = List<Word>()
-  for piece in 0..piece_count(code, code.input_limits[input].bit_length()) {
-    pieces.push(code.load(input, piece))
+  claim every run: Run {
+    if succeeds and run.follows(code) {
+      run.follows(old code) and result.value(run) == run.input(input)
+    }
   }
 
-  Wide { pieces }
+  var x = Wide {}
+  bits = code.input_limits[input].bit_length()
+  count = piece_count(code, bits)
+  for at in 0..count {
+    invariant x.pieces.size == at
+    invariant every run: Run {
+      if run.follows(code) {
+        run.follows(old code) and x.value(run) == run.input(input) % run.weight(at)
+      }
+    }
+
+    proof weights_multiply(at, 1)
+    x.push(code.load(input, at))
+  }
+
+  proof big.power_of_two_is_monotonic(bits, count * code.piece_bits)
+  x
 }
 
 // Returns how many pieces a number of `bits` bits takes.
@@ -31,27 +82,68 @@ pub fn piece_count(code: Routine, bits: Size) -> Size { bits.ceil_div(code.piece
 
 // Above its last piece, a number has zeros.
 pub fn Wide.piece(self, at: Size) -> Word {
+  claim result == @word_at(at)
+
   if at < @pieces.size { @pieces[at] } else { zero() }
 }
 
 // Returns exactly `count` pieces.
 pub fn Wide.pieces_below(self, count: Size) -> Wide {
-  Wide { pieces: List.filled_by(count, at => @piece(at)) }
+  claim result.pieces.size == count and every at in 0..count { result.word_at(at) == @word_at(at) }
+  claim every run: Run { result.value(run) == @value_below(run, count) }
+
+  low = Wide { pieces: List.filled_by(count, at => @piece(at)) }
+  proof same_pieces(self, low, count)
+  low
 }
 
 pub fn Wide.pieces_from(self, start: Size) -> Wide {
-  Wide { pieces: copy @pieces[min(start, @pieces.size)..] }
+  claim every run: Run {
+    @value(run) == @value_below(run, start) + run.weight(start) * result.value(run)
+  }
+
+  high = Wide { pieces: copy @pieces[min(start, @pieces.size)..] }
+  proof moved_down(self, high, start, high.pieces.size)
+  proof zeros_add_nothing(self, start + high.pieces.size)
+  high
 }
 
-fn Wide.set_piece(edit self, at: Size, take word: Word) {
+pub fn Wide.push(edit self, word: Word) {
+  claim @pieces.size == old @pieces.size + 1 and @word_at(old @pieces.size) == word
+  claim every at in 0..old @pieces.size { @word_at(at) == (old self).word_at(at) }
+  claim every run: Run {
+    @value(run) == (old self).value(run) + run.value(word) * run.weight(old @pieces.size)
+  }
+
+  @set_piece(@pieces.size, word)
+}
+
+fn Wide.set_piece(edit self, at: Size, word: Word) {
+  claim @pieces.size == max(old @pieces.size, at + 1) and @word_at(at) == word
+  claim every i in 0..at { @word_at(i) == (old self).word_at(i) }
+  claim every run: Run {
+    @value(run)
+      == (old self).value(run) + (run.value(word) - (old self).value_at(run, at)) * run.weight(at)
+  }
+
   @pieces.grow_to(at + 1, zero())
   @pieces[at] = word
+  proof one_piece_differs(old self, self, at, @pieces.size)
+  proof zeros_add_nothing(old self, @pieces.size)
 }
 
 // Returns the largest value that the number could have.
 pub fn Wide.most(self, code: Routine) -> Nat {
+  claim every run: Run {
+    if run.follows(code) { 0 <= @value(run) <= result.value() }
+  }
+
   var total = Nat.zero()
   for at, piece in @pieces {
+    invariant every run: Run {
+      if run.follows(code) { 0 <= @value_below(run, at) <= total.value() }
+    }
+
     total = total.add(code.most(piece).shl(at * code.piece_bits))
   }
 
@@ -69,13 +161,48 @@ pub fn Wide.widest(self, code: Routine) -> Nat {
 }
 
 pub fn Wide.add(edit self, edit code: Routine, other: Wide) fails Overflow {
-  for at, piece in other.pieces { @add_word(edit code, at, piece) }
+  claim every run: Run {
+    if succeeds and run.follows(code) {
+      run.follows(old code) and @value(run) == (old self).value(run) + other.value(run)
+    }
+  }
+
+  for at, piece in other.pieces {
+    invariant every run: Run {
+      if run.follows(code) {
+        run.follows(old code) and @value(run) == (old self).value(run) + other.value_below(run, at)
+      }
+    }
+
+    @add_word(edit code, at, piece)
+  }
 }
 
 // Adds `word` to the piece at `start`, and carries only if that sum could overflow.
 fn Wide.add_word(edit self, edit code: Routine, start: Size, word: Word) fails Overflow {
+  claim every run: Run {
+    if succeeds and run.follows(code) {
+      run.follows(old code)
+        and @value(run) == (old self).value(run) + run.value(word) * run.weight(start)
+    }
+  }
+
+  claim if succeeds {
+    every at in 0..start { @word_at(at) == (old self).word_at(at) }
+  }
+
   var pending = word, at = start
   while not pending.is_zero() {
+    invariant at >= start and every i in 0..start { @word_at(i) == (old self).word_at(i) }
+    invariant every run: Run {
+      if run.follows(code) {
+        run.follows(old code)
+          and @value(run) + run.value(pending) * run.weight(at)
+            == (old self).value(run) + run.value(word) * run.weight(start)
+      }
+    }
+
+    proof weights_multiply(at, 1)
     (sum, carried) = add_with_carry(edit code, @piece(at), pending)
     @set_piece(at, sum)
     pending = carried
@@ -85,6 +212,13 @@ fn Wide.add_word(edit self, edit code: Routine, start: Size, word: Word) fails O
 
 // Returns a + b, as what stays in a piece and what has to go to the next one.
 fn add_with_carry(edit code: Routine, a: Word, b: Word) -> (Word, Word) fails Overflow {
+  claim every run: Run {
+    if succeeds and run.follows(code) {
+      run.follows(old code)
+        and run.value(result.0) + run.value(result.1) * run.weight(1) == run.value(a) + run.value(b)
+    }
+  }
+
   if code.can_add(a, b) { return (code.add(a, b), zero()) }
 
   (larger, smaller) = if code.most(a).compare(code.most(b)) >= 0 { (a, b) } else { (b, a) }
@@ -98,13 +232,34 @@ fn add_with_carry(edit code: Routine, a: Word, b: Word) -> (Word, Word) fails Ov
 
 // Returns a word's lowest bits, and the rest of it.
 fn split(edit code: Routine, word: Word, bits: Size) -> (Word, Word) fails Overflow {
+  claim every run: Run {
+    if succeeds and run.follows(code) {
+      run.follows(old code)
+        and run.value(result.0) + run.value(result.1) * power(2, bits) == run.value(word)
+        and 0 <= run.value(result.0) < power(2, bits)
+    }
+  }
+
   high = code.shift(word, bits)
   (code.mask(word, bits), high)
 }
 
 // Moves the excess of one piece to the next.
 pub fn Wide.carry(edit self, edit code: Routine, at: Size) fails Overflow {
+  claim every run: Run {
+    if succeeds and run.follows(code) {
+      run.follows(old code)
+        and @value(run) == (old self).value(run)
+        and 0 <= @value_at(run, at) < run.weight(1)
+    }
+  }
+
+  claim if succeeds {
+    every i in 0..at { @word_at(i) == (old self).word_at(i) }
+  }
+
   (low, high) = split(edit code, @piece(at), code.piece_bits)
+  proof weights_multiply(at, 1)
   @set_piece(at, low)
   @add_word(edit code, at + 1, high)
 }
@@ -112,22 +267,73 @@ pub fn Wide.carry(edit self, edit code: Routine, at: Size) fails Overflow {
 // Returns `low` and `high`, such that the number is low + high * 2^bits. Carries that have been put
 // off below the cut stay in `low`.
 pub fn Wide.cut(self, edit code: Routine, bits: Bits) -> (Wide, Wide) fails Overflow {
+  claim every run: Run {
+    if succeeds and run.follows(code) {
+      run.follows(old code)
+        and @value(run) == result.0.value(run) + result.1.value(run) * power(2, bits)
+    }
+  }
+
+  claim if succeeds { result.0.pieces.size == bits.ceil_div(code.piece_bits) }
+  claim every run: Run {
+    if succeeds and run.follows(code) and @is_carried(run, result.0.pieces.size - 1) {
+      result.0.is_carried(run, result.0.pieces.size) and 0 <= result.0.value(run) < power(2, bits)
+    }
+  }
+
   top = piece_count(code, bits) - 1
   top_bits = bits - top * code.piece_bits
   (kept, excess) = split(edit code, @piece(top), top_bits)
   var low = @pieces_below(top), high = Wide {}
-  low.pieces.push(kept)
+  low.push(kept)
   high.add_word(edit code, 0, excess)
 
   scale = Wide.constant(code, power_of_two(code.piece_bits - top_bits))
-  high.add_product(edit code, @pieces_from(top + 1), scale)
+  above = @pieces_from(top + 1)
+  high.add_product(edit code, above, scale)
+  proof carried_is_bounded(self, top)
+  proof big.power_of_two_is_monotonic(top_bits, code.piece_bits)
+  prove every run: Run {
+    if run.follows(code) {
+      power(2, bits) == power(2, top_bits) * run.weight(top)
+        and run.weight(top + 1) == power(2, bits) * scale.value(run)
+    }
+  } by {
+    big.exponents_add(2, top * code.piece_bits, top_bits)
+    big.exponents_add(2, bits, code.piece_bits - top_bits)
+  }
+
+  prove every run: Run {
+    if run.follows(code) {
+      low.value(run) == @value_below(run, top) + run.value(kept) * run.weight(top)
+        and high.value(run) == run.value(excess) + above.value(run) * scale.value(run)
+        and @value_at(run, top) == run.value(kept) + run.value(excess) * power(2, top_bits)
+        and @value(run)
+          == @value_below(run, top)
+            + @value_at(run, top) * run.weight(top)
+            + run.weight(top + 1) * above.value(run)
+    }
+  }
+
   (low, high)
 }
 
 // Carries each piece that could be above `limit`.
 pub fn Wide.narrow(edit self, edit code: Routine, limit: Nat) fails Overflow {
+  claim every run: Run {
+    if succeeds and run.follows(code) {
+      run.follows(old code) and @value(run) == (old self).value(run)
+    }
+  }
+
   var at = 0
   while at < @pieces.size {
+    invariant every run: Run {
+      if run.follows(code) {
+        run.follows(old code) and @value(run) == (old self).value(run)
+      }
+    }
+
     if code.most(@pieces[at]).compare(limit) > 0 { @carry(edit code, at) }
     at += 1
   }
@@ -135,21 +341,55 @@ pub fn Wide.narrow(edit self, edit code: Routine, limit: Nat) fails Overflow {
 
 // Adds x * y. It first carries any of their pieces whose product could overflow.
 pub fn Wide.add_product(edit self, edit code: Routine, x: Wide, y: Wide) fails Overflow {
+  claim every run: Run {
+    if succeeds and run.follows(code) {
+      run.follows(old code) and @value(run) == (old self).value(run) + x.value(run) * y.value(run)
+    }
+  }
+
   var left = copy x, right = copy y
 
   // `left` is the first to give way, but carries can't take it below a full piece.
   left_floor = smaller(left.widest(code), all_ones(code.piece_bits))
   right.narrow(edit code, largest_factor(code, left_floor))
   left.narrow(edit code, largest_factor(code, right.widest(code)))
-  for at, piece in left.pieces { @add_row(edit code, at, piece, right) }
+  for at, piece in left.pieces {
+    invariant every run: Run {
+      if run.follows(code) {
+        run.follows(old code)
+          and left.value(run) == x.value(run)
+          and right.value(run) == y.value(run)
+          and @value(run) == (old self).value(run) + left.value_below(run, at) * right.value(run)
+      }
+    }
+
+    @add_row(edit code, at, piece, right)
+  }
 }
 
 // Adds x * x, with about half the products, since each one off the diagonal appears twice.
 pub fn Wide.add_square(edit self, edit code: Routine, x: Wide) fails Overflow {
+  claim every run: Run {
+    if succeeds and run.follows(code) {
+      run.follows(old code) and @value(run) == (old self).value(run) + x.value(run) * x.value(run)
+    }
+  }
+
   widest = x.widest(code)
   if not code.fits(widest.mul(widest).shl(1)) { return @add_product(edit code, x, x) }
 
   for at, piece in x.pieces {
+    invariant every run: Run {
+      if run.follows(code) {
+        run.follows(old code)
+          and @value(run)
+            == (old self).value(run)
+              + x.value_below(run, at) * (2 * x.value(run) - x.value_below(run, at))
+      }
+    }
+
+    proof weights_multiply(at, at)
+    proof weights_multiply(at, at + 1)
     square = code.multiply(piece, piece)
     @add_word(edit code, 2 * at, square)
     double = code.add(piece, piece)
@@ -160,7 +400,25 @@ pub fn Wide.add_square(edit self, edit code: Routine, x: Wide) fails Overflow {
 // Adds factor * row, moved up by `start` pieces.
 fn Wide.add_row(edit self, edit code: Routine, start: Size, factor: Word, row: Wide)
     fails Overflow {
+  claim every run: Run {
+    if succeeds and run.follows(code) {
+      run.follows(old code)
+        and @value(run)
+          == (old self).value(run) + run.value(factor) * run.weight(start) * row.value(run)
+    }
+  }
+
   for at, piece in row.pieces {
+    invariant every run: Run {
+      if run.follows(code) {
+        run.follows(old code)
+          and @value(run)
+            == (old self).value(run)
+              + run.value(factor) * run.weight(start) * row.value_below(run, at)
+      }
+    }
+
+    proof weights_multiply(start, at)
     product = code.multiply(factor, piece)
     @add_word(edit code, start + at, product)
   }

@@ -1,0 +1,54 @@
+// Lemmas about place values. Each is stated for every run, as the claims that use them are.
+part of wide
+
+proof fn weights_multiply(i: Int, j: Int) {
+  require i >= 0, j >= 0
+  claim every run: Run { run.weight(i + j) == run.weight(i) * run.weight(j) } by {
+    big.exponents_add(2, i * run.piece_bits, j * run.piece_bits)
+  }
+}
+
+pub proof fn zeros_add_nothing(x: Wide, count: Int) {
+  require count >= x.pieces.size
+  claim every run: Run { x.value_below(run, count) == x.value(run) }
+}
+
+proof fn same_pieces(x: Wide, y: Wide, count: Int) {
+  require every at in 0..count { x.word_at(at) == y.word_at(at) }
+  claim every run: Run { x.value_below(run, count) == y.value_below(run, count) }
+}
+
+proof fn one_piece_differs(x: Wide, y: Wide, at: Int, count: Int) {
+  require 0 <= at < count, every i in 0..count { i == at or x.word_at(i) == y.word_at(i) }
+  claim every run: Run {
+    y.value_below(run, count)
+      == x.value_below(run, count) + (y.value_at(run, at) - x.value_at(run, at)) * run.weight(at)
+  }
+
+  if count - 1 == at { same_pieces(x, y, at) } else { one_piece_differs(x, y, at, count - 1) }
+}
+
+proof fn moved_down(x: Wide, y: Wide, start: Int, count: Int) {
+  require start >= 0, count >= 0, every at in 0..count { y.word_at(at) == x.word_at(start + at) }
+  claim every run: Run {
+    x.value_below(run, start + count)
+      == x.value_below(run, start) + run.weight(start) * y.value_below(run, count)
+  }
+
+  if count > 0 {
+    moved_down(x, y, start, count - 1)
+    weights_multiply(start, count - 1)
+  }
+}
+
+proof fn carried_is_bounded(x: Wide, count: Int) {
+  require count >= 0
+  claim every run: Run {
+    if x.is_carried(run, count) { 0 <= x.value_below(run, count) < run.weight(count) }
+  }
+
+  if count > 0 {
+    carried_is_bounded(x, count - 1)
+    weights_multiply(count - 1, 1)
+  }
+}
