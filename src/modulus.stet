@@ -1,3 +1,5 @@
+part proofs/modulus
+
 import big { Nat, power }
 
 // A number that's just under a power of two: `value` is 2^bits - gap. So 2^bits can be replaced by
@@ -17,9 +19,11 @@ pub fn Modulus.of(value: Nat) -> Modulus? {
   Modulus { value, bits, gap }
 }
 
+pub spec fn Modulus.residue(self, n: Int) -> Int { n.floor_mod(@value.value()) }
+
 // Returns what's left of `number`, from 0 up to the modulus, even if it's negative.
 pub fn Modulus.remainder(self, number: big.Integer) -> Nat {
-  claim result.value() == number.value().floor_mod(@value.value())
+  claim result.value() == @residue(number.value())
 
   division = number.div_rem_floor(@value.to_integer()) else panic("a modulus isn't zero")
   division.remainder.magnitude
