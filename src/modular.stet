@@ -1,5 +1,8 @@
 // The operations whose results are only right modulo the modulus.
+part proofs/modular
+
 import big { Nat }
+import ./machine { Run }
 import ./modulus { Modulus }
 import ./reduction { fold }
 import ./routine { Overflow, Routine, Word, all_ones }
@@ -8,22 +11,58 @@ import ./wide { Wide }
 // Words have no sign, so this subtracts from a multiple of the modulus whose every piece is large
 // enough: the number's own bounds, with some padding.
 pub fn negate(edit code: Routine, modulus: Modulus, number: Wide) -> Wide fails Overflow {
+  claim every run: Run {
+    if succeeds and run.follows(code) {
+      run.follows(old code)
+        and modulus.residue(result.value(run)) == modulus.residue(-number.value(run))
+    }
+  }
+
   var x = copy number
   room = all_ones(code.word_bits).checked_sub(all_ones(code.piece_bits))
     else fail Overflow { bits: code.piece_bits }
   x.narrow(edit code, room)
 
-  padding = Wide.constant(code, modulus.remainder(x.most(code).to_integer().neg()))
-  var pieces = List<Word>()
-  for at in 0..max(x.pieces.size, padding.pieces.size) {
-    pieces.push(code.complement(x.piece(at), code.most(padding.piece(at))))
+  most = x.most(code).to_integer()
+  padding = Wide.constant(code, modulus.remainder(most.neg()))
+  count = max(x.pieces.size, padding.pieces.size)
+  spec start = code
+  var negated = Wide {}
+  for at in 0..count {
+    invariant negated.pieces.size == at and start.steps.is_prefix_of(code.steps)
+    invariant every run: Run {
+      if run.follows(code) {
+        run.follows(start)
+          and negated.value(run)
+            == x.bound_below(start, at) + padding.value_below(run, at) - x.value_below(run, at)
+      }
+    }
+
+    negated.push(code.complement(x.piece(at), code.most(padding.piece(at))))
   }
 
-  Wide { pieces }
+  proof wide.zeros_add_nothing(x, count)
+  proof wide.zeros_add_nothing(padding, count)
+  proof wide.zeros_add_no_bound(x, start, count)
+  prove every run: Run {
+    modulus.residue(most.value() + modulus.residue(-most.value()) - x.value(run))
+      == modulus.residue(-x.value(run))
+  } by {
+    modulus.drops_multiples(-x.value(run), -(-most.value()).floor_div(modulus.value.value()))
+  }
+
+  negated
 }
 
 // The product is left long, since a sum of products only has to be folded once.
 pub fn multiply(edit code: Routine, modulus: Modulus, a: Wide, b: Wide) -> Wide fails Overflow {
+  claim every run: Run {
+    if succeeds and run.follows(code) {
+      run.follows(old code)
+        and modulus.residue(result.value(run)) == modulus.residue(a.value(run) * b.value(run))
+    }
+  }
+
   if a == b { return square(edit code, modulus, a) }
 
   var x = copy a, y = copy b, product = Wide {}
@@ -35,24 +74,53 @@ pub fn multiply(edit code: Routine, modulus: Modulus, a: Wide, b: Wide) -> Wide 
   tighten(edit code, modulus, edit x, y)
   tighten(edit code, modulus, edit y, x)
   product.add_product(edit code, x, y)
+  proof multiplies_residues(modulus, a, b)
+  proof multiplies_residues(modulus, x, y)
   product
 }
 
 fn square(edit code: Routine, modulus: Modulus, a: Wide) -> Wide fails Overflow {
+  claim every run: Run {
+    if succeeds and run.follows(code) {
+      run.follows(old code)
+        and modulus.residue(result.value(run)) == modulus.residue(a.value(run) * a.value(run))
+    }
+  }
+
   var x = copy a, product = Wide {}
   fold(edit code, modulus, edit x)
   tighten(edit code, modulus, edit x, none)
   product.add_square(edit code, x)
+  proof multiplies_residues(modulus, a, a)
+  proof multiplies_residues(modulus, x, x)
   product
 }
 
 pub fn power(edit code: Routine, modulus: Modulus, base: Wide, exponent: Nat) -> Wide
     fails Overflow {
+  claim every run: Run {
+    if succeeds and run.follows(code) {
+      run.follows(old code)
+        and modulus.residue(result.value(run))
+          == modulus.residue(big.power(base.value(run), exponent.value()))
+    }
+  }
+
   if exponent.is_zero() { return Wide.constant(code, Nat.from_u64(1)) }
 
   var total = copy base
   for bit in reverse 0..exponent.bit_length() - 1 {
+    invariant every run: Run {
+      if run.follows(code) {
+        run.follows(old code)
+          and modulus.residue(total.value(run))
+            == modulus.residue(big.power(base.value(run), exponent.value() / big.power(2, bit)))
+      }
+    }
+
+    proof takes_next_bit(modulus, base, total, exponent.value(), bit)
     total = square(edit code, modulus, total)
+    proof multiplies_residues(modulus, total, base)
     if exponent.has_bit(bit) { total = multiply(edit code, modulus, total, base) }
   }
 
@@ -63,9 +131,29 @@ pub fn power(edit code: Routine, modulus: Modulus, base: Wide, exponent: Nat) ->
 // needs no carry, or until more would be no help. That's cheaper than leaving it to the product,
 // since a factor has n pieces and the product has n^2 terms.
 fn tighten(edit code: Routine, modulus: Modulus, edit x: Wide, other: Wide?) fails Overflow {
+  claim every run: Run {
+    if succeeds and run.follows(code) {
+      run.follows(old code) and modulus.residue(x.value(run)) == modulus.residue((old x).value(run))
+    }
+  }
+
   loop {
+    invariant every run: Run {
+      if run.follows(code) {
+        run.follows(old code)
+          and modulus.residue(x.value(run)) == modulus.residue((old x).value(run))
+      }
+    }
+
     before = x.widest(code)
     for at in 0..x.pieces.size {
+      invariant every run: Run {
+        if run.follows(code) {
+          run.follows(old code)
+            and modulus.residue(x.value(run)) == modulus.residue((old x).value(run))
+        }
+      }
+
       if not is_worth_carrying(code, x.piece(at)) { continue }
       if product_fits(code, x, other else x) { return }
       x.carry(edit code, at)

@@ -76,8 +76,16 @@ pub spec fn Word.is_readable(self, position: Int, word_bits: Int) -> Bool {
   }
 }
 
+pub spec fn Routine.bound_of(self, word: Word) -> Int {
+  match word {
+    :constant(value) => value.value()
+    :step(at) => if at < @steps.size { @steps[at].most.value() } else { 0 }
+  }
+}
+
 // Returns the largest value that `word` could hold.
 pub fn Routine.most(self, word: Word) -> Nat {
+  claim result.value() == @bound_of(word)
   claim every run: Run {
     if run.follows(self) { 0 <= run.value(word) <= result.value() }
   }
@@ -121,10 +129,11 @@ pub fn Routine.add(edit self, a: Word, b: Word) -> Word fails Overflow {
 // Subtracts `word` from its own bound plus `padding`. That's the only subtraction, since it can't
 // go below zero.
 pub fn Routine.complement(edit self, word: Word, padding: Nat) -> Word fails Overflow {
+  claim (old @steps).is_prefix_of(@steps)
   claim every run: Run {
     if succeeds and run.follows(self) {
       run.follows(old self)
-        and run.value(result) == (old self).most(word).value() + padding.value() - run.value(word)
+        and run.value(result) == (old self).bound_of(word) + padding.value() - run.value(word)
     }
   }
 

@@ -21,6 +21,13 @@ pub spec fn Wide.value_below(self, run: Run, count: Int) -> Int {
 
 pub spec fn Wide.value_at(self, run: Run, at: Int) -> Int { run.value(@word_at(at)) }
 
+// The largest value that its lowest `count` pieces could have.
+pub spec fn Wide.bound_below(self, code: Routine, count: Int) -> Int {
+  if count <= 0 { return 0 }
+  @bound_below(code, count - 1)
+    + code.bound_of(@word_at(count - 1)) * power(2, (count - 1) * code.piece_bits)
+}
+
 // Whether each of the lowest `count` pieces is within the piece size.
 pub spec fn Wide.is_carried(self, run: Run, count: Int) -> Bool {
   every at in 0..count { 0 <= @value_at(run, at) < run.weight(1) }
@@ -31,12 +38,14 @@ pub spec fn Wide.word_at(self, at: Int) -> Word {
 }
 
 pub fn Wide.constant(code: Routine, value: Nat) -> Wide {
+  claim every at in 0..result.pieces.size { result.word_at(at) is :constant(_) }
   claim every run: Run {
     if run.piece_bits == code.piece_bits { result.value(run) == value.value() }
   }
 
   var x = Wide {}, rest = value
   while not rest.is_zero() {
+    invariant every at in 0..x.pieces.size { x.word_at(at) is :constant(_) }
     invariant every run: Run {
       if run.piece_bits == code.piece_bits {
         x.value(run) + rest.value() * run.weight(x.pieces.size) == value.value()
@@ -134,12 +143,18 @@ fn Wide.set_piece(edit self, at: Size, word: Word) {
 
 // Returns the largest value that the number could have.
 pub fn Wide.most(self, code: Routine) -> Nat {
+  claim result.value() == @bound_below(code, @pieces.size)
+  claim every piece in @pieces {
+    if piece is :step(at) { at < code.steps.size }
+  }
+
   claim every run: Run {
     if run.follows(code) { 0 <= @value(run) <= result.value() }
   }
 
   var total = Nat.zero()
   for at, piece in @pieces {
+    invariant total.value() == @bound_below(code, at)
     invariant every run: Run {
       if run.follows(code) { 0 <= @value_below(run, at) <= total.value() }
     }

@@ -52,3 +52,8 @@ proof fn carried_is_bounded(x: Wide, count: Int) {
     weights_multiply(count - 1, 1)
   }
 }
+
+pub proof fn zeros_add_no_bound(x: Wide, code: Routine, count: Int) {
+  require count >= x.pieces.size
+  claim x.bound_below(code, count) == x.bound_below(code, x.pieces.size)
+}
