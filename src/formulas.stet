@@ -1,5 +1,6 @@
 // What a maintainer's file says, and its value by slow arithmetic.
 import big { Integer, Nat }
+import ./machine { Run }
 import ./modulus { Modulus }
 
 // A word's bounds and a power of constants are worked out in full, so without a limit on their
@@ -26,6 +27,23 @@ pub data Formulas {
   nodes: List<Node>,
   outputs: List<Output>,
   titles: Map<Size, Text> = Map(),  // What each statement does, by its first node
+}
+
+// The exact value of the node at `at` on a run's inputs, with no modulus. A node that refers to
+// itself or to a later one counts as 0 here, and is never lowered.
+pub spec fn Formulas.exact(self, run: Run, at: Int) -> Int {
+  decreases max(at, 0)
+
+  if not (0 <= at < @nodes.size) { return 0 }
+  match @nodes[at] {
+    :input(input) => run.input(input)
+    :constant(number) => number.value()
+    :sum(a, b) if max(a, b) < at => @exact(run, a) + @exact(run, b)
+    :difference(a, b) if max(a, b) < at => @exact(run, a) - @exact(run, b)
+    :product(a, b) if max(a, b) < at => @exact(run, a) * @exact(run, b)
+    :power(base, exponent) if base < at => big.power(@exact(run, base), exponent.value())
+    else => 0
+  }
 }
 
 // Returns each output's value, worked out with big integers and division.

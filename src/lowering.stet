@@ -1,5 +1,9 @@
 // Turns formulas into a routine.
-import ./formulas { Formulas, Node, max_bits }
+part proofs/lowering
+
+import big
+import ./formulas { Formulas, max_bits }
+import ./machine { Run }
 import ./modular
 import ./modulus { Modulus }
 import ./reduction
@@ -12,25 +16,72 @@ pub type PieceBits = Int where 1 <= it <= max_bits
 // A routine, the pieces of each output, and a heading for the first step of each section.
 pub data Lowered { code: Routine, outputs: List<Wide>, headings: Map<Size, Text> }
 
+// Whether the routine takes every input in the declared ranges, and gives each formula's exact
+// remainder, with no carry left in any piece.
+pub spec fn Lowered.computes(self, source: Formulas) -> Bool {
+  @code.input_limits == source.inputs.map(input => input.most)
+    and @outputs.size == source.outputs.size
+    and every run: Run {
+      if run.follows(@code) {
+        every at, output in source.outputs { is_answer(run, source, output.node, @outputs[at]) }
+      }
+    }
+}
+
+pub spec fn is_answer(run: Run, source: Formulas, node: Int, x: Wide) -> Bool {
+  x.value(run) == source.exact(run, node).floor_mod(source.modulus.value.value())
+    and x.is_carried(run, x.pieces.size)
+}
+
+// Whether each of `values` has the same remainder as the node at its position.
+spec fn stand_for_nodes(run: Run, source: Formulas, values: [Wide]) -> Bool {
+  every at, x in values {
+    source.modulus.residue(x.value(run)) == source.modulus.residue(source.exact(run, at))
+  }
+}
+
 // Fails if the piece size can't work for these formulas.
 pub fn lower(source: Formulas, word_bits: WordBits, piece_bits: PieceBits) -> Lowered
     fails Overflow {
+  claim if succeeds { result.computes(source) }
+  claim if succeeds {
+    result.code.word_bits == word_bits and result.code.piece_bits == piece_bits
+  }
+
+  claim if succeeds {
+    every x in result.outputs { x.pieces.size == source.modulus.bits.ceil_div(piece_bits) }
+  }
+
   // A word has to have room for a full piece and a carry.
   if piece_bits >= word_bits { fail Overflow { bits: piece_bits + 1 } }
 
   var code = Routine(word_bits, piece_bits, source.inputs.map(input => input.most))
   var values = List<Wide>(), outputs = List<Wide>(), headings = Map<Size, Text>()
   uses = source.use_counts()
-  for at, node in source.nodes {
+  for at in 0..source.nodes.size {
+    invariant values.size == at
+    invariant every run: Run {
+      if run.follows(code) { stand_for_nodes(run, source, values) }
+    }
+
     if source.titles.get(at) is some(title) { headings[code.steps.size] = title }
-    var value = lower_node(edit code, source.modulus, node, values)
+    var value = lower_next(edit code, source, values)
 
     // Otherwise each sum that it's in would be long too, and need a fold of its own.
     if uses[at] > 1 { reduction.fold(edit code, source.modulus, edit value) }
     values.push(value)
   }
 
-  for output in source.outputs {
+  for at, output in source.outputs {
+    invariant outputs.size == at
+    invariant every x in outputs { x.pieces.size == source.modulus.bits.ceil_div(piece_bits) }
+    invariant every run: Run {
+      if run.follows(code) {
+        stand_for_nodes(run, source, values)
+          and every i in 0..at { is_answer(run, source, source.outputs[i].node, outputs[i]) }
+      }
+    }
+
     headings[code.steps.size] = "Reduce {output.name} fully"
     outputs.push(reduction.reduce_fully(edit code, source.modulus, values[output.node]))
   }
@@ -41,9 +92,15 @@ pub fn lower(source: Formulas, word_bits: WordBits, piece_bits: PieceBits) -> Lo
 // Uses the piece size that takes the fewest steps. Pieces below a quarter of a word aren't tried,
 // since they only add products, and nor are those that are wider than the modulus.
 pub fn lower_shortest(source: Formulas, word_bits: WordBits) -> Lowered {
+  claim result.computes(source) and result.code.word_bits == word_bits
+
   var best: Lowered? = none, fewest = Int.max_value()
   largest = min(word_bits - 1, source.modulus.bits)
   for piece_bits in reverse min(word_bits.ceil_div(4), largest)..=largest {
+    invariant if best is some(found) {
+      found.computes(source) and found.code.word_bits == word_bits
+    }
+
     lowered = lower(source, word_bits, piece_bits) catch Overflow(_) { continue }
     steps = lowered.length()
     if steps < fewest { (best, fewest) = (lowered, steps) }
@@ -52,23 +109,47 @@ pub fn lower_shortest(source: Formulas, word_bits: WordBits) -> Lowered {
   best else panic("a piece of up to half a word always works")
 }
 
-fn lower_node(edit code: Routine, modulus: Modulus, node: Node, values: [Wide]) -> Wide
-    fails Overflow {
-  match node {
+// Lowers the node that follows those in `values`.
+fn lower_next(edit code: Routine, source: Formulas, values: [Wide]) -> Wide fails Overflow {
+  claim every run: Run {
+    if succeeds and run.follows(code) { run.follows(old code) }
+  }
+
+  claim every run: Run {
+    if succeeds and run.follows(code) and stand_for_nodes(run, source, values) {
+      source.modulus.residue(result.value(run))
+        == source.modulus.residue(source.exact(run, values.size))
+    }
+  }
+
+  modulus = source.modulus
+  match source.nodes[values.size] {
     :input(input) => Wide.load(edit code, input)
     :constant(number) => Wide.constant(code, modulus.remainder(number))
     :sum(a, b) => {
       var sum = copy values[a]
       sum.add(edit code, values[b])
+      proof combines_residues(source, values[a], values[b], a, b)
       sum
     }
     :difference(a, b) => {
-      var sum = modular.negate(edit code, modulus, values[b])
+      negated = modular.negate(edit code, modulus, values[b])
+      var sum = copy negated
       sum.add(edit code, values[a])
+      proof combines_residues(source, values[a], values[b], a, b)
+      proof adds_negation(modulus, negated, values[a], values[b])
       sum
     }
-    :product(a, b) => modular.multiply(edit code, modulus, values[a], values[b])
-    :power(base, exponent) => modular.power(edit code, modulus, values[base], exponent)
+    :product(a, b) => {
+      product = modular.multiply(edit code, modulus, values[a], values[b])
+      proof combines_residues(source, values[a], values[b], a, b)
+      product
+    }
+    :power(base, exponent) => {
+      power = modular.power(edit code, modulus, values[base], exponent)
+      proof raises_residue(source, values[base], base, exponent.value())
+      power
+    }
   }
 }
 
