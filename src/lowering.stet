@@ -7,7 +7,7 @@ import ./machine { Run }
 import ./modular
 import ./modulus { Modulus }
 import ./reduction
-import ./routine { Overflow, Routine, Word }
+import ./routine { Operation, Overflow, Routine, Word }
 import ./wide { Wide }
 
 pub type WordBits = Int where 2 <= it <= max_bits
@@ -31,6 +31,23 @@ pub spec fn Lowered.computes(self, source: Formulas) -> Bool {
 pub spec fn is_answer(run: Run, source: Formulas, node: Int, x: Wide) -> Bool {
   x.value(run) == source.exact(run, node).floor_mod(source.modulus.value.value())
     and x.is_carried(run, x.pieces.size)
+}
+
+// What a volunteer relies on, said of an actual run: on any inputs in the declared ranges, every
+// step fits in a word, and every output is below the modulus.
+pub proof fn never_overflows(source: Formulas, lowered: Lowered, inputs: List<big.Nat>) {
+  require lowered.computes(source), inputs.size == source.inputs.size
+  require every at, input in source.inputs { inputs[at].value() <= input.most.value() }
+
+  claim if machine.execute(lowered.code, inputs) returns run {
+    run.follows(lowered.code)
+      and (every at in 0..lowered.code.steps.size {
+        0 <= run.result(at) < big.power(2, lowered.code.word_bits)
+      })
+      and (every at in 0..lowered.outputs.size {
+        0 <= lowered.outputs[at].value(run) < source.modulus.value.value()
+      })
+  }
 }
 
 // Whether each of `values` has the same remainder as the node at its position.
@@ -156,18 +173,60 @@ fn lower_next(edit code: Routine, source: Formulas, values: [Wide]) -> Wide fail
 // Returns, for each step, whether an output depends on it. Some don't, such as the masks in a chain
 // of carries that only finds a quotient.
 pub fn Lowered.needed_steps(self) -> List<Bool> {
+  // Nothing that an output or a needed step reads is left out.
+  claim result.size == @code.steps.size
+  claim every output in @outputs {
+    every piece in output.pieces { is_marked(result, piece) }
+  }
+
+  claim every at, step in @code.steps {
+    if result[at] { has_operands_marked(result, step.operation) }
+  }
+
   var needed = List.filled(@code.steps.size, false)
-  for output in @outputs { mark(edit needed, output.pieces) }
+  for at, output in @outputs {
+    invariant every done in @outputs[..at] {
+      every piece in done.pieces { is_marked(needed, piece) }
+    }
+
+    mark(edit needed, output.pieces)
+  }
+
   for at, step in reverse @code.steps {
+    invariant every output in @outputs {
+      every piece in output.pieces { is_marked(needed, piece) }
+    }
+
+    invariant every i in at..needed.size {
+      if needed[i] { has_operands_marked(needed, @code.steps[i].operation) }
+    }
+
     if needed[at] { mark(edit needed, step.operation.operands()) }
   }
 
   needed
 }
 
+pub spec fn is_marked(needed: [Bool], word: Word) -> Bool {
+  if word is :step(at) { at < needed.size and needed[at] } else { true }
+}
+
+pub spec fn has_operands_marked(needed: [Bool], operation: Operation) -> Bool {
+  match operation {
+    :load(_, _) => true
+    :add(a, b) | :subtract(a, b) | :multiply(a, b) => is_marked(needed, a) and is_marked(needed, b)
+    :shift(a, _) | :mask(a, _) => is_marked(needed, a)
+  }
+}
+
 fn Lowered.length(self) -> Int { @needed_steps().count(is_needed => is_needed) }
 
 fn mark(edit needed: [Bool], words: [Word]) {
+  claim every word in words { is_marked(needed, word) }
+  claim every at in 0..needed.size {
+    needed[at] == ((old needed)[at] or words.any(word => word is :step(i) and i == at))
+  }
+
   for word in words {
     if word is :step(at) { needed[at] = true }
   }

@@ -38,6 +38,13 @@ table Problem | exit_code: u8 {
 data Failure { problem: Problem, message: Text }
 
 fn run(options: Options) fails Failure {
+  // The routine that's printed is the proved one, and it has passed its trials.
+  claim before listing.render(source, lowered) {
+    lowered.computes(source) and lowered.code.word_bits == options.word_bits
+  }
+
+  claim before io.with_stdout(_) { trials.run_trials returned _ }
+
   source = read_formulas(options.file)
   lowered = generate(source, options.word_bits, options.piece_bits)
   trials.run_trials(source, lowered, options.trials, options.seed) catch disagreement {
