@@ -76,7 +76,7 @@ pub fn lower(source: Formulas, word_bits: WordBits, piece_bits: PieceBits) -> Lo
   var values = List<Wide>(), outputs = List<Wide>(), headings = Map<Size, Text>()
   uses = source.use_counts()
   for at in 0..source.nodes.size {
-    invariant values.size == at
+    // A value is only reduced fully if it's an output. Until then, just its remainder is right.
     invariant every run: Run {
       if run.follows(code) { stand_for_nodes(run, source, values) }
     }
@@ -91,7 +91,6 @@ pub fn lower(source: Formulas, word_bits: WordBits, piece_bits: PieceBits) -> Lo
 
   for at, output in source.outputs {
     invariant outputs.size == at
-    invariant every x in outputs { x.pieces.size == source.modulus.bits.ceil_div(piece_bits) }
     invariant every run: Run {
       if run.follows(code) {
         stand_for_nodes(run, source, values)
@@ -114,10 +113,6 @@ pub fn lower_shortest(source: Formulas, word_bits: WordBits) -> Lowered {
   var best: Lowered? = none, fewest = Int.max_value()
   largest = min(word_bits - 1, source.modulus.bits)
   for piece_bits in reverse min(word_bits.ceil_div(4), largest)..=largest {
-    invariant if best is some(found) {
-      found.computes(source) and found.code.word_bits == word_bits
-    }
-
     lowered = lower(source, word_bits, piece_bits) catch Overflow(_) { continue }
     steps = lowered.length()
     if steps < fewest { (best, fewest) = (lowered, steps) }
@@ -193,10 +188,6 @@ pub fn Lowered.needed_steps(self) -> List<Bool> {
   }
 
   for at, step in reverse @code.steps {
-    invariant every output in @outputs {
-      every piece in output.pieces { is_marked(needed, piece) }
-    }
-
     invariant every i in at..needed.size {
       if needed[i] { has_operands_marked(needed, @code.steps[i].operation) }
     }

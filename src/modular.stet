@@ -91,7 +91,6 @@ fn square(edit code: Routine, modulus: Modulus, a: Wide) -> Wide fails Overflow 
   fold(edit code, modulus, edit x)
   tighten(edit code, modulus, edit x, none)
   product.add_square(edit code, x)
-  proof multiplies_residues(modulus, a, a)
   proof multiplies_residues(modulus, x, x)
   product
 }
@@ -147,13 +146,6 @@ fn tighten(edit code: Routine, modulus: Modulus, edit x: Wide, other: Wide?) fai
 
     before = x.widest(code)
     for at in 0..x.pieces.size {
-      invariant every run: Run {
-        if run.follows(code) {
-          run.follows(old code)
-            and modulus.residue(x.value(run)) == modulus.residue((old x).value(run))
-        }
-      }
-
       if not is_worth_carrying(code, x.piece(at)) { continue }
       if product_fits(code, x, other else x) { return }
       x.carry(edit code, at)

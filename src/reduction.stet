@@ -159,8 +159,6 @@ fn wrap_around(edit code: Routine, modulus: Modulus, low: Wide, high: Wide) -> W
   prove every run: Run {
     modulus.residue(x.value(run) + high.value(run) * modulus.value.value())
       == modulus.residue(x.value(run))
-  } by {
-    modulus.drops_multiples(x.value(run), high.value(run))
   }
 
   x

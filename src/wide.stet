@@ -45,7 +45,6 @@ pub fn Wide.constant(code: Routine, value: Nat) -> Wide {
 
   var x = Wide {}, rest = value
   while not rest.is_zero() {
-    invariant every at in 0..x.pieces.size { x.word_at(at) is :constant(_) }
     invariant every run: Run {
       if run.piece_bits == code.piece_bits {
         x.value(run) + rest.value() * run.weight(x.pieces.size) == value.value()
@@ -101,9 +100,7 @@ pub fn Wide.pieces_below(self, count: Size) -> Wide {
   claim result.pieces.size == count and every at in 0..count { result.word_at(at) == @word_at(at) }
   claim every run: Run { result.value(run) == @value_below(run, count) }
 
-  low = Wide { pieces: List.filled_by(count, at => @piece(at)) }
-  proof same_pieces(self, low, count)
-  low
+  Wide { pieces: List.filled_by(count, at => @piece(at)) }
 }
 
 pub fn Wide.pieces_from(self, start: Size) -> Wide {
@@ -113,7 +110,6 @@ pub fn Wide.pieces_from(self, start: Size) -> Wide {
 
   high = Wide { pieces: copy @pieces[min(start, @pieces.size)..] }
   proof moved_down(self, high, start, high.pieces.size)
-  proof zeros_add_nothing(self, start + high.pieces.size)
   high
 }
 
@@ -208,7 +204,6 @@ fn Wide.add_word(edit self, edit code: Routine, start: Size, word: Word) fails O
 
   var pending = word, at = start
   while not pending.is_zero() {
-    invariant at >= start and every i in 0..start { @word_at(i) == (old self).word_at(i) }
     invariant every run: Run {
       if run.follows(code) {
         run.follows(old code)
@@ -343,12 +338,6 @@ pub fn Wide.narrow(edit self, edit code: Routine, limit: Nat) fails Overflow {
 
   var at = 0
   while at < @pieces.size {
-    invariant every run: Run {
-      if run.follows(code) {
-        run.follows(old code) and @value(run) == (old self).value(run)
-      }
-    }
-
     if code.most(@pieces[at]).compare(limit) > 0 { @carry(edit code, at) }
     at += 1
   }

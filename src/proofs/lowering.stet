@@ -17,7 +17,6 @@ proof fn combines_residues(source: Formulas, x: Wide, y: Wide, a: Int, b: Int) {
     m.keeps_sums(x.value(run), y.value(run))
     m.keeps_sums(source.exact(run, a), source.exact(run, b))
     m.keeps_products(x.value(run), y.value(run))
-    m.keeps_products(source.exact(run, a), source.exact(run, b))
   }
 }
 

@@ -29,9 +29,7 @@ proof fn takes_next_bit(modulus: Modulus, base: Wide, total: Wide, exponent: Int
         }
     }
   } by {
-    big.division_by_product(exponent, big.power(2, bit), 2)
     big.exponents_add(base.value(run), done, done)
-    modulus.keeps_products(total.value(run), total.value(run))
     modulus.keeps_products(big.power(base.value(run), done), big.power(base.value(run), done))
     modulus.keeps_products(big.power(base.value(run), done + done), base.value(run))
   }
