@@ -16,3 +16,24 @@
 5. A carry is put off while the bounds show that it's safe, and no longer.
 6. A piece size that can't work is refused, and one of up to half a word always works.
 7. A routine that disagrees with slow arithmetic is never printed.
+
+## Other rules
+- Subtraction and constant powers are allowed beside sums and products, since the Lucas-Lehmer and
+  Fermat tests need them. The modulus needn't be prime.
+- Every piece has the same size, apart from a shorter top one. A piece as large as the word is always
+  refused, since it leaves no room for a carry.
+- When a column of a product could overflow, the factors carry first, lowest piece first, and stop as
+  soon as every column fits. Pieces that are only slightly over are left, and any column that still
+  doesn't fit carries as it's summed.
+- The full reduction of an output makes the carries that are left, whether or not a word is full.
+- Without `--piece`, sizes from a quarter of a word up are tried, but none that's wider than the
+  modulus. A tie goes to the larger piece.
+- An input has only as many pieces as its range needs. An output always has as many as the modulus.
+- The modulus comes before any input, and a name is defined once, before it's used. A name begins with
+  a letter. `modulus` and any `let` that needs no input can be used in limits and exponents.
+- Line breaks mean nothing, apart from ending a comment.
+- A limit after a list of inputs is for all of them.
+- A word, a piece or a power of constants of more than about 2^24 bits is refused, and so is an
+  expression that's nested more than 1,000 deep. These only keep a slip from using up the memory or
+  the stack.
+- The same file and options always give the same output.
