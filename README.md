@@ -46,8 +46,8 @@ For every routine that's generated, and every input within the declared ranges:
   its pieces is within the piece size.
 - No step that an output depends on is marked to be left out of the listing.
 
-So a piece size either gives a right routine or gives none. Nothing goes to standard output until the
-trials have passed. The proofs start from the parsed formulas, and end before the routine becomes text.
+So a piece size either gives a right routine or gives none. It's only printed after its trials report
+no fault. The proofs start from the parsed formulas, and end before the routine becomes text.
 
 ## What's only tested
 

@@ -44,6 +44,7 @@ fn run(options: Options) fails Failure {
   }
 
   claim before io.with_stdout(_) { trials.run_trials returned _ }
+  claim never uses Stdout except [io.with_stdout]
 
   source = read_formulas(options.file)
   lowered = generate(source, options.word_bits, options.piece_bits)
