@@ -34,6 +34,6 @@
 - Line breaks mean nothing, apart from ending a comment.
 - A limit after a list of inputs is for all of them.
 - A word, a piece or a power of constants of more than about 2^24 bits is refused, and so is an
-  expression that's nested more than 1,000 deep. These only keep a slip from using up the memory or
-  the stack.
+  expression that's nested more than 1,000 deep, in parentheses, leading minus signs and exponents.
+  These only keep a slip from using up the memory or the stack.
 - The same file and options always give the same output.

@@ -148,7 +148,7 @@ fn Parser.product(edit self) -> Term {
 
 // As in mathematics, -x^2 is -(x^2), and 2^3^2 is 2^(3^2).
 fn Parser.factor(edit self) -> Term {
-  max_depth 1000
+  max_depth 1001  // The outermost factor, and 1,000 levels inside it
 
   if @scanner.eat_token("-") {
     negated = @factor()

@@ -74,6 +74,19 @@ test "a mistake in a formula is reported where it is" {
   expect problem_with(start + "(".repeat(5000)).ends_with("this expression is nested too deeply")
 }
 
+test "an expression can be nested 1,000 deep, and no more" {
+  (before, after) = each(("(", ")"), ("-", ""), ("1^", ""))
+  start = "modulus 7 output r = "
+  expect problem_with(start + before.repeat(1000) + "1" + after.repeat(1000)) == "none"
+  expect problem_with(start + before.repeat(1001) + "1" + after.repeat(1001))
+    .ends_with("this expression is nested too deeply")
+}
+
+test "a power of constants can be 2^2^24, and no more" {
+  expect problem_with("modulus 7 output r = 2^2^24") == "none"
+  expect problem_with("modulus 7 output r = 2^(2^24 + 1)") == "1:24: this power is too large"
+}
+
 test "damaged text is read or refused" (position: u8, new_byte: u8?) {
   var text = copy "modulus 2^8-5 input x,y<=0xff let t=(x+1)*-y output r=t^3 # end".bytes
   at = Int(position) % text.size

@@ -16,3 +16,6 @@ expect_agrees 'modulus 2^255 - 19 input x, y output r = x * y' --word 2
 
 long_sum=$(yes 'x +' | head -n 20000)
 expect_agrees "modulus 2^255 - 19 input x output r = $long_sum x" --word 32 --piece 26
+
+deepest="$(yes '(' | head -n 1000) x $(yes ')' | head -n 1000)"
+expect_agrees "modulus 2^255 - 19 input x output r = $deepest" --word 32
