@@ -44,6 +44,59 @@ test "prints the routine with its bounds" with scenarios {
   })
 }
 
+test "each output is printed with its own pieces" with scenarios {
+  with_tool(() => {
+    text = "modulus 251 input x, y < 128 output a = x output b = y output c = 18"
+    expect run_command("- -w 16 -p 4 --trials 1", input: text).stdout == """
+      # Modulus: 2^8 - 5
+      # Words: 16 bits, unsigned
+      # Pieces: 4 bits, lowest first
+      # Input x: 0 to 127
+      # Input y: 0 to 127
+
+      # Load x
+      _0 = x[0]                             # <= 15 (4 bits)
+      _1 = x[1]                             # <= 7 (3 bits)
+
+      # Load y
+      _2 = y[0]                             # <= 15 (4 bits)
+      _3 = y[1]                             # <= 7 (3 bits)
+
+      # Output a
+      a[0] = _0                             # <= 15 (4 bits)
+      a[1] = _1                             # <= 7 (3 bits)
+
+      # Output b
+      b[0] = _2                             # <= 15 (4 bits)
+      b[1] = _3                             # <= 7 (3 bits)
+
+      # Output c
+      c[0] = 2                              # <= 2 (2 bits)
+      c[1] = 1                              # <= 1 (1 bit)
+
+      # 0 products, 0 sums, 0 differences, 0 shifts, 0 masks
+      # The fullest word uses 4 of its 16 bits.
+      # Agreed with slow arithmetic in 1 trial.
+
+      """
+  })
+}
+
+test "a heading is printed only above the steps that it's for" with scenarios {
+  with_tool(() => {
+    text = "modulus 251 input z, x < 9 let unused = z * x output a = 9 - x output b = x * x"
+    sections = run_command("- -w 16 -p 8", input: text).stdout.split_text("\n\n").list()
+    expect sections[1..sections.size - 1].map(section => section.cut('=').0) == [
+      "# Load x\n_0 ",
+      "# Work out a\n_1 ",
+      "# Work out b\n_3 ",
+      "# Reduce a fully\n_4 ",
+      "# Output a\na[0] ",
+      "# Output b\nb[0] ",
+    ]
+  })
+}
+
 test "a piece size that can't work is refused, and nothing is printed" with scenarios {
   with_tool(() => {
     expect run_command("square -w 8 -p 5") == CommandResult {

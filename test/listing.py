@@ -1,67 +1,191 @@
 #!/usr/bin/env python3
 """Runs the printed text of routines, and compares it with Python's own arithmetic.
 
-This shares nothing with the program, so it also covers the parser and the printer.
+This shares nothing with the program, so it also covers the parser and the printer. It works out
+each line's bound again from the text alone, so those are checked for every input.
 """
+import collections
 import os
 import random
 import re
 import subprocess
 
-LINE = re.compile(r"(\S+) = (.*?) +# <= (\w+) \((\d+) bits?\)")
+LINE = re.compile(r"(\S+) = (\S+)(?: (\S+) (\S+))? +# <= (\w+) \((\d+) bits?\)")
+PIECE = re.compile(r"(\w+)\[(\d+)\]")
+KINDS = {"*": "product", "+": "sum", "-": "difference", ">>": "shift", "&": "mask"}
 rng = random.Random(1)
 
 
-def generate(text, word, piece):
-    """Returns the piece size, and each line's target, code and bound."""
-    command = [os.environ["PROGRAM"], "-", "--word", str(word)]
-    if piece:
-        command += ["--piece", str(piece)]
-    listing = subprocess.run(command, input=text, text=True, stdout=subprocess.PIPE, check=True)
-    lines = []
-    for line in listing.stdout.splitlines():
-        if line and not line.startswith("#"):
-            target, code, bound, bits = LINE.fullmatch(line).groups()
-            assert int(bound, 0).bit_length() == int(bits) <= word, line
-            for constant in re.findall(r"(?:^| )(\d\w*)", code):
-                assert int(constant, 0) < 2**word, line
-            lines.append((target, compile(code, "routine", "eval"), int(bound, 0)))
-    return int(re.search(r"# Pieces: (\d+)", listing.stdout)[1]), lines
+def evaluate(expression, values):
+    return eval(expression.replace("^", "**"), {}, values)
 
 
-def run(routine, **inputs):
-    """Returns the output that's named r."""
-    piece, lines = routine
-    words = {
-        name: [(value >> at) % 2**piece for at in range(0, 5000, piece)]
-        for name, value in inputs.items()
-    }
-    result = 0
-    for target, code, bound in lines:
-        words[target] = value = eval(code, {}, words)
-        assert 0 <= value <= bound, (target, inputs)
-        if target.startswith("r["):
-            assert value < 2**piece, (target, inputs)
-            result += value << (piece * int(target[2:-1]))
-    return result
+def counted(count, noun):
+    return f"{count:,} {noun}" + "s" * (count != 1)
+
+
+class Routine:
+    """What's printed for a file. Each formula is a keyword, a name and an expression."""
+
+    def __init__(self, modulus, limits, formulas, word, piece):
+        self.modulus, self.limits, self.formulas = evaluate(modulus, {}), limits, formulas
+        self.outputs = [name for keyword, name, _ in formulas if keyword == "output"]
+        self.word = word
+        file = [f"modulus {modulus}"]
+        for name, most in limits.items():
+            file.append(f"input {name}" + f" <= {most}" * (most != self.modulus - 1))
+        file += [f"{keyword} {name} = {expression}" for keyword, name, expression in formulas]
+        command = [os.environ["PROGRAM"], "-", "--word", str(word)]
+        if piece:
+            command += ["--piece", str(piece)]
+        self.case = (file, word, piece)
+        self.text = subprocess.run(
+            command, input="\n".join(file), text=True, stdout=subprocess.PIPE, check=True
+        ).stdout
+        self.piece = piece or int(re.search(r"# Pieces: (\d+)", self.text)[1])
+        self.check_header()
+        self.read_lines()
+
+    def check_header(self):
+        header = self.text.split("\n\n")[0]
+        header = re.sub(r"\b0x\w+", lambda number: str(int(number[0], 0)), header)
+        bits = self.modulus.bit_length()
+        assert header.splitlines() == [
+            f"# Modulus: 2^{bits} - {2**bits - self.modulus}",
+            f"# Words: {self.word} bits, unsigned",
+            f"# Pieces: {counted(self.piece, 'bit')}, lowest first",
+        ] + [f"# Input {name}: 0 to {most}" for name, most in self.limits.items()], self.case
+
+    def read_lines(self):
+        self.lines, self.bounds = [], {}
+        operators, read = collections.Counter(), set()
+        for line in self.text.splitlines():
+            if not line or line.startswith("#"):
+                continue
+            target, a, operator, b, bound, bits = LINE.fullmatch(line).groups()
+            bound = int(bound, 0)
+            assert bound.bit_length() == int(bits) <= self.word, (self.case, line)
+            assert bound == self.bound_of_line(a, operator, b), (self.case, line)
+            assert target not in self.bounds, (self.case, line)
+            self.bounds[target] = bound
+            code = f"{a} {operator} {b}" if operator else a
+            self.lines.append((target, compile(code, "routine", "eval"), bound))
+            operators[operator] += 1
+            read |= {a, b}
+
+        # Every step is used, and the rest of the lines are each output's pieces, in order.
+        count = -(-self.modulus.bit_length() // self.piece)
+        steps = [target for target in self.bounds if target.startswith("_")]
+        assert steps == [f"_{at}" for at in range(len(steps))] and set(steps) <= read, self.case
+        assert list(self.bounds)[len(steps):] == [
+            f"{name}[{at}]" for name in self.outputs for at in range(count)
+        ], self.case
+        for name in self.outputs:
+            assert f"\n# Output {name}\n{name}[0] = " in self.text, self.case
+
+        fullest = max((self.bounds[step].bit_length() for step in steps), default=0)
+        assert self.text.splitlines()[-3:] == [
+            "# " + ", ".join(counted(operators[sign], kind) for sign, kind in KINDS.items()),
+            f"# The fullest word uses {fullest} of its {self.word} bits.",
+            "# Agreed with slow arithmetic in 200 trials.",
+        ], self.case
+
+    def bound_of(self, operand):
+        if operand.startswith("_"):
+            return self.bounds[operand]
+        if loaded := PIECE.fullmatch(operand):
+            most = min(self.limits[loaded[1]] >> int(loaded[2]) * self.piece, 2**self.piece - 1)
+            assert most > 0, (self.case, operand)
+            return most
+        assert int(operand, 0) < 2**self.word, (self.case, operand)
+        return int(operand, 0)
+
+    def bound_of_line(self, a, operator, b):
+        most = self.bound_of(a)
+        if operator == "+":
+            return most + self.bound_of(b)
+        if operator == "*":
+            return most * self.bound_of(b)
+        if operator == "&":
+            return min(most, self.bound_of(b))
+        if operator == "-":
+            assert int(a, 0) >= self.bound_of(b), (self.case, a, b)
+        if operator == ">>":
+            assert int(b) < self.word, (self.case, a, b)
+            return most >> int(b)
+        return most
+
+    def run(self, **inputs):
+        """Returns each output, by its name."""
+        words = {
+            name: [(value >> at) % 2**self.piece for at in range(0, 5000, self.piece)]
+            for name, value in inputs.items()
+        }
+        results = dict.fromkeys(self.outputs, 0)
+        for target, code, bound in self.lines:
+            words[target] = value = eval(code, {}, words)
+            assert 0 <= value <= bound, (self.case, target, inputs)
+            if output := PIECE.fullmatch(target):
+                assert value < 2**self.piece, (self.case, target, inputs)
+                results[output[1]] += value << (self.piece * int(output[2]))
+        return results
+
+    def compare(self, **inputs):
+        values = dict(inputs, modulus=self.modulus)
+        for _, name, expression in self.formulas:
+            values[name] = evaluate(expression, values) % self.modulus
+        expected = {name: values[name] for name in self.outputs}
+        assert self.run(**inputs) == expected, (self.case, inputs)
 
 
 def compare(modulus, formula, word, piece):
-    p = eval(modulus.replace("^", "**"))
-    text = f"modulus {modulus} input x input y <= 4 * modulus output r = {formula}"
-    routine = generate(text, word, piece)
+    p = evaluate(modulus, {})
+    routine = Routine(modulus, {"x": p - 1, "y": 4 * p}, [("output", "r", formula)], word, piece)
     pairs = [(x, y) for x in (0, 1, p - 1) for y in (0, p - 1, p, p + 1, 4 * p)]
     pairs += [(rng.randrange(p), rng.randrange(4 * p)) for _ in range(5)]
     for x, y in pairs:
-        expected = eval(formula.replace("^", "**")) % p
-        assert run(routine, x=x, y=y) == expected, (text, word, piece, x, y)
+        routine.compare(x=x, y=y)
+
+
+def random_expression(names, depth):
+    """Leaves out most parentheses, so that the parser has to bind operators as Python does."""
+    if depth == 0:
+        number = rng.getrandbits(rng.choice([2, 12, 70]))
+        return rng.choice(names * 3 + [str(number), hex(number), "modulus"])
+    a, b = random_expression(names, depth - 1), random_expression(names, rng.randrange(depth))
+    power = f"{rng.choice([f'({a})', random_expression(names, 0)])}^{rng.randrange(4)}"
+    return rng.choice([f"{a} + {b}", f"{a} - {b}", f"{a} * {b}", f"({a})", f"-{a}", power])
+
+
+def compare_random_file():
+    """Tries a file with several inputs and outputs, which may use, repeat or ignore each other."""
+    bits = rng.choice([2, 8, 31, 64, 89])
+    gap = rng.choice([1, rng.randint(1, 2 ** (bits - 2))])
+    p = 2**bits - gap
+    limits = {
+        name: rng.choice([p - 1, p - 1, p, rng.randrange(2), rng.getrandbits(bits + 9)])
+        for name in ["x", "y2", "Z_z"][: rng.randint(0, 3)]
+    }
+    names, formulas = list(limits), []
+    for at, keyword in enumerate(rng.choices(["let", "output"], k=3) + ["output"]):
+        formulas.append((keyword, f"v{9 - at}", random_expression(names, rng.randrange(4))))
+        names.append(f"v{9 - at}")
+    word = rng.choice([16, 32, 64])
+    piece = rng.choice([None, word // 2, rng.randint(word // 4, word // 2)])
+    routine = Routine(f"2^{bits} - {gap}", limits, formulas, word, piece)
+    routine.compare(**limits)
+    for _ in range(8):
+        routine.compare(**{
+            name: rng.choice([0, most, rng.randint(0, most)]) for name, most in limits.items()
+        })
 
 
 def is_mersenne_prime(exponent, word, piece):
-    routine = generate(f"modulus 2^{exponent} - 1 input s output r = s^2 - 2", word, piece)
+    formulas = [("output", "r", "s^2 - 2")]
+    routine = Routine(f"2^{exponent} - 1", {"s": 2**exponent - 2}, formulas, word, piece)
     s = 4
     for _ in range(exponent - 2):
-        s = run(routine, s=s)
+        s = routine.run(s=s)["r"]
     return s == 0
 
 
@@ -69,6 +193,9 @@ for modulus in ["2^61 - 1", "2^255 - 19", "2^256 - 2^32 - 977", "2^521 - 1"]:
     for formula in ["y", "x + y", "x - y", "x * y", "-(x - 7 * y)^3 * (y + 0xfffffffff) - x^2"]:
         for word, piece in [(32, 13), (64, 26), (64, 32), (128, 56), (64, None)]:
             compare(modulus, formula, word, piece)
+
+for _ in range(300):
+    compare_random_file()
 
 assert [n for n in range(3, 130) if is_mersenne_prime(n, 32, 14)] == [
     3, 5, 7, 13, 17, 19, 31, 61, 89, 107, 127,
