@@ -38,12 +38,30 @@ table Problem | exit_code: u8 {
 data Failure { problem: Problem, message: Text }
 
 fn run(options: Options) fails Failure {
-  // The routine that's printed is the proved one, and it has passed its trials.
+  // The routine that's printed is the proved one, for the file and the sizes that were asked for.
   claim before listing.render(source, lowered) {
-    lowered.computes(source) and lowered.code.word_bits == options.word_bits
+    lowered.computes(source)
+      and lowered.code.word_bits == options.word_bits
+      and (options.piece_bits is none or options.piece_bits == lowered.code.piece_bits)
+      and any read_formulas returned parsed { identical(parsed, source) }
   }
 
+  // That same routine has passed as many trials as were asked for.
+  claim before listing.render(source, lowered) {
+    any trials.run_trials(formulas, tried, count, seed) returned _ {
+      identical(formulas, source)
+        and identical(tried, lowered)
+        and count == options.trials
+        and seed == options.seed
+    }
+  }
+
+  // Nothing is printed before the trials end, and then only that routine and their number.
   claim before io.with_stdout(_) { trials.run_trials returned _ }
+  claim if succeeds {
+    any listing.render returned text { io.printed() == text + verdict(options.trials) }
+  }
+
   claim never uses Stdout except [io.with_stdout]
 
   source = read_formulas(options.file)
@@ -52,10 +70,14 @@ fn run(options: Options) fails Failure {
     fail Failure { problem: :wrong, message: describe(source, disagreement) }
   }
 
-  verdict = "# Agreed with slow arithmetic in {options.trials.with_noun("trial", "trials")}.\n"
-  io.with_stdout(add => add(listing.render(source, lowered) + verdict)) catch e {
+  text = listing.render(source, lowered) + verdict(options.trials)
+  io.with_stdout(add => add(text)) catch e {
     fail Failure { problem: :lost_output, message: "the output is incomplete: {e}" }
   }
+}
+
+fn verdict(count: TrialCount) -> Text {
+  "# Agreed with slow arithmetic in {count.with_noun("trial", "trials")}.\n"
 }
 
 fn generate(source: Formulas, word_bits: WordBits, wanted: PieceBits?) -> Lowered fails Failure {

@@ -16,6 +16,16 @@ type Pick = largest | zero | full_pieces | near_largest | near_zero | near_modul
 // The first trials give every input the same kind of value, and the rest mix them. The same seed
 // gives the same trials.
 pub fn run_trials(source: Formulas, lowered: Lowered, count: Int, seed: u64) fails Disagreement {
+  // It succeeds only after `count` trials of this routine, none of which found a fault.
+  claim if succeeds { find_fault.calls.size == max(count, 0) }
+  claim if succeeds {
+    every find_fault returned fault { fault is none }
+  }
+
+  claim before find_fault(formulas, tried, _) {
+    identical(formulas, source) and identical(tried, lowered)
+  }
+
   var rng = random.new(seed)
   for trial in 0..count {
     var inputs = List<Nat>()

@@ -38,6 +38,40 @@ test "a routine for narrower ranges is caught" {
   ) fails Disagreement { fault: :overflow(1), .. }
 }
 
+test "a fault in any one output is caught" {
+  source = parser.parse("modulus 251 input x output a = x output b = x + 1 output c = x + 2")
+  var lowered = lowering.lower(source, 16, 4)
+  at = each(0..3)
+  lowered.outputs[at] = lowered.outputs[(at + 1) % 3]
+  expect find_fault(source, lowered, [Nat.zero()]) == :wrong_output(["a", "b", "c"][at])
+}
+
+// Returns the inputs on which the trials first find `expression` to be other than 0.
+fn first_found(expression: Str, count: Int, seed: u64) -> List<Nat>? {
+  (source, always_zero) = (formulas_for(expression), lowering.lower(formulas_for("0"), 32, 13))
+  run_trials(source, always_zero, count, seed) catch e { return e.inputs }
+  none
+}
+
+test "the first trial has the largest inputs, and the second has zeros" {
+  expect first_found("x", 1, 1) == List.filled(2, Nat.from_u64((1 << 61) - 2))
+  expect first_found("x + 1", 1, 1) is none
+  expect first_found("x + 1", 2, 1) == [Nat.zero(), Nat.zero()]
+}
+
+test "later trials mix the kinds of input" {
+  // By Fermat's theorem, this is 0 unless x is the largest input and y is 0.
+  rare = "(1 - (x + 1)^(modulus - 1)) * (1 - y^(modulus - 1))"
+  expect first_found(rare, 7, 1) is none
+  expect first_found(rare, 1000, 1) == [Nat.from_u64((1 << 61) - 2), Nat.zero()]
+}
+
+test "the seed chooses the inputs" {
+  expect first_found("x - y", 50, 1) is not none
+  expect first_found("x - y", 50, 1) == first_found("x - y", 50, 1)
+  expect first_found("x - y", 50, 1) != first_found("x - y", 50, 2)
+}
+
 test "each kind of input is within its range" (seed: u64, pick: Pick, most: u16) {
   var rng = random.new(seed)
   expect draw(edit rng, pick, Nat.from_u64(most), Nat.from_u64(251)).compare(Nat.from_u64(most))
