@@ -48,8 +48,24 @@ pub spec fn Formulas.exact(self, run: Run, at: Int) -> Int {
 
 // Returns each output's value, worked out with big integers and division.
 pub fn Formulas.evaluate(self, inputs: [Nat]) -> List<Nat> {
+  claim result.size == @outputs.size
+  claim every run: Run {
+    if run.inputs == inputs {
+      every at, output in @outputs {
+        result[at].value() == @modulus.residue(@exact(run, output.node))
+      }
+    }
+  }
+
   var values = List<Nat>()
-  for node in @nodes {
+  for done, node in @nodes {
+    invariant values.size == done
+    invariant every run: Run {
+      if run.inputs == inputs {
+        every at, value in values { value.value() == @modulus.residue(@exact(run, at)) }
+      }
+    }
+
     exact = match node {
       :input(at) => inputs[at].to_integer()
       :constant(number) => number
@@ -59,6 +75,20 @@ pub fn Formulas.evaluate(self, inputs: [Nat]) -> List<Nat> {
       :power(base, exponent) => {
         power = big.pow_mod(values[base], exponent, @modulus.value) else panic("a bad modulus")
         power.to_integer()
+      }
+    }
+
+    prove every run: Run {
+      if run.inputs == inputs {
+        @modulus.residue(exact.value()) == @modulus.residue(@exact(run, done))
+      }
+    } by {
+      match node {
+        :input(_) | :constant(_) => {}
+        :sum(a, b) | :difference(a, b) => @modulus.keeps_sums(@exact(run, a), @exact(run, b))
+        :product(a, b) => @modulus.keeps_products(@exact(run, a), @exact(run, b))
+        :power(base, exponent) =>
+          @modulus.keeps_powers(values[base].value(), @exact(run, base), exponent.value())
       }
     }
 

@@ -1,6 +1,7 @@
 // Runs a routine on actual numbers.
 import big { Integer, Nat, power }
 import ./routine { Operation, Routine, Step, Word }
+import ./wide { Wide }
 
 // The inputs of one run, the size of their pieces, and what each step gave. The steps are worked
 // out exactly, so that one which leaves its bounds shows, and doesn't wrap.
@@ -77,13 +78,28 @@ pub fn Run.read(self, word: Word) -> Integer {
 
 // Puts a number back together from its pieces, which have the lowest first.
 pub fn Run.assemble(self, pieces: [Word]) -> Integer {
+  claim result.value() == Wide { pieces }.value(self)
+
   var total = Integer.from_int(0)
-  for piece in reverse pieces { total = total.shl(@piece_bits).add(@read(piece)) }
+  spec number = Wide { pieces }
+  for at, piece in reverse pieces {
+    invariant number.value_below(self, at) + total.value() * @weight(at) == number.value(self)
+
+    proof big.exponents_add(2, at * @piece_bits, @piece_bits)
+    total = total.shl(@piece_bits).add(@read(piece))
+  }
+
   total
 }
 
 // Returns the position of the first step that went below zero, over its bound or out of a word.
 pub fn Run.first_overflow(self, code: Routine) -> Size? {
+  claim if result is none {
+    every at, step in code.steps {
+      0 <= @result(at) <= step.most.value() and @result(at) < power(2, code.word_bits)
+    }
+  }
+
   for at, step in code.steps {
     value = @results[at]
     if value.negative or value.magnitude.compare(step.most) > 0 { return at }

@@ -2,7 +2,7 @@
 import big { Nat }
 import random
 import ./formulas { Formulas }
-import ./lowering { Lowered }
+import ./lowering { Lowered, is_answer }
 import ./machine
 import ./routine { all_ones }
 
@@ -63,14 +63,36 @@ fn draw(edit rng: random.Rng, pick: Pick, most: Nat, modulus: Nat) -> Nat {
 }
 
 pub fn find_fault(source: Formulas, lowered: Lowered, inputs: [Nat]) -> Fault? {
+  // A trial passes only if its run kept its bounds, and gave each fully reduced remainder.
+  claim if result is none {
+    any machine.execute returned run {
+      run.inputs == inputs
+        and (every at, step in lowered.code.steps { 0 <= run.result(at) <= step.most.value() })
+        and (every at, output in source.outputs {
+          at < lowered.outputs.size and is_answer(run, source, output.node, lowered.outputs[at])
+        })
+    }
+  }
+
   run = machine.execute(lowered.code, inputs)
   if run.first_overflow(lowered.code) is some(step) { return :overflow(step) }
 
   for at, expected in source.evaluate(inputs) {
+    invariant every i in 0..at {
+      i < lowered.outputs.size
+        and is_answer(run, source, source.outputs[i].node, lowered.outputs[i])
+    }
+
     pieces = lowered.outputs[at].pieces
     has_carry = pieces.any(piece => run.read(piece).magnitude.bit_length() > run.piece_bits)
     if has_carry or run.assemble(pieces) != expected.to_integer() {
       return :wrong_output(source.outputs[at].name)
+    }
+
+    prove every piece in pieces { 0 <= run.value(piece) < run.weight(1) } by {
+      prove run.value(piece) >= 0
+      prove run.read(piece).magnitude.bit_length() <= run.piece_bits
+      big.power_of_two_is_monotonic(run.read(piece).magnitude.bit_length(), run.piece_bits)
     }
   }
 
