@@ -38,7 +38,8 @@ pub type Routine {
 
   // Every bound fits in a word.
   claim every step in @steps { step.most.value() < power(2, @word_bits) }
-  // A step only reads earlier steps, and constants that fit in a word.
+  // A step only reads earlier steps, and constants that fit in a word. A shift or a mask is by
+  // fewer bits than a word has, so that a machine can do it as it's written.
   claim every at, step in @steps { step.operation.can_run(at, @word_bits) }
   claim every operation, at in @positions { at < @steps.size and @steps[at].operation == operation }
 
@@ -65,7 +66,7 @@ pub spec fn Operation.can_run(self, position: Int, word_bits: Int) -> Bool {
     :load(_, _) => true
     :add(a, b) | :subtract(a, b) | :multiply(a, b) =>
       a.is_readable(position, word_bits) and b.is_readable(position, word_bits)
-    :shift(a, _) | :mask(a, _) => a.is_readable(position, word_bits)
+    :shift(a, bits) | :mask(a, bits) => a.is_readable(position, word_bits) and bits < word_bits
   }
 }
 
@@ -171,6 +172,7 @@ pub fn Routine.mask(edit self, word: Word, bits: Size) -> Word fails Overflow {
   }
 
   if @most(word).bit_length() <= bits { return word }
+  proof big.power_of_two_is_monotonic(bits, @most(word).bit_length() - 1)
   @emit(:mask(word, bits))
 }
 
@@ -180,7 +182,7 @@ fn comes_first(a: Word, b: Word) -> Bool {
 }
 
 fn Routine.emit(edit self, take operation: Operation) -> Word fails Overflow {
-  proved require @cannot_underflow(operation)
+  proved require @cannot_underflow(operation), @has_bits_to_drop(operation)
   claim every run: Run {
     if succeeds and run.follows(self) {
       run.follows(old self) and run.value(result) == run.outcome(old operation)
@@ -208,13 +210,17 @@ spec fn Routine.cannot_underflow(self, operation: Operation) -> Bool {
   }
 }
 
+spec fn Routine.has_bits_to_drop(self, operation: Operation) -> Bool {
+  if operation is :mask(a, bits) { @bound_of(a) >= power(2, bits) } else { true }
+}
+
 fn is_constant(operation: Operation) -> Bool {
   operation is not :load(_, _) and operation.operands().all(word => word is :constant(_))
 }
 
 // Returns the largest value that `operation` could give. On constants, that's its exact value.
 fn Routine.bound(self, operation: Operation) -> Nat {
-  proved require @cannot_underflow(operation)
+  proved require @cannot_underflow(operation), @has_bits_to_drop(operation)
   claim if @fits(result) and result.value() > 0 and not is_constant(operation) {
     operation.can_run(@steps.size, @word_bits)
   }
@@ -225,6 +231,12 @@ fn Routine.bound(self, operation: Operation) -> Nat {
 
   claim every run: Run {
     if is_constant(operation) { run.outcome(operation) == result.value() }
+  }
+
+  prove every bits: Size {
+    if bits >= @word_bits { power(2, bits) >= power(2, @word_bits) }
+  } by {
+    big.power_of_two_is_monotonic(@word_bits, bits)
   }
 
   match operation {
