@@ -25,6 +25,9 @@
 - When a column of a product could overflow, the factors carry first, lowest piece first, and stop as
   soon as every column fits. Pieces that are only slightly over are left, and any column that still
   doesn't fit carries as it's summed.
+- A subtraction pads its right side's bounds up to a multiple of the modulus, and carries only if a
+  padded piece wouldn't fit. A carry changes the padding, so then every piece carries that has no room
+  for a full piece of padding.
 - The full reduction of an output makes the carries that are left, whether or not a word is full.
 - Without `--piece`, sizes from a quarter of a word up are tried, but none that's wider than the
   modulus. A tie goes to the larger piece.

@@ -135,3 +135,85 @@ test "a product is folded once, however it's used" {
   // The second formula also folds its own result.
   expect folds == if formula.contains("t") { 4 } else { 2 }
 }
+
+// The steps before the first full reduction, which makes its carries whether or not a word is full.
+fn Lowered.working_steps(self) -> List<routine.Step> {
+  starts = @headings.filter_map((at, title) => if title.starts_with("Reduce") { at } else { none })
+  copy @code.steps[..starts.min() else panic("there's an output")]
+}
+
+fn carries(steps: [routine.Step]) -> Int { steps.count(step => step.operation is :shift(_, _)) }
+
+const roomy_bits = 8192
+
+// A piece whose value is known takes no step, but it has to fit in a word too.
+fn widest_known_piece(source: Formulas, piece_bits: Int) -> Int {
+  var code = Routine(roomy_bits, piece_bits, source.inputs.map(input => input.most))
+  var values = List<Wide>(), widest = 0
+  for uses in source.use_counts() {
+    value = lower_next(edit code, source, values)
+    var folded = copy value
+    reduction.fold(edit code, source.modulus, edit folded)
+    for piece in value.pieces + folded.pieces {
+      if piece is :constant(known) { widest = max(widest, known.bit_length()) }
+    }
+
+    values.push(if uses > 1 { folded } else { value })
+  }
+
+  widest
+}
+
+// With words to spare there must be no carry, and that routine shows how full a word would get.
+// Then there must be none in a word of just that size either.
+fn expect_no_needless_carry(text: Str, piece_bits: Int) {
+  source = parser.parse(text)
+  roomy = lower(source, roomy_bits, piece_bits).working_steps()
+  expect carries(roomy) == 0
+
+  var snug_bits = max(2 * piece_bits, widest_known_piece(source, piece_bits))
+  for step in roomy { snug_bits = max(snug_bits, step.most.bit_length()) }
+  expect carries(lower(source, snug_bits, piece_bits).working_steps()) == 0
+}
+
+test "nothing is carried if every value fits in a word without it" (
+  lines: Lines,
+  modulus_bits: ModulusBits,
+  gap_seed: u32,
+  most: u32,
+  piece_bits: SmallPiece,
+) {
+  // Higher powers could fill even the roomy word.
+  tame = lines.map(line => if line is :power(a, n) { Line.power(a, n % 3) } else { line })
+  gap = 1 + Int(gap_seed) % (1 << (modulus_bits - 2))
+  text = "modulus 2^{modulus_bits} - {gap} input v0 <= {most} input v1\n{formula_text(tame)}"
+  expect_no_needless_carry(text, piece_bits)
+}
+
+test "each kind of formula can fill a word without a carry" {
+  formula = each(
+    "x - (y + y + y + y)",
+    "-(y * 0x3ffffff + y + y)",
+    "t + t + x",
+    "t - x",
+    "t * t",
+    "(t + y) * (x - y)",
+    "(x + y)^5",
+  )
+
+  modulus = each("2^127 - 1", "2^130 - 5", "2^256 - 2^224 + 2^192 + 2^96 - 1")
+  expect_no_needless_carry("modulus {modulus} input x, y let t = x * y output r = {formula}", 26)
+}
+
+test "a piece whose value is known can be what fills a word" {
+  expect_no_needless_carry("modulus 60 input x <= 1 output r = (x - x) * 4 * 3", 3)
+}
+
+test "a negation carries only if its own padding doesn't fit" {
+  // 17 * x can be 255 in each piece, which is a multiple of the modulus and needs no padding.
+  source = parser.parse("modulus 2^8 - 1 input x <= 255 output r = -(15 * x + x + x)")
+  expect carries(lower(source, 8, 4).working_steps()) == 0
+
+  padded = parser.parse("modulus 2^8 - 5 input x <= 255 output r = -(15 * x + x + x)")
+  expect carries(lower(padded, 8, 4).working_steps()) == 2
+}

@@ -19,12 +19,16 @@ pub fn negate(edit code: Routine, modulus: Modulus, number: Wide) -> Wide fails 
   }
 
   var x = copy number
-  room = all_ones(code.word_bits).checked_sub(all_ones(code.piece_bits))
-    else fail Overflow { bits: code.piece_bits }
-  x.narrow(edit code, room)
+  var padding = padding_for(code, modulus, x)
+  if not has_room_for(code, x, padding) {
+    // Each carry changes the padding, so this leaves room for any.
+    room = all_ones(code.word_bits).checked_sub(all_ones(code.piece_bits))
+      else fail Overflow { bits: code.piece_bits }
+    x.narrow(edit code, room)
+    padding = padding_for(code, modulus, x)
+  }
 
-  most = x.most(code).to_integer()
-  padding = Wide.constant(code, modulus.remainder(most.neg()))
+  spec most = x.bound_below(code, x.pieces.size)
   count = max(x.pieces.size, padding.pieces.size)
   spec start = code
   var negated = Wide {}
@@ -45,13 +49,25 @@ pub fn negate(edit code: Routine, modulus: Modulus, number: Wide) -> Wide fails 
   proof wide.zeros_add_nothing(padding, count)
   proof wide.zeros_add_no_bound(x, start, count)
   prove every run: Run {
-    modulus.residue(most.value() + modulus.residue(-most.value()) - x.value(run))
-      == modulus.residue(-x.value(run))
+    modulus.residue(most + modulus.residue(-most) - x.value(run)) == modulus.residue(-x.value(run))
   } by {
-    modulus.drops_multiples(-x.value(run), -(-most.value()).floor_div(modulus.value.value()))
+    modulus.drops_multiples(-x.value(run), -(-most).floor_div(modulus.value.value()))
   }
 
   negated
+}
+
+// Returns what brings the bounds of `x` up to a multiple of the modulus.
+fn padding_for(code: Routine, modulus: Modulus, x: Wide) -> Wide {
+  Wide.constant(code, modulus.remainder(x.most(code).to_integer().neg()))
+}
+
+fn has_room_for(code: Routine, x: Wide, padding: Wide) -> Bool {
+  for at, piece in x.pieces {
+    if not code.can_add(piece, padding.piece(at)) { return false }
+  }
+
+  true
 }
 
 // The product is left long, since a sum of products only has to be folded once.
