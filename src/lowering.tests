@@ -217,3 +217,30 @@ test "a negation carries only if its own padding doesn't fit" {
   padded = parser.parse("modulus 2^8 - 5 input x <= 255 output r = -(15 * x + x + x)")
   expect carries(lower(padded, 8, 4).working_steps()) == 2
 }
+
+// These cover the carries after the first, and those of the full reduction. A change that lowers a
+// count is welcome, but one that raises it has added a carry that wasn't needed.
+fn shifts_for(modulus: Str, word_bits: Int, piece_bits: Int, formula: Str) -> Int {
+  source = parser.parse("modulus {modulus} input x, y let t = x * y output r = {formula}")
+  lowered = lower(source, word_bits, piece_bits)
+  var needed = List<routine.Step>()
+  for at, is_needed in lowered.needed_steps() {
+    if is_needed { needed.push(lowered.code.steps[at]) }
+  }
+
+  carries(needed)
+}
+
+test shifts_for {
+  "2^127 - 1", 64, 26, "x + y"                            => 10
+  "2^127 - 1", 64, 26, "x - (y + y + y + y)"              => 10
+  "2^127 - 1", 64, 26, "t + t + x"                        => 14
+  "2^127 - 1", 64, 26, "(t + x) * (t - y)"                => 25
+  "2^127 - 1", 64, 32, "x * y"                            => 23
+  "2^127 - 1", 64, 32, "(x + y)^2"                        => 27
+  "2^127 - 1", 64, 32, "x^5"                              => 63
+  "2^255 - 19", 32, 13, "t * t - x"                       => 116
+  "2^255 - 19", 32, 13, "(t + x) * (t - y)"               => 138
+  "2^255 - 19", 128, 51, "x^5"                            => 24
+  "2^256 - 2^224 + 2^192 + 2^96 - 1", 64, 28, "t * t - x" => 127
+}
