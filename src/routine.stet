@@ -41,6 +41,10 @@ pub type Routine {
   // A step only reads earlier steps, and constants that fit in a word. A shift or a mask is by
   // fewer bits than a word has, so that a machine can do it as it's written.
   claim every at, step in @steps { step.operation.can_run(at, @word_bits) }
+  // No bound is looser than its operands' bounds make it.
+  claim every step in @steps {
+    step.most.value() <= step.operation.bound_in(@steps, @piece_bits)
+  }
   claim every operation, at in @positions { at < @steps.size and @steps[at].operation == operation }
 
 pub fn Routine.new(word_bits: Bits, piece_bits: Bits, take input_limits: List<Nat>) -> Routine {
@@ -77,16 +81,46 @@ pub spec fn Word.is_readable(self, position: Int, word_bits: Int) -> Bool {
   }
 }
 
-pub spec fn Routine.bound_of(self, word: Word) -> Int {
-  match word {
+// Every step fits in a word, so only a constant might not.
+pub spec fn Word.fits(self, word_bits: Int) -> Bool {
+  if self is :constant(value) { value.value() < power(2, word_bits) } else { true }
+}
+
+// Whether a piece is at most half a word, so that the product of two fits.
+pub spec fn Routine.has_small_pieces(self) -> Bool { 2 * @piece_bits <= @word_bits }
+
+pub spec fn Routine.bound_of(self, word: Word) -> Int { word.bound_in(@steps) }
+
+// Whether `word` has a bound of at most `limit`, which it keeps as steps are added.
+pub spec fn Routine.is_at_most(self, word: Word, limit: Int) -> Bool {
+  @has(word) and @bound_of(word) <= limit
+}
+
+pub spec fn Routine.has(self, word: Word) -> Bool {
+  if word is :step(at) { at < @steps.size } else { true }
+}
+
+pub spec fn Word.bound_in(self, steps: [Step]) -> Int {
+  match self {
     :constant(value) => value.value()
-    :step(at) => if at < @steps.size { @steps[at].most.value() } else { 0 }
+    :step(at) => if at < steps.size { steps[at].most.value() } else { 0 }
+  }
+}
+
+pub spec fn Operation.bound_in(self, steps: [Step], piece_bits: Int) -> Int {
+  match self {
+    :load(_, _) => power(2, piece_bits) - 1
+    :add(a, b) => a.bound_in(steps) + b.bound_in(steps)
+    :subtract(a, _) => a.bound_in(steps)
+    :multiply(a, b) => a.bound_in(steps) * b.bound_in(steps)
+    :shift(a, bits) => a.bound_in(steps) / power(2, bits)
+    :mask(a, bits) => min(a.bound_in(steps), power(2, bits) - 1)
   }
 }
 
 // Returns the largest value that `word` could hold.
 pub fn Routine.most(self, word: Word) -> Nat {
-  claim result.value() == @bound_of(word)
+  claim result.value() == @bound_of(word) and @has(word)
   claim every run: Run {
     if run.follows(self) { 0 <= run.value(word) <= result.value() }
   }
@@ -106,16 +140,26 @@ pub fn Routine.fits(self, value: Nat) -> Bool {
 pub fn Routine.can_add(self, a: Word, b: Word) -> Bool { @fits(@most(a).add(@most(b))) }
 
 pub fn Routine.load(edit self, input: Size, piece: Size) -> Word fails Overflow {
+  claim if @has_small_pieces() { succeeds and result.fits(@word_bits) }
   claim every run: Run {
     if succeeds and run.follows(self) {
       run.follows(old self) and run.value(result) == run.outcome(:load(input, piece))
     }
   }
 
+  proof big.power_of_two_is_monotonic(min(@piece_bits, @word_bits), @word_bits)
   @emit(:load(input, piece))
 }
 
 pub fn Routine.add(edit self, a: Word, b: Word) -> Word fails Overflow {
+  claim (old @steps).is_prefix_of(@steps)
+  claim if succeeds and (old self).has(a) and (old self).has(b) { @has(result) }
+  claim if (old self).bound_of(a) + (old self).bound_of(b) < power(2, @word_bits) {
+    succeeds
+      and result.fits(@word_bits)
+      and @bound_of(result) <= (old self).bound_of(a) + (old self).bound_of(b)
+  }
+
   claim every run: Run {
     if succeeds and run.follows(self) {
       run.follows(old self) and run.value(result) == run.value(a) + run.value(b)
@@ -130,6 +174,10 @@ pub fn Routine.add(edit self, a: Word, b: Word) -> Word fails Overflow {
 // Subtracts `word` from its own bound plus `padding`. That's the only subtraction, since it can't
 // go below zero.
 pub fn Routine.complement(edit self, word: Word, padding: Nat) -> Word fails Overflow {
+  claim if (old self).bound_of(word) + padding.value() < power(2, @word_bits) {
+    succeeds and result.fits(@word_bits)
+  }
+
   claim (old @steps).is_prefix_of(@steps)
   claim every run: Run {
     if succeeds and run.follows(self) {
@@ -143,6 +191,11 @@ pub fn Routine.complement(edit self, word: Word, padding: Nat) -> Word fails Ove
 }
 
 pub fn Routine.multiply(edit self, a: Word, b: Word) -> Word fails Overflow {
+  claim (old @steps).is_prefix_of(@steps)
+  claim if (old self).bound_of(a) * (old self).bound_of(b) < power(2, @word_bits) {
+    succeeds and result.fits(@word_bits)
+  }
+
   claim every run: Run {
     if succeeds and run.follows(self) {
       run.follows(old self) and run.value(result) == run.value(a) * run.value(b)
@@ -155,6 +208,13 @@ pub fn Routine.multiply(edit self, a: Word, b: Word) -> Word fails Overflow {
 }
 
 pub fn Routine.shift(edit self, word: Word, bits: Size) -> Word fails Overflow {
+  claim (old @steps).is_prefix_of(@steps)
+  claim if word.fits(@word_bits) {
+    succeeds
+      and result.fits(@word_bits)
+      and @is_at_most(result, (old self).bound_of(word) / power(2, bits))
+  }
+
   claim every run: Run {
     if succeeds and run.follows(self) {
       run.follows(old self) and run.value(result) == run.value(word).floor_div(power(2, bits))
@@ -165,6 +225,11 @@ pub fn Routine.shift(edit self, word: Word, bits: Size) -> Word fails Overflow {
 }
 
 pub fn Routine.mask(edit self, word: Word, bits: Size) -> Word fails Overflow {
+  claim (old @steps).is_prefix_of(@steps)
+  claim if word.fits(@word_bits) {
+    succeeds and result.fits(@word_bits) and @is_at_most(result, power(2, bits) - 1)
+  }
+
   claim every run: Run {
     if succeeds and run.follows(self) {
       run.follows(old self) and run.value(result) == run.value(word).floor_mod(power(2, bits))
@@ -183,6 +248,12 @@ fn comes_first(a: Word, b: Word) -> Bool {
 
 fn Routine.emit(edit self, take operation: Operation) -> Word fails Overflow {
   proved require @cannot_underflow(operation), @has_bits_to_drop(operation)
+  claim (old @steps).is_prefix_of(@steps)
+  claim if succeeds { @has(result) }
+  claim if (old operation).bound_in(old @steps, @piece_bits) < power(2, @word_bits) {
+    succeeds and @is_at_most(result, (old operation).bound_in(old @steps, @piece_bits))
+  }
+
   claim every run: Run {
     if succeeds and run.follows(self) {
       run.follows(old self) and run.value(result) == run.outcome(old operation)
@@ -221,6 +292,7 @@ fn is_constant(operation: Operation) -> Bool {
 // Returns the largest value that `operation` could give. On constants, that's its exact value.
 fn Routine.bound(self, operation: Operation) -> Nat {
   proved require @cannot_underflow(operation), @has_bits_to_drop(operation)
+  claim result.value() <= operation.bound_in(@steps, @piece_bits)
   claim if @fits(result) and result.value() > 0 and not is_constant(operation) {
     operation.can_run(@steps.size, @word_bits)
   }
