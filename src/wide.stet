@@ -33,18 +33,33 @@ pub spec fn Wide.is_carried(self, run: Run, count: Int) -> Bool {
   every at in 0..count { 0 <= @value_at(run, at) < run.weight(1) }
 }
 
+// Whether each piece fits in a word that has room for the product of two full pieces. No operation
+// refuses such numbers, and each gives another.
+pub spec fn Wide.is_workable(self, code: Routine) -> Bool {
+  code.has_small_pieces() and every piece in @pieces { piece.fits(code.word_bits) }
+}
+
+// Whether no piece has a bound above `limit`.
+pub spec fn Wide.is_at_most(self, code: Routine, limit: Int) -> Bool {
+  every piece in @pieces { code.is_at_most(piece, limit) }
+}
+
 pub spec fn Wide.word_at(self, at: Int) -> Word {
   if 0 <= at < @pieces.size { @pieces[at] } else { :constant(Nat { limbs: [] }) }
 }
 
 pub fn Wide.constant(code: Routine, value: Nat) -> Wide {
+  claim result.is_at_most(code, power(2, code.piece_bits) - 1)
+  claim if code.has_small_pieces() { result.is_workable(code) }
   claim every at in 0..result.pieces.size { result.word_at(at) is :constant(_) }
   claim every run: Run {
     if run.piece_bits == code.piece_bits { result.value(run) == value.value() }
   }
 
+  proof leaves_room(code)
   var x = Wide {}, rest = value
   while not rest.is_zero() {
+    invariant x.is_at_most(code, power(2, code.piece_bits) - 1)
     invariant every run: Run {
       if run.piece_bits == code.piece_bits {
         x.value(run) + rest.value() * run.weight(x.pieces.size) == value.value()
@@ -60,6 +75,7 @@ pub fn Wide.constant(code: Routine, value: Nat) -> Wide {
 }
 
 pub fn Wide.load(edit code: Routine, input: Size) -> Wide fails Overflow {
+  claim if code.has_small_pieces() { succeeds and result.is_workable(code) }
   claim every run: Run {
     if succeeds and run.follows(code) {
       run.follows(old code) and result.value(run) == run.input(input)
@@ -71,6 +87,7 @@ pub fn Wide.load(edit code: Routine, input: Size) -> Wide fails Overflow {
   count = piece_count(code, bits)
   for at in 0..count {
     invariant x.pieces.size == at
+    invariant if code.has_small_pieces() { x.is_workable(code) }
     invariant every run: Run {
       if run.follows(code) {
         run.follows(old code) and x.value(run) == run.input(input) % run.weight(at)
@@ -114,6 +131,7 @@ pub fn Wide.pieces_from(self, start: Size) -> Wide {
 }
 
 pub fn Wide.push(edit self, word: Word) {
+  claim @pieces == old @pieces + [word]
   claim @pieces.size == old @pieces.size + 1 and @word_at(old @pieces.size) == word
   claim every at in 0..old @pieces.size { @word_at(at) == (old self).word_at(at) }
   claim every run: Run {
@@ -163,6 +181,9 @@ pub fn Wide.most(self, code: Routine) -> Nat {
 
 // Returns the largest value that any one piece could have.
 pub fn Wide.widest(self, code: Routine) -> Nat {
+  claim @is_at_most(code, result.value())
+  claim result.value() == 0 or any piece in @pieces { code.bound_of(piece) == result.value() }
+
   var widest = Nat.zero()
   for piece in @pieces {
     if code.most(piece).compare(widest) > 0 { widest = code.most(piece) }
@@ -172,6 +193,10 @@ pub fn Wide.widest(self, code: Routine) -> Nat {
 }
 
 pub fn Wide.add(edit self, edit code: Routine, other: Wide) fails Overflow {
+  claim if (old self).is_workable(old code) and other.is_workable(code) {
+    succeeds and @is_workable(code)
+  }
+
   claim every run: Run {
     if succeeds and run.follows(code) {
       run.follows(old code) and @value(run) == (old self).value(run) + other.value(run)
@@ -179,6 +204,7 @@ pub fn Wide.add(edit self, edit code: Routine, other: Wide) fails Overflow {
   }
 
   for at, piece in other.pieces {
+    invariant if (old self).is_workable(old code) and other.is_workable(code) { @is_workable(code) }
     invariant every run: Run {
       if run.follows(code) {
         run.follows(old code) and @value(run) == (old self).value(run) + other.value_below(run, at)
@@ -191,6 +217,11 @@ pub fn Wide.add(edit self, edit code: Routine, other: Wide) fails Overflow {
 
 // Adds `word` to the piece at `start`, and carries only if that sum could overflow.
 fn Wide.add_word(edit self, edit code: Routine, start: Size, word: Word) fails Overflow {
+  claim (old code.steps).is_prefix_of(code.steps)
+  claim if (old self).is_workable(old code) and word.fits(code.word_bits) {
+    succeeds and @is_workable(code)
+  }
+
   claim every run: Run {
     if succeeds and run.follows(code) {
       run.follows(old code)
@@ -204,6 +235,11 @@ fn Wide.add_word(edit self, edit code: Routine, start: Size, word: Word) fails O
 
   var pending = word, at = start
   while not pending.is_zero() {
+    invariant (old code.steps).is_prefix_of(code.steps)
+    invariant if (old self).is_workable(old code) and word.fits(code.word_bits) {
+      @is_workable(code) and pending.fits(code.word_bits)
+    }
+
     invariant every run: Run {
       if run.follows(code) {
         run.follows(old code)
@@ -222,6 +258,11 @@ fn Wide.add_word(edit self, edit code: Routine, start: Size, word: Word) fails O
 
 // Returns a + b, as what stays in a piece and what has to go to the next one.
 fn add_with_carry(edit code: Routine, a: Word, b: Word) -> (Word, Word) fails Overflow {
+  claim (old code.steps).is_prefix_of(code.steps)
+  claim if code.has_small_pieces() and a.fits(code.word_bits) and b.fits(code.word_bits) {
+    succeeds and result.0.fits(code.word_bits) and result.1.fits(code.word_bits)
+  }
+
   claim every run: Run {
     if succeeds and run.follows(code) {
       run.follows(old code)
@@ -231,6 +272,9 @@ fn add_with_carry(edit code: Routine, a: Word, b: Word) -> (Word, Word) fails Ov
 
   if code.can_add(a, b) { return (code.add(a, b), zero()) }
 
+  proof leaves_room(code)
+  proof halves(code, code.bound_of(a))
+  proof halves(code, code.bound_of(b))
   (larger, smaller) = if code.most(a).compare(code.most(b)) >= 0 { (a, b) } else { (b, a) }
   (low, high) = split(edit code, larger, code.piece_bits)
   if code.can_add(low, smaller) { return (code.add(low, smaller), high) }
@@ -242,6 +286,15 @@ fn add_with_carry(edit code: Routine, a: Word, b: Word) -> (Word, Word) fails Ov
 
 // Returns a word's lowest bits, and the rest of it.
 fn split(edit code: Routine, word: Word, bits: Size) -> (Word, Word) fails Overflow {
+  claim (old code.steps).is_prefix_of(code.steps)
+  claim if word.fits(code.word_bits) {
+    succeeds
+      and result.0.fits(code.word_bits)
+      and result.1.fits(code.word_bits)
+      and code.is_at_most(result.0, power(2, bits) - 1)
+      and code.is_at_most(result.1, (old code).bound_of(word) / power(2, bits))
+  }
+
   claim every run: Run {
     if succeeds and run.follows(code) {
       run.follows(old code)
@@ -256,6 +309,11 @@ fn split(edit code: Routine, word: Word, bits: Size) -> (Word, Word) fails Overf
 
 // Moves the excess of one piece to the next.
 pub fn Wide.carry(edit self, edit code: Routine, at: Size) fails Overflow {
+  claim (old code.steps).is_prefix_of(code.steps)
+  claim if (old self).is_workable(old code) {
+    succeeds and @is_workable(code) and code.is_at_most(@word_at(at), power(2, code.piece_bits) - 1)
+  }
+
   claim every run: Run {
     if succeeds and run.follows(code) {
       run.follows(old code)
@@ -277,6 +335,10 @@ pub fn Wide.carry(edit self, edit code: Routine, at: Size) fails Overflow {
 // Returns `low` and `high`, such that the number is low + high * 2^bits. Carries that have been put
 // off below the cut stay in `low`.
 pub fn Wide.cut(self, edit code: Routine, bits: Bits) -> (Wide, Wide) fails Overflow {
+  claim if @is_workable(code) {
+    succeeds and result.0.is_workable(code) and result.1.is_workable(code)
+  }
+
   claim every run: Run {
     if succeeds and run.follows(code) {
       run.follows(old code)
@@ -330,6 +392,16 @@ pub fn Wide.cut(self, edit code: Routine, bits: Bits) -> (Wide, Wide) fails Over
 
 // Carries each piece that could be above `limit`.
 pub fn Wide.narrow(edit self, edit code: Routine, limit: Nat) fails Overflow {
+  claim (old code.steps).is_prefix_of(code.steps)
+
+  // A carry leaves a full piece, so it can't meet a lower limit.
+  spec can_narrow = (old self).is_workable(old code)
+    and (limit.value() >= power(2, (old code).piece_bits) - 1
+      or (old self).is_at_most(old code, limit.value()))
+  claim if can_narrow {
+    succeeds and @is_workable(code) and @is_at_most(code, limit.value())
+  }
+
   claim every run: Run {
     if succeeds and run.follows(code) {
       run.follows(old code) and @value(run) == (old self).value(run)
@@ -338,6 +410,13 @@ pub fn Wide.narrow(edit self, edit code: Routine, limit: Nat) fails Overflow {
 
   var at = 0
   while at < @pieces.size {
+    invariant (old code.steps).is_prefix_of(code.steps)
+    invariant if can_narrow {
+      @is_workable(code)
+        and (limit.value() >= power(2, code.piece_bits) - 1 or @is_at_most(code, limit.value()))
+        and every i in 0..at { code.is_at_most(@word_at(i), limit.value()) }
+    }
+
     if code.most(@pieces[at]).compare(limit) > 0 { @carry(edit code, at) }
     at += 1
   }
@@ -345,6 +424,9 @@ pub fn Wide.narrow(edit self, edit code: Routine, limit: Nat) fails Overflow {
 
 // Adds x * y. It first carries any of their pieces whose product could overflow.
 pub fn Wide.add_product(edit self, edit code: Routine, x: Wide, y: Wide) fails Overflow {
+  spec are_workable =
+    (old self).is_workable(old code) and x.is_workable(old code) and y.is_workable(old code)
+  claim if are_workable { succeeds and @is_workable(code) }
   claim every run: Run {
     if succeeds and run.follows(code) {
       run.follows(old code) and @value(run) == (old self).value(run) + x.value(run) * y.value(run)
@@ -355,9 +437,23 @@ pub fn Wide.add_product(edit self, edit code: Routine, x: Wide, y: Wide) fails O
 
   // `left` is the first to give way, but carries can't take it below a full piece.
   left_floor = smaller(left.widest(code), all_ones(code.piece_bits))
-  right.narrow(edit code, largest_factor(code, left_floor))
-  left.narrow(edit code, largest_factor(code, right.widest(code)))
+  right_limit = largest_factor(code, left_floor)
+  proof leaves_room(code)
+  prove if are_workable { right_limit.value() >= power(2, code.piece_bits) - 1 }
+  right.narrow(edit code, right_limit)
+
+  right_widest = right.widest(code)
+  left_limit = largest_factor(code, right_widest)
+  prove if are_workable { right_widest.value() <= right_limit.value() }
+  prove if are_workable { left_limit.value() >= left_floor.value() }
+  left.narrow(edit code, left_limit)
   for at, piece in left.pieces {
+    invariant if are_workable {
+      @is_workable(code)
+        and left.is_at_most(code, left_limit.value())
+        and right.is_at_most(code, right_widest.value())
+    }
+
     invariant every run: Run {
       if run.follows(code) {
         run.follows(old code)
@@ -367,12 +463,15 @@ pub fn Wide.add_product(edit self, edit code: Routine, x: Wide, y: Wide) fails O
       }
     }
 
+    proof products_fit(code, piece, left_limit.value(), right, right_widest.value())
     @add_row(edit code, at, piece, right)
   }
 }
 
 // Adds x * x, with about half the products, since each one off the diagonal appears twice.
 pub fn Wide.add_square(edit self, edit code: Routine, x: Wide) fails Overflow {
+  spec are_workable = (old self).is_workable(old code) and x.is_workable(old code)
+  claim if are_workable { succeeds and @is_workable(code) }
   claim every run: Run {
     if succeeds and run.follows(code) {
       run.follows(old code) and @value(run) == (old self).value(run) + x.value(run) * x.value(run)
@@ -383,6 +482,8 @@ pub fn Wide.add_square(edit self, edit code: Routine, x: Wide) fails Overflow {
   if not code.fits(widest.mul(widest).shl(1)) { return @add_product(edit code, x, x) }
 
   for at, piece in x.pieces {
+    invariant x.is_at_most(code, widest.value())
+    invariant if are_workable { @is_workable(code) }
     invariant every run: Run {
       if run.follows(code) {
         run.follows(old code)
@@ -394,16 +495,28 @@ pub fn Wide.add_square(edit self, edit code: Routine, x: Wide) fails Overflow {
 
     proof weights_multiply(at, at)
     proof weights_multiply(at, at + 1)
+    proof products_fit(code, piece, widest.value(), x, widest.value())
     square = code.multiply(piece, piece)
     @add_word(edit code, 2 * at, square)
     double = code.add(piece, piece)
-    @add_row(edit code, 2 * at + 1, double, x.pieces_from(at + 1))
+    above = x.pieces_from(at + 1)
+    proof products_fit(code, double, 2 * widest.value(), above, widest.value())
+    @add_row(edit code, 2 * at + 1, double, above)
+  }
+}
+
+spec fn can_multiply(code: Routine, factor: Word, row: Wide) -> Bool {
+  code.has(factor) and every piece in row.pieces {
+    code.has(piece) and code.bound_of(factor) * code.bound_of(piece) < power(2, code.word_bits)
   }
 }
 
 // Adds factor * row, moved up by `start` pieces.
 fn Wide.add_row(edit self, edit code: Routine, start: Size, factor: Word, row: Wide)
     fails Overflow {
+  claim (old code.steps).is_prefix_of(code.steps)
+  spec has_room = (old self).is_workable(old code) and can_multiply(old code, factor, row)
+  claim if has_room { succeeds and @is_workable(code) }
   claim every run: Run {
     if succeeds and run.follows(code) {
       run.follows(old code)
@@ -413,6 +526,8 @@ fn Wide.add_row(edit self, edit code: Routine, start: Size, factor: Word, row: W
   }
 
   for at, piece in row.pieces {
+    invariant (old code.steps).is_prefix_of(code.steps)
+    invariant if has_room { @is_workable(code) }
     invariant every run: Run {
       if run.follows(code) {
         run.follows(old code)
@@ -430,6 +545,10 @@ fn Wide.add_row(edit self, edit code: Routine, start: Size, factor: Word, row: W
 
 // Returns the largest word that can be multiplied by `other` without overflowing.
 fn largest_factor(code: Routine, other: Nat) -> Nat {
+  claim result.value() < power(2, code.word_bits)
+  claim result.value() * other.value() < power(2, code.word_bits)
+  claim (result.value() + 1) * max(other.value(), 1) >= power(2, code.word_bits)
+
   full = all_ones(code.word_bits)
   if full.div_rem(other) is some(division) { division.quotient } else { full }
 }

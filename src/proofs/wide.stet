@@ -57,3 +57,30 @@ pub proof fn zeros_add_no_bound(x: Wide, code: Routine, count: Int) {
   require count >= x.pieces.size
   claim x.bound_below(code, count) == x.bound_below(code, x.pieces.size)
 }
+
+pub proof fn leaves_room(code: Routine) {
+  spec full = power(2, code.piece_bits)
+  claim full >= 2
+  claim if code.has_small_pieces() {
+    full * full <= power(2, code.word_bits) and 2 * full <= power(2, code.word_bits)
+  }
+
+  big.exponents_add(2, code.piece_bits, code.piece_bits)
+  if code.has_small_pieces() {
+    big.power_of_two_is_monotonic(2 * code.piece_bits, code.word_bits)
+  }
+}
+
+proof fn halves(code: Routine, bound: Int) {
+  claim if bound >= 0 { 2 * (bound / power(2, code.piece_bits)) <= bound }
+
+  leaves_room(code)
+}
+
+proof fn products_fit(code: Routine, factor: Word, factor_limit: Int, row: Wide, row_limit: Int) {
+  claim if code.is_at_most(factor, factor_limit)
+      and row.is_at_most(code, row_limit)
+      and factor_limit * row_limit < power(2, code.word_bits) {
+    can_multiply(code, factor, row)
+  }
+}
