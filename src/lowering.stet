@@ -60,6 +60,8 @@ spec fn stand_for_nodes(run: Run, source: Formulas, values: [Wide]) -> Bool {
 // Fails if the piece size can't work for these formulas.
 pub fn lower(source: Formulas, word_bits: WordBits, piece_bits: PieceBits) -> Lowered
     fails Overflow {
+  claim if 2 * piece_bits <= word_bits { succeeds }
+  claim if piece_bits >= word_bits { fails }
   claim if succeeds { result.computes(source) }
   claim if succeeds {
     result.code.word_bits == word_bits and result.code.piece_bits == piece_bits
@@ -76,6 +78,10 @@ pub fn lower(source: Formulas, word_bits: WordBits, piece_bits: PieceBits) -> Lo
   var values = List<Wide>(), outputs = List<Wide>(), headings = Map<Size, Text>()
   uses = source.use_counts()
   for at in 0..source.nodes.size {
+    invariant if code.has_small_pieces() {
+      every x in values { x.is_workable(code) }
+    }
+
     // A value is only reduced fully if it's an output. Until then, just its remainder is right.
     invariant every run: Run {
       if run.follows(code) { stand_for_nodes(run, source, values) }
@@ -118,11 +124,17 @@ pub fn lower_shortest(source: Formulas, word_bits: WordBits) -> Lowered {
     if steps < fewest { (best, fewest) = (lowered, steps) }
   }
 
+  // The smallest size that's tried is at most half a word.
+  prove best is not none
   best else panic("a piece of up to half a word always works")
 }
 
 // Lowers the node that follows those in `values`.
 fn lower_next(edit code: Routine, source: Formulas, values: [Wide]) -> Wide fails Overflow {
+  claim if code.has_small_pieces() and every x in values { x.is_workable(code) } {
+    succeeds and result.is_workable(code)
+  }
+
   claim every run: Run {
     if succeeds and run.follows(code) { run.follows(old code) }
   }

@@ -81,6 +81,9 @@ fn verdict(count: TrialCount) -> Text {
 }
 
 fn generate(source: Formulas, word_bits: WordBits, wanted: PieceBits?) -> Lowered fails Failure {
+  // A piece of up to half a word is never refused.
+  claim if wanted is some(bits) and 2 * bits <= word_bits { succeeds }
+
   piece_bits = wanted else return lowering.lower_shortest(source, word_bits)
   lowering.lower(source, word_bits, piece_bits) catch overflow {
     message = "{piece_bits}-bit pieces can't work in {word_bits}-bit words: a step could need "

@@ -11,6 +11,7 @@ import ./wide { Wide }
 // Words have no sign, so this subtracts from a multiple of the modulus whose every piece is large
 // enough: the number's own bounds, with some padding.
 pub fn negate(edit code: Routine, modulus: Modulus, number: Wide) -> Wide fails Overflow {
+  claim if number.is_workable(code) { succeeds and result.is_workable(code) }
   claim every run: Run {
     if succeeds and run.follows(code) {
       run.follows(old code)
@@ -21,6 +22,8 @@ pub fn negate(edit code: Routine, modulus: Modulus, number: Wide) -> Wide fails 
   var x = copy number
   var padding = padding_for(code, modulus, x)
   if not has_room_for(code, x, padding) {
+    proof wide.leaves_room(code)
+
     // Each carry changes the padding, so this leaves room for any.
     room = all_ones(code.word_bits).checked_sub(all_ones(code.piece_bits))
       else fail Overflow { bits: code.piece_bits }
@@ -31,8 +34,10 @@ pub fn negate(edit code: Routine, modulus: Modulus, number: Wide) -> Wide fails 
   spec most = x.bound_below(code, x.pieces.size)
   count = max(x.pieces.size, padding.pieces.size)
   spec start = code
+  prove if number.is_workable(code) { x.is_workable(code) and can_pad(code, x, padding) }
   var negated = Wide {}
   for at in 0..count {
+    invariant if number.is_workable(code) { negated.is_workable(code) }
     invariant negated.pieces.size == at and start.steps.is_prefix_of(code.steps)
     invariant every run: Run {
       if run.follows(code) {
@@ -62,7 +67,16 @@ fn padding_for(code: Routine, modulus: Modulus, x: Wide) -> Wide {
   Wide.constant(code, modulus.remainder(x.most(code).to_integer().neg()))
 }
 
+spec fn can_pad(code: Routine, x: Wide, padding: Wide) -> Bool {
+  every at, piece in x.pieces {
+    code.has(piece)
+      and code.bound_of(piece) + code.bound_of(padding.word_at(at)) < big.power(2, code.word_bits)
+  }
+}
+
 fn has_room_for(code: Routine, x: Wide, padding: Wide) -> Bool {
+  claim result == can_pad(code, x, padding)
+
   for at, piece in x.pieces {
     if not code.can_add(piece, padding.piece(at)) { return false }
   }
@@ -72,6 +86,7 @@ fn has_room_for(code: Routine, x: Wide, padding: Wide) -> Bool {
 
 // The product is left long, since a sum of products only has to be folded once.
 pub fn multiply(edit code: Routine, modulus: Modulus, a: Wide, b: Wide) -> Wide fails Overflow {
+  claim if a.is_workable(code) and b.is_workable(code) { succeeds and result.is_workable(code) }
   claim every run: Run {
     if succeeds and run.follows(code) {
       run.follows(old code)
@@ -96,6 +111,7 @@ pub fn multiply(edit code: Routine, modulus: Modulus, a: Wide, b: Wide) -> Wide 
 }
 
 fn square(edit code: Routine, modulus: Modulus, a: Wide) -> Wide fails Overflow {
+  claim if a.is_workable(code) { succeeds and result.is_workable(code) }
   claim every run: Run {
     if succeeds and run.follows(code) {
       run.follows(old code)
@@ -113,6 +129,7 @@ fn square(edit code: Routine, modulus: Modulus, a: Wide) -> Wide fails Overflow 
 
 pub fn power(edit code: Routine, modulus: Modulus, base: Wide, exponent: Nat) -> Wide
     fails Overflow {
+  claim if base.is_workable(code) { succeeds and result.is_workable(code) }
   claim every run: Run {
     if succeeds and run.follows(code) {
       run.follows(old code)
@@ -125,6 +142,7 @@ pub fn power(edit code: Routine, modulus: Modulus, base: Wide, exponent: Nat) ->
 
   var total = copy base
   for bit in reverse 0..exponent.bit_length() - 1 {
+    invariant if base.is_workable(code) { total.is_workable(code) }
     invariant every run: Run {
       if run.follows(code) {
         run.follows(old code)
@@ -146,6 +164,7 @@ pub fn power(edit code: Routine, modulus: Modulus, base: Wide, exponent: Nat) ->
 // needs no carry, or until more would be no help. That's cheaper than leaving it to the product,
 // since a factor has n pieces and the product has n^2 terms.
 fn tighten(edit code: Routine, modulus: Modulus, edit x: Wide, other: Wide?) fails Overflow {
+  claim if (old x).is_workable(code) { succeeds and x.is_workable(code) }
   claim every run: Run {
     if succeeds and run.follows(code) {
       run.follows(old code) and modulus.residue(x.value(run)) == modulus.residue((old x).value(run))
@@ -153,6 +172,7 @@ fn tighten(edit code: Routine, modulus: Modulus, edit x: Wide, other: Wide?) fai
   }
 
   loop {
+    invariant if (old x).is_workable(code) { x.is_workable(code) }
     invariant every run: Run {
       if run.follows(code) {
         run.follows(old code)
@@ -162,6 +182,8 @@ fn tighten(edit code: Routine, modulus: Modulus, edit x: Wide, other: Wide?) fai
 
     before = x.widest(code)
     for at in 0..x.pieces.size {
+      invariant if (old x).is_workable(code) { x.is_workable(code) }
+
       if not is_worth_carrying(code, x.piece(at)) { continue }
       if product_fits(code, x, other else x) { return }
       x.carry(edit code, at)

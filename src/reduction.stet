@@ -8,6 +8,7 @@ import ./wide { Wide, piece_count }
 // Moves the pieces that are above the modulus's down onto the lowest ones. This leaves the number
 // short enough to multiply, but not below the modulus.
 pub fn fold(edit code: Routine, modulus: Modulus, edit x: Wide) fails Overflow {
+  claim if (old x).is_workable(code) { succeeds and x.is_workable(code) }
   claim every run: Run {
     if succeeds and run.follows(code) {
       run.follows(old code) and modulus.residue(x.value(run)) == modulus.residue((old x).value(run))
@@ -18,6 +19,7 @@ pub fn fold(edit code: Routine, modulus: Modulus, edit x: Wide) fails Overflow {
   weight = modulus.remainder(power_of_two(count * code.piece_bits).to_integer())
   factor = Wide.constant(code, weight)
   while x.pieces.size > count {
+    invariant if (old x).is_workable(code) { x.is_workable(code) }
     invariant every run: Run {
       if run.follows(code) {
         run.follows(old code)
@@ -47,6 +49,7 @@ pub fn fold(edit code: Routine, modulus: Modulus, edit x: Wide) fails Overflow {
 
 // Returns the remainder of `number`, with no carry left in any piece.
 pub fn reduce_fully(edit code: Routine, modulus: Modulus, number: Wide) -> Wide fails Overflow {
+  claim if number.is_workable(code) { succeeds }
   claim every run: Run {
     if succeeds and run.follows(code) {
       run.follows(old code)
@@ -68,6 +71,7 @@ pub fn reduce_fully(edit code: Routine, modulus: Modulus, number: Wide) -> Wide 
 // Subtracts the modulus if `x` is at least that, without a branch. That's just when x + gap reaches
 // 2^bits, so it adds the gap that many times, and drops 2^bits.
 fn subtract_once(edit code: Routine, modulus: Modulus, x: Wide) -> Wide fails Overflow {
+  claim if x.is_workable(code) { succeeds }
   claim every run: Run {
     if succeeds and run.follows(code) {
       run.follows(old code) and result.is_carried(run, result.pieces.size)
@@ -98,6 +102,7 @@ fn subtract_once(edit code: Routine, modulus: Modulus, x: Wide) -> Wide fails Ov
 
 // Returns the bound that `x` then has, which is below twice the modulus.
 fn reduce_below_double(edit code: Routine, modulus: Modulus, edit x: Wide) -> Nat fails Overflow {
+  claim if (old x).is_workable(code) { succeeds and x.is_workable(code) }
   claim every run: Run {
     if succeeds and run.follows(code) {
       run.follows(old code)
@@ -120,6 +125,7 @@ fn reduce_below_double(edit code: Routine, modulus: Modulus, edit x: Wide) -> Na
   // This bound is on the whole number, so unlike those of its pieces, it shrinks in every round.
   var most = x.most(code)
   while most.compare(double) >= 0 {
+    invariant if (old x).is_workable(code) { x.is_workable(code) }
     invariant every run: Run {
       if run.follows(code) {
         run.follows(old code)
@@ -144,6 +150,10 @@ fn reduce_below_double(edit code: Routine, modulus: Modulus, edit x: Wide) -> Na
 
 // Returns a smaller stand-in for low + high * 2^bits.
 fn wrap_around(edit code: Routine, modulus: Modulus, low: Wide, high: Wide) -> Wide fails Overflow {
+  claim if low.is_workable(code) and high.is_workable(code) {
+    succeeds and result.is_workable(code)
+  }
+
   claim every run: Run {
     if succeeds and run.follows(code) {
       run.follows(old code)
@@ -166,6 +176,10 @@ fn wrap_around(edit code: Routine, modulus: Modulus, low: Wide, high: Wide) -> W
 
 // Returns the remainder and the quotient of `number` by 2^bits.
 fn divide(edit code: Routine, number: Wide, bits: Bits) -> (Wide, Wide) fails Overflow {
+  claim if number.is_workable(code) {
+    succeeds and result.0.is_workable(code) and result.1.is_workable(code)
+  }
+
   claim every run: Run {
     if succeeds and run.follows(code) {
       run.follows(old code)
@@ -179,6 +193,7 @@ fn divide(edit code: Routine, number: Wide, bits: Bits) -> (Wide, Wide) fails Ov
 
   var x = copy number
   for at in 0..piece_count(code, bits) - 1 {
+    invariant if number.is_workable(code) { x.is_workable(code) }
     invariant every run: Run {
       if run.follows(code) {
         run.follows(old code) and x.value(run) == number.value(run) and x.is_carried(run, at)
