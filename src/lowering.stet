@@ -71,6 +71,17 @@ pub fn lower(source: Formulas, word_bits: WordBits, piece_bits: PieceBits) -> Lo
     every x in result.outputs { x.pieces.size == source.modulus.bits.ceil_div(piece_bits) }
   }
 
+  // Until an output is reduced fully, four functions make all the carries. Each of them claims that
+  // the bounds called for it.
+  claim never uses Routine.shift except [wide.add_with_carry, Wide.carry, reduction.reduce_fully]
+  claim never uses Wide.carry except [
+    Wide.narrow,
+    modular.carry_until_product_fits,
+    reduction.reduce_fully,
+  ]
+  claim never uses Wide.narrow except [Wide.add_product, modular.make_room_to_pad]
+  claim reduction.reduce_fully.calls.size <= source.outputs.size
+
   // A word has to have room for a full piece and a carry.
   if piece_bits >= word_bits { fail Overflow { bits: piece_bits + 1 } }
 

@@ -20,21 +20,10 @@ pub fn negate(edit code: Routine, modulus: Modulus, number: Wide) -> Wide fails 
   }
 
   var x = copy number
-  var padding = padding_for(code, modulus, x)
-  if not has_room_for(code, x, padding) {
-    proof wide.leaves_room(code)
-
-    // Each carry changes the padding, so this leaves room for any.
-    room = all_ones(code.word_bits).checked_sub(all_ones(code.piece_bits))
-      else fail Overflow { bits: code.piece_bits }
-    x.narrow(edit code, room)
-    padding = padding_for(code, modulus, x)
-  }
-
+  padding = make_room_to_pad(edit code, modulus, edit x)
   spec most = x.bound_below(code, x.pieces.size)
   count = max(x.pieces.size, padding.pieces.size)
   spec start = code
-  prove if number.is_workable(code) { x.is_workable(code) and can_pad(code, x, padding) }
   var negated = Wide {}
   for at in 0..count {
     invariant if number.is_workable(code) { negated.is_workable(code) }
@@ -60,6 +49,26 @@ pub fn negate(edit code: Routine, modulus: Modulus, number: Wide) -> Wide fails 
   }
 
   negated
+}
+
+// Returns the padding for `x`, after any carries that it takes to fit.
+fn make_room_to_pad(edit code: Routine, modulus: Modulus, edit x: Wide) -> Wide fails Overflow {
+  // It carries only if a padded piece could overflow, and then only to make room for one full
+  // piece.
+  claim before Wide.narrow(_, routine, limit) {
+    (any padding_for returned padding { not can_pad(routine, old x, padding) })
+      and limit.value() == big.power(2, routine.word_bits) - big.power(2, routine.piece_bits)
+  }
+
+  padding = padding_for(code, modulus, x)
+  if has_room_for(code, x, padding) { return padding }
+
+  // Each carry changes the padding, so this leaves room for any.
+  proof wide.leaves_room(code)
+  room = all_ones(code.word_bits).checked_sub(all_ones(code.piece_bits))
+    else fail Overflow { bits: code.piece_bits }
+  x.narrow(edit code, room)
+  padding_for(code, modulus, x)
 }
 
 // Returns what brings the bounds of `x` up to a multiple of the modulus.
@@ -181,17 +190,36 @@ fn tighten(edit code: Routine, modulus: Modulus, edit x: Wide, other: Wide?) fai
     }
 
     before = x.widest(code)
-    for at in 0..x.pieces.size {
-      invariant if (old x).is_workable(code) { x.is_workable(code) }
-
-      if not is_worth_carrying(code, x.piece(at)) { continue }
-      if product_fits(code, x, other else x) { return }
-      x.carry(edit code, at)
-    }
-
+    if carry_until_product_fits(edit code, edit x, other) { return }
     fold(edit code, modulus, edit x)
     if x.widest(code).compare(before) >= 0 { return }
   }
+}
+
+// Makes one pass over the pieces of `x`. Returns true if it stopped because the product fits.
+fn carry_until_product_fits(edit code: Routine, edit x: Wide, other: Wide?) -> Bool fails Overflow {
+  // A piece carries only while some column could overflow, and if it's over one and a half pieces.
+  claim before Wide.carry(factor, routine, at) {
+    not columns_fit(routine, factor, other else factor)
+      and 2 * routine.bound_of(factor.word_at(at)) > 3 * big.power(2, routine.piece_bits)
+  }
+
+  claim if (old x).is_workable(code) { succeeds and x.is_workable(code) }
+  claim every run: Run {
+    if succeeds and run.follows(code) {
+      run.follows(old code) and x.value(run) == (old x).value(run)
+    }
+  }
+
+  for at in 0..x.pieces.size {
+    invariant if (old x).is_workable(code) { x.is_workable(code) }
+
+    if not is_worth_carrying(code, x.piece(at)) { continue }
+    if product_fits(code, x, other else x) { return true }
+    x.carry(edit code, at)
+  }
+
+  false
 }
 
 // A piece is always a little over after it takes a carry, so chasing that would never end.
@@ -199,13 +227,42 @@ fn is_worth_carrying(code: Routine, piece: Word) -> Bool {
   code.most(piece).compare(Nat.from_u64(3).shl(code.piece_bits - 1)) > 0
 }
 
+// The bound of one column of x * y, counting only the lowest `count` pieces of `x`.
+spec fn column_bound(code: Routine, x: Wide, y: Wide, column: Int, count: Int) -> Int {
+  claim result >= 0
+
+  if count <= 0 { return 0 }
+  column_bound(code, x, y, column, count - 1)
+    + code.bound_of(x.word_at(count - 1)) * code.bound_of(y.word_at(column - (count - 1)))
+}
+
+spec fn columns_fit(code: Routine, x: Wide, y: Wide) -> Bool {
+  every column in 0..x.pieces.size + y.pieces.size {
+    column_bound(code, x, y, column, x.pieces.size) < big.power(2, code.word_bits)
+  }
+}
+
 // Returns true if every column of x * y is sure to fit in a word.
 fn product_fits(code: Routine, x: Wide, y: Wide) -> Bool {
+  claim result == columns_fit(code, x, y)
+
+  proof columns_hold_products(code, x, y)
   if not code.fits(x.widest(code).mul(y.widest(code))) { return false }
 
   var columns = List.filled(x.pieces.size + y.pieces.size, Nat.zero())
   for i, a in x.pieces {
+    invariant every column, sum in columns {
+      sum.value() == column_bound(code, x, y, column, i)
+        and sum.value() < big.power(2, code.word_bits)
+    }
+
     for j, b in y.pieces {
+      invariant every column, sum in columns {
+        sum.value() == column_bound(code, x, y, column, if column < i + j { i + 1 } else { i })
+          and sum.value() < big.power(2, code.word_bits)
+      }
+
+      proof columns_grow(code, x, y, i + j, i + 1, x.pieces.size)
       columns[i + j] = columns[i + j].add(code.most(a).mul(code.most(b)))
       if not code.fits(columns[i + j]) { return false }
     }

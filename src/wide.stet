@@ -258,6 +258,18 @@ fn Wide.add_word(edit self, edit code: Routine, start: Size, word: Word) fails O
 
 // Returns a + b, as what stays in a piece and what has to go to the next one.
 fn add_with_carry(edit code: Routine, a: Word, b: Word) -> (Word, Word) fails Overflow {
+  // It carries only if the sum could overflow, and twice only if one full piece leaves no room.
+  spec bound_a = (old code).bound_of(a)
+  spec bound_b = (old code).bound_of(b)
+  spec word = power(2, (old code).word_bits)
+  claim if bound_a + bound_b < word { Routine.shift never called }
+  claim if a.fits((old code).word_bits)
+      and b.fits((old code).word_bits)
+      and min(bound_a, bound_b) + power(2, (old code).piece_bits) <= word {
+    Routine.shift.calls.size <= 1
+  }
+
+  claim Routine.shift.calls.size <= 2
   claim (old code.steps).is_prefix_of(code.steps)
   claim if code.has_small_pieces() and a.fits(code.word_bits) and b.fits(code.word_bits) {
     succeeds and result.0.fits(code.word_bits) and result.1.fits(code.word_bits)
@@ -392,6 +404,11 @@ pub fn Wide.cut(self, edit code: Routine, bits: Bits) -> (Wide, Wide) fails Over
 
 // Carries each piece that could be above `limit`.
 pub fn Wide.narrow(edit self, edit code: Routine, limit: Nat) fails Overflow {
+  claim before Wide.carry(x, routine, at) { routine.bound_of(x.word_at(at)) > limit.value() }
+  claim if (old self).is_at_most(old code, limit.value()) {
+    Wide.carry never called and self == old self and code.steps == old code.steps
+  }
+
   claim (old code.steps).is_prefix_of(code.steps)
 
   // A carry leaves a full piece, so it can't meet a lower limit.
@@ -411,6 +428,10 @@ pub fn Wide.narrow(edit self, edit code: Routine, limit: Nat) fails Overflow {
   var at = 0
   while at < @pieces.size {
     invariant (old code.steps).is_prefix_of(code.steps)
+    invariant if (old self).is_at_most(old code, limit.value()) {
+      Wide.carry never called and self == old self and code.steps == old code.steps
+    }
+
     invariant if can_narrow {
       @is_workable(code)
         and (limit.value() >= power(2, code.piece_bits) - 1 or @is_at_most(code, limit.value()))
@@ -424,6 +445,19 @@ pub fn Wide.narrow(edit self, edit code: Routine, limit: Nat) fails Overflow {
 
 // Adds x * y. It first carries any of their pieces whose product could overflow.
 pub fn Wide.add_product(edit self, edit code: Routine, x: Wide, y: Wide) fails Overflow {
+  // The factors carry only if the product of two of their pieces could overflow.
+  spec full = power(2, (old code).word_bits) - 1
+  spec products_have_room = x.is_at_most(old code, full)
+    and y.is_at_most(old code, full)
+    and every a in x.pieces { can_multiply(old code, a, y) }
+  claim if products_have_room { Wide.carry never called }
+
+  // Then a piece carries only if it has no room for the widest piece that was just measured.
+  claim before Wide.narrow(_, routine, limit) {
+    last Wide.widest returned other
+      and (limit.value() + 1) * max(other.value(), 1) >= power(2, routine.word_bits)
+  }
+
   spec are_workable =
     (old self).is_workable(old code) and x.is_workable(old code) and y.is_workable(old code)
   claim if are_workable { succeeds and @is_workable(code) }
@@ -438,6 +472,11 @@ pub fn Wide.add_product(edit self, edit code: Routine, x: Wide, y: Wide) fails O
   // `left` is the first to give way, but carries can't take it below a full piece.
   left_floor = smaller(left.widest(code), all_ones(code.piece_bits))
   right_limit = largest_factor(code, left_floor)
+  prove if products_have_room {
+    every b in y.pieces { code.bound_of(b) * left_floor.value() <= full }
+  }
+
+  proof is_within_limit(code, y, left_floor.value(), right_limit.value())
   proof leaves_room(code)
   prove if are_workable { right_limit.value() >= power(2, code.piece_bits) - 1 }
   right.narrow(edit code, right_limit)
@@ -446,6 +485,11 @@ pub fn Wide.add_product(edit self, edit code: Routine, x: Wide, y: Wide) fails O
   left_limit = largest_factor(code, right_widest)
   prove if are_workable { right_widest.value() <= right_limit.value() }
   prove if are_workable { left_limit.value() >= left_floor.value() }
+  prove if products_have_room {
+    every a in x.pieces { code.bound_of(a) * right_widest.value() <= full }
+  }
+
+  proof is_within_limit(code, x, right_widest.value(), left_limit.value())
   left.narrow(edit code, left_limit)
   for at, piece in left.pieces {
     invariant if are_workable {

@@ -34,3 +34,18 @@ proof fn takes_next_bit(modulus: Modulus, base: Wide, total: Wide, exponent: Int
     modulus.keeps_products(big.power(base.value(run), done + done), base.value(run))
   }
 }
+
+proof fn columns_grow(code: Routine, x: Wide, y: Wide, column: Int, fewer: Int, more: Int) {
+  require fewer <= more
+  claim column_bound(code, x, y, column, fewer) <= column_bound(code, x, y, column, more)
+}
+
+proof fn columns_hold_products(code: Routine, x: Wide, y: Wide) {
+  claim every i, a in x.pieces {
+    every j, b in y.pieces {
+      code.bound_of(a) * code.bound_of(b) <= column_bound(code, x, y, i + j, x.pieces.size)
+    }
+  } by {
+    columns_grow(code, x, y, i + j, i + 1, x.pieces.size)
+  }
+}

@@ -84,3 +84,14 @@ proof fn products_fit(code: Routine, factor: Word, factor_limit: Int, row: Wide,
     can_multiply(code, factor, row)
   }
 }
+
+// The limit is the largest factor for `other`, so it's at least any piece that's a factor for it.
+proof fn is_within_limit(code: Routine, x: Wide, other: Int, limit: Int) {
+  require other >= 0, (limit + 1) * max(other, 1) >= power(2, code.word_bits)
+
+  spec full = power(2, code.word_bits) - 1
+  claim if x.is_at_most(code, full)
+      and every piece in x.pieces { code.bound_of(piece) * other <= full } {
+    x.is_at_most(code, limit)
+  }
+}
