@@ -2,36 +2,44 @@
 import big { Nat }
 import ./formulas { Formulas }
 import ./lowering { Lowered }
+import ./pruning { Pruned }
 import ./routine { Operation, Step, Word }
 
 const code_width = 36
 
-// What each printed step is called, by its position in the routine.
-type Names = Map<Size, Text>
-
 pub fn render(source: Formulas, lowered: Lowered) -> Text {
-  (code, needed) = (lowered.code, lowered.needed_steps())
-  var text = header(source, lowered), heading = ""
-  var names = Names(), printed = List<Step>()
-  for at, step in code.steps {
-    if lowered.headings.get(at) is some(title) { heading = "\n# {title}\n" }
-    if not needed[at] { continue }
-    text.add(replace(edit heading, ""))
-
-    // A maintainer's names can't begin with an underscore.
-    names[at] = "_{printed.size}"
-    text.add(line(names[at], expression(source, names, step.operation), step.most))
-    printed.push(step)
+  claim before body(formulas, pruned) {
+    identical(formulas, source)
+      and if lowered.computes(source) { pruned.computes(source, lowered.code) } else { true }
   }
 
-  for at, output in source.outputs {
+  pruned = pruning.prune(source, lowered)
+  header(source, lowered)
+    + body(source, pruned)
+    + "\n"
+    + summary(pruned.steps, lowered.code.word_bits)
+}
+
+fn body(source: Formulas, pruned: Pruned) -> Text {
+  var text = ""
+  for at, step in pruned.steps {
+    if pruned.headings.get(at) is some(title) { text.add("\n# {title}\n") }
+    text.add(line(operand(:step(at)), expression(source, step.operation), step.most))
+  }
+
+  for output in pruned.outputs {
     text.add("\n# Output {output.name}\n")
-    for index, piece in lowered.outputs[at].pieces {
-      text.add(line("{output.name}[{index}]", operand(names, piece), code.most(piece)))
+    for index, piece in output.number.pieces {
+      most = match piece {
+        :constant(value) => value
+        :step(at) => pruned.steps[at].most
+      }
+
+      text.add(line("{output.name}[{index}]", operand(piece), most))
     }
   }
 
-  text + "\n" + summary(printed, code.word_bits)
+  text
 }
 
 fn header(source: Formulas, lowered: Lowered) -> Text {
@@ -66,21 +74,21 @@ fn line(target: Str, value: Str, most: Nat) -> Text {
   "{statement}  # <= {literal(most)} ({most.bit_length().with_noun("bit", "bits")})\n"
 }
 
-fn expression(source: Formulas, names: Names, operation: Operation) -> Text {
+fn expression(source: Formulas, operation: Operation) -> Text {
   match operation {
     :load(input, piece) => "{source.inputs[input].name}[{piece}]"
-    :add(a, b) => "{operand(names, a)} + {operand(names, b)}"
-    :subtract(a, b) => "{operand(names, a)} - {operand(names, b)}"
-    :multiply(a, b) => "{operand(names, a)} * {operand(names, b)}"
-    :shift(a, bits) => "{operand(names, a)} >> {bits}"
-    :mask(a, bits) => "{operand(names, a)} & {literal(routine.all_ones(bits))}"
+    :add(a, b) => "{operand(a)} + {operand(b)}"
+    :subtract(a, b) => "{operand(a)} - {operand(b)}"
+    :multiply(a, b) => "{operand(a)} * {operand(b)}"
+    :shift(a, bits) => "{operand(a)} >> {bits}"
+    :mask(a, bits) => "{operand(a)} & {literal(routine.all_ones(bits))}"
   }
 }
 
-fn operand(names: Names, word: Word) -> Text {
+fn operand(word: Word) -> Text {
   match word {
     :constant(value) => literal(value)
-    :step(at) => names[at]
+    :step(at) => "_{at}"  // A maintainer's names can't begin with an underscore.
   }
 }
 

@@ -1,0 +1,127 @@
+// Leaves out the steps that no output needs, and numbers the rest as they're printed.
+part proofs/pruning
+
+import big
+import ./formulas { Formulas }
+import ./lowering { Lowered, is_answer, is_marked }
+import ./machine { Run }
+import ./routine { Operation, Routine, Step, Word }
+import ./wide { Wide }
+
+pub data NamedOutput { name: Text, number: Wide }
+
+// The lines of a listing. A heading goes above the step at its position.
+pub data Pruned { steps: List<Step>, headings: Map<Size, Text>, outputs: List<NamedOutput> }
+
+// Whether these lines are right with nothing else: on any inputs that `code` can be run on, each
+// step keeps its bound, and each name gets its own formula's fully reduced remainder.
+pub spec fn Pruned.computes(self, source: Formulas, code: Routine) -> Bool {
+  @outputs.map(output => output.name) == source.outputs.map(output => output.name)
+    and are_valid(@steps, code.word_bits)
+    and every whole: Run, run: Run {
+      if are_twins(whole, code, run, @steps) {
+        keeps_bounds(run, @steps) and every at, output in source.outputs {
+          is_answer(run, source, output.node, @outputs[at].number)
+        }
+      }
+    }
+}
+
+// Whether `whole` is a run of `code`, and `run` is one of just `steps`, on the same inputs.
+pub spec fn are_twins(whole: Run, code: Routine, run: Run, steps: [Step]) -> Bool {
+  whole.follows(code)
+    and run.inputs == whole.inputs
+    and run.piece_bits == whole.piece_bits
+    and run.performs(steps)
+}
+
+pub spec fn are_valid(steps: [Step], word_bits: Int) -> Bool {
+  every at, step in steps {
+    step.most.value() < big.power(2, word_bits) and step.operation.can_run(at, word_bits)
+  }
+}
+
+pub spec fn keeps_bounds(run: Run, steps: [Step]) -> Bool {
+  every at, step in steps { 0 <= run.result(at) <= step.most.value() }
+}
+
+// Whether each needed step that has a position gives the same result there.
+spec fn have_moved(whole: Run, run: Run, needed: [Bool], positions: [Size]) -> Bool {
+  every at, position in positions {
+    if at < needed.size and needed[at] { run.result(position) == whole.result(at) }
+  }
+}
+
+pub fn prune(source: Formulas, lowered: Lowered) -> Pruned {
+  claim if lowered.computes(source) { result.computes(source, lowered.code) }
+
+  (code, needed) = (lowered.code, lowered.needed_steps())
+  var steps = List<Step>(), positions = List<Size>(), headings = Map<Size, Text>()
+  for at, step in code.steps {
+    invariant positions.size == at and are_valid(steps, code.word_bits)
+    invariant every i in 0..at {
+      if needed[i] { positions[i] < steps.size }
+    }
+
+    invariant every whole: Run, run: Run {
+      if are_twins(whole, code, run, steps) {
+        keeps_bounds(run, steps) and have_moved(whole, run, needed, positions)
+      }
+    }
+
+    // A section with no needed step loses its heading to the next.
+    if lowered.headings.get(at) is some(title) { headings[steps.size] = title }
+    position = steps.size
+    if needed[at] {
+      steps.push(Step { operation: renumber_operands(step.operation, positions), most: step.most })
+    }
+
+    positions.push(position)
+  }
+
+  var outputs = List<NamedOutput>()
+  for at, output in source.outputs {
+    invariant outputs.map(done => done.name) == source.outputs[..at].map(done => done.name)
+    invariant outputs.size == at
+    invariant every whole: Run, run: Run {
+      if lowered.computes(source) and are_twins(whole, code, run, steps) {
+        every i in 0..at {
+          is_answer(run, source, source.outputs[i].node, outputs[i].number)
+        }
+      }
+    }
+
+    number = Wide { pieces: lowered.outputs[at].pieces.map(piece => renumber(piece, positions)) }
+    prove every whole: Run, run: Run {
+      if lowered.computes(source) and are_twins(whole, code, run, steps) {
+        is_answer(run, source, output.node, number)
+      }
+    } by {
+      prove every i in 0..number.pieces.size {
+        number.value_at(run, i) == lowered.outputs[at].value_at(whole, i)
+      }
+
+      same_value(lowered.outputs[at], whole, number, run, number.pieces.size)
+      same_exact_value(source, whole, run, output.node)
+    }
+
+    outputs.push(NamedOutput { name: output.name, number })
+  }
+
+  Pruned { steps, headings, outputs }
+}
+
+fn renumber_operands(operation: Operation, positions: [Size]) -> Operation {
+  match operation {
+    :load(input, piece) => :load(input, piece)
+    :add(a, b) => :add(renumber(a, positions), renumber(b, positions))
+    :subtract(a, b) => :subtract(renumber(a, positions), renumber(b, positions))
+    :multiply(a, b) => :multiply(renumber(a, positions), renumber(b, positions))
+    :shift(a, bits) => :shift(renumber(a, positions), bits)
+    :mask(a, bits) => :mask(renumber(a, positions), bits)
+  }
+}
+
+fn renumber(word: Word, positions: [Size]) -> Word {
+  if word is :step(at) { :step(positions[at]) } else { word }
+}
