@@ -126,6 +126,9 @@ pub fn lower(source: Formulas, word_bits: WordBits, piece_bits: PieceBits) -> Lo
 // since they only add products, and nor are those that are wider than the modulus.
 pub fn lower_shortest(source: Formulas, word_bits: WordBits) -> Lowered {
   claim result.computes(source) and result.code.word_bits == word_bits
+  claim every x in result.outputs {
+    x.pieces.size == source.modulus.bits.ceil_div(result.code.piece_bits)
+  }
 
   var best: Lowered? = none, fewest = Int.max_value()
   largest = min(word_bits - 1, source.modulus.bits)

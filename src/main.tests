@@ -124,7 +124,14 @@ test "bad input exits with 2" with scenarios {
     scenarios.write_file("binary", [u8(0xff)])
     expect run_command("binary -w 8 -p 4")
       == CommandResult { exit_code: 2, stderr: "widewords: binary: not UTF-8\n" }
-    for options in ["-p 4", "-w 1 -p 1", "-w 8 -p 0", "-w 8 -p 4 --trials 0"] {
+    for options in [
+      "-p 4",
+      "-w 1 -p 1",
+      "-w 8 -p 0",
+      "-w 16777217",
+      "-w 8 -p 16777217",
+      "-w 8 -p 4 --trials 0",
+    ] {
       expect run_command("square {options}").exit_code == 2
     }
   })
@@ -143,4 +150,6 @@ test "a disagreement is reported with its inputs" {
   disagreement = trials.Disagreement { inputs: [big.Nat.from_u64(7)], fault: :wrong_output("r") }
   expect describe(source, disagreement)
     == "this is a bug in widewords: r isn't what slow arithmetic gives, with x = 7"
+  expect describe(source, trials.Disagreement { ..disagreement, fault: :overflow(3) })
+    == "this is a bug in widewords: step 3 left its bounds, with x = 7"
 }

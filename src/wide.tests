@@ -24,6 +24,12 @@ test "a constant is split into pieces" (value: u32, piece_bits: PieceBits) {
   expect value_of(code, number, [0, 0]) == value
 }
 
+test "an input has only as many pieces as its range needs" {
+  (most, count) = each((0, 0), (1, 1), (15, 1), (16, 2), (255, 2), (256, 3))
+  var code = Routine(8, 4, [Nat.from_u64(u64(most))])
+  expect Wide.load(edit code, 0).pieces.size == count
+}
+
 test "sums put off their carries until a word is full" {
   var code = routine_for_two_u16s(8, 4)
   x = Wide.load(edit code, 0)

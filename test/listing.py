@@ -40,7 +40,7 @@ class Routine:
             command += ["--piece", str(piece)]
         self.case = (file, word, piece)
         self.text = subprocess.run(
-            command, input="\n".join(file), text=True, stdout=subprocess.PIPE, check=True
+            command, input="\n".join(file), text=True, capture_output=True, check=True
         ).stdout
         self.piece = piece or int(re.search(r"# Pieces: (\d+)", self.text)[1])
         self.check_header()
@@ -118,8 +118,11 @@ class Routine:
     def run(self, **inputs):
         """Returns each output, by its name."""
         words = {
-            name: [(value >> at) % 2**self.piece for at in range(0, 5000, self.piece)]
-            for name, value in inputs.items()
+            name: [
+                (inputs[name] >> at) % 2**self.piece
+                for at in range(0, most.bit_length(), self.piece)
+            ]
+            for name, most in self.limits.items()
         }
         results = dict.fromkeys(self.outputs, 0)
         for target, code, bound in self.lines:
@@ -180,6 +183,19 @@ def compare_random_file():
         })
 
 
+def check_chosen_piece(modulus, formula, word):
+    """The chosen size prints the fewest lines of those that are tried, and wins ties if larger."""
+    p = evaluate(modulus, {})
+    file = (modulus, {"x": p - 1, "y": p - 1}, [("output", "r", formula)], word)
+    largest, lengths = min(word - 1, p.bit_length()), {}
+    for piece in range(largest, min(-(-word // 4), largest) - 1, -1):
+        try:
+            lengths[piece] = Routine(*file, piece).text.count("\n_")
+        except subprocess.CalledProcessError as refusal:
+            assert refusal.returncode == 1 and 2 * piece > word and not refusal.stdout, file
+    assert Routine(*file, None).piece == min(lengths, key=lengths.get), (file, lengths)
+
+
 def is_mersenne_prime(exponent, word, piece):
     formulas = [("output", "r", "s^2 - 2")]
     routine = Routine(f"2^{exponent} - 1", {"s": 2**exponent - 2}, formulas, word, piece)
@@ -193,6 +209,11 @@ for modulus in ["2^61 - 1", "2^255 - 19", "2^256 - 2^32 - 977", "2^521 - 1"]:
     for formula in ["y", "x + y", "x - y", "x * y", "-(x - 7 * y)^3 * (y + 0xfffffffff) - x^2"]:
         for word, piece in [(32, 13), (64, 26), (64, 32), (128, 56), (64, None)]:
             compare(modulus, formula, word, piece)
+
+for modulus in ["2^5 - 3", "2^21 - 9", "2^89 - 1"]:
+    for formula in ["x", "x + y", "x * y", "(x - y)^9"]:
+        for word in [7, 16, 32]:
+            check_chosen_piece(modulus, formula, word)
 
 for _ in range(300):
     compare_random_file()
