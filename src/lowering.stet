@@ -130,9 +130,16 @@ pub fn lower_shortest(source: Formulas, word_bits: WordBits) -> Lowered {
     x.pieces.size == source.modulus.bits.ceil_div(result.code.piece_bits)
   }
 
+  // Each of those sizes is tried once, from the largest down.
+  spec widest = min(word_bits - 1, source.modulus.bits)
+  claim before lower(_, _, size) { size == widest - lower.calls.size }
+  claim lower.calls.size == widest + 1 - min(word_bits.ceil_div(4), widest)
+
   var best: Lowered? = none, fewest = Int.max_value()
   largest = min(word_bits - 1, source.modulus.bits)
-  for piece_bits in reverse min(word_bits.ceil_div(4), largest)..=largest {
+  for piece_bits in reverse min(word_bits.ceil_div(4), largest)..largest + 1 {
+    invariant lower.calls.size == largest + 1 - piece_bits
+
     lowered = lower(source, word_bits, piece_bits) catch Overflow(_) { continue }
     steps = lowered.length()
     if steps < fewest { (best, fewest) = (lowered, steps) }

@@ -72,6 +72,25 @@ test "the seed chooses the inputs" {
   expect first_found("x - y", 50, 1) != first_found("x - y", 50, 2)
 }
 
+test "inputs are drawn from both sides of each edge" {
+  (pick, expected) = each(
+    (Pick.near_zero, "0 1 2 3 4"),
+    (Pick.near_modulus, "249 250 251 252 253"),
+    (Pick.near_largest, "507 508 509 510 511"),
+    (Pick.full_pieces, "0 1 3 7 15 31 63 127 255 511"),
+  )
+
+  var rng = random.new(1), drawn = Set<u64>()
+  for _ in 0..200 {
+    drawn.add(
+      draw(edit rng, pick, Nat.from_u64(511), Nat.from_u64(251)).to_u64()
+        else panic("it's at most 511")
+    )
+  }
+
+  expect drawn.keys().sorted().map(n => "{n}").join(" ") == expected
+}
+
 test "each kind of input is within its range" (seed: u64, pick: Pick, most: u16) {
   var rng = random.new(seed)
   expect draw(edit rng, pick, Nat.from_u64(most), Nat.from_u64(251)).compare(Nat.from_u64(most))
