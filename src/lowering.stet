@@ -139,6 +139,16 @@ pub fn lower_shortest(source: Formulas, word_bits: WordBits) -> Lowered {
   largest = min(word_bits - 1, source.modulus.bits)
   for piece_bits in reverse min(word_bits.ceil_div(4), largest)..largest + 1 {
     invariant lower.calls.size == largest + 1 - piece_bits
+    invariant if best is some(found) {
+      found.computes(source) and found.code.word_bits == word_bits and every x in found.outputs {
+        x.pieces.size == source.modulus.bits.ceil_div(found.code.piece_bits)
+      }
+    }
+
+    // A size of up to half a word always works, so after one of those there's a routine.
+    invariant if best is none {
+      fewest == Int.max_value() and (piece_bits > largest or 2 * piece_bits > word_bits)
+    }
 
     lowered = lower(source, word_bits, piece_bits) catch Overflow(_) { continue }
     steps = lowered.length()
