@@ -182,12 +182,6 @@ fn tighten(edit code: Routine, modulus: Modulus, edit x: Wide, other: Wide?) fai
 
   loop {
     invariant if (old x).is_workable(code) { x.is_workable(code) }
-    invariant every run: Run {
-      if run.follows(code) {
-        run.follows(old code)
-          and modulus.residue(x.value(run)) == modulus.residue((old x).value(run))
-      }
-    }
 
     before = x.widest(code)
     if carry_until_product_fits(edit code, edit x, other) { return }

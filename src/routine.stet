@@ -307,8 +307,6 @@ fn Routine.bound(self, operation: Operation) -> Nat {
 
   prove every bits: Size {
     if bits >= @word_bits { power(2, bits) >= power(2, @word_bits) }
-  } by {
-    big.power_of_two_is_monotonic(@word_bits, bits)
   }
 
   match operation {

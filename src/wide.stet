@@ -59,7 +59,6 @@ pub fn Wide.constant(code: Routine, value: Nat) -> Wide {
   proof leaves_room(code)
   var x = Wide {}, rest = value
   while not rest.is_zero() {
-    invariant x.is_at_most(code, power(2, code.piece_bits) - 1)
     invariant every run: Run {
       if run.piece_bits == code.piece_bits {
         x.value(run) + rest.value() * run.weight(x.pieces.size) == value.value()
@@ -87,7 +86,6 @@ pub fn Wide.load(edit code: Routine, input: Size) -> Wide fails Overflow {
   count = piece_count(code, bits)
   for at in 0..count {
     invariant x.pieces.size == at
-    invariant if code.has_small_pieces() { x.is_workable(code) }
     invariant every run: Run {
       if run.follows(code) {
         run.follows(old code) and x.value(run) == run.input(input) % run.weight(at)

@@ -66,15 +66,10 @@ pub proof fn leaves_room(code: Routine) {
   }
 
   big.exponents_add(2, code.piece_bits, code.piece_bits)
-  if code.has_small_pieces() {
-    big.power_of_two_is_monotonic(2 * code.piece_bits, code.word_bits)
-  }
 }
 
 proof fn halves(code: Routine, bound: Int) {
   claim if bound >= 0 { 2 * (bound / power(2, code.piece_bits)) <= bound }
-
-  leaves_room(code)
 }
 
 proof fn products_fit(code: Routine, factor: Word, factor_limit: Int, row: Wide, row_limit: Int) {
