@@ -41,19 +41,41 @@ larger one is refused unless the bounds allow it, as they may for sums and small
 
 For every routine that's generated, and every input within the declared ranges:
 
-- No word goes below zero or above its bound, and every bound and constant in a step fits in a word.
+- No word goes below zero or above its bound. Every bound and constant in a step fits in a word, and
+  every shift and mask is by fewer bits than a word has.
 - Each output is exactly its formula's value modulo the modulus. It's below the modulus, and each of
   its pieces is within the piece size.
-- No step that an output depends on is marked to be left out of the listing.
+- Both still hold of the lines that are listed, once the unused steps are left out and the rest are
+  numbered afresh. Each output's name goes with its own formula's pieces.
 
-So a piece size either gives a right routine or gives none. It's only printed after its trials report
-no fault. The proofs start from the parsed formulas, and end before the routine becomes text.
+Of the generator:
+
+- A piece size either gives a right routine or gives none. One of up to half a word is never refused,
+  and one as large as the word always is.
+- Until an output is reduced fully, a carry is made only by an operation whose bounds don't fit in a
+  word: a sum of two pieces, a padded piece in a subtraction, or a product of two pieces or a column
+  of those.
+
+Of the command:
+
+- It prints a routine only for the formulas that it read and the sizes that were asked for, and only
+  after that routine has passed as many trials as were asked for.
+- A trial passes only if every step kept its bound, and every output was its formula's fully reduced
+  remainder.
+
+The proofs start from the parsed formulas, and end before the lines are spelled as text. They take the
+claims of Stet's big integers as given, and don't cover a run that panics or never ends.
 
 ## What's only tested
 
-- Reading the file and printing the routine. test/listing.py runs the printed text against Python's
-  own arithmetic.
-- That the generator finishes, and never refuses a piece of up to half a word.
-- That carries are put off while there's room, and that the chosen piece size is the shortest. The
-  routine isn't claimed to have the fewest carries possible.
-- That the trials catch a wrong routine. They're run each time, on extreme and random inputs.
+- Reading the file, and spelling the lines, the header and the summary. test/listing.py runs the
+  printed text against Python's own arithmetic, on fixed files and on random ones with several
+  outputs. It also works out each printed bound again from the text.
+- That the generator finishes, and doesn't panic.
+- That a formula whose values all fit in a word gets no carry before its full reduction. Which pieces
+  give way when one doesn't fit, and the carries of the full reduction, are held only by examples and
+  by counts for typical routines. A routine isn't claimed to have the fewest carries possible.
+- That the chosen piece size is the shortest of those that are tried.
+- That the trials' inputs are in range, and include the extreme ones.
+
+The trials themselves are a check that's made on every run.
