@@ -93,3 +93,11 @@ test "damaged text is read or refused" (position: u8, new_byte: u8?) {
   if new_byte is some(byte) { text[at] = byte } else { text.truncate(at) }
   _ = problem_with(text.utf8_lossy())
 }
+
+test "a comment ends at a carriage return" {
+  expect value_of("x  # the first term\r  + y\r") == "17"
+}
+
+test "a file can begin with a byte-order mark" {
+  expect problem_with("\u{feff}modulus 7 output r = 1") == "none"
+}
