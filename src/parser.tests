@@ -101,3 +101,22 @@ test "a comment ends at a carriage return" {
 test "a file can begin with a byte-order mark" {
   expect problem_with("\u{feff}modulus 7 output r = 1") == "none"
 }
+
+table LineEnding | text: Str {
+  lf             | "\n"
+  cr_lf          | "\r\n"
+  cr             | "\r"
+}
+
+type Layout { ending: LineEnding, has_comment: Bool }
+
+test "a file means the same however an editor saved it" (layouts: [Layout; 5], has_mark: Bool) {
+  lines = ["modulus 251", "input x, y", "output r = x", "  + y", "output s = r * r"]
+  var saved: Text = if has_mark { "\u{feff}" } else { "" }
+  for at, layout in layouts {
+    saved.add(lines[at] + (if layout.has_comment { " # + 1" } else { "" }) + layout.ending.text)
+  }
+
+  expect problem_with(saved + " ?").starts_with("6:2: ")
+  expect parse(saved) == parse(lines.join(" "))
+}
