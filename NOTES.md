@@ -34,7 +34,8 @@
 - An input has only as many pieces as its range needs. An output always has as many as the modulus.
 - The modulus comes before any input, and a name is defined once, before it's used. A name begins with
   a letter. `modulus` and any `let` that needs no input can be used in limits and exponents.
-- Line breaks mean nothing, apart from ending a comment.
+- Line breaks mean nothing, apart from ending a comment. They can be LF, CR LF or CR, and a byte-order
+  mark at the start of the file is ignored.
 - A limit after a list of inputs is for all of them.
 - A word, a piece or a power of constants of more than about 2^24 bits is refused, and so is an
   expression that's nested more than 1,000 deep, in parentheses, leading minus signs and exponents.

@@ -20,7 +20,9 @@ type Parser {
 }
 
 pub fn parse(text: Str) -> Formulas fails scan.ParseError {
-  var parser = Parser { scanner: scan.new(text, scan.Comments { line: "#" }) }
+  // The scanner ends a line, and so a comment, only at a line feed.
+  plain = text.trim_prefix("\u{feff}").replace("\r\n", "\n").replace("\r", "\n")
+  var parser = Parser { scanner: scan.new(plain, scan.Comments { line: "#" }) }
   while parser.scanner.skip_to_token() is not none {
     parser.statement() catch TooDeep(_) {
       fail parser.scanner.error("this expression is nested too deeply")
