@@ -108,6 +108,12 @@ test "a formula that no output uses costs nothing" {
   expect lower(source, 16, 8).needed_steps() == [false, true, false, true]
 }
 
+test "a product that no output uses doesn't get a piece size refused" {
+  text = "modulus 2^255 - 19 input x, y let unused = x * y output r = x + y"
+  expect_works(text, 64, 51)
+  expect lower_shortest(parser.parse(text), 64).code.piece_bits == 62
+}
+
 test "no piece size is shorter than the one that's chosen" {
   formula = each("x + y", "x * y", "(x - y)^5")
   source = parser.parse("modulus 2^89 - 1 input x, y output r = {formula}")
