@@ -1,4 +1,5 @@
 import big { Nat }
+import ./listing
 import ./parser
 import ./trials
 
@@ -46,21 +47,21 @@ type Line =
   | power(Small, Small)
   | scaled(Small, i32)
 
+// The line's formula, when the values so far are v0 to v{latest}.
+fn Line.expression(self, latest: Int) -> Text {
+  names = List.filled_by(6, back => "v{latest - back % (latest + 1)}")
+  match self {
+    :sum(a, b) => "{names[a]} + {names[b]}"
+    :difference(a, b) => "{names[a]} - {names[b]}"
+    :product(a, b) => "{names[a]} * {names[b]}"
+    :power(a, exponent) => "{names[a]} ^ {exponent}"
+    :scaled(a, factor) => "{names[a]} * {factor}"
+  }
+}
+
 fn formula_text(lines: [Line]) -> Text {
   var text = ""
-  for at, line in lines {
-    names = List.filled_by(6, back => "v{at + 1 - back % (at + 2)}")
-    expression = match line {
-      :sum(a, b) => "{names[a]} + {names[b]}"
-      :difference(a, b) => "{names[a]} - {names[b]}"
-      :product(a, b) => "{names[a]} * {names[b]}"
-      :power(a, exponent) => "{names[a]} ^ {exponent}"
-      :scaled(a, factor) => "{names[a]} * {factor}"
-    }
-
-    text.add("let v{at + 2} = {expression}\n")
-  }
-
+  for at, line in lines { text.add("let v{at + 2} = {line.expression(at + 1)}\n") }
   text + "output r = v{lines.size + 1}"
 }
 
@@ -112,6 +113,31 @@ test "a product that no output uses doesn't get a piece size refused" {
   text = "modulus 2^255 - 19 input x, y let unused = x * y output r = x + y"
   expect_works(text, 64, 51)
   expect lower_shortest(parser.parse(text), 64).code.piece_bits == 62
+}
+
+// Returns none if the piece size is refused.
+fn listing_for(text: Str, word_bits: Int, piece_bits: Int) -> Text? {
+  source = parser.parse(text)
+  lowered = lower(source, word_bits, piece_bits) catch Overflow(_) { return none }
+  listing.render(source, lowered)
+}
+
+test "formulas that no output uses change neither the routine nor a refusal" (
+  lines: [(Line, Line); 4],
+  modulus_bits: ModulusBits,
+  piece_bits: SmallPiece,
+  spare_bits: SmallPiece,
+) {
+  var plain: Text = "modulus 2^{modulus_bits} - 1 input v0, v1\n"
+  var cluttered = copy plain
+  for at, (used, unused) in lines {
+    statement = "output v{at + 2} = {used.expression(at + 1)}\n"
+    plain.add(statement)
+    cluttered.add(statement + "let u{at} = {unused.expression(at + 2)} let w{at} = u{at} + u{at}\n")
+  }
+
+  word_bits = piece_bits + spare_bits
+  expect listing_for(cluttered, word_bits, piece_bits) == listing_for(plain, word_bits, piece_bits)
 }
 
 test "no piece size is shorter than the one that's chosen" {
