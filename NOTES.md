@@ -31,6 +31,7 @@
 - The full reduction of an output makes the carries that are left, whether or not a word is full.
 - Without `--piece`, sizes from a quarter of a word up are tried, but none that's wider than the
   modulus. A tie goes to the larger piece.
+- A `let` that no output depends on has no effect on the routine, or on which piece sizes work.
 - An input has only as many pieces as its range needs. An output always has as many as the modulus.
 - The modulus comes before any input, and a name is defined once, before it's used. A name begins with
   a letter. `modulus` and any `let` that needs no input can be used in limits and exponents.

@@ -98,21 +98,53 @@ pub fn Formulas.evaluate(self, inputs: [Nat]) -> List<Nat> {
   @outputs.map(output => values[output.node])
 }
 
-// Returns how many times each node is used by the others.
-pub fn Formulas.use_counts(self) -> List<Int> {
-  var counts = List.filled(@nodes.size, 0)
-  for node in @nodes {
-    match node {
-      :input(_) | :constant(_) => {}
-      :sum(a, b) | :difference(a, b) | :product(a, b) => {
-        counts[a] += 1
-        counts[b] += 1
-      }
-      :power(base, _) => counts[base] += 1
+// Returns, for each node, whether an output depends on it.
+pub fn Formulas.needed_nodes(self) -> List<Bool> {
+  // Nothing that an output or a needed node reads is left out.
+  claim result.size == @nodes.size
+  claim every output in @outputs { output.node < result.size and result[output.node] }
+  claim every at, node in @nodes {
+    if result[at] { node.reads_only(result) }
+  }
+
+  var needed = List.filled(@nodes.size, false)
+  for output in @outputs { needed[output.node] = true }
+  for at, node in reverse @nodes {
+    invariant every i in at..needed.size {
+      if needed[i] { @nodes[i].reads_only(needed) }
+    }
+
+    if not needed[at] { continue }
+    for operand in node.operands() {
+      if operand >= at { panic("a node reads only earlier ones") }
+      needed[operand] = true
     }
   }
 
+  needed
+}
+
+// Returns how many times each node is used by the needed ones.
+pub fn Formulas.use_counts(self, needed: [Bool]) -> List<Int> {
+  var counts = List.filled(@nodes.size, 0)
+  for at, node in @nodes {
+    if not needed[at] { continue }
+    for operand in node.operands() { counts[operand] += 1 }
+  }
+
   counts
+}
+
+pub fn Node.operands(self) -> List<Size> {
+  match self {
+    :input(_) | :constant(_) => []
+    :sum(a, b) | :difference(a, b) | :product(a, b) => [a, b]
+    :power(base, _) => [base]
+  }
+}
+
+spec fn Node.reads_only(self, needed: [Bool]) -> Bool {
+  every operand in @operands() { operand < needed.size and needed[operand] }
 }
 
 test "slow arithmetic works out each kind of node" {

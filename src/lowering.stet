@@ -50,11 +50,22 @@ pub proof fn never_overflows(source: Formulas, lowered: Lowered, inputs: List<bi
   }
 }
 
-// Whether each of `values` has the same remainder as the node at its position.
-spec fn stand_for_nodes(run: Run, source: Formulas, values: [Wide]) -> Bool {
+// Whether each of `values` that's needed has the same remainder as the node at its position.
+spec fn stand_for_nodes(run: Run, source: Formulas, needed: [Bool], values: [Wide]) -> Bool {
   every at, x in values {
-    source.modulus.residue(x.value(run)) == source.modulus.residue(source.exact(run, at))
+    if at < needed.size and needed[at] { stands_for(run, source, at, x) }
   }
+}
+
+// The same, of those that the next node reads.
+spec fn stand_for_operands(run: Run, source: Formulas, values: [Wide]) -> Bool {
+  values.size < source.nodes.size and every at in source.nodes[values.size].operands() {
+    if at < values.size { stands_for(run, source, at, values[at]) }
+  }
+}
+
+spec fn stands_for(run: Run, source: Formulas, node: Int, x: Wide) -> Bool {
+  source.modulus.residue(x.value(run)) == source.modulus.residue(source.exact(run, node))
 }
 
 // Fails if the piece size can't work for these formulas.
@@ -87,7 +98,8 @@ pub fn lower(source: Formulas, word_bits: WordBits, piece_bits: PieceBits) -> Lo
 
   var code = Routine(word_bits, piece_bits, source.inputs.map(input => input.most))
   var values = List<Wide>(), outputs = List<Wide>(), headings = Map<Size, Text>()
-  uses = source.use_counts()
+  needed = source.needed_nodes()
+  uses = source.use_counts(needed)
   for at in 0..source.nodes.size {
     invariant if code.has_small_pieces() {
       every x in values { x.is_workable(code) }
@@ -95,7 +107,13 @@ pub fn lower(source: Formulas, word_bits: WordBits, piece_bits: PieceBits) -> Lo
 
     // A value is only reduced fully if it's an output. Until then, just its remainder is right.
     invariant every run: Run {
-      if run.follows(code) { stand_for_nodes(run, source, values) }
+      if run.follows(code) { stand_for_nodes(run, source, needed, values) }
+    }
+
+    // An unused formula mustn't get a piece size refused, or change the steps of the others.
+    if not needed[at] {
+      values.push(Wide {})
+      continue
     }
 
     if source.titles.get(at) is some(title) { headings[code.steps.size] = title }
@@ -110,7 +128,7 @@ pub fn lower(source: Formulas, word_bits: WordBits, piece_bits: PieceBits) -> Lo
     invariant outputs.size == at
     invariant every run: Run {
       if run.follows(code) {
-        stand_for_nodes(run, source, values)
+        stand_for_nodes(run, source, needed, values)
           and every i in 0..at { is_answer(run, source, source.outputs[i].node, outputs[i]) }
       }
     }
@@ -171,9 +189,8 @@ fn lower_next(edit code: Routine, source: Formulas, values: [Wide]) -> Wide fail
   }
 
   claim every run: Run {
-    if succeeds and run.follows(code) and stand_for_nodes(run, source, values) {
-      source.modulus.residue(result.value(run))
-        == source.modulus.residue(source.exact(run, values.size))
+    if succeeds and run.follows(code) and stand_for_operands(run, source, values) {
+      stands_for(run, source, values.size, result)
     }
   }
 

@@ -106,7 +106,7 @@ test "a piece of over half a word works for sums, and is refused for products" {
 
 test "a formula that no output uses costs nothing" {
   source = parser.parse("modulus 251 input x, y < 16 let unused = x * y output r = y + 1")
-  expect lower(source, 16, 8).needed_steps() == [false, true, false, true]
+  expect lower(source, 16, 8).needed_steps() == [true, true]
 }
 
 test "a product that no output uses doesn't get a piece size refused" {
@@ -182,8 +182,9 @@ const roomy_bits = 8192
 fn widest_known_piece(source: Formulas, piece_bits: Int) -> Int {
   var code = Routine(roomy_bits, piece_bits, source.inputs.map(input => input.most))
   var values = List<Wide>(), widest = 0
-  for uses in source.use_counts() {
-    value = lower_next(edit code, source, values)
+  needed = source.needed_nodes()
+  for at, uses in source.use_counts(needed) {
+    value = if needed[at] { lower_next(edit code, source, values) } else { Wide {} }
     var folded = copy value
     reduction.fold(edit code, source.modulus, edit folded)
     for piece in value.pieces + folded.pieces {
