@@ -87,6 +87,13 @@ test "a power of constants can be 2^2^24, and no more" {
   expect problem_with("modulus 7 output r = 2^(2^24 + 1)") == "1:24: this power is too large"
 }
 
+test "a constant that's squared again and again is refused before it fills the memory" {
+  // The Lucas-Lehmer sequence from 4, whose 24th term is the first of over 2^24 bits.
+  var text: Text = "modulus 2^127 - 1 let s0 = 4\n"
+  for round in 1..=24 { text.add("let s{round} = s{round - 1} * s{round - 1} - 2\n") }
+  expect problem_with(text + "output r = s24") == "25:17: this product is too large"
+}
+
 test "damaged text is read or refused" (position: u8, new_byte: u8?) {
   var text = copy "modulus 2^8-5 input x,y<=0xff let t=(x+1)*-y output r=t^3 # end".bytes
   at = Int(position) % text.size
