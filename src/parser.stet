@@ -6,8 +6,11 @@ import ./modulus { Modulus }
 
 const word_bytes = ascii_set_where(c => c is 'a'..='z' | 'A'..='Z' | '0'..='9' | '_')
 
+// The limit lets in 2^max_bits itself.
+type Constant = Integer where it.magnitude.bit_length() <= max_bits + 1
+
 // The value of an expression. One that needs no input is worked out exactly, as it's read.
-type Term = number(Integer) | node(Size)
+type Term = number(Constant) | node(Size)
 
 type Parser {
   scanner: scan.Scanner,
