@@ -38,7 +38,8 @@
 - Line breaks mean nothing, apart from ending a comment. They can be LF, CR LF or CR, and a byte-order
   mark at the start of the file is ignored.
 - A limit after a list of inputs is for all of them.
-- A word, a piece or a power of constants of more than about 2^24 bits is refused, and so is an
-  expression that's nested more than 1,000 deep, in parentheses, leading minus signs and exponents.
-  These only keep a slip from using up the memory or the stack.
+- A word or a piece of more than 2^24 bits is refused. So is a part of a formula that needs no input
+  and whose exact value has more bits than 2^2^24, and an expression that's nested more than 1,000
+  deep, in parentheses, leading minus signs and exponents. These only keep a slip from using up the
+  memory or the stack.
 - The same file and options always give the same output.

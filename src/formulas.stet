@@ -3,7 +3,7 @@ import big { Integer, Nat }
 import ./machine { Run }
 import ./modulus { Modulus }
 
-// A word's bounds and a power of constants are worked out in full, so without a limit on their
+// A word's bounds and a constant are worked out in full, so without a limit on their
 // sizes, a slip such as 2^2^127 would use up all memory.
 pub const max_bits = 1 << 24
 

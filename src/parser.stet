@@ -125,7 +125,7 @@ fn Parser.new_name(edit self) -> Text {
 
 fn is_keyword(word: Str) -> Bool { word is "modulus" | "input" | "let" | "output" }
 
-fn Parser.constant(edit self, purpose: Str) -> Integer {
+fn Parser.constant(edit self, purpose: Str) -> Constant {
   start = @token_start()
   :number(value) = @sum() else fail @scanner.error_at(start, "{purpose} can't depend on an input")
   value
@@ -136,16 +136,18 @@ fn Parser.sum(edit self) -> Term {
   loop {
     is_plus = @scanner.eat_token("+")
     if not is_plus and not @scanner.eat_token("-") { return total }
+    start = @token_start()
     next = @product()
-    total = if is_plus { @plus(total, next) } else { @minus(total, next) }
+    total = if is_plus { @plus(total, next, start) } else { @minus(total, next, start) }
   }
 }
 
 fn Parser.product(edit self) -> Term {
   var total = @factor()
   while @scanner.eat_token("*") {
+    start = @token_start()
     next = @factor()
-    total = @times(total, next)
+    total = @times(total, next, start)
   }
 
   total
@@ -156,8 +158,9 @@ fn Parser.factor(edit self) -> Term {
   max_depth 1001  // The outermost factor, and 1,000 levels inside it
 
   if @scanner.eat_token("-") {
+    start = @token_start()
     negated = @factor()
-    return @minus(:number(Integer.from_int(0)), negated)
+    return @minus(:number(Integer.from_int(0)), negated, start)
   }
 
   base = @atom()
@@ -179,10 +182,10 @@ fn Parser.factor(edit self) -> Term {
   }
 }
 
-fn exact_power(base: Integer, exponent: Integer) -> Integer? {
+fn exact_power(base: Integer, exponent: Integer) -> Constant? {
   count = try Size.of(try exponent.to_int())
   if i128(base.magnitude.bit_length() - 1) * count > max_bits { return none }
-  base.pow(count)
+  Constant.of(base.pow(count))
 }
 
 fn Parser.atom(edit self) -> Term {
@@ -201,7 +204,7 @@ fn Parser.atom(edit self) -> Term {
 
   if not word[0].is_digit() { fail @scanner.error_at(start, "{word} isn't defined") }
   number = parse_number(word) else fail @scanner.error_at(start, "{word} isn't a number")
-  :number(number.to_integer())
+  @number(number.to_integer(), "number", start)
 }
 
 fn parse_number(word: Str) -> Nat? {
@@ -209,22 +212,26 @@ fn parse_number(word: Str) -> Nat? {
   Nat.parse_decimal(word, word.size)
 }
 
-fn Parser.plus(edit self, take a: Term, take b: Term) -> Term {
-  if a is :number(x) and b is :number(y) { return :number(x.add(y)) }
+fn Parser.plus(edit self, take a: Term, take b: Term, start: Size) -> Term {
+  if a is :number(x) and b is :number(y) { return @number(x.add(y), "sum", start) }
   (left, right) = (@node_of(a), @node_of(b))
   @add_node(:sum(left, right))
 }
 
-fn Parser.minus(edit self, take a: Term, take b: Term) -> Term {
-  if a is :number(x) and b is :number(y) { return :number(x.sub(y)) }
+fn Parser.minus(edit self, take a: Term, take b: Term, start: Size) -> Term {
+  if a is :number(x) and b is :number(y) { return @number(x.sub(y), "difference", start) }
   (left, right) = (@node_of(a), @node_of(b))
   @add_node(:difference(left, right))
 }
 
-fn Parser.times(edit self, take a: Term, take b: Term) -> Term {
-  if a is :number(x) and b is :number(y) { return :number(x.mul(y)) }
+fn Parser.times(edit self, take a: Term, take b: Term, start: Size) -> Term {
+  if a is :number(x) and b is :number(y) { return @number(x.mul(y), "product", start) }
   (left, right) = (@node_of(a), @node_of(b))
   @add_node(:product(left, right))
+}
+
+fn Parser.number(self, take value: Integer, kind: Str, start: Size) -> Term {
+  :number(Constant.of(value) else fail @scanner.error_at(start, "this {kind} is too large"))
 }
 
 fn Parser.node_of(edit self, take term: Term) -> Size {

@@ -87,6 +87,16 @@ test "a power of constants can be 2^2^24, and no more" {
   expect problem_with("modulus 7 output r = 2^(2^24 + 1)") == "1:24: this power is too large"
 }
 
+test "a constant can have as many bits as 2^2^24, and no more, however it's made" {
+  start = "modulus 7 let a = 2^2^24 output r =\n"
+  expect problem_with(start + "(a - 1) * 2 + 1") == "none"
+  expect problem_with(start + "a + a") == "2:5: this sum is too large"
+  expect problem_with(start + "-a - a") == "2:6: this difference is too large"
+  expect problem_with(start + "a * 2") == "2:5: this product is too large"
+  expect problem_with(start + "3^11000000") == "2:3: this power is too large"
+  expect problem_with(start + "0x2" + "0".repeat(1 << 22)) == "2:1: this number is too large"
+}
+
 test "a constant that's squared again and again is refused before it fills the memory" {
   // The Lucas-Lehmer sequence from 4, whose 24th term is the first of over 2^24 bits.
   var text: Text = "modulus 2^127 - 1 let s0 = 4\n"
