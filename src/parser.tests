@@ -87,6 +87,11 @@ test "a power of constants can be 2^2^24, and no more" {
   expect problem_with("modulus 7 output r = 2^(2^24 + 1)") == "1:24: this power is too large"
 }
 
+test "a sign can be raised to the modulus" {
+  parsed = parse("modulus 2^127 - 1 output r = (-1)^modulus + 3")
+  expect parsed.evaluate([]) == [Nat.from_u64(2)]
+}
+
 test "a constant can have as many bits as 2^2^24, and no more, however it's made" {
   start = "modulus 7 let a = 2^2^24 output r =\n"
   expect problem_with(start + "(a - 1) * 2 + 1") == "none"
