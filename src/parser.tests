@@ -92,6 +92,12 @@ test "a sign can be raised to the modulus" {
   expect parsed.evaluate([]) == [Nat.from_u64(2)]
 }
 
+test "a power of 0, 1 or -1 is never too large" (factor: u16, shift: u8, offset: u8) {
+  // A power of an input is worked out by slow arithmetic, and has no limit.
+  (base, exponent) = (each(-1..=1), "({factor} * 2^{shift} + {offset})")
+  expect value_of("({base})^{exponent}") == value_of("(x - x + {base})^{exponent}")
+}
+
 test "a constant can have as many bits as 2^2^24, and no more, however it's made" {
   start = "modulus 7 let a = 2^2^24 output r =\n"
   expect problem_with(start + "(a - 1) * 2 + 1") == "none"
