@@ -183,6 +183,11 @@ fn Parser.factor(edit self) -> Term {
 }
 
 fn exact_power(base: Integer, exponent: Integer) -> Constant? {
+  // The powers of 0, 1 and -1 repeat, from the first one on.
+  if base.magnitude.bit_length() <= 1 and not exponent.magnitude.is_zero() {
+    return Constant.of(base.pow(if exponent.magnitude.has_bit(0) { 1 } else { 2 }))
+  }
+
   count = try Size.of(try exponent.to_int())
   if i128(base.magnitude.bit_length() - 1) * count > max_bits { return none }
   Constant.of(base.pow(count))

@@ -69,7 +69,7 @@ test "a mistake in a formula is reported where it is" {
   expect problem_with(start + "x^-1") == "2:3: an exponent can't be negative"
   expect problem_with(start + "2^2^127") == "2:3: this power is too large"
   expect problem_with(start + "2^2^50") == "2:3: this power is too large"
-  expect problem_with(start + "1^2^62") == "2:3: this power is too large"
+  expect problem_with(start + "1^2^62") == "none"
   expect problem_with(start + "1^2^50 + 0^2^50") == "none"
   expect problem_with(start + "(".repeat(5000)).ends_with("this expression is nested too deeply")
 }
