@@ -104,6 +104,10 @@ test "a piece of over half a word works for sums, and is refused for products" {
   expect lower(source, 64, 64) fails Overflow { bits: 65 }
 }
 
+test "a piece of over half a word works for a small negative factor" {
+  expect_works("modulus 2^255 - 19 input x, y output r = -3 * x + y", 64, 51)
+}
+
 test "a formula that no output uses costs nothing" {
   source = parser.parse("modulus 251 input x, y < 16 let unused = x * y output r = y + 1")
   expect lower(source, 16, 8).needed_steps() == [true, true]
