@@ -144,6 +144,22 @@ test "formulas that no output uses change neither the routine nor a refusal" (
   expect listing_for(cluttered, word_bits, piece_bits) == listing_for(plain, word_bits, piece_bits)
 }
 
+test "a small negative factor costs just what subtracting its product does" (
+  factor: u16,
+  extra_bits: ModulusBits,
+  piece_bits: SmallPiece,
+  spare_bits: SmallPiece,
+) {
+  negative = each("-{factor}", "(modulus - {factor})")
+  (formula, subtraction) =
+    each(("{negative} * t", "0 - {factor} * t"), ("t * {negative}", "0 - t * {factor}"))
+
+  start = "modulus 2^{30 + extra_bits} - 5 input x, y let t = {each("x", "x + y", "x * y")}"
+  word_bits = piece_bits + spare_bits
+  expect listing_for("{start} output r = {formula}", word_bits, piece_bits)
+    == listing_for("{start} output r = {subtraction}", word_bits, piece_bits)
+}
+
 test "no piece size is shorter than the one that's chosen" {
   formula = each("x + y", "x * y", "(x - y)^5")
   source = parser.parse("modulus 2^89 - 1 input x, y output r = {formula}")
