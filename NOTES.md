@@ -28,6 +28,8 @@
 - A subtraction pads its right side's bounds up to a multiple of the modulus, and carries only if a
   padded piece wouldn't fit. A carry changes the padding, so then every piece carries that has no room
   for a full piece of padding.
+- A factor such as -3 or `modulus - 3`, whose negation has at most half the modulus's bits, costs what
+  subtracting its product does.
 - The full reduction of an output makes the carries that are left, whether or not a word is full.
 - Without `--piece`, sizes from a quarter of a word up are tried, but none that's wider than the
   modulus. A tie goes to the larger piece.

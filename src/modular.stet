@@ -105,6 +105,48 @@ pub fn multiply(edit code: Routine, modulus: Modulus, a: Wide, b: Wide) -> Wide 
 
   if a == b { return square(edit code, modulus, a) }
 
+  // The remainder of a factor such as -3 is as wide as the modulus, so its sign is kept apart.
+  (x, y) = if small_negation(code, modulus, a) is some(factor) {
+    (factor, copy b)
+  } else if small_negation(code, modulus, b) is some(factor) {
+    (copy a, factor)
+  } else {
+    return multiply_pieces(edit code, modulus, a, b)
+  }
+
+  product = multiply_pieces(edit code, modulus, x, y)
+  proof negates_product(modulus, a, b, x, y, product)
+  negate(edit code, modulus, product)
+}
+
+// Returns -x, if `x` is a constant and that has at most half the bits of the modulus.
+fn small_negation(code: Routine, modulus: Modulus, x: Wide) -> Wide? {
+  claim if result is some(negation) {
+    (not code.has_small_pieces() or negation.is_workable(code)) and every run: Run {
+      if run.piece_bits == code.piece_bits { are_opposite(run, modulus, negation, x) }
+    }
+  }
+
+  if not x.pieces.all(piece => piece is :constant(_)) { return none }
+  proof constant_is_its_bound(code, x, x.pieces.size)
+  negation = modulus.remainder(x.most(code).to_integer().neg())
+  if negation.is_zero() or 2 * negation.bit_length() > modulus.bits { return none }
+  Wide.constant(code, negation)
+}
+
+spec fn are_opposite(run: Run, modulus: Modulus, x: Wide, y: Wide) -> Bool {
+  x.value(run) == modulus.residue(-y.value(run))
+}
+
+fn multiply_pieces(edit code: Routine, modulus: Modulus, a: Wide, b: Wide) -> Wide fails Overflow {
+  claim if a.is_workable(code) and b.is_workable(code) { succeeds and result.is_workable(code) }
+  claim every run: Run {
+    if succeeds and run.follows(code) {
+      run.follows(old code)
+        and modulus.residue(result.value(run)) == modulus.residue(a.value(run) * b.value(run))
+    }
+  }
+
   var x = copy a, y = copy b, product = Wide {}
   fold(edit code, modulus, edit x)
   fold(edit code, modulus, edit y)

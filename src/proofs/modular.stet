@@ -49,3 +49,28 @@ proof fn columns_hold_products(code: Routine, x: Wide, y: Wide) {
     columns_grow(code, x, y, i + j, i + 1, x.pieces.size)
   }
 }
+
+proof fn constant_is_its_bound(code: Routine, x: Wide, count: Int) {
+  require every piece in x.pieces { piece is :constant(_) }
+  claim every run: Run {
+    if run.piece_bits == code.piece_bits { x.value_below(run, count) == x.bound_below(code, count) }
+  }
+
+  if count > 0 { constant_is_its_bound(code, x, count - 1) }
+}
+
+// If x * y is a * b with one factor negated, then negating it gives a * b.
+proof fn negates_product(modulus: Modulus, a: Wide, b: Wide, x: Wide, y: Wide, product: Wide) {
+  claim every run: Run {
+    if modulus.residue(product.value(run)) == modulus.residue(x.value(run) * y.value(run))
+        and ((are_opposite(run, modulus, x, a) and y == b)
+          or (x == a and are_opposite(run, modulus, y, b))) {
+      modulus.residue(-product.value(run)) == modulus.residue(a.value(run) * b.value(run))
+    }
+  } by {
+    modulus.reduces_weight(0, b.value(run), -a.value(run))
+    modulus.reduces_weight(0, a.value(run), -b.value(run))
+    modulus.keeps_sums(0, product.value(run))
+    modulus.keeps_sums(0, -(a.value(run) * b.value(run)))
+  }
+}
