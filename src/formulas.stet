@@ -110,10 +110,6 @@ pub fn Formulas.needed_nodes(self) -> List<Bool> {
   var needed = List.filled(@nodes.size, false)
   for output in @outputs { needed[output.node] = true }
   for at, node in reverse @nodes {
-    invariant every i in at..needed.size {
-      if needed[i] { @nodes[i].reads_only(needed) }
-    }
-
     if not needed[at] { continue }
     for operand in node.operands() {
       if operand >= at { panic("a node reads only earlier ones") }

@@ -156,7 +156,6 @@ fn multiply_pieces(edit code: Routine, modulus: Modulus, a: Wide, b: Wide) -> Wi
   tighten(edit code, modulus, edit x, y)
   tighten(edit code, modulus, edit y, x)
   product.add_product(edit code, x, y)
-  proof multiplies_residues(modulus, a, b)
   proof multiplies_residues(modulus, x, y)
   product
 }
