@@ -6,7 +6,17 @@
   size.
 - **How far is "just under" a power of two?** We take any modulus that's at least three quarters of
   the next power of two, which lets in P-256 as well as 2^255 - 19. A wider gap only makes the
-  routine longer.
+  routine longer. Candidates such as 3 * 2^300 - 1 fall just short, and are refused.
+- **When a product doesn't fit, must each of its carries be needed?** We assume not: the factors carry
+  from the lowest piece up, so one may carry although only a higher one had to. With 2^127 - 1, 26-bit
+  pieces in 64-bit words, k < 2^26 and j < 2^23, `(x + k + k + j * 2^121) * y` makes two carries where
+  the top piece's would do. Holding every carry to rule 5 would take a search among them.
+- **Should a huge power of constants be taken modulo the modulus?** We work constants out exactly, so
+  `3^(modulus - 2)` is refused as too large, as a slip such as `2^2^127` is. Its remainder could be
+  used instead, everywhere but in a limit or an exponent.
+- **Should a routine's length be limited?** The spec gives no limit, so there's none. A whole Fermat
+  test for 2^607 - 1 in 32-bit words is 4 million steps, and takes about a minute and 3 GB. A slip such
+  as `x^2^2^20` runs until the memory is gone.
 
 ## Rules that must always hold
 1. No word overflows or goes below zero, for any input within the declared ranges.

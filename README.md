@@ -8,9 +8,10 @@ bounds require it. It runs the routine against slow arithmetic, and then prints 
     out/widewords examples/lucas-lehmer.formulas --word 64
     out/widewords examples/curve.formulas --word 32 --piece 13 --trials 1000
 
-Without `--piece`, it picks the size that takes the fewest steps. `--seed` changes the trials' inputs,
-and a file named `-` is standard input. It exits with 1 if the piece size can't work, 2 for a bad
-file or option, 3 if output was lost, and 4 if a trial disagreed.
+Without `--piece`, it tries the sizes from a quarter of a word up, but none wider than the modulus,
+and picks the one that takes the fewest steps. `--seed` changes the trials' inputs, and a file named
+`-` is standard input. It exits with 1 if the piece size can't work, 2 for a bad file or option, 3 if
+output was lost, and 4 if a trial disagreed.
 
 ## Formulas
 
@@ -74,7 +75,9 @@ claims of Stet's big integers as given, and don't cover a run that panics or nev
 - That the generator finishes, and doesn't panic.
 - That a formula whose values all fit in a word gets no carry before its full reduction. Which pieces
   give way when one doesn't fit, and the carries of the full reduction, are held only by examples and
-  by counts for typical routines. A routine isn't claimed to have the fewest carries possible.
+  by counts for typical routines. A product that doesn't fit may make more carries than it needs.
+- Which pieces of over half a word are accepted. Tests show that an unused formula makes no
+  difference, and that `-3 * x` works wherever `0 - 3 * x` does.
 - That the chosen piece size is the shortest of those that are tried.
 - That the trials' inputs are in range, and include the extreme ones.
 
