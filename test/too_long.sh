@@ -1,0 +1,17 @@
+#!/bin/sh
+# Runs routines that are over the limit on steps through the built program.
+set -e
+
+expect_too_long() {
+  printf '%s\n' "$1" > formulas
+  shift
+  status=0
+  "$PROGRAM" formulas --trials 1 "$@" > routine 2> message || status=$?
+  echo "$*: exit $status: $(cat message)"
+  [ $status -eq 2 ]
+  [ ! -s routine ]
+  grep -q 'too long.* 5,000,000 steps' message
+}
+
+# This one is only just over, so it ends even if nothing stops it.
+expect_too_long 'modulus 2^127 - 1 input x output r = x^2^100000' --word 64 --piece 26
