@@ -13,6 +13,8 @@ pub fn render(source: Formulas, lowered: Lowered) -> Text {
       and if lowered.computes(source) { pruned.computes(source, lowered.code) } else { true }
   }
 
+  claim before body(_, pruned) { pruned.steps.size <= 5_000_000 }
+
   pruned = pruning.prune(source, lowered)
   header(source, lowered)
     + body(source, pruned)

@@ -54,6 +54,7 @@ spec fn have_moved(whole: Run, run: Run, needed: [Bool], positions: [Size]) -> B
 
 pub fn prune(source: Formulas, lowered: Lowered) -> Pruned {
   claim if lowered.computes(source) { result.computes(source, lowered.code) }
+  claim result.steps.size <= lowered.code.steps.size
 
   (code, needed) = (lowered.code, lowered.needed_steps())
   var steps = List<Step>(), positions = List<Size>(), headings = Map<Size, Text>()

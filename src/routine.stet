@@ -22,10 +22,17 @@ pub data Overflow { bits: Int }
 
 pub type Bits = Size where it >= 1
 
+// Without a limit on a routine's length, a slip such as x^2^2^20 would use up all memory.
+pub const max_steps = 5_000_000
+
+// Tests use a lower limit, which is quicker to reach.
+pub type StepLimit = Size where it <= max_steps
+
 pub type Routine {
   pub readonly word_bits: Bits,
   pub readonly piece_bits: Bits,
   pub readonly input_limits: List<Nat>,  // The largest value of each input
+  pub readonly step_limit: StepLimit,
   pub readonly steps: List<Step> = [],
   positions: Map<Operation, Size> = Map(),  // Lets an operation that's asked for twice be shared.
 }
@@ -36,6 +43,8 @@ pub type Routine {
     }
   }
 
+  // No routine is ever longer than its limit, even while it's being built.
+  claim @steps.size <= @step_limit
   // Every bound fits in a word.
   claim every step in @steps { step.most.value() < power(2, @word_bits) }
   // A step only reads earlier steps, and constants that fit in a word. A shift or a mask is by
@@ -47,8 +56,13 @@ pub type Routine {
   }
   claim every operation, at in @positions { at < @steps.size and @steps[at].operation == operation }
 
-pub fn Routine.new(word_bits: Bits, piece_bits: Bits, take input_limits: List<Nat>) -> Routine {
-  Routine { word_bits, piece_bits, input_limits }
+pub fn Routine.new(
+  word_bits: Bits,
+  piece_bits: Bits,
+  take input_limits: List<Nat>,
+  step_limit: StepLimit = max_steps,
+) -> Routine {
+  Routine { word_bits, piece_bits, input_limits, step_limit }
 }
 
 pub fn zero() -> Word { :constant(Nat.zero()) }
