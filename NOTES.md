@@ -14,9 +14,6 @@
 - **Should a huge power of constants be taken modulo the modulus?** We work constants out exactly, so
   `3^(modulus - 2)` is refused as too large, as a slip such as `2^2^127` is. Its remainder could be
   used instead, everywhere but in a limit or an exponent.
-- **Should a routine's length be limited?** The spec gives no limit, so there's none. A whole Fermat
-  test for 2^607 - 1 in 32-bit words is 4 million steps, and takes about a minute and 3 GB. A slip such
-  as `x^2^2^20` runs until the memory is gone.
 
 ## Rules that must always hold
 1. No word overflows or goes below zero, for any input within the declared ranges.
@@ -24,8 +21,9 @@
 3. Each result is exactly what its formula gives, modulo the modulus.
 4. Each result is fully reduced: it's below the modulus, and each piece is within the piece size.
 5. A carry is put off while the bounds show that it's safe, and no longer.
-6. A piece size that can't work is refused, and one of up to half a word always works.
+6. A piece size that can't work is refused, and one of up to half a word is refused only for length.
 7. A routine that disagrees with slow arithmetic is never printed.
+8. No routine of more than 5,000,000 steps is ever built or printed.
 
 ## Other rules
 - Subtraction and constant powers are allowed beside sums and products, since the Lucas-Lehmer and
@@ -44,6 +42,7 @@
 - Without `--piece`, sizes from a quarter of a word up are tried, but none that's wider than the
   modulus. A tie goes to the larger piece.
 - A `let` that no output depends on has no effect on the routine, or on which piece sizes work.
+- A size that both can't work and is too long gets whichever refusal the generator comes to first.
 - An input has only as many pieces as its range needs. An output always has as many as the modulus.
 - The modulus comes before any input, and a name is defined once, before it's used. A name begins with
   a letter. `modulus` and any `let` that needs no input can be used in limits and exponents.

@@ -10,8 +10,8 @@ bounds require it. It runs the routine against slow arithmetic, and then prints 
 
 Without `--piece`, it tries the sizes from a quarter of a word up, but none wider than the modulus,
 and picks the one that takes the fewest steps. `--seed` changes the trials' inputs, and a file named
-`-` is standard input. It exits with 1 if the piece size can't work, 2 for a bad file or option, 3 if
-output was lost, and 4 if a trial disagreed.
+`-` is standard input. It exits with 1 if the piece size can't work, 2 for a bad file or option or a
+routine that's too long, 3 if output was lost, and 4 if a trial disagreed.
 
 ## Formulas
 
@@ -35,8 +35,14 @@ output was lost, and 4 if a trial disagreed.
 
 Each line is one `+`, `-`, `*`, `>>` or `&` on unsigned words, with no branch and no double-width
 product. With 7-bit pieces, `x[0]` is the lowest 7 bits of x, `x[1]` is the next 7, and so on. Outputs
-have the same form, so one can be the next round's input. Any piece of up to half a word works. A
-larger one is refused unless the bounds allow it, as they may for sums and small factors.
+have the same form, so one can be the next round's input. Any piece of up to half a word works, if the
+routine isn't too long. A larger one is refused unless the bounds allow it, as they may for sums and
+small factors.
+
+A routine may have 5,000,000 steps at most, which lets in a whole Fermat test for 2^607 - 1 in 32-bit
+words. Steps that are worked out and then left out of the listing count, but a `let` that no output
+uses doesn't. Without `--piece`, a size that's too long is passed over, and the file is refused only if
+no size is left. Each size is built as far as the limit, which takes a few seconds and about 1 GB.
 
 ## What's proved
 
@@ -51,8 +57,11 @@ For every routine that's generated, and every input within the declared ranges:
 
 Of the generator:
 
-- A piece size either gives a right routine or gives none. One of up to half a word is never refused,
-  and one as large as the word always is.
+- A piece size either gives a right routine or gives none. One of up to half a word is refused only
+  for length, and one as large as the word is always refused.
+- No routine ever has more than 5,000,000 steps, even while it's being built, and a step is refused for
+  length only if the routine is full. Without `--piece`, a file is refused only if every size that's
+  tried was.
 - Until an output is reduced fully, a carry is made only by an operation whose bounds don't fit in a
   word: a sum of two pieces, a padded piece in a subtraction, or a product of two pieces or a column
   of those.
@@ -73,6 +82,7 @@ claims of Stet's big integers as given, and don't cover a run that panics or nev
   printed text against Python's own arithmetic, on fixed files and on random ones with several
   outputs. It also works out each printed bound again from the text.
 - That the generator finishes, and doesn't panic.
+- The exit code and the words of a refusal.
 - That a formula whose values all fit in a word gets no carry before its full reduction. Which pieces
   give way when one doesn't fit, and the carries of the full reduction, are held only by examples and
   by counts for typical routines. A product that doesn't fit may make more carries than it needs.

@@ -7,7 +7,7 @@ import ./machine { Run }
 import ./modular
 import ./modulus { Modulus }
 import ./reduction
-import ./routine { Operation, Overflow, Routine, Word }
+import ./routine { Operation, Overflow, Routine, StepLimit, TooLong, Word, max_steps }
 import ./wide { Wide }
 
 pub type WordBits = Int where 2 <= it <= max_bits
@@ -68,11 +68,19 @@ spec fn stands_for(run: Run, source: Formulas, node: Int, x: Wide) -> Bool {
   source.modulus.residue(x.value(run)) == source.modulus.residue(source.exact(run, node))
 }
 
-// Fails if the piece size can't work for these formulas.
-pub fn lower(source: Formulas, word_bits: WordBits, piece_bits: PieceBits) -> Lowered
-    fails Overflow {
-  claim if 2 * piece_bits <= word_bits { succeeds }
-  claim if piece_bits >= word_bits { fails }
+// Fails if the piece size can't work for these formulas, or if they take too many steps with it.
+// The steps that are later left out of the listing count too, since they take as much memory.
+pub fn lower(
+  source: Formulas,
+  word_bits: WordBits,
+  piece_bits: PieceBits,
+  step_limit: StepLimit = max_steps,
+) -> Lowered fails Overflow | TooLong {
+  // A piece of up to half a word is refused only for length, by the limit that was asked for.
+  claim if 2 * piece_bits <= word_bits { never fails Overflow }
+  claim before Routine.new(_, _, _, limit) { limit == step_limit }
+
+  claim if piece_bits >= word_bits { fails Overflow }
   claim if succeeds { result.computes(source) }
   claim if succeeds {
     result.code.word_bits == word_bits and result.code.piece_bits == piece_bits
@@ -96,7 +104,7 @@ pub fn lower(source: Formulas, word_bits: WordBits, piece_bits: PieceBits) -> Lo
   // A word has to have room for a full piece and a carry.
   if piece_bits >= word_bits { fail Overflow { bits: piece_bits + 1 } }
 
-  var code = Routine(word_bits, piece_bits, source.inputs.map(input => input.most))
+  var code = Routine(word_bits, piece_bits, source.inputs.map(input => input.most), step_limit)
   var values = List<Wide>(), outputs = List<Wide>(), headings = Map<Size, Text>()
   needed = source.needed_nodes()
   uses = source.use_counts(needed)
@@ -142,18 +150,33 @@ pub fn lower(source: Formulas, word_bits: WordBits, piece_bits: PieceBits) -> Lo
 
 // Uses the piece size that takes the fewest steps. Pieces below a quarter of a word aren't tried,
 // since they only add products, and nor are those that are wider than the modulus.
-pub fn lower_shortest(source: Formulas, word_bits: WordBits) -> Lowered {
-  claim result.computes(source) and result.code.word_bits == word_bits
-  claim every x in result.outputs {
-    x.pieces.size == source.modulus.bits.ceil_div(result.code.piece_bits)
+pub fn lower_shortest(
+  source: Formulas,
+  word_bits: WordBits,
+  step_limit: StepLimit = max_steps,
+) -> Lowered fails TooLong {
+  claim if succeeds {
+    result.computes(source) and result.code.word_bits == word_bits
   }
+
+  claim if succeeds {
+    every x in result.outputs {
+      x.pieces.size == source.modulus.bits.ceil_div(result.code.piece_bits)
+    }
+  }
+
+  // A size that's too long is passed over, so it fails only if no size is left.
+  claim if fails { lower never returned _ }
 
   // Each of those sizes is tried once, from the largest down.
   spec widest = min(word_bits - 1, source.modulus.bits)
-  claim before lower(_, _, size) { size == widest - lower.calls.size }
+  claim before lower(_, _, size, limit) {
+    size == widest - lower.calls.size and limit == step_limit
+  }
+
   claim lower.calls.size == widest + 1 - min(word_bits.ceil_div(4), widest)
 
-  var best: Lowered? = none, fewest = Int.max_value()
+  var best: Lowered? = none, fewest = Int.max_value(), too_long: TooLong? = none
   largest = min(word_bits - 1, source.modulus.bits)
   for piece_bits in reverse min(word_bits.ceil_div(4), largest)..largest + 1 {
     invariant lower.calls.size == largest + 1 - piece_bits
@@ -163,25 +186,32 @@ pub fn lower_shortest(source: Formulas, word_bits: WordBits) -> Lowered {
       }
     }
 
-    // A size of up to half a word always works, so after one of those there's a routine.
+    // A size of up to half a word either works or is too long.
     invariant if best is none {
-      fewest == Int.max_value() and (piece_bits > largest or 2 * piece_bits > word_bits)
+      fewest == Int.max_value()
+        and lower never returned _
+        and (too_long is not none or piece_bits > largest or 2 * piece_bits > word_bits)
     }
 
-    lowered = lower(source, word_bits, piece_bits) catch Overflow(_) { continue }
+    lowered = lower(source, word_bits, piece_bits, step_limit) catch e {
+      if e is TooLong(refusal) { too_long = refusal }
+      continue
+    }
+
     steps = lowered.length()
     if steps < fewest { (best, fewest) = (lowered, steps) }
   }
 
   // The smallest size that's tried is at most half a word.
-  prove best is not none
-  best else panic("a piece of up to half a word always works")
+  prove best is not none or too_long is not none
+  best else fail (too_long else panic("a piece of up to half a word is refused only for length"))
 }
 
 // Lowers the node that follows those in `values`.
-fn lower_next(edit code: Routine, source: Formulas, values: [Wide]) -> Wide fails Overflow {
+fn lower_next(edit code: Routine, source: Formulas, values: [Wide]) -> Wide
+    fails Overflow | TooLong {
   claim if code.has_small_pieces() and every x in values { x.is_workable(code) } {
-    succeeds and result.is_workable(code)
+    fails TooLong or (succeeds and result.is_workable(code))
   }
 
   claim every run: Run {

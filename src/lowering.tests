@@ -171,6 +171,49 @@ test "no piece size is shorter than the one that's chosen" {
   }
 }
 
+test "a routine may have as many steps as its limit, and no more" (
+  lines: Lines,
+  modulus_bits: ModulusBits,
+  piece_bits: SmallPiece,
+  limit_seed: u16,
+) {
+  source = parser.parse("modulus 2^{modulus_bits} - 1 input v0, v1\n{formula_text(lines)}")
+  whole = lower(source, 24, piece_bits)
+  count = whole.code.steps.size
+  expect listing.render(source, lower(source, 24, piece_bits, count))
+    == listing.render(source, whole)
+
+  if count == 0 { return }
+  limit = each(count - 1, Int(limit_seed) % count)
+  expect lower(source, 24, piece_bits, limit) fails TooLong { .. }
+}
+
+test "a formula that no output uses doesn't count toward the limit" {
+  source = parser.parse("modulus 251 input x, y < 16 let unused = x^2^2^20 output r = y + 1")
+  expect lower(source, 16, 8, 2).length() == 2
+}
+
+test "a size that's too long is passed over, until none is left" {
+  formula = each("x + y", "x * y", "(x - y)^5")
+  source = parser.parse("modulus 2^89 - 1 input x, y output r = {formula}")
+  var routines = List<Lowered>()
+  for piece_bits in reverse 4..16 {
+    routines.push(lower(source, 16, piece_bits) catch Overflow(_) { continue })
+  }
+
+  // Each size in turn only just fits, and then only just doesn't.
+  for edge in routines {
+    for limit in [edge.code.steps.size, edge.code.steps.size - 1] {
+      left = routines.filter(lowered => lowered.code.steps.size <= limit)
+      if left.min_by(lowered => lowered.length()) is some(shortest) {
+        expect lower_shortest(source, 16, limit).code.piece_bits == shortest.code.piece_bits
+      } else {
+        expect lower_shortest(source, 16, limit) fails TooLong { .. }
+      }
+    }
+  }
+}
+
 test "a product is folded once, however it's used" {
   // Folding multiplies the two upper pieces by the gap, which is 3.
   formula = each("x * y + y * z", "(t + x) * (t + y)")

@@ -5,6 +5,7 @@ import ./formulas { Formulas }
 import ./listing
 import ./lowering { Lowered, PieceBits, WordBits }
 import ./parser
+import ./routine { Overflow, TooLong }
 import ./trials
 
 type TrialCount = Int where it >= 1
@@ -31,6 +32,7 @@ Options is cli.Cli {
 table Problem | exit_code: u8 {
   refused     | 1
   bad_input   | 2
+  too_long    | 2
   lost_output | 3
   wrong       | 4
 }
@@ -81,15 +83,35 @@ fn verdict(count: TrialCount) -> Text {
 }
 
 fn generate(source: Formulas, word_bits: WordBits, wanted: PieceBits?) -> Lowered fails Failure {
-  // A piece of up to half a word is never refused.
-  claim if wanted is some(bits) and 2 * bits <= word_bits { succeeds }
-
-  piece_bits = wanted else return lowering.lower_shortest(source, word_bits)
-  lowering.lower(source, word_bits, piece_bits) catch overflow {
-    message = "{piece_bits}-bit pieces can't work in {word_bits}-bit words: a step could need "
-      + "{overflow.bits} bits. Try --piece {word_bits / 2} or less, or leave it out"
-    fail Failure { problem: :refused, message }
+  // A piece of up to half a word is refused only for length, and the limit is 5,000,000 steps.
+  claim if wanted is some(bits) and 2 * bits <= word_bits {
+    succeeds or (fails Failure { problem: :too_long, .. } and lowering.lower failed TooLong)
   }
+
+  claim before lowering.lower(_, _, _, limit) { limit == 5_000_000 }
+
+  piece_bits = wanted else {
+    return lowering.lower_shortest(source, word_bits) catch e {
+      fail too_long(e, "any piece size that was tried")
+    }
+  }
+
+  lowering.lower(source, word_bits, piece_bits) catch e {
+    match e {
+      TooLong(refusal) => fail too_long(refusal, "{piece_bits}-bit pieces")
+      Overflow(overflow) => {
+        message = "{piece_bits}-bit pieces can't work in {word_bits}-bit words: a step could need "
+          + "{overflow.bits} bits. Try --piece {word_bits / 2} or less, or leave it out"
+        fail Failure { problem: :refused, message }
+      }
+    }
+  }
+}
+
+fn too_long(refusal: TooLong, pieces: Str) -> Failure {
+  message =
+    "the routine is too long: it takes over {refusal.limit.with_commas()} steps with {pieces}"
+  Failure { problem: :too_long, message }
 }
 
 fn read_formulas(file: cli.FileOrDash) -> Formulas fails Failure {

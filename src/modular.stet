@@ -5,13 +5,13 @@ import big { Nat }
 import ./machine { Run }
 import ./modulus { Modulus }
 import ./reduction { fold }
-import ./routine { Overflow, Routine, Word, all_ones }
+import ./routine { Overflow, Routine, TooLong, Word, all_ones }
 import ./wide { Wide }
 
 // Words have no sign, so this subtracts from a multiple of the modulus whose every piece is large
 // enough: the number's own bounds, with some padding.
-pub fn negate(edit code: Routine, modulus: Modulus, number: Wide) -> Wide fails Overflow {
-  claim if number.is_workable(code) { succeeds and result.is_workable(code) }
+pub fn negate(edit code: Routine, modulus: Modulus, number: Wide) -> Wide fails Overflow | TooLong {
+  claim if number.is_workable(code) { fails TooLong or (succeeds and result.is_workable(code)) }
   claim every run: Run {
     if succeeds and run.follows(code) {
       run.follows(old code)
@@ -52,7 +52,8 @@ pub fn negate(edit code: Routine, modulus: Modulus, number: Wide) -> Wide fails 
 }
 
 // Returns the padding for `x`, after any carries that it takes to fit.
-fn make_room_to_pad(edit code: Routine, modulus: Modulus, edit x: Wide) -> Wide fails Overflow {
+fn make_room_to_pad(edit code: Routine, modulus: Modulus, edit x: Wide) -> Wide
+    fails Overflow | TooLong {
   // It carries only if a padded piece could overflow, and then only to make room for one full
   // piece.
   claim before Wide.narrow(_, routine, limit) {
@@ -94,8 +95,12 @@ fn has_room_for(code: Routine, x: Wide, padding: Wide) -> Bool {
 }
 
 // The product is left long, since a sum of products only has to be folded once.
-pub fn multiply(edit code: Routine, modulus: Modulus, a: Wide, b: Wide) -> Wide fails Overflow {
-  claim if a.is_workable(code) and b.is_workable(code) { succeeds and result.is_workable(code) }
+pub fn multiply(edit code: Routine, modulus: Modulus, a: Wide, b: Wide) -> Wide
+    fails Overflow | TooLong {
+  claim if a.is_workable(code) and b.is_workable(code) {
+    fails TooLong or (succeeds and result.is_workable(code))
+  }
+
   claim every run: Run {
     if succeeds and run.follows(code) {
       run.follows(old code)
@@ -138,8 +143,12 @@ spec fn are_opposite(run: Run, modulus: Modulus, x: Wide, y: Wide) -> Bool {
   x.value(run) == modulus.residue(-y.value(run))
 }
 
-fn multiply_pieces(edit code: Routine, modulus: Modulus, a: Wide, b: Wide) -> Wide fails Overflow {
-  claim if a.is_workable(code) and b.is_workable(code) { succeeds and result.is_workable(code) }
+fn multiply_pieces(edit code: Routine, modulus: Modulus, a: Wide, b: Wide) -> Wide
+    fails Overflow | TooLong {
+  claim if a.is_workable(code) and b.is_workable(code) {
+    fails TooLong or (succeeds and result.is_workable(code))
+  }
+
   claim every run: Run {
     if succeeds and run.follows(code) {
       run.follows(old code)
@@ -160,8 +169,8 @@ fn multiply_pieces(edit code: Routine, modulus: Modulus, a: Wide, b: Wide) -> Wi
   product
 }
 
-fn square(edit code: Routine, modulus: Modulus, a: Wide) -> Wide fails Overflow {
-  claim if a.is_workable(code) { succeeds and result.is_workable(code) }
+fn square(edit code: Routine, modulus: Modulus, a: Wide) -> Wide fails Overflow | TooLong {
+  claim if a.is_workable(code) { fails TooLong or (succeeds and result.is_workable(code)) }
   claim every run: Run {
     if succeeds and run.follows(code) {
       run.follows(old code)
@@ -178,8 +187,8 @@ fn square(edit code: Routine, modulus: Modulus, a: Wide) -> Wide fails Overflow 
 }
 
 pub fn power(edit code: Routine, modulus: Modulus, base: Wide, exponent: Nat) -> Wide
-    fails Overflow {
-  claim if base.is_workable(code) { succeeds and result.is_workable(code) }
+    fails Overflow | TooLong {
+  claim if base.is_workable(code) { fails TooLong or (succeeds and result.is_workable(code)) }
   claim every run: Run {
     if succeeds and run.follows(code) {
       run.follows(old code)
@@ -213,8 +222,9 @@ pub fn power(edit code: Routine, modulus: Modulus, base: Wide, exponent: Nat) ->
 // Carries the pieces of `x`, lowest first, until its product with `other`, or else with itself,
 // needs no carry, or until more would be no help. That's cheaper than leaving it to the product,
 // since a factor has n pieces and the product has n^2 terms.
-fn tighten(edit code: Routine, modulus: Modulus, edit x: Wide, other: Wide?) fails Overflow {
-  claim if (old x).is_workable(code) { succeeds and x.is_workable(code) }
+fn tighten(edit code: Routine, modulus: Modulus, edit x: Wide, other: Wide?)
+    fails Overflow | TooLong {
+  claim if (old x).is_workable(code) { fails TooLong or (succeeds and x.is_workable(code)) }
   claim every run: Run {
     if succeeds and run.follows(code) {
       run.follows(old code) and modulus.residue(x.value(run)) == modulus.residue((old x).value(run))
@@ -232,14 +242,15 @@ fn tighten(edit code: Routine, modulus: Modulus, edit x: Wide, other: Wide?) fai
 }
 
 // Makes one pass over the pieces of `x`. Returns true if it stopped because the product fits.
-fn carry_until_product_fits(edit code: Routine, edit x: Wide, other: Wide?) -> Bool fails Overflow {
+fn carry_until_product_fits(edit code: Routine, edit x: Wide, other: Wide?) -> Bool
+    fails Overflow | TooLong {
   // A piece carries only while some column could overflow, and if it's over one and a half pieces.
   claim before Wide.carry(factor, routine, at) {
     not columns_fit(routine, factor, other else factor)
       and 2 * routine.bound_of(factor.word_at(at)) > 3 * big.power(2, routine.piece_bits)
   }
 
-  claim if (old x).is_workable(code) { succeeds and x.is_workable(code) }
+  claim if (old x).is_workable(code) { fails TooLong or (succeeds and x.is_workable(code)) }
   claim every run: Run {
     if succeeds and run.follows(code) {
       run.follows(old code) and x.value(run) == (old x).value(run)

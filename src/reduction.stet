@@ -2,13 +2,13 @@
 import big { Nat, power }
 import ./machine { Run }
 import ./modulus { Modulus, power_of_two }
-import ./routine { Bits, Overflow, Routine, all_ones }
+import ./routine { Bits, Overflow, Routine, TooLong, all_ones }
 import ./wide { Wide, piece_count }
 
 // Moves the pieces that are above the modulus's down onto the lowest ones. This leaves the number
 // short enough to multiply, but not below the modulus.
-pub fn fold(edit code: Routine, modulus: Modulus, edit x: Wide) fails Overflow {
-  claim if (old x).is_workable(code) { succeeds and x.is_workable(code) }
+pub fn fold(edit code: Routine, modulus: Modulus, edit x: Wide) fails Overflow | TooLong {
+  claim if (old x).is_workable(code) { fails TooLong or (succeeds and x.is_workable(code)) }
   claim every run: Run {
     if succeeds and run.follows(code) {
       run.follows(old code) and modulus.residue(x.value(run)) == modulus.residue((old x).value(run))
@@ -48,8 +48,9 @@ pub fn fold(edit code: Routine, modulus: Modulus, edit x: Wide) fails Overflow {
 }
 
 // Returns the remainder of `number`, with no carry left in any piece.
-pub fn reduce_fully(edit code: Routine, modulus: Modulus, number: Wide) -> Wide fails Overflow {
-  claim if number.is_workable(code) { succeeds }
+pub fn reduce_fully(edit code: Routine, modulus: Modulus, number: Wide) -> Wide
+    fails Overflow | TooLong {
+  claim if number.is_workable(code) { never fails Overflow }
   claim every run: Run {
     if succeeds and run.follows(code) {
       run.follows(old code)
@@ -70,8 +71,8 @@ pub fn reduce_fully(edit code: Routine, modulus: Modulus, number: Wide) -> Wide 
 
 // Subtracts the modulus if `x` is at least that, without a branch. That's just when x + gap reaches
 // 2^bits, so it adds the gap that many times, and drops 2^bits.
-fn subtract_once(edit code: Routine, modulus: Modulus, x: Wide) -> Wide fails Overflow {
-  claim if x.is_workable(code) { succeeds }
+fn subtract_once(edit code: Routine, modulus: Modulus, x: Wide) -> Wide fails Overflow | TooLong {
+  claim if x.is_workable(code) { never fails Overflow }
   claim every run: Run {
     if succeeds and run.follows(code) {
       run.follows(old code) and result.is_carried(run, result.pieces.size)
@@ -101,8 +102,9 @@ fn subtract_once(edit code: Routine, modulus: Modulus, x: Wide) -> Wide fails Ov
 }
 
 // Returns the bound that `x` then has, which is below twice the modulus.
-fn reduce_below_double(edit code: Routine, modulus: Modulus, edit x: Wide) -> Nat fails Overflow {
-  claim if (old x).is_workable(code) { succeeds and x.is_workable(code) }
+fn reduce_below_double(edit code: Routine, modulus: Modulus, edit x: Wide) -> Nat
+    fails Overflow | TooLong {
+  claim if (old x).is_workable(code) { fails TooLong or (succeeds and x.is_workable(code)) }
   claim every run: Run {
     if succeeds and run.follows(code) {
       run.follows(old code)
@@ -149,9 +151,10 @@ fn reduce_below_double(edit code: Routine, modulus: Modulus, edit x: Wide) -> Na
 }
 
 // Returns a smaller stand-in for low + high * 2^bits.
-fn wrap_around(edit code: Routine, modulus: Modulus, low: Wide, high: Wide) -> Wide fails Overflow {
+fn wrap_around(edit code: Routine, modulus: Modulus, low: Wide, high: Wide) -> Wide
+    fails Overflow | TooLong {
   claim if low.is_workable(code) and high.is_workable(code) {
-    succeeds and result.is_workable(code)
+    fails TooLong or (succeeds and result.is_workable(code))
   }
 
   claim every run: Run {
@@ -175,9 +178,9 @@ fn wrap_around(edit code: Routine, modulus: Modulus, low: Wide, high: Wide) -> W
 }
 
 // Returns the remainder and the quotient of `number` by 2^bits.
-fn divide(edit code: Routine, number: Wide, bits: Bits) -> (Wide, Wide) fails Overflow {
+fn divide(edit code: Routine, number: Wide, bits: Bits) -> (Wide, Wide) fails Overflow | TooLong {
   claim if number.is_workable(code) {
-    succeeds and result.0.is_workable(code) and result.1.is_workable(code)
+    fails TooLong or (succeeds and result.0.is_workable(code) and result.1.is_workable(code))
   }
 
   claim every run: Run {

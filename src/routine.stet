@@ -1,5 +1,6 @@
 // Straight-line word operations, each with the largest value that it could give. This module is the
-// only way to add a step, and it refuses any whose bound doesn't fit in a word.
+// only way to add a step, and it refuses any whose bound doesn't fit in a word, or that would make
+// the routine too long.
 import big { Nat, power }
 import ./machine { Run }
 import ./modulus { power_of_two }
@@ -19,6 +20,9 @@ pub data Step { operation: Operation, most: Nat }
 
 // A step could have needed this many bits, which is more than a word has.
 pub data Overflow { bits: Int }
+
+// A routine that was already at its limit needed another step. Only this module can say so.
+pub type TooLong { pub readonly limit: StepLimit }
 
 pub type Bits = Size where it >= 1
 
@@ -153,8 +157,8 @@ pub fn Routine.fits(self, value: Nat) -> Bool {
 
 pub fn Routine.can_add(self, a: Word, b: Word) -> Bool { @fits(@most(a).add(@most(b))) }
 
-pub fn Routine.load(edit self, input: Size, piece: Size) -> Word fails Overflow {
-  claim if @has_small_pieces() { succeeds and result.fits(@word_bits) }
+pub fn Routine.load(edit self, input: Size, piece: Size) -> Word fails Overflow | TooLong {
+  claim if @has_small_pieces() { fails TooLong or (succeeds and result.fits(@word_bits)) }
   claim every run: Run {
     if succeeds and run.follows(self) {
       run.follows(old self) and run.value(result) == run.outcome(:load(input, piece))
@@ -165,13 +169,14 @@ pub fn Routine.load(edit self, input: Size, piece: Size) -> Word fails Overflow 
   @emit(:load(input, piece))
 }
 
-pub fn Routine.add(edit self, a: Word, b: Word) -> Word fails Overflow {
+pub fn Routine.add(edit self, a: Word, b: Word) -> Word fails Overflow | TooLong {
   claim (old @steps).is_prefix_of(@steps)
   claim if succeeds and (old self).has(a) and (old self).has(b) { @has(result) }
   claim if (old self).bound_of(a) + (old self).bound_of(b) < power(2, @word_bits) {
-    succeeds
-      and result.fits(@word_bits)
-      and @bound_of(result) <= (old self).bound_of(a) + (old self).bound_of(b)
+    fails TooLong
+      or (succeeds
+        and result.fits(@word_bits)
+        and @bound_of(result) <= (old self).bound_of(a) + (old self).bound_of(b))
   }
 
   claim every run: Run {
@@ -187,9 +192,9 @@ pub fn Routine.add(edit self, a: Word, b: Word) -> Word fails Overflow {
 
 // Subtracts `word` from its own bound plus `padding`. That's the only subtraction, since it can't
 // go below zero.
-pub fn Routine.complement(edit self, word: Word, padding: Nat) -> Word fails Overflow {
+pub fn Routine.complement(edit self, word: Word, padding: Nat) -> Word fails Overflow | TooLong {
   claim if (old self).bound_of(word) + padding.value() < power(2, @word_bits) {
-    succeeds and result.fits(@word_bits)
+    fails TooLong or (succeeds and result.fits(@word_bits))
   }
 
   claim (old @steps).is_prefix_of(@steps)
@@ -204,10 +209,10 @@ pub fn Routine.complement(edit self, word: Word, padding: Nat) -> Word fails Ove
   @emit(:subtract(:constant(@most(word).add(padding)), word))
 }
 
-pub fn Routine.multiply(edit self, a: Word, b: Word) -> Word fails Overflow {
+pub fn Routine.multiply(edit self, a: Word, b: Word) -> Word fails Overflow | TooLong {
   claim (old @steps).is_prefix_of(@steps)
   claim if (old self).bound_of(a) * (old self).bound_of(b) < power(2, @word_bits) {
-    succeeds and result.fits(@word_bits)
+    fails TooLong or (succeeds and result.fits(@word_bits))
   }
 
   claim every run: Run {
@@ -221,12 +226,13 @@ pub fn Routine.multiply(edit self, a: Word, b: Word) -> Word fails Overflow {
   @emit(if comes_first(a, b) { :multiply(a, b) } else { :multiply(b, a) })
 }
 
-pub fn Routine.shift(edit self, word: Word, bits: Size) -> Word fails Overflow {
+pub fn Routine.shift(edit self, word: Word, bits: Size) -> Word fails Overflow | TooLong {
   claim (old @steps).is_prefix_of(@steps)
   claim if word.fits(@word_bits) {
-    succeeds
-      and result.fits(@word_bits)
-      and @is_at_most(result, (old self).bound_of(word) / power(2, bits))
+    fails TooLong
+      or (succeeds
+        and result.fits(@word_bits)
+        and @is_at_most(result, (old self).bound_of(word) / power(2, bits)))
   }
 
   claim every run: Run {
@@ -238,10 +244,11 @@ pub fn Routine.shift(edit self, word: Word, bits: Size) -> Word fails Overflow {
   @emit(:shift(word, bits))
 }
 
-pub fn Routine.mask(edit self, word: Word, bits: Size) -> Word fails Overflow {
+pub fn Routine.mask(edit self, word: Word, bits: Size) -> Word fails Overflow | TooLong {
   claim (old @steps).is_prefix_of(@steps)
   claim if word.fits(@word_bits) {
-    succeeds and result.fits(@word_bits) and @is_at_most(result, power(2, bits) - 1)
+    fails TooLong
+      or (succeeds and result.fits(@word_bits) and @is_at_most(result, power(2, bits) - 1))
   }
 
   claim every run: Run {
@@ -260,12 +267,14 @@ fn comes_first(a: Word, b: Word) -> Bool {
   b is :constant(_) or (a is :step(first) and b is :step(second) and first <= second)
 }
 
-fn Routine.emit(edit self, take operation: Operation) -> Word fails Overflow {
+fn Routine.emit(edit self, take operation: Operation) -> Word fails Overflow | TooLong {
   proved require @cannot_underflow(operation), @has_bits_to_drop(operation)
   claim (old @steps).is_prefix_of(@steps)
+  claim if fails TooLong { (old @steps).size == @step_limit }
   claim if succeeds { @has(result) }
   claim if (old operation).bound_in(old @steps, @piece_bits) < power(2, @word_bits) {
-    succeeds and @is_at_most(result, (old operation).bound_in(old @steps, @piece_bits))
+    fails TooLong
+      or (succeeds and @is_at_most(result, (old operation).bound_in(old @steps, @piece_bits)))
   }
 
   claim every run: Run {
@@ -278,6 +287,7 @@ fn Routine.emit(edit self, take operation: Operation) -> Word fails Overflow {
   if not @fits(most) { fail Overflow { bits: most.bit_length() } }
   if most.is_zero() or is_constant(operation) { return :constant(most) }
   if @positions.get(operation) is some(at) { return :step(at) }
+  if @steps.size == @step_limit { fail TooLong { limit: @step_limit } }
 
   @positions[operation] = @steps.size
   @steps.push(Step { operation, most })

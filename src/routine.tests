@@ -58,3 +58,12 @@ test "a run on an input that's out of range shows the step that left its bound" 
   _ = (code.load(0, 0), code.load(0, 1))
   expect machine.execute(code, [nat(0x60)]).first_overflow(code) == 1
 }
+
+test "a full routine refuses a new step, and still gives known and shared values" {
+  var code = Routine(8, 4, [nat(0x5f)], step_limit: 2)
+  (low, high) = (code.load(0, 0), code.load(0, 1))
+  expect code.add(low, high) fails TooLong { limit: 2 }
+  expect code.load(0, 1) == high
+  expect code.shift(low, 4) == zero()
+  expect code.steps.size == 2
+}

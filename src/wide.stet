@@ -4,7 +4,7 @@ part proofs/wide
 import big { Nat, power }
 import ./machine { Run }
 import ./modulus { power_of_two }
-import ./routine { Bits, Overflow, Routine, Word, all_ones, zero }
+import ./routine { Bits, Overflow, Routine, TooLong, Word, all_ones, zero }
 
 // A number whose piece i counts units of 2^(i * piece_bits). A piece may hold more than piece_bits,
 // and that excess is a carry which has been put off.
@@ -73,8 +73,8 @@ pub fn Wide.constant(code: Routine, value: Nat) -> Wide {
   x
 }
 
-pub fn Wide.load(edit code: Routine, input: Size) -> Wide fails Overflow {
-  claim if code.has_small_pieces() { succeeds and result.is_workable(code) }
+pub fn Wide.load(edit code: Routine, input: Size) -> Wide fails Overflow | TooLong {
+  claim if code.has_small_pieces() { fails TooLong or (succeeds and result.is_workable(code)) }
   claim every run: Run {
     if succeeds and run.follows(code) {
       run.follows(old code) and result.value(run) == run.input(input)
@@ -190,9 +190,9 @@ pub fn Wide.widest(self, code: Routine) -> Nat {
   widest
 }
 
-pub fn Wide.add(edit self, edit code: Routine, other: Wide) fails Overflow {
+pub fn Wide.add(edit self, edit code: Routine, other: Wide) fails Overflow | TooLong {
   claim if (old self).is_workable(old code) and other.is_workable(code) {
-    succeeds and @is_workable(code)
+    fails TooLong or (succeeds and @is_workable(code))
   }
 
   claim every run: Run {
@@ -214,10 +214,10 @@ pub fn Wide.add(edit self, edit code: Routine, other: Wide) fails Overflow {
 }
 
 // Adds `word` to the piece at `start`, and carries only if that sum could overflow.
-fn Wide.add_word(edit self, edit code: Routine, start: Size, word: Word) fails Overflow {
+fn Wide.add_word(edit self, edit code: Routine, start: Size, word: Word) fails Overflow | TooLong {
   claim (old code.steps).is_prefix_of(code.steps)
   claim if (old self).is_workable(old code) and word.fits(code.word_bits) {
-    succeeds and @is_workable(code)
+    fails TooLong or (succeeds and @is_workable(code))
   }
 
   claim every run: Run {
@@ -255,7 +255,7 @@ fn Wide.add_word(edit self, edit code: Routine, start: Size, word: Word) fails O
 }
 
 // Returns a + b, as what stays in a piece and what has to go to the next one.
-fn add_with_carry(edit code: Routine, a: Word, b: Word) -> (Word, Word) fails Overflow {
+fn add_with_carry(edit code: Routine, a: Word, b: Word) -> (Word, Word) fails Overflow | TooLong {
   // It carries only if the sum could overflow, and twice only if one full piece leaves no room.
   spec bound_a = (old code).bound_of(a)
   spec bound_b = (old code).bound_of(b)
@@ -270,7 +270,7 @@ fn add_with_carry(edit code: Routine, a: Word, b: Word) -> (Word, Word) fails Ov
   claim Routine.shift.calls.size <= 2
   claim (old code.steps).is_prefix_of(code.steps)
   claim if code.has_small_pieces() and a.fits(code.word_bits) and b.fits(code.word_bits) {
-    succeeds and result.0.fits(code.word_bits) and result.1.fits(code.word_bits)
+    fails TooLong or (succeeds and result.0.fits(code.word_bits) and result.1.fits(code.word_bits))
   }
 
   claim every run: Run {
@@ -295,14 +295,15 @@ fn add_with_carry(edit code: Routine, a: Word, b: Word) -> (Word, Word) fails Ov
 }
 
 // Returns a word's lowest bits, and the rest of it.
-fn split(edit code: Routine, word: Word, bits: Size) -> (Word, Word) fails Overflow {
+fn split(edit code: Routine, word: Word, bits: Size) -> (Word, Word) fails Overflow | TooLong {
   claim (old code.steps).is_prefix_of(code.steps)
   claim if word.fits(code.word_bits) {
-    succeeds
-      and result.0.fits(code.word_bits)
-      and result.1.fits(code.word_bits)
-      and code.is_at_most(result.0, power(2, bits) - 1)
-      and code.is_at_most(result.1, (old code).bound_of(word) / power(2, bits))
+    fails TooLong
+      or (succeeds
+        and result.0.fits(code.word_bits)
+        and result.1.fits(code.word_bits)
+        and code.is_at_most(result.0, power(2, bits) - 1)
+        and code.is_at_most(result.1, (old code).bound_of(word) / power(2, bits)))
   }
 
   claim every run: Run {
@@ -318,10 +319,13 @@ fn split(edit code: Routine, word: Word, bits: Size) -> (Word, Word) fails Overf
 }
 
 // Moves the excess of one piece to the next.
-pub fn Wide.carry(edit self, edit code: Routine, at: Size) fails Overflow {
+pub fn Wide.carry(edit self, edit code: Routine, at: Size) fails Overflow | TooLong {
   claim (old code.steps).is_prefix_of(code.steps)
   claim if (old self).is_workable(old code) {
-    succeeds and @is_workable(code) and code.is_at_most(@word_at(at), power(2, code.piece_bits) - 1)
+    fails TooLong
+      or (succeeds
+        and @is_workable(code)
+        and code.is_at_most(@word_at(at), power(2, code.piece_bits) - 1))
   }
 
   claim every run: Run {
@@ -344,9 +348,9 @@ pub fn Wide.carry(edit self, edit code: Routine, at: Size) fails Overflow {
 
 // Returns `low` and `high`, such that the number is low + high * 2^bits. Carries that have been put
 // off below the cut stay in `low`.
-pub fn Wide.cut(self, edit code: Routine, bits: Bits) -> (Wide, Wide) fails Overflow {
+pub fn Wide.cut(self, edit code: Routine, bits: Bits) -> (Wide, Wide) fails Overflow | TooLong {
   claim if @is_workable(code) {
-    succeeds and result.0.is_workable(code) and result.1.is_workable(code)
+    fails TooLong or (succeeds and result.0.is_workable(code) and result.1.is_workable(code))
   }
 
   claim every run: Run {
@@ -401,7 +405,7 @@ pub fn Wide.cut(self, edit code: Routine, bits: Bits) -> (Wide, Wide) fails Over
 }
 
 // Carries each piece that could be above `limit`.
-pub fn Wide.narrow(edit self, edit code: Routine, limit: Nat) fails Overflow {
+pub fn Wide.narrow(edit self, edit code: Routine, limit: Nat) fails Overflow | TooLong {
   claim before Wide.carry(x, routine, at) { routine.bound_of(x.word_at(at)) > limit.value() }
   claim if (old self).is_at_most(old code, limit.value()) {
     Wide.carry never called and self == old self and code.steps == old code.steps
@@ -414,7 +418,7 @@ pub fn Wide.narrow(edit self, edit code: Routine, limit: Nat) fails Overflow {
     and (limit.value() >= power(2, (old code).piece_bits) - 1
       or (old self).is_at_most(old code, limit.value()))
   claim if can_narrow {
-    succeeds and @is_workable(code) and @is_at_most(code, limit.value())
+    fails TooLong or (succeeds and @is_workable(code) and @is_at_most(code, limit.value()))
   }
 
   claim every run: Run {
@@ -442,7 +446,7 @@ pub fn Wide.narrow(edit self, edit code: Routine, limit: Nat) fails Overflow {
 }
 
 // Adds x * y. It first carries any of their pieces whose product could overflow.
-pub fn Wide.add_product(edit self, edit code: Routine, x: Wide, y: Wide) fails Overflow {
+pub fn Wide.add_product(edit self, edit code: Routine, x: Wide, y: Wide) fails Overflow | TooLong {
   // The factors carry only if the product of two of their pieces could overflow.
   spec full = power(2, (old code).word_bits) - 1
   spec products_have_room = x.is_at_most(old code, full)
@@ -458,7 +462,7 @@ pub fn Wide.add_product(edit self, edit code: Routine, x: Wide, y: Wide) fails O
 
   spec are_workable =
     (old self).is_workable(old code) and x.is_workable(old code) and y.is_workable(old code)
-  claim if are_workable { succeeds and @is_workable(code) }
+  claim if are_workable { fails TooLong or (succeeds and @is_workable(code)) }
   claim every run: Run {
     if succeeds and run.follows(code) {
       run.follows(old code) and @value(run) == (old self).value(run) + x.value(run) * y.value(run)
@@ -511,9 +515,9 @@ pub fn Wide.add_product(edit self, edit code: Routine, x: Wide, y: Wide) fails O
 }
 
 // Adds x * x, with about half the products, since each one off the diagonal appears twice.
-pub fn Wide.add_square(edit self, edit code: Routine, x: Wide) fails Overflow {
+pub fn Wide.add_square(edit self, edit code: Routine, x: Wide) fails Overflow | TooLong {
   spec are_workable = (old self).is_workable(old code) and x.is_workable(old code)
-  claim if are_workable { succeeds and @is_workable(code) }
+  claim if are_workable { fails TooLong or (succeeds and @is_workable(code)) }
   claim every run: Run {
     if succeeds and run.follows(code) {
       run.follows(old code) and @value(run) == (old self).value(run) + x.value(run) * x.value(run)
@@ -555,10 +559,10 @@ spec fn can_multiply(code: Routine, factor: Word, row: Wide) -> Bool {
 
 // Adds factor * row, moved up by `start` pieces.
 fn Wide.add_row(edit self, edit code: Routine, start: Size, factor: Word, row: Wide)
-    fails Overflow {
+    fails Overflow | TooLong {
   claim (old code.steps).is_prefix_of(code.steps)
   spec has_room = (old self).is_workable(old code) and can_multiply(old code, factor, row)
-  claim if has_room { succeeds and @is_workable(code) }
+  claim if has_room { fails TooLong or (succeeds and @is_workable(code)) }
   claim every run: Run {
     if succeeds and run.follows(code) {
       run.follows(old code)

@@ -15,3 +15,6 @@ expect_too_long() {
 
 # This one is only just over, so it ends even if nothing stops it.
 expect_too_long 'modulus 2^127 - 1 input x output r = x^2^100000' --word 64 --piece 26
+
+# A slip, which would be over 50 million steps.
+expect_too_long 'modulus 2^127 - 1 input x output r = x^2^2^20' --word 64 --piece 26
