@@ -97,6 +97,70 @@ test "a heading is printed only above the steps that it's for" with scenarios {
   })
 }
 
+test "a formula can divide by three" with scenarios {
+  with_tool(() => {
+    text = "modulus 2^31 - 1 input x output r = x * 3^(modulus - 2)"
+    expect run_command("- --word 64 --piece 31", input: text).stdout == """
+      # Modulus: 2^31 - 1
+      # Words: 64 bits, unsigned
+      # Pieces: 31 bits, lowest first
+      # Input x: 0 to 0x7ffffffe
+
+      # Load x
+      _0 = x[0]                             # <= 0x7ffffffe (31 bits)
+
+      # Work out r
+      _1 = _0 * 0x55555555                  # <= 0x2aaaaaa9d5555556 (62 bits)
+
+      # Reduce r fully
+      _2 = _1 >> 31                         # <= 0x55555553 (31 bits)
+      _3 = _1 & 0x7fffffff                  # <= 0x7fffffff (31 bits)
+      _4 = _2 + _3                          # <= 0xd5555552 (32 bits)
+      _5 = _4 + 1                           # <= 0xd5555553 (32 bits)
+      _6 = _5 >> 31                         # <= 1 (1 bit)
+      _7 = _4 + _6                          # <= 0xd5555553 (32 bits)
+      _8 = _7 & 0x7fffffff                  # <= 0x7fffffff (31 bits)
+
+      # Output r
+      r[0] = _8                             # <= 0x7fffffff (31 bits)
+
+      # 1 product, 3 sums, 0 differences, 2 shifts, 2 masks
+      # The fullest word uses 62 of its 64 bits.
+      # Agreed with slow arithmetic in 200 trials.
+
+      """
+  })
+}
+
+// Returns the lines that give r, without their bounds.
+fn pieces_of_r(options: Str, text: Str) -> List<Text> {
+  lines =
+    run_command("- {options}", input: text).stdout.lines().map(line => "{line.cut('#').0.trim()}")
+  lines.filter(line => line.starts_with("r["))
+}
+
+test "a Fermat test can have a fixed base" with scenarios {
+  with_tool(() => {
+    expect pieces_of_r("-w 64 -p 26", "modulus 2^127 - 1 output r = 3^(modulus - 1)")
+      == ["r[0] = 1", "r[1] = 0", "r[2] = 0", "r[3] = 0", "r[4] = 0"]
+  })
+}
+
+test "a Lucas-Lehmer test can be written out from its seed" with scenarios {
+  with_tool(() => {
+    var text: Text = "modulus 2^31 - 1 let s0 = 4\n"
+    for round in 1..=28 { text.add("let s{round} = s{round - 1} * s{round - 1} - 2\n") }
+    expect pieces_of_r("-w 64 -p 31", text + "output r = s28 * s28 - 2") == ["r[0] = 0"]
+  })
+}
+
+test "a large constant can come before the modulus" with scenarios {
+  with_tool(() => {
+    expect pieces_of_r("-w 32 -p 16", "let big = 5^2^40 modulus 2^31 - 1 output r = 7 - big")
+      == ["r[0] = 0xf40b", "r[1] = 0x3379"]
+  })
+}
+
 test "a piece size that can't work is refused, and nothing is printed" with scenarios {
   with_tool(() => {
     expect run_command("square -w 8 -p 5") == CommandResult {
