@@ -160,6 +160,48 @@ test "a small negative factor costs just what subtracting its product does" (
     == listing_for("{start} output r = {subtraction}", word_bits, piece_bits)
 }
 
+test "a constant of any size gives the listing of its remainder, wherever the modulus is" (
+  lines: Lines,
+  base: i32,
+  extra: u16,
+  small: i32,
+  modulus_bits: ModulusBits,
+  piece_bits: SmallPiece,
+) {
+  modulus = "modulus 2^{modulus_bits} - 1\n"
+  exponent = "(2^40 + {extra})"
+
+  // A formula that needs an input is worked out by slow arithmetic, and has no limit.
+  seeds = "input zero let v0 = (zero + {base})^{exponent} let v1 = zero + {small}\n"
+  remainder = parser.parse(modulus + seeds + formula_text(lines)).evaluate([Nat.zero()])[0]
+
+  constants = "let v0 = ({base})^{exponent} let v1 = {small}\n{formula_text(lines)}\n"
+  start = each(modulus + constants, constants + modulus)
+  rest = "input x let t = r * x - r output s = t * (t + r^3)"
+  expect listing_for(start + rest, 24, piece_bits)
+    == listing_for("{modulus} output r = {remainder} {rest}", 24, piece_bits)
+}
+
+test "a remainder never stands in for the modulus, a limit or an exponent" (lines: Lines) {
+  // `zero` is 0 whatever r is, so each of these would be read if its remainder were used.
+  constants = "let v0 = 3^2^40 let v1 = v0\n{formula_text(lines)} let zero = r - r\n"
+  text = each(
+    "{constants} modulus 251 + zero",
+    "{constants} modulus 251 input x < 9 + zero",
+    "modulus 251 {constants} input x <= zero",
+    "modulus 251 {constants} input x output s = x^zero",
+    "modulus 251 {constants} let unused = 2^(zero + 1)",
+    "{constants} output s = 1^(zero * 0) modulus 251",
+  )
+
+  _ = parser.parse(text) catch e {
+    expect e.message.contains("too large")
+    return
+  }
+
+  expect false
+}
+
 test "no piece size is shorter than the one that's chosen" {
   formula = each("x + y", "x * y", "(x - y)^5")
   source = parser.parse("modulus 2^89 - 1 input x, y output r = {formula}")
