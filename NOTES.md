@@ -11,9 +11,6 @@
   from the lowest piece up, so one may carry although only a higher one had to. With 2^127 - 1, 26-bit
   pieces in 64-bit words, k < 2^26 and j < 2^23, `(x + k + k + j * 2^121) * y` makes two carries where
   the top piece's would do. Holding every carry to rule 5 would take a search among them.
-- **Should a huge power of constants be taken modulo the modulus?** We work constants out exactly, so
-  `3^(modulus - 2)` is refused as too large, as a slip such as `2^2^127` is. Its remainder could be
-  used instead, everywhere but in a limit or an exponent.
 
 ## Rules that must always hold
 1. No word overflows or goes below zero, for any input within the declared ranges.
@@ -24,6 +21,7 @@
 6. A piece size that can't work is refused, and one of up to half a word is refused only for length.
 7. A routine that disagrees with slow arithmetic is never printed.
 8. No routine of more than 5,000,000 steps is ever built or printed.
+9. A remainder never stands in for the exact value in the modulus, a limit or an exponent.
 
 ## Other rules
 - Subtraction and constant powers are allowed beside sums and products, since the Lucas-Lehmer and
@@ -45,12 +43,14 @@
 - A size that both can't work and is too long gets whichever refusal the generator comes to first.
 - An input has only as many pieces as its range needs. An output always has as many as the modulus.
 - The modulus comes before any input, and a name is defined once, before it's used. A name begins with
-  a letter. `modulus` and any `let` that needs no input can be used in limits and exponents.
+  a letter. `modulus` and any `let` with an exact value can be used in limits and exponents.
 - Line breaks mean nothing, apart from ending a comment. They can be LF, CR LF or CR, and a byte-order
   mark at the start of the file is ignored.
 - A limit after a list of inputs is for all of them.
-- A word or a piece of more than 2^24 bits is refused. So is a part of a formula that needs no input
-  and whose exact value has more bits than 2^2^24, and an expression that's nested more than 1,000
-  deep, in parentheses, leading minus signs and exponents. These only keep a slip from using up the
-  memory or the stack.
+- A constant with a part that's too large counts as too large itself, even where the parts would
+  cancel, as in `big - big` or `big^0`. Its refusal points at that part, or at the name that brings it
+  in.
+- A word or a piece of more than 2^24 bits is refused. So is a number that's written out with more bits
+  than 2^2^24, and an expression that's nested more than 1,000 deep, in parentheses, leading minus signs
+  and exponents. These only keep a slip from using up the memory or the stack.
 - The same file and options always give the same output.

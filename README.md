@@ -21,6 +21,12 @@ routine that's too long, 3 if output was lost, and 4 if a trial disagreed.
     let t = (x + y)^2 - k * x    # + - * and constant powers, in decimal or 0x hex
     output r = t * y + 3         # as many as you like
 
+What needs no input is worked out exactly, up to as many bits as 2^2^24 has. In a `let` or an `output`,
+a larger sum, difference, product or power stands for its remainder by the modulus, so
+`x * 3^(modulus - 2)` divides by three. The listing is the one that you'd get by writing that remainder
+out. The modulus, an input's limit and an exponent need the exact value, so there such a constant is
+refused as too large, also when it comes by way of a `let`.
+
 ## The routine
 
     $ echo 'modulus 2^13 - 1  input x, y < 100  output r = x * y' | out/widewords - -w 16 -p 7
@@ -81,6 +87,8 @@ claims of Stet's big integers as given, and don't cover a run that panics or nev
 - Reading the file, and spelling the lines, the header and the summary. test/listing.py runs the
   printed text against Python's own arithmetic, on fixed files and on random ones with several
   outputs. It also works out each printed bound again from the text.
+- That a large constant gives the listing of its remainder, and is refused where its exact value is
+  needed. Both are part of reading the file, so the trials don't check them.
 - That the generator finishes, and doesn't panic.
 - The exit code and the words of a refusal.
 - That a formula whose values all fit in a word gets no carry before its full reduction. Which pieces

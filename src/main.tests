@@ -185,6 +185,12 @@ test "bad input exits with 2" with scenarios {
     expect run_command("lost -w 8 -p 4")
       == CommandResult { exit_code: 2, stderr: "widewords: lost: no such file or folder\n" }
 
+    expect run_command("- -w 64", input: "modulus 2^127 - 1\nlet most = 3^modulus\ninput x <= most")
+      == CommandResult {
+        exit_code: 2,
+        stderr: "widewords: -:3:12: most is too large for an input's limit\n",
+      }
+
     scenarios.write_file("binary", [u8(0xff)])
     expect run_command("binary -w 8 -p 4")
       == CommandResult { exit_code: 2, stderr: "widewords: binary: not UTF-8\n" }

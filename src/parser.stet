@@ -9,8 +9,16 @@ const word_bytes = ascii_set_where(c => c is 'a'..='z' | 'A'..='Z' | '0'..='9' |
 // The limit lets in 2^max_bits itself.
 type Constant = Integer where it.magnitude.bit_length() <= max_bits + 1
 
-// The value of an expression. One that needs no input is worked out exactly, as it's read.
-type Term = number(Constant) | node(Size)
+// The value of an expression.
+type Term = number(Number) | node(Size)
+
+// A value that needs no input is worked out exactly as it's read, unless it or a part of it is too
+// large. Then it's only a position in `Parser.large_nodes`. Remainders wait until the whole file
+// has been read, so none can be taken for an exact value, and the modulus can come later.
+type Number = exact(Constant) | large(node: Size, Excess)
+
+// The part of an expression that's too large, such as "this power" or a name, and where it is.
+type Excess { subject: Text, start: Size }
 
 type Parser {
   scanner: scan.Scanner,
@@ -20,7 +28,12 @@ type Parser {
   nodes: List<Node> = [],
   outputs: List<Output> = [],
   titles: Map<Size, Text> = Map(),
+  large_nodes: List<Node> = [],  // The formulas of the large numbers, which no routine works out
+  blanks: List<Blank> = [],
 }
+
+// A constant in `Parser.nodes` that's waiting for the remainder of a large number.
+type Blank { node: Size, large_node: Size }
 
 pub fn parse(text: Str) -> Formulas fails scan.ParseError {
   // The scanner ends a line, and so a comment, only at a line feed.
@@ -34,8 +47,18 @@ pub fn parse(text: Str) -> Formulas fails scan.ParseError {
 
   modulus = parser.modulus else fail parser.scanner.error("the file declares no modulus")
   if parser.outputs.is_empty() { fail parser.scanner.error("the file has no output") }
+  parser.fill_blanks(modulus)
   Parser { inputs, nodes, outputs, titles, .. } = take parser
   Formulas { modulus, inputs, nodes, outputs, titles }
+}
+
+// Works out the large numbers by slow arithmetic, as a file of their own.
+fn Parser.fill_blanks(edit self, modulus: Modulus) {
+  outputs = @blanks.map(blank => Output { name: "", node: blank.large_node })
+  large = Formulas { modulus, inputs: [], nodes: replace(edit @large_nodes, []), outputs }
+  for at, remainder in large.evaluate([]) {
+    @nodes[@blanks[at].node] = :constant(remainder.to_integer())
+  }
 }
 
 fn Parser.statement(edit self) {
@@ -72,7 +95,7 @@ fn Parser.declare_modulus(edit self) {
     fail @scanner.error_at(start, message)
   }
 
-  @names["modulus"] = :number(value)
+  @names["modulus"] = :number(:exact(value))
 }
 
 // Reads `x, y < 100`, in which the limit is for all the names.
@@ -127,8 +150,17 @@ fn is_keyword(word: Str) -> Bool { word is "modulus" | "input" | "let" | "output
 
 fn Parser.constant(edit self, purpose: Str) -> Constant {
   start = @token_start()
-  :number(value) = @sum() else fail @scanner.error_at(start, "{purpose} can't depend on an input")
-  value
+  term = @sum()
+  @exact_value(term, purpose, start)
+}
+
+fn Parser.exact_value(self, take term: Term, purpose: Str, start: Size) -> Constant {
+  match take term {
+    :number(:exact(value)) => value
+    :number(:large(_, excess)) =>
+      fail @scanner.error_at(excess.start, "{excess.subject} is too large for {purpose}")
+    :node(_) => fail @scanner.error_at(start, "{purpose} can't depend on an input")
+  }
 }
 
 fn Parser.sum(edit self) -> Term {
@@ -160,25 +192,30 @@ fn Parser.factor(edit self) -> Term {
   if @scanner.eat_token("-") {
     start = @token_start()
     negated = @factor()
-    return @minus(:number(Integer.from_int(0)), negated, start)
+    return @minus(:number(:exact(Integer.from_int(0))), negated, start)
   }
 
   base = @atom()
   if not @scanner.eat_token("^") { return base }
 
   start = @token_start()
-  :number(exponent) =
-    @factor() else fail @scanner.error_at(start, "an exponent can't depend on an input")
-
+  term = @factor()
+  exponent = @exact_value(term, "an exponent", start)
   if exponent.negative {
     fail @scanner.error_at(start, "an exponent can't be negative")
   }
 
   match base {
     :node(node) => @add_node(:power(node, exponent.magnitude))
-    :number(number) => :number(
-      exact_power(number, exponent) else fail @scanner.error_at(start, "this power is too large")
-    )
+    :number(number) => {
+      if number is :exact(x) and exact_power(x, exponent) is some(power) {
+        return :number(:exact(power))
+      }
+
+      excess = number.excess() else Excess { subject: "this power", start }
+      node = @large_node_of(number)
+      @add_large_node(:power(node, exponent.magnitude), excess)
+    }
   }
 }
 
@@ -202,14 +239,19 @@ fn Parser.atom(edit self) -> Term {
 
   start = @token_start()
   word: Text = @scanner.eat_word(word_bytes)
-  if @names.get(word) is some(term) { return term }
+  if @names.get(word) is some(term) {
+    // A `let` may be large, so any mistake is where its name is used.
+    :number(:large(node, _)) = term else return term
+    return :number(:large(node, Excess { subject: word, start }))
+  }
+
   if word.is_empty() or is_keyword(word) {
     fail @scanner.error_at(start, "expected a number, a name or a parenthesis")
   }
 
   if not word[0].is_digit() { fail @scanner.error_at(start, "{word} isn't defined") }
   number = parse_number(word) else fail @scanner.error_at(start, "{word} isn't a number")
-  @number(number.to_integer(), "number", start)
+  exact_term(number.to_integer()) else fail @scanner.error_at(start, "this number is too large")
 }
 
 fn parse_number(word: Str) -> Nat? {
@@ -218,33 +260,75 @@ fn parse_number(word: Str) -> Nat? {
 }
 
 fn Parser.plus(edit self, take a: Term, take b: Term, start: Size) -> Term {
-  if a is :number(x) and b is :number(y) { return @number(x.add(y), "sum", start) }
-  (left, right) = (@node_of(a), @node_of(b))
-  @add_node(:sum(left, right))
+  if a is :number(:exact(x)) and b is :number(:exact(y)) and exact_term(x.add(y)) is some(sum) {
+    return sum
+  }
+
+  @combine(a, b, "sum", start, (left, right) => :sum(left, right))
 }
 
 fn Parser.minus(edit self, take a: Term, take b: Term, start: Size) -> Term {
-  if a is :number(x) and b is :number(y) { return @number(x.sub(y), "difference", start) }
-  (left, right) = (@node_of(a), @node_of(b))
-  @add_node(:difference(left, right))
+  if a is :number(:exact(x))
+      and b is :number(:exact(y))
+      and exact_term(x.sub(y)) is some(difference) {
+    return difference
+  }
+
+  @combine(a, b, "difference", start, (left, right) => :difference(left, right))
 }
 
 fn Parser.times(edit self, take a: Term, take b: Term, start: Size) -> Term {
-  if a is :number(x) and b is :number(y) { return @number(x.mul(y), "product", start) }
-  (left, right) = (@node_of(a), @node_of(b))
-  @add_node(:product(left, right))
+  if a is :number(:exact(x)) and b is :number(:exact(y)) and exact_term(x.mul(y)) is some(product) {
+    return product
+  }
+
+  @combine(a, b, "product", start, (left, right) => :product(left, right))
 }
 
-fn Parser.number(self, take value: Integer, kind: Str, start: Size) -> Term {
-  :number(Constant.of(value) else fail @scanner.error_at(start, "this {kind} is too large"))
+fn exact_term(take value: Integer) -> Term? { :number(:exact(try Constant.of(value))) }
+
+// Records an operation that has no exact value yet, because it needs an input or is too large.
+fn Parser.combine(
+  edit self,
+  take a: Term,
+  take b: Term,
+  kind: Str,
+  start: Size,
+  operation: fn(Size, Size) -> Node,
+) -> Term {
+  if a is :number(x) and b is :number(y) {
+    excess = x.excess() else y.excess() else Excess { subject: "this {kind}", start }
+    (left, right) = (@large_node_of(x), @large_node_of(y))
+    return @add_large_node(operation(left, right), excess)
+  }
+
+  (left, right) = (@node_of(a), @node_of(b))
+  @add_node(operation(left, right))
+}
+
+fn Number.excess(self) -> Excess? {
+  if self is :large(_, excess) { excess } else { none }
 }
 
 fn Parser.node_of(edit self, take term: Term) -> Size {
   match take term {
-    :node(node) => node
-    :number(number) => {
-      @nodes.push(:constant(number))
-      @nodes.size - 1
+    :node(node) => return node
+    :number(:exact(value)) => @nodes.push(:constant(value))
+    :number(:large(large_node, _)) => {
+      @blanks.push(Blank { node: @nodes.size, large_node })
+      @nodes.push(:constant(Integer.from_int(0)))
+    }
+  }
+
+  @nodes.size - 1
+}
+
+fn Parser.large_node_of(edit self, take number: Number) -> Size {
+  match take number {
+    :large(node, _) => node
+    :exact(value) => {
+      @large_nodes.push(:constant(value))
+      @large_nodes.size - 1
     }
   }
 }
@@ -252,6 +336,11 @@ fn Parser.node_of(edit self, take term: Term) -> Size {
 fn Parser.add_node(edit self, take node: Node) -> Term {
   @nodes.push(node)
   :node(@nodes.size - 1)
+}
+
+fn Parser.add_large_node(edit self, take node: Node, take excess: Excess) -> Term {
+  @large_nodes.push(node)
+  :number(:large(@large_nodes.size - 1, excess))
 }
 
 fn Parser.token_start(edit self) -> Size {

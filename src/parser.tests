@@ -67,10 +67,10 @@ test "a mistake in a formula is reported where it is" {
     == "2:3: expected an operator, or modulus, input, let or output"
   expect problem_with(start + "2^x") == "2:3: an exponent can't depend on an input"
   expect problem_with(start + "x^-1") == "2:3: an exponent can't be negative"
-  expect problem_with(start + "2^2^127") == "2:3: this power is too large"
-  expect problem_with(start + "2^2^50") == "2:3: this power is too large"
-  expect problem_with(start + "1^2^62") == "none"
-  expect problem_with(start + "1^2^50 + 0^2^50") == "none"
+  expect problem_with(start + "x^2^2^127") == "2:5: this power is too large for an exponent"
+  expect problem_with(start + "x^2^2^50") == "2:5: this power is too large for an exponent"
+  expect problem_with(start + "x^1^2^62") == "none"
+  expect problem_with(start + "x^(1^2^50 + 0^2^50)") == "none"
   expect problem_with(start + "(".repeat(5000)).ends_with("this expression is nested too deeply")
 }
 
@@ -82,9 +82,9 @@ test "an expression can be nested 1,000 deep, and no more" {
     .ends_with("this expression is nested too deeply")
 }
 
-test "a power of constants can be 2^2^24, and no more" {
-  expect problem_with("modulus 7 output r = 2^2^24") == "none"
-  expect problem_with("modulus 7 output r = 2^(2^24 + 1)") == "1:24: this power is too large"
+test "an exact power can be 2^2^24, and no more" {
+  expect problem_with("let a = 2^2^24 modulus 7 input x < a output r = x") == "none"
+  expect problem_with("modulus 2^(2^24 + 1)") == "1:11: this power is too large for the modulus"
 }
 
 test "a sign can be raised to the modulus" {
@@ -96,23 +96,42 @@ test "a power of 0, 1 or -1 is never too large" (factor: u16, shift: u8, offset:
   // A power of an input is worked out by slow arithmetic, and has no limit.
   (base, exponent) = (each(-1..=1), "({factor} * 2^{shift} + {offset})")
   expect value_of("({base})^{exponent}") == value_of("(x - x + {base})^{exponent}")
+  expect problem_with("modulus 7 input x < 2 + ({base})^{exponent} output r = x") == "none"
 }
 
-test "a constant can have as many bits as 2^2^24, and no more, however it's made" {
-  start = "modulus 7 let a = 2^2^24 output r =\n"
+test "an exact constant can have as many bits as 2^2^24, and no more, however it's made" {
+  start = "modulus 7 let a = 2^2^24 output r = 1 input x <=\n"
+  too_large = "is too large for an input's limit"
   expect problem_with(start + "(a - 1) * 2 + 1") == "none"
-  expect problem_with(start + "a + a") == "2:5: this sum is too large"
-  expect problem_with(start + "-a - a") == "2:6: this difference is too large"
-  expect problem_with(start + "a * 2") == "2:5: this product is too large"
-  expect problem_with(start + "3^11000000") == "2:3: this power is too large"
+  expect problem_with(start + "a + a") == "2:5: this sum {too_large}"
+  expect problem_with(start + "-a - a") == "2:6: this difference {too_large}"
+  expect problem_with(start + "a * 2") == "2:5: this product {too_large}"
+  expect problem_with(start + "3^11000000") == "2:3: this power {too_large}"
   expect problem_with(start + "0x2" + "0".repeat(1 << 22)) == "2:1: this number is too large"
 }
 
-test "a constant that's squared again and again is refused before it fills the memory" {
+test "a sum, a difference, a product or a power that's too large gives its remainder" {
+  // The same formula on an input is worked out by slow arithmetic.
+  formula = each("a + a", "-a - a", "a * -3", "a^3", "(-a * 2)^0", "5 - a^2")
+  expect value_of(formula.replace("a", "(2^2^24)"))
+    == value_of(formula.replace("a", "((x - 5)^2^24)"))
+}
+
+test "a constant that's squared again and again doesn't fill the memory" {
   // The Lucas-Lehmer sequence from 4, whose 24th term is the first of over 2^24 bits.
   var text: Text = "modulus 2^127 - 1 let s0 = 4\n"
-  for round in 1..=24 { text.add("let s{round} = s{round - 1} * s{round - 1} - 2\n") }
-  expect problem_with(text + "output r = s24") == "25:17: this product is too large"
+  for round in 1..=125 { text.add("let s{round} = s{round - 1} * s{round - 1} - 2\n") }
+  expect parse(text + "output r = s125").evaluate([]) == [Nat.zero()]
+  expect problem_with(text + "input x < s23 input y < s24")
+    == "127:25: s24 is too large for an input's limit"
+}
+
+test "a large constant is refused where its exact value is needed" {
+  start = "modulus 2^127 - 1\ninput x\nlet e = 3^modulus\n"
+  expect problem_with(start + "output r = x^(e + 1)") == "4:15: e is too large for an exponent"
+  expect problem_with(start + "output r = 2^(1 - e^2)") == "4:19: e is too large for an exponent"
+  expect problem_with(start + "input y <= e") == "4:12: e is too large for an input's limit"
+  expect problem_with("let p = 2^2^127\nmodulus p - 1") == "2:9: p is too large for the modulus"
 }
 
 test "damaged text is read or refused" (position: u8, new_byte: u8?) {

@@ -196,6 +196,20 @@ def check_chosen_piece(modulus, formula, word):
     assert Routine(*file, None).piece == min(lengths, key=lengths.get), (file, lengths)
 
 
+def check_large_constant(modulus, word):
+    """A constant that's too large to work out gives the listing of its remainder."""
+    p = evaluate(modulus, {})
+    base, term = rng.randint(-p, p) * 4 + 2, rng.randint(-p, p)
+    exponent = 2**40 + rng.getrandbits(300)
+    large = f"({term} - 7 * ({base})^{exponent})"
+    remainder = (term - 7 * pow(base, exponent, p)) % p
+    first, second = (
+        Routine(modulus, {"x": p - 1}, [("output", "r", f"x * {c} - {c}^2")], word, None).text
+        for c in (large, remainder)
+    )
+    assert first == second, (modulus, large)
+
+
 def is_mersenne_prime(exponent, word, piece):
     formulas = [("output", "r", "s^2 - 2")]
     routine = Routine(f"2^{exponent} - 1", {"s": 2**exponent - 2}, formulas, word, piece)
@@ -214,6 +228,10 @@ for modulus in ["2^5 - 3", "2^21 - 9", "2^89 - 1"]:
     for formula in ["x", "x + y", "x * y", "(x - y)^9"]:
         for word in [7, 16, 32]:
             check_chosen_piece(modulus, formula, word)
+
+for modulus in ["2^2 - 1", "2^8 - 2", "2^64 - 59", "2^255 - 19"]:
+    for word in [16, 64]:
+        check_large_constant(modulus, word)
 
 for _ in range(300):
     compare_random_file()
