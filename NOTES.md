@@ -1,29 +1,25 @@
 # Notes
 
 ## Open questions
-- **Has the machine a double-width multiply?** The spec doesn't say. We assume not: every value,
-  products included, fits in one word. A maintainer with 128-bit products can give that as the word
-  size.
-- **How far is "just under" a power of two?** We take any modulus that's at least three quarters of
-  the next power of two, which lets in P-256 as well as 2^255 - 19. A wider gap only makes the
-  routine longer. Candidates such as 3 * 2^300 - 1 fall just short, and are refused.
-- **When a product doesn't fit, must each of its carries be needed?** We assume not: the factors carry
-  from the lowest piece up, so one may carry although only a higher one had to. With 2^127 - 1, 26-bit
-  pieces in 64-bit words, k < 2^26 and j < 2^23, `(x + k + k + j * 2^121) * y` makes two carries where
-  the top piece's would do. Holding every carry to rule 5 would take a search among them.
+None.
 
 ## Rules that must always hold
 1. No word overflows or goes below zero, for any input within the declared ranges.
 2. No word is ever above the bound that's printed beside it.
 3. Each result is exactly what its formula gives, modulo the modulus.
 4. Each result is fully reduced: it's below the modulus, and each piece is within the piece size.
-5. A carry is put off while the bounds show that it's safe, and no longer.
+5. A carry is put off while the bounds show that it's safe, and no longer. But when a product doesn't
+   fit, its factors may carry from the lowest piece up, even where fewer carries would do.
 6. A piece size that can't work is refused, and one of up to half a word is refused only for length.
 7. A routine that disagrees with slow arithmetic is never printed.
 8. No routine of more than 5,000,000 steps is ever built or printed.
 9. A remainder never stands in for the exact value in the modulus, a limit or an exponent.
 
 ## Other rules
+- The machine has no double-width multiply: every value, products included, fits in one word. A
+  maintainer with 128-bit products can give that as the word size.
+- A modulus is at least three quarters of the next power of two. That lets in P-256 as well as
+  2^255 - 19, but 3 * 2^300 - 1 falls just short, and is refused.
 - Subtraction and constant powers are allowed beside sums and products, since the Lucas-Lehmer and
   Fermat tests need them. The modulus needn't be prime.
 - Every piece has the same size, apart from a shorter top one. A piece as large as the word is always

@@ -15,7 +15,7 @@ type TrialCount = Int where it >= 1
 data Options {
   file: cli.FileOrDash,  // the formulas, or - for standard input
   word_bits: WordBits,   // the size of the machine's word
-  // the size of a number's pieces, by default the one with the fewest steps
+  // the size of a number's pieces, by default the one with the fewest steps of the sizes tried
   piece_bits: PieceBits?,
   trials: TrialCount = 200,  // how many sets of inputs to try
   seed: u64 = 1,             // chooses those inputs

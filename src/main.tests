@@ -178,6 +178,24 @@ test "the piece size is chosen if it's left out" with scenarios {
   })
 }
 
+test "the help says that only some piece sizes are tried" with scenarios {
+  with_tool(() => {
+    help = run_command("--help").stdout.words().list().join(" ")
+    expect help.contains("the one with the fewest steps of the sizes tried")
+  })
+}
+
+test "a modulus just short of three quarters of a power of two is refused" with scenarios {
+  with_tool(() => {
+    expect run_command("- -w 64", input: "modulus 3 * 2^300 - 1 input x output r = x * x")
+      == CommandResult {
+        exit_code: 2,
+        stderr: "widewords: -:1:9: the modulus must be just under a power of two: "
+          + "at least three quarters of it\n",
+      }
+  })
+}
+
 test "bad input exits with 2" with scenarios {
   with_tool(() => {
     expect run_command("typo -w 8 -p 4")
