@@ -90,7 +90,8 @@ claims of Stet's big integers as given, and don't cover a run that panics or nev
 - That a large constant gives the listing of its remainder, and is refused where its exact value is
   needed. Both are part of reading the file, so the trials don't check them.
 - That the generator finishes, and doesn't panic.
-- The exit code and the words of a refusal.
+- The exit code and the words of a refusal. slow/step_limit.sh tries every piece size near the limit on
+  steps, which takes too long for the gate. Memory is only measured by hand.
 - That a formula whose values all fit in a word gets no carry before its full reduction. Which pieces
   give way when one doesn't fit, and the carries of the full reduction, are held only by examples and
   by counts for typical routines. A product that doesn't fit may make more carries than it needs.

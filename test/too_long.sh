@@ -18,3 +18,9 @@ expect_too_long 'modulus 2^127 - 1 input x output r = x^2^100000' --word 64 --pi
 
 # A slip, which would be over 50 million steps.
 expect_too_long 'modulus 2^127 - 1 input x output r = x^2^2^20' --word 64 --piece 26
+
+# The same slip doesn't count if no output uses it.
+formulas='modulus 2^31 - 1 input x output r = x * 3^(modulus - 2)'
+echo "$formulas" | "$PROGRAM" - --word 64 --piece 31 > plain
+echo "$formulas let unused = x^2^2^20" | "$PROGRAM" - --word 64 --piece 31 > cluttered
+cmp plain cluttered
