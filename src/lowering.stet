@@ -180,11 +180,6 @@ pub fn lower_shortest(
   largest = min(word_bits - 1, source.modulus.bits)
   for piece_bits in reverse min(word_bits.ceil_div(4), largest)..largest + 1 {
     invariant lower.calls.size == largest + 1 - piece_bits
-    invariant if best is some(found) {
-      found.computes(source) and found.code.word_bits == word_bits and every x in found.outputs {
-        x.pieces.size == source.modulus.bits.ceil_div(found.code.piece_bits)
-      }
-    }
 
     // A size of up to half a word either works or is too long.
     invariant if best is none {

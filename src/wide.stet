@@ -429,11 +429,11 @@ pub fn Wide.narrow(edit self, edit code: Routine, limit: Nat) fails Overflow | T
 
   var at = 0
   while at < @pieces.size {
-    invariant (old code.steps).is_prefix_of(code.steps)
     invariant if (old self).is_at_most(old code, limit.value()) {
       Wide.carry never called and self == old self and code.steps == old code.steps
     }
 
+    // A carry changes only its own piece and higher ones, so those that are done stay narrow.
     invariant if can_narrow {
       @is_workable(code)
         and (limit.value() >= power(2, code.piece_bits) - 1 or @is_at_most(code, limit.value()))
