@@ -5,15 +5,16 @@ None.
 
 ## Rules that must always hold
 1. No word overflows or goes below zero, for any input within the declared ranges.
-2. No word is ever above the bound that's printed beside it.
-3. Each result is exactly what its formula gives, modulo the modulus.
+2. No word is ever above the bound that's printed beside it, in any round of any repeat.
+3. Each result is exactly what its formula gives, with every round written out, modulo the modulus.
 4. Each result is fully reduced: it's below the modulus, and each piece is within the piece size.
 5. A carry is put off while the bounds show that it's safe, and no longer. But when a product doesn't
-   fit, its factors may carry from the lowest piece up, even where fewer carries would do.
+   fit, its factors may carry from the lowest piece up, even where fewer carries would do. And a `with`
+   name is carried whenever it's set, so that the same bounds hold in every round.
 6. A piece size that can't work is refused, and one of up to half a word is refused only for length.
-7. A routine that disagrees with slow arithmetic is never printed.
-8. No routine of more than 5,000,000 steps is ever built or printed.
-9. A remainder never stands in for the exact value in the modulus, a limit or an exponent.
+7. A routine or a result that disagrees with slow arithmetic is never printed.
+8. No routine of more than 5,000,000 steps is ever built or printed. A round counts once.
+9. A remainder never stands in for the exact value in the modulus, a limit, an exponent or a count.
 
 ## Other rules
 - The machine has no double-width multiply: every value, products included, fits in one word. A
@@ -39,7 +40,7 @@ None.
 - A size that both can't work and is too long gets whichever refusal the generator comes to first.
 - An input has only as many pieces as its range needs. An output always has as many as the modulus.
 - The modulus comes before any input, and a name is defined once, before it's used. A name begins with
-  a letter. `modulus` and any `let` with an exact value can be used in limits and exponents.
+  a letter. `modulus` and any `let` with an exact value can be used in limits, exponents and counts.
 - Line breaks mean nothing, apart from ending a comment. They can be LF, CR LF or CR, and a byte-order
   mark at the start of the file is ignored.
 - A limit after a list of inputs is for all of them.
@@ -49,4 +50,17 @@ None.
 - A word or a piece of more than 2^24 bits is refused. So is a number that's written out with more bits
   than 2^2^24, and an expression that's nested more than 1,000 deep, in parentheses, leading minus signs
   and exponents. These only keep a slip from using up the memory or the stack.
+- A `with` name is always held as a number of one bit more than the modulus, with no carry left in any
+  piece, however small its values are. If the modulus fills its pieces, that takes one more. The line
+  that sets a piece gives the bound that the piece has in every round.
+- A round loads the pieces that it reads, as `_5 = s[0]`, and so does what follows it. Loads are steps,
+  but the lines that set pieces aren't. No step between the braces is used after them.
+- All that's between the braces is worked out in every round, even if it doesn't change.
+- A repeat of 0 rounds isn't listed, and its names just have their starting values. Its round is still
+  read for mistakes. Every other count lists the same steps.
+- An output depends on a `with` name if it mentions it, directly or by way of other names, even as
+  `0 * s`. Then it depends on both that name's starting value and its `next`.
+- The name of an inner `let` can be defined again after the braces.
+- `--run` makes no trials, so `--trials` and `--seed` do nothing there. An input that no output uses
+  still needs its `--set`, and a bad `--set` is reported before a piece size is refused.
 - The same file and options always give the same output.
