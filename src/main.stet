@@ -2,6 +2,7 @@ import cli
 import io
 import system
 import ./formulas { Formulas }
+import ./given
 import ./listing
 import ./lowering { Lowered, PieceBits, WordBits }
 import ./parser
@@ -19,14 +20,17 @@ data Options {
   piece_bits: PieceBits?,
   trials: TrialCount = 200,  // how many sets of inputs to try
   seed: u64 = 1,             // chooses those inputs
-}
+  run: Bool,                 // print each output's value in place of the routine
+  settings: List<Text>,      // an input's value for --run, in decimal or 0x hex
+} where run or settings.is_empty(), "--set needs --run"
 
 Options is cli.Cli {
   file as "FILE",
   word_bits as "-w --word BITS",
   piece_bits as "-p --piece BITS",
   trials as "--trials N",
-  seed as "--seed N"
+  seed as "--seed N",
+  settings as "--set NAME=VALUE"
 }
 
 table Problem | exit_code: u8 {
@@ -39,7 +43,7 @@ table Problem | exit_code: u8 {
 
 data Failure { problem: Problem, message: Text }
 
-fn run(options: Options) fails Failure {
+fn print_listing(options: Options) fails Failure {
   // The routine that's printed is the proved one, for the file and the sizes that were asked for.
   claim before listing.render(source, lowered) {
     lowered.computes(source)
@@ -72,7 +76,39 @@ fn run(options: Options) fails Failure {
     fail Failure { problem: :wrong, message: describe(source, disagreement) }
   }
 
-  text = listing.render(source, lowered) + verdict(options.trials)
+  print(listing.render(source, lowered) + verdict(options.trials))
+}
+
+fn print_outputs(options: Options) fails Failure {
+  // What's run is the proved routine, for the file and the sizes that were asked for.
+  claim before trials.checked_outputs(source, lowered, _) {
+    lowered.computes(source)
+      and lowered.code.word_bits == options.word_bits
+      and (options.piece_bits is none or options.piece_bits == lowered.code.piece_bits)
+      and any read_formulas returned parsed { identical(parsed, source) }
+  }
+
+  // Nothing is printed until the run has agreed with slow arithmetic.
+  claim before io.with_stdout(_) { trials.checked_outputs returned _ }
+  claim never uses Stdout except [io.with_stdout]
+
+  source = read_formulas(options.file)
+  inputs = given.read_inputs(source.inputs, options.settings) catch e {
+    fail Failure { problem: :bad_input, message: "\"{e.name}\" {e.problem.message}" }
+  }
+
+  lowered = generate(source, options.word_bits, options.piece_bits)
+  values = trials.checked_outputs(source, lowered, inputs) catch fault {
+    message = describe(source, trials.Disagreement { inputs, fault })
+    fail Failure { problem: :wrong, message }
+  }
+
+  var text = ""
+  for at, output in source.outputs { text.add("{output.name} = {values[at].decimal()}\n") }
+  print(text)
+}
+
+fn print(text: Str) fails Failure {
   io.with_stdout(add => add(text)) catch e {
     fail Failure { problem: :lost_output, message: "the output is incomplete: {e}" }
   }
@@ -137,7 +173,7 @@ fn describe(source: Formulas, disagreement: trials.Disagreement) -> Text {
 
 fn main() -> u8 {
   options = cli.read<Options>("widewords") catch e { return cli.report(e) }
-  run(options) catch failure {
+  (if options.run { print_outputs(options) } else { print_listing(options) }) catch failure {
     return io.report(
       failure.problem.exit_code,
       "widewords: {system.unquoted_line(failure.message)}",

@@ -225,6 +225,63 @@ test "bad input exits with 2" with scenarios {
   })
 }
 
+test "--run prints each output in decimal, in the file's order" with scenarios {
+  with_tool(() => {
+    text = """
+      modulus 2^255 - 19
+      input x, z
+      let sum = (x + z)^2
+      let difference = (x - z)^2
+      let cross = sum - difference
+      output x2 = sum * difference
+      output z2 = cross * (difference + 121666 * cross)
+      output minus = z - x
+      """
+
+    expect run_command("- --word 32 --run --set x=9 --set z=1", input: text) == CommandResult {
+      exit_code: 0,
+      stdout: "x2 = 6400\nz2 = 157681440\n"
+        + "minus = 57896044618658097711785492504343953926634992332820282019728792003956564819941\n",
+    }
+
+    expect run_command("square -w 8 --run --set x=0xFa").stdout == "r = 1\n"
+    expect run_command("square -w 8 -p 5 --run --set x=1").exit_code == 1
+  })
+}
+
+test "each input needs exactly one good --set" with scenarios {
+  with_tool(() => {
+    text = "modulus 251 input x input unused <= 300 output r = x"
+    malformed = "must be set to a number in decimal or 0x hex, after an ="
+    for (settings, message) in [
+      ("x=1", "\"unused\" has no value: give it one with --set"),
+      ("x=1 --set unused=2 --set x=1", "\"x\" is set more than once"),
+      ("x=1 --set unused=2 --set r=1", "\"r\" is set, but isn't an input"),
+      ("x=251 --set unused=2", "\"x\" is set to a number that's outside its range"),
+      ("x=250 --set unused=301", "\"unused\" is set to a number that's outside its range"),
+    ] {
+      expect run_command("- -w 8 --run --set {settings}", input: text)
+        == CommandResult { exit_code: 2, stderr: "widewords: {message}\n" }
+    }
+
+    for setting in ["x", "x=", "x=0x", "x=-1", "x=+1", "x=1_0", "x=2^3", "x=1=1", "x=ff"] {
+      expect run_command("square -w 8 -p 5 --run --set {setting}")
+        == CommandResult { exit_code: 2, stderr: "widewords: \"x\" {malformed}\n" }
+    }
+
+    expect run_command("- -w 8 --run --set unused=300 --set x=250", input: text).stdout
+      == "r = 250\n"
+  })
+}
+
+test "--set is refused without --run" with scenarios {
+  with_tool(() => {
+    result = run_command("square -w 8 --set x=1")
+    expect result.exit_code == 2 and result.stdout == ""
+    expect result.stderr.contains("--set needs --run")
+  })
+}
+
 test "a reader that goes away ends the tool with 141" with scenarios {
   with_tool(() => {
     process = start_command("square -w 8 -p 4")

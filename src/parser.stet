@@ -254,7 +254,7 @@ fn Parser.atom(edit self) -> Term {
   exact_term(number.to_integer()) else fail @scanner.error_at(start, "this number is too large")
 }
 
-fn parse_number(word: Str) -> Nat? {
+pub fn parse_number(word: Str) -> Nat? {
   if word.strip_prefix("0x") is some(digits) { return Nat.parse_radix(digits, 16, digits.size) }
   Nat.parse_decimal(word, word.size)
 }

@@ -63,21 +63,37 @@ fn draw(edit rng: random.Rng, pick: Pick, most: Nat, modulus: Nat) -> Nat {
 }
 
 pub fn find_fault(source: Formulas, lowered: Lowered, inputs: [Nat]) -> Fault? {
-  // A trial passes only if its run kept its bounds, and gave each fully reduced remainder.
+  // A trial passes only if its run was checked, and had no fault.
   claim if result is none {
-    any machine.execute returned run {
+    any checked_outputs(formulas, tried, given) returned _ {
+      identical(formulas, source) and identical(tried, lowered) and given == inputs
+    }
+  }
+
+  _ = checked_outputs(source, lowered, inputs) catch fault { return fault }
+  none
+}
+
+// Runs the routine, and returns the value of each output.
+pub fn checked_outputs(source: Formulas, lowered: Lowered, inputs: [Nat]) -> List<Nat> fails Fault {
+  // It succeeds only if the run kept its bounds, and gave each fully reduced remainder.
+  claim if succeeds {
+    result.size == source.outputs.size and any machine.execute returned run {
       run.inputs == inputs
         and (every at, step in lowered.code.steps { 0 <= run.result(at) <= step.most.value() })
         and (every at, output in source.outputs {
-          at < lowered.outputs.size and is_answer(run, source, output.node, lowered.outputs[at])
+          at < lowered.outputs.size
+            and is_answer(run, source, output.node, lowered.outputs[at])
+            and result[at].value() == lowered.outputs[at].value(run)
         })
     }
   }
 
   run = machine.execute(lowered.code, inputs)
-  if run.first_overflow(lowered.code) is some(step) { return :overflow(step) }
+  if run.first_overflow(lowered.code) is some(step) { fail Fault.overflow(step) }
 
-  for at, expected in source.evaluate(inputs) {
+  outputs = source.evaluate(inputs)
+  for at, expected in outputs {
     invariant every i in 0..at {
       i < lowered.outputs.size
         and is_answer(run, source, source.outputs[i].node, lowered.outputs[i])
@@ -86,7 +102,7 @@ pub fn find_fault(source: Formulas, lowered: Lowered, inputs: [Nat]) -> Fault? {
     pieces = lowered.outputs[at].pieces
     has_carry = pieces.any(piece => run.read(piece).magnitude.bit_length() > run.piece_bits)
     if has_carry or run.assemble(pieces) != expected.to_integer() {
-      return :wrong_output(source.outputs[at].name)
+      fail Fault.wrong_output(source.outputs[at].name)
     }
 
     prove every piece in pieces { 0 <= run.value(piece) < run.weight(1) } by {
@@ -96,5 +112,5 @@ pub fn find_fault(source: Formulas, lowered: Lowered, inputs: [Nat]) -> Fault? {
     }
   }
 
-  none
+  outputs
 }
