@@ -29,6 +29,10 @@ pub fn Modulus.remainder(self, number: big.Integer) -> Nat {
   division.remainder.magnitude
 }
 
+// Returns how many bits a number may have as it goes from one round to the next. The spare bit
+// saves the work of reducing it fully.
+pub fn Modulus.loose_bits(self) -> Size { @bits + 1 }
+
 pub fn power_of_two(bits: Size) -> Nat {
   claim result.value() == power(2, bits)
 

@@ -69,6 +69,56 @@ pub fn reduce_fully(edit code: Routine, modulus: Modulus, number: Wide) -> Wide
   subtract_once(edit code, modulus, x)
 }
 
+// Returns a number with the same remainder, which has no carry left in any piece and at most one
+// bit more than the modulus.
+pub fn reduce_loosely(edit code: Routine, modulus: Modulus, number: Wide) -> Wide
+    fails Overflow | TooLong {
+  claim if number.is_workable(code) { never fails Overflow }
+  claim every run: Run {
+    if succeeds and run.follows(code) {
+      run.follows(old code)
+        and modulus.residue(result.value(run)) == modulus.residue(number.value(run))
+        and 0 <= result.value(run) < power(2, modulus.bits + 1)
+        and result.is_carried(run, result.pieces.size)
+    }
+  }
+
+  claim if succeeds {
+    result.pieces.size == (modulus.bits + 1).ceil_div(code.piece_bits)
+  }
+
+  // Each stage is made only if those before it weren't enough.
+  bits = modulus.loose_bits()
+  var x = copy number
+  if x.most(code).bit_length() > bits { fold(edit code, modulus, edit x) }
+  if x.most(code).bit_length() > bits { wrap_top(edit code, modulus, edit x) }
+  if x.most(code).bit_length() > bits { _ = reduce_below_double(edit code, modulus, edit x) }
+  divide(edit code, x, bits).0
+}
+
+// Moves what's above the modulus's bits to the bottom. Only the highest pieces carry first, since
+// the lower ones will have to afterward.
+fn wrap_top(edit code: Routine, modulus: Modulus, edit x: Wide) fails Overflow | TooLong {
+  claim if (old x).is_workable(code) { fails TooLong or (succeeds and x.is_workable(code)) }
+  claim every run: Run {
+    if succeeds and run.follows(code) {
+      run.follows(old code) and modulus.residue(x.value(run)) == modulus.residue((old x).value(run))
+    }
+  }
+
+  top = piece_count(code, modulus.bits) - 1
+  var start = top
+  while x.pieces_below(start).most(code).compare(modulus.value.shr(1)) >= 0 { start -= 1 }
+  for at in start..top {
+    invariant if (old x).is_workable(code) { x.is_workable(code) }
+
+    x.carry(edit code, at)
+  }
+
+  (low, high) = x.cut(edit code, modulus.bits)
+  x = wrap_around(edit code, modulus, low, high)
+}
+
 // Subtracts the modulus if `x` is at least that, without a branch. That's just when x + gap reaches
 // 2^bits, so it adds the gap that many times, and drops 2^bits.
 fn subtract_once(edit code: Routine, modulus: Modulus, x: Wide) -> Wide fails Overflow | TooLong {

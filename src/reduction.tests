@@ -1,3 +1,4 @@
+import big
 import ./machine
 
 fn modulus_of(value: Int) -> Modulus? { Modulus.of(Nat.from_u64(u64(value))) }
@@ -47,4 +48,34 @@ test "a fold keeps the remainder, in as many pieces as the modulus has" (n: u32)
 
   value = machine.execute(code, [Nat.from_u64(n)]).assemble(x.pieces)
   expect modulus.remainder(value) == Nat.from_u64(n % 1021)
+}
+
+test "every small number is reduced loosely, by every small modulus" {
+  modulus = modulus_of(each(3..32)) else return
+  spare_bits = each(0, 3)
+  for piece_bits in 1..=6 {
+    // Adding the input to itself leaves a carry in each piece.
+    var code = Routine(2 * piece_bits + spare_bits, piece_bits, [Nat.from_u64(200)])
+    input = Wide.load(edit code, 0)
+    var x = copy input
+    for _ in 0..2 { x.add(edit code, input) }
+    loose = reduce_loosely(edit code, modulus, x)
+    expect loose.widest(code).bit_length() <= piece_bits
+    expect loose.most(code).bit_length() <= modulus.bits + 1
+
+    for n in 0..=200 {
+      run = machine.execute(code, [Nat.from_u64(u64(n))])
+      expect run.first_overflow(code) is none
+      expect modulus.remainder(run.assemble(loose.pieces))
+        == modulus.remainder(big.Integer.from_int(3 * n))
+    }
+  }
+}
+
+test "a number that's already loosely reduced takes no steps" {
+  modulus = modulus_of(251) else panic("251 is just under 256")
+  var code = Routine(16, each(1..16), [Nat.from_u64(511)])
+  input = Wide.load(edit code, 0)
+  expect reduce_loosely(edit code, modulus, input) == input
+  expect code.steps.size == input.pieces.size
 }
