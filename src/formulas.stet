@@ -7,7 +7,13 @@ import ./modulus { Modulus }
 // sizes, a slip such as 2^2^127 would use up all memory.
 pub const max_bits = 1 << 24
 
-// One value in a formula. A Size is the position of an earlier node, or for `input`, of an input.
+pub const max_rounds = 1_000_000_000
+
+pub type Rounds = Int where 1 <= it <= max_rounds
+
+// One value in a formula. A Size is the position of an earlier node, or for `input`, of a named
+// value. Those are the file's inputs, and then for each repeat, its `with` names as a round begins,
+// followed by the same names once it has finished.
 pub type Node =
   | input(Size)
   | constant(Integer)
@@ -21,53 +27,103 @@ pub data Input { name: Text, most: Nat }
 
 pub data Output { name: Text, node: Size }
 
+// The nodes from `first` up to `end` are one round. For each of its `with` names, `starts` has a
+// node from before the round, and `nexts` has the one that it takes when the round ends.
+pub data Repeat {
+  count: Rounds,
+  first: Size,
+  end: Size,
+  names: List<Text>,
+  starts: List<Size>,
+  nexts: List<Size>,
+}
+
 pub data Formulas {
   modulus: Modulus,
   inputs: List<Input>,
   nodes: List<Node>,
   outputs: List<Output>,
+  repeats: List<Repeat> = [],
   titles: Map<Size, Text> = Map(),  // What each statement does, by its first node
 }
 
-// The exact value of the node at `at` on a run's inputs, with no modulus. A node that refers to
-// itself or to a later one counts as 0 here, and is never lowered.
-pub spec fn Formulas.exact(self, run: Run, at: Int) -> Int {
+// The exact value of the node at `at` on a run's inputs, with no modulus.
+pub spec fn Formulas.exact(self, run: Run, at: Int) -> Int { @value_of(numbers(run.inputs), at) }
+
+pub spec fn numbers(named: [Nat]) -> [Int] { named.map(number => number.value()) }
+
+// The same, given each named value. A node that refers to itself or to a later one counts as 0
+// here, and is never lowered.
+pub spec fn Formulas.value_of(self, named: [Int], at: Int) -> Int {
   decreases max(at, 0)
 
   if not (0 <= at < @nodes.size) { return 0 }
   match @nodes[at] {
-    :input(input) => run.input(input)
+    :input(input) if input < named.size => named[input]
     :constant(number) => number.value()
-    :sum(a, b) if max(a, b) < at => @exact(run, a) + @exact(run, b)
-    :difference(a, b) if max(a, b) < at => @exact(run, a) - @exact(run, b)
-    :product(a, b) if max(a, b) < at => @exact(run, a) * @exact(run, b)
-    :power(base, exponent) if base < at => big.power(@exact(run, base), exponent.value())
+    :sum(a, b) if max(a, b) < at => @value_of(named, a) + @value_of(named, b)
+    :difference(a, b) if max(a, b) < at => @value_of(named, a) - @value_of(named, b)
+    :product(a, b) if max(a, b) < at => @value_of(named, a) * @value_of(named, b)
+    :power(base, exponent) if base < at => big.power(@value_of(named, base), exponent.value())
     else => 0
   }
 }
 
+// The exact values of a repeat's names after some rounds, given the named values from before it.
+pub spec fn Formulas.after_rounds(self, before: [Int], repeat: Repeat, rounds: Int) -> [Int] {
+  if rounds <= 0 { return repeat.starts.map(node => @value_of(before, node)) }
+  named = before + @after_rounds(before, repeat, rounds - 1)
+  repeat.nexts.map(node => @value_of(named, node))
+}
+
+// The exact named values after the first `count` repeats, if each stops after `most_rounds`.
+pub spec fn Formulas.after_repeats(self, inputs: [Nat], most_rounds: Int, count: Int) -> [Int] {
+  if not (0 < count <= @repeats.size) { return numbers(inputs) }
+  before = @after_repeats(inputs, most_rounds, count - 1)
+  repeat = @repeats[count - 1]
+  rounds = min(repeat.count, most_rounds)
+  before + @after_rounds(before, repeat, rounds - 1) + @after_rounds(before, repeat, rounds)
+}
+
+// The remainder of a node's exact value, with all of those rounds written out.
+pub spec fn Formulas.answer(self, inputs: [Nat], most_rounds: Int, node: Int) -> Int {
+  @modulus.residue(@value_of(@after_repeats(inputs, most_rounds, @repeats.size), node))
+}
+
 // Returns each output's value, worked out with big integers and division.
-pub fn Formulas.evaluate(self, inputs: [Nat]) -> List<Nat> {
+pub fn Formulas.evaluate(self, inputs: [Nat], most_rounds: Rounds = max_rounds) -> List<Nat> {
   claim result.size == @outputs.size
-  claim every run: Run {
-    if run.inputs == inputs {
-      every at, output in @outputs {
-        result[at].value() == @modulus.residue(@exact(run, output.node))
-      }
-    }
+  claim every at, output in @outputs {
+    result[at].value() == @answer(inputs, most_rounds, output.node)
   }
 
-  var values = List<Nat>()
-  for done, node in @nodes {
-    invariant values.size == done
-    invariant every run: Run {
-      if run.inputs == inputs {
-        every at, value in values { value.value() == @modulus.residue(@exact(run, at)) }
-      }
+  var named = copy inputs, values = List<Nat>()
+  for repeat in @repeats {
+    @work_out(edit values, named, repeat.first)
+    earlier = named.size
+    var latest = repeat.starts.map(node => values[node])
+    for _ in 0..min(repeat.count, most_rounds) {
+      named.truncate(earlier)
+      named.append(latest)
+      values.truncate(repeat.first)
+      @work_out(edit values, named, repeat.end)
+      latest = repeat.nexts.map(node => values[node])
     }
 
-    exact = match node {
-      :input(at) => inputs[at].to_integer()
+    named.append(latest)
+  }
+
+  @work_out(edit values, named, @nodes.size)
+  @outputs.map(output => values[output.node])
+}
+
+// Adds the remainders of the nodes that follow those in `values`, up to `end`.
+fn Formulas.work_out(self, edit values: List<Nat>, named: [Nat], end: Size) {
+  require values.size <= end
+
+  for done in values.size..end {
+    exact = match @nodes[done] {
+      :input(at) => named[at].to_integer()
       :constant(number) => number
       :sum(a, b) => values[a].add(values[b]).to_integer()
       :difference(a, b) => values[a].to_integer().sub(values[b].to_integer())
@@ -78,24 +134,8 @@ pub fn Formulas.evaluate(self, inputs: [Nat]) -> List<Nat> {
       }
     }
 
-    prove every run: Run {
-      if run.inputs == inputs {
-        @modulus.residue(exact.value()) == @modulus.residue(@exact(run, done))
-      }
-    } by {
-      match node {
-        :input(_) | :constant(_) => {}
-        :sum(a, b) | :difference(a, b) => @modulus.keeps_sums(@exact(run, a), @exact(run, b))
-        :product(a, b) => @modulus.keeps_products(@exact(run, a), @exact(run, b))
-        :power(base, exponent) =>
-          @modulus.keeps_powers(values[base].value(), @exact(run, base), exponent.value())
-      }
-    }
-
     values.push(@modulus.remainder(exact))
   }
-
-  @outputs.map(output => values[output.node])
 }
 
 // Returns, for each node, whether an output depends on it.

@@ -156,9 +156,15 @@ fn read_formulas(file: cli.FileOrDash) -> Formulas fails Failure {
   }
 
   text = bytes.utf8() else fail Failure { problem: :bad_input, message: "{file.text()}: not UTF-8" }
-  parser.parse(text) catch e {
+  source = parser.parse(text) catch e {
     fail Failure { problem: :bad_input, message: "{file.text()}:{e.line}:{e.column}: {e.message}" }
   }
+
+  if not source.repeats.is_empty() {
+    fail Failure { problem: :bad_input, message: "a repeat can't be listed or run yet" }
+  }
+
+  source
 }
 
 fn describe(source: Formulas, disagreement: trials.Disagreement) -> Text {

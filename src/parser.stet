@@ -1,8 +1,9 @@
 // Reads a file of formulas. README.md describes the language.
 import big { Integer, Nat }
 import scan
-import ./formulas { Formulas, Input, Node, Output, max_bits }
+import ./formulas { Formulas, Input, Node, Output, Repeat, Rounds, max_bits, max_rounds }
 import ./modulus { Modulus }
+import ./repeats { link_names }
 
 const word_bytes = ascii_set_where(c => c is 'a'..='z' | 'A'..='Z' | '0'..='9' | '_')
 
@@ -27,6 +28,8 @@ type Parser {
   inputs: List<Input> = [],
   nodes: List<Node> = [],
   outputs: List<Output> = [],
+  repeats: List<Repeat> = [],
+  has_with_names: Bool = false,
   titles: Map<Size, Text> = Map(),
   large_nodes: List<Node> = [],  // The formulas of the large numbers, which no routine works out
   blanks: List<Blank> = [],
@@ -48,8 +51,10 @@ pub fn parse(text: Str) -> Formulas fails scan.ParseError {
   modulus = parser.modulus else fail parser.scanner.error("the file declares no modulus")
   if parser.outputs.is_empty() { fail parser.scanner.error("the file has no output") }
   parser.fill_blanks(modulus)
-  Parser { inputs, nodes, outputs, titles, .. } = take parser
-  Formulas { modulus, inputs, nodes, outputs, titles }
+  Parser { inputs, nodes, outputs, repeats, titles, .. } = take parser
+  var source = Formulas { modulus, inputs, nodes, outputs, repeats, titles }
+  link_names(edit source)
+  source
 }
 
 // Works out the large numbers by slow arithmetic, as a file of their own.
@@ -78,8 +83,14 @@ fn Parser.statement(edit self) {
     (name, term) = @define()
     node = @node_of(term)
     @outputs.push(Output { name, node })
+  } else if @scanner.eat_keyword("repeat", word_bytes) {
+    if @modulus is none {
+      fail @scanner.error_at(start, "declare the modulus before any repeat")
+    }
+
+    @repeat()
   } else {
-    fail @scanner.error("expected an operator, or modulus, input, let or output")
+    fail @scanner.error("expected an operator, or modulus, input, let, repeat or output")
   }
 }
 
@@ -125,27 +136,124 @@ fn Parser.declare_inputs(edit self, modulus: Integer) {
   for name in names { @inputs.push(Input { name, most: most.magnitude }) }
 }
 
+// Reads `5 with a = x, b = y { … }`.
+fn Parser.repeat(edit self) {
+  count = @round_count()
+  if not @scanner.eat_keyword("with", word_bytes) {
+    fail @scanner.error("expected an operator, or with")
+  }
+
+  starts = @starting_values()
+  names = starts.keys()
+  first = @nodes.size
+  @add_with_names(names)
+  nexts = @round(names)
+
+  // After no rounds, nothing depends on what's in the braces.
+  rounds = count else {
+    for name, node in starts { @names[name] = :node(node) }
+    return
+  }
+
+  end = @nodes.size
+  @add_with_names(names)
+  @repeats.push(Repeat { count: rounds, first, end, names, starts: starts.values(), nexts })
+}
+
+// Returns none for a count of 0.
+fn Parser.round_count(edit self) -> Rounds? {
+  start = @token_start()
+  count = @constant("a count")
+  if count.negative { fail @scanner.error_at(start, "a count can't be negative") }
+  if count.to_int() is some(rounds) and rounds <= max_rounds { return Rounds.of(rounds) }
+  fail @scanner.error_at(start, "this count is too large: the most is {max_rounds.with_commas()}")
+}
+
+// Reads `a = x, b = y`, and returns each name's node. It leaves the names undefined, so that no
+// starting value can use one.
+fn Parser.starting_values(edit self) -> Map<Text, Size> {
+  var starts = Map<Text, Size>()
+  loop {
+    start = @token_start()
+    name = @new_name()
+    if starts.has(name) { fail @scanner.error_at(start, "{name} is already defined") }
+    term = @formula("Work out the first {name}")
+    starts[name] = @node_of(term)
+    if not @scanner.eat_token(",") { return starts }
+  }
+}
+
+// Gives each name a blank node, which `link_names` fills in.
+fn Parser.add_with_names(edit self, names: [Text]) {
+  @has_with_names = true
+  for name in names {
+    @titles[@nodes.size] = "Load {name}"
+    @names[name] = @add_node(:constant(Integer.from_int(0)))
+  }
+}
+
+// Reads the braces, and returns the node of each name's `next`.
+fn Parser.round(edit self, names: [Text]) -> List<Size> {
+  @scanner.expect_token("\{")
+  var waiting = Set.of(names), nexts = Map<Text, Size>(), inner_names = List<Text>()
+  loop {
+    start = @token_start()
+    if @scanner.eat_keyword("let", word_bytes) {
+      inner_names.push(@define().0)
+    } else if @scanner.eat_keyword("next", word_bytes) {
+      name_start = @token_start()
+      name = @name()
+      if not waiting.swap_remove(name) {
+        problem = if nexts.has(name) { "already has a next" } else { "isn't this repeat's to set" }
+        fail @scanner.error_at(name_start, "{name} {problem}")
+      }
+
+      term = @formula("Work out the next {name}")
+      nexts[name] = @node_of(term)
+    } else if @scanner.eat_token("}") {
+      for name in inner_names { _ = @names.swap_remove(name) }
+      return names.map(
+        name => nexts.get(name) else fail @scanner.error_at(start, "{name} has no next")
+      )
+    } else {
+      fail @scanner.error("expected an operator, or let, next or }")
+    }
+  }
+}
+
 // Reads `name = expression`.
 fn Parser.define(edit self) -> (Text, Term) {
   name = @new_name()
-  @scanner.expect_token("=")
-  @titles[@nodes.size] = "Work out {name}"
-  term = @sum()
+  term = @formula("Work out {name}")
   @names[name] = term
   (name, term)
 }
 
+// Reads `= expression`.
+fn Parser.formula(edit self, take title: Text) -> Term {
+  @scanner.expect_token("=")
+  @titles[@nodes.size] = title
+  @sum()
+}
+
 fn Parser.new_name(edit self) -> Text {
+  start = @token_start()
+  name = @name()
+  if @names.has(name) { fail @scanner.error_at(start, "{name} is already defined") }
+  name
+}
+
+fn Parser.name(edit self) -> Text {
   start = @token_start()
   name: Text = @scanner.eat_word(word_bytes)
   if name.is_empty() or not name[0].is_letter() or is_keyword(name) {
     fail @scanner.error_at(start, "expected a name")
   }
 
-  if @names.has(name) { fail @scanner.error_at(start, "{name} is already defined") }
   name
 }
 
+// The words of a repeat aren't among these, since no name could be where they are.
 fn is_keyword(word: Str) -> Bool { word is "modulus" | "input" | "let" | "output" }
 
 fn Parser.constant(edit self, purpose: Str) -> Constant {
@@ -159,7 +267,10 @@ fn Parser.exact_value(self, take term: Term, purpose: Str, start: Size) -> Const
     :number(:exact(value)) => value
     :number(:large(_, excess)) =>
       fail @scanner.error_at(excess.start, "{excess.subject} is too large for {purpose}")
-    :node(_) => fail @scanner.error_at(start, "{purpose} can't depend on an input")
+    :node(_) => {
+      culprit = if @has_with_names { "an input or a with name" } else { "an input" }
+      fail @scanner.error_at(start, "{purpose} can't depend on {culprit}")
+    }
   }
 }
 

@@ -64,7 +64,7 @@ test "a mistake in a formula is reported where it is" {
   expect problem_with(start + "2x") == "2:1: 2x isn't a number"
   expect problem_with(start + "x +") == "2:4: expected a number, a name or a parenthesis"
   expect problem_with(start + "x / 2")
-    == "2:3: expected an operator, or modulus, input, let or output"
+    == "2:3: expected an operator, or modulus, input, let, repeat or output"
   expect problem_with(start + "2^x") == "2:3: an exponent can't depend on an input"
   expect problem_with(start + "x^-1") == "2:3: an exponent can't be negative"
   expect problem_with(start + "x^2^2^127") == "2:5: this power is too large for an exponent"
@@ -166,4 +166,100 @@ test "a file means the same however an editor saved it" (layouts: [Layout; 5], h
 
   expect problem_with(saved + " ?").starts_with("6:2: ")
   expect parse(saved) == parse(lines.join(" "))
+}
+
+// The outputs of `statements` modulo 251, when x is 7 and y is 10.
+fn outputs_of(statements: Str) -> Text {
+  parsed = parse("modulus 251 input x, y {statements}")
+  parsed.evaluate([Nat.from_u64(7), Nat.from_u64(10)]).map(value => "{value}").join(" ")
+}
+
+test "a repeat's names take their next values together" {
+  (count, expected) = each((0, "7 10"), (1, "10 17"), (2, "17 27"), (7, "186 50"))
+  round = each("next a = b next b = a + b", "next b = a + b let c = b next a = c")
+  expect outputs_of("repeat {count} with a = x, b = y \{ {round} } output r = a output s = b")
+    == expected
+}
+
+test "repeats can follow one another, and inputs can follow them" {
+  parsed = parse("""
+    modulus 251
+    input x
+    repeat 3 with a = x \{ let k = 2 next a = a^k }
+    input y
+    repeat modulus - 247 with b = a \{ let k = a * y next b = b + k }
+    let k = b - a
+    output r = k
+    """)
+
+  // a is 2^8, or 5, and b gains 15 in each of four rounds.
+  expect parsed.evaluate([Nat.from_u64(2), Nat.from_u64(3)]) == [Nat.from_u64(60)]
+  expect parsed.evaluate([Nat.from_u64(2), Nat.from_u64(3)], 2) == [Nat.from_u64(96)]
+}
+
+test "repeat, with and next can be names" {
+  text = """
+    let with = 3
+    repeat with with repeat = x, next = y \{ next next = next + with next repeat = repeat - next }
+    output r = repeat
+    """
+
+  expect outputs_of(text) == "219"
+}
+
+test "a large constant in a repeat stands for its remainder" {
+  expect outputs_of("repeat 2 with s = 3^2^40 \{ next s = s * 5^2^40 } output r = s")
+    == value_of("3^2^40 * 5^2^41")
+}
+
+test "a count is an exact constant, of up to a billion" {
+  for (count, problem) in [
+    ("0", "none"),
+    ("10^9", "none"),
+    ("10^9 + 1", "2:1: this count is too large: the most is 1,000,000,000"),
+    ("2^64 + 1", "2:1: this count is too large: the most is 1,000,000,000"),
+    ("3^modulus", "2:3: this power is too large for a count"),
+    ("-1", "2:1: a count can't be negative"),
+    ("x", "2:1: a count can't depend on an input"),
+  ] {
+    text = "modulus 2^127 - 1 input x repeat\n{count} with s = x \{ next s = s } output r = s"
+    expect problem_with(text) == problem
+  }
+}
+
+test "a mistake in a repeat is reported where it is" {
+  expect problem_with("repeat 1") == "1:1: declare the modulus before any repeat"
+
+  start = "modulus 7 input x repeat {each(0, 1, 5)}\n"
+  unexpected = "expected an operator, or let, next or }"
+  for (rest, problem) in [
+    (`{ }`, "2:1: expected an operator, or with"),
+    (`with { }`, "2:6: expected a name"),
+    (`with x = 1`, "2:6: x is already defined"),
+    (`with a = 1, a = 2`, "2:13: a is already defined"),
+    (`with a = a`, "2:10: a isn't defined"),
+    (`with a = 1, b = a`, "2:17: a isn't defined"),
+    (`with a = 1, b = 2 { next a = b }`, "2:32: b has no next"),
+    (`with a = 1 { next a = 1 next a = 2 }`, "2:30: a already has a next"),
+    (`with a = 1 { next x = 1 }`, "2:19: x isn't this repeat's to set"),
+    (`with a = 1 { let b = 1 next b = 1 }`, "2:29: b isn't this repeat's to set"),
+    (`with a = 1 { let a = 1 }`, "2:18: a is already defined"),
+    (`with a = 1 { next a = 1`, "2:24: {unexpected}"),
+    (`with a = 1 { output r = a }`, "2:14: {unexpected}"),
+    (`with a = 1 { input y }`, "2:14: {unexpected}"),
+    (`with a = 1 { repeat 2 with b = a { next b = b } }`, "2:14: {unexpected}"),
+    (`with a = 1 { let b = a next a = b } output r = b`, "2:48: b isn't defined"),
+    (`with a = 1 { next a = 1 } let a = 2`, "2:31: a is already defined"),
+    (`with a = 1 { next a = x^a }`, "2:25: an exponent can't depend on an input or a with name"),
+    (`with a = 1 { next a = 1 } repeat a`, "2:34: a count can't depend on an input or a with name"),
+  ] {
+    expect problem_with(start + rest) == problem
+  }
+}
+
+test "a damaged repeat is read or refused" (position: u8, new_byte: u8?) {
+  var text = copy `modulus 7 repeat 2 with a=1,b=2{let t=a next a=b next b=t}output r=a`.bytes
+  at = Int(position) % text.size
+  if new_byte is some(byte) { text[at] = byte } else { text.truncate(at) }
+  _ = problem_with(text.utf8_lossy())
 }
