@@ -21,6 +21,7 @@ pub type Node =
   | difference(Size, Size)
   | product(Size, Size)
   | power(Size, Nat)
+  | unused  // Part of a repeat that no output depends on
 
 // An input can be anything from 0 to `most`.
 pub data Input { name: Text, most: Nat }
@@ -125,6 +126,7 @@ fn Formulas.work_out(self, edit values: List<Nat>, named: [Nat], end: Size) {
     exact = match @nodes[done] {
       :input(at) => named[at].to_integer()
       :constant(number) => number
+      :unused => Integer.from_int(0)
       :sum(a, b) => values[a].add(values[b]).to_integer()
       :difference(a, b) => values[a].to_integer().sub(values[b].to_integer())
       :product(a, b) => values[a].mul(values[b]).to_integer()
@@ -173,7 +175,7 @@ pub fn Formulas.use_counts(self, needed: [Bool]) -> List<Int> {
 
 pub fn Node.operands(self) -> List<Size> {
   match self {
-    :input(_) | :constant(_) => []
+    :input(_) | :constant(_) | :unused => []
     :sum(a, b) | :difference(a, b) | :product(a, b) => [a, b]
     :power(base, _) => [base]
   }

@@ -183,12 +183,12 @@ fn Parser.starting_values(edit self) -> Map<Text, Size> {
   }
 }
 
-// Gives each name a blank node, which `link_names` fills in.
+// Gives each name a node, which `link_names` fills in if it's used.
 fn Parser.add_with_names(edit self, names: [Text]) {
   @has_with_names = true
   for name in names {
     @titles[@nodes.size] = "Load {name}"
-    @names[name] = @add_node(:constant(Integer.from_int(0)))
+    @names[name] = @add_node(:unused)
   }
 }
 

@@ -1,14 +1,52 @@
 // Finishes a file's repeats, once all of it has been read.
-import ./formulas { Formulas }
+import ./formulas { Formulas, Repeat }
 
-// The parser leaves a blank node for each `with` name at the start of its round, and another just
-// after it. This makes those read the right named values, which follow every input.
+// The parser leaves an unused node for each `with` name at the start of its round, and another just
+// after it. If an output depends on the name, this makes those read the right named values.
+// Otherwise it drops the name, and any repeat that has none left, so that no round is spent on it.
 pub fn link_names(edit source: Formulas) {
+  is_used = used_nodes(source)
   var named = source.inputs.size
-  for repeat in source.repeats {
+  for repeat in replace(edit source.repeats, []) {
+    for at in repeat.first..repeat.end {
+      if not is_used[at] { source.nodes[at] = :unused }
+    }
+
+    kept = List.filled_by(repeat.names.size, at => at).filter(at => is_used[repeat.first + at])
+    if kept.is_empty() { continue }
     for start in [repeat.first, repeat.end] {
-      for at in 0..repeat.names.size { source.nodes[start + at] = :input(named + at) }
-      named += repeat.names.size
+      for at in kept {
+        source.nodes[start + at] = :input(named)
+        named += 1
+      }
+    }
+
+    source.repeats.push(Repeat {
+      ..repeat,
+      names: kept.map(at => repeat.names[at]),
+      starts: kept.map(at => repeat.starts[at]),
+      nexts: kept.map(at => repeat.nexts[at]),
+    })
+  }
+}
+
+// Returns, for each node, whether an output depends on it after some number of rounds.
+fn used_nodes(source: Formulas) -> List<Bool> {
+  var sources = Map<Size, List<Size>>()
+  for repeat in source.repeats {
+    for at in 0..repeat.names.size {
+      sources[repeat.first + at] = [repeat.starts[at], repeat.nexts[at]]
+      sources[repeat.end + at] = [repeat.first + at]
     }
   }
+
+  var is_used = List.filled(source.nodes.size, false)
+  var waiting = source.outputs.map(output => output.node)
+  while waiting.pop() is some(node) {
+    if is_used[node] { continue }
+    is_used[node] = true
+    waiting.append(sources.get(node) else source.nodes[node].operands())
+  }
+
+  is_used
 }
