@@ -140,17 +140,30 @@ fn Formulas.work_out(self, edit values: List<Nat>, named: [Nat], end: Size) {
   }
 }
 
-// Returns, for each node, whether an output depends on it.
+// Returns the name of each named value.
+pub fn Formulas.names(self) -> List<Text> {
+  @inputs.map(input => input.name) + @repeats.flat_map(repeat => repeat.names + repeat.names)
+}
+
+// Returns, for each node, whether an output or a `with` name depends on it.
 pub fn Formulas.needed_nodes(self) -> List<Bool> {
-  // Nothing that an output or a needed node reads is left out.
+  // Nothing that an output, a `with` name or a needed node reads is left out.
   claim result.size == @nodes.size
   claim every output in @outputs { output.node < result.size and result[output.node] }
+  claim every repeat in @repeats {
+    are_needed(repeat.starts, result) and are_needed(repeat.nexts, result)
+  }
+
   claim every at, node in @nodes {
     if result[at] { node.reads_only(result) }
   }
 
   var needed = List.filled(@nodes.size, false)
   for output in @outputs { needed[output.node] = true }
+  for repeat in @repeats {
+    for node in repeat.starts + repeat.nexts { needed[node] = true }
+  }
+
   for at, node in reverse @nodes {
     if not needed[at] { continue }
     for operand in node.operands() {
@@ -162,12 +175,21 @@ pub fn Formulas.needed_nodes(self) -> List<Bool> {
   needed
 }
 
-// Returns how many times each node is used by the needed ones.
+// Returns how many times each node is used by the needed ones and the `with` names. A use in a
+// round counts twice if the node is from before it, since every round would repeat any work that's
+// left.
 pub fn Formulas.use_counts(self, needed: [Bool]) -> List<Int> {
   var counts = List.filled(@nodes.size, 0)
   for at, node in @nodes {
     if not needed[at] { continue }
     for operand in node.operands() { counts[operand] += 1 }
+  }
+
+  for repeat in @repeats {
+    for node in repeat.starts + repeat.nexts { counts[node] += 1 }
+    for node in @nodes[repeat.first..repeat.end].flat_map(node => node.operands()) + repeat.nexts {
+      if node < repeat.first { counts[node] += 1 }
+    }
   }
 
   counts
@@ -179,6 +201,10 @@ pub fn Node.operands(self) -> List<Size> {
     :sum(a, b) | :difference(a, b) | :product(a, b) => [a, b]
     :power(base, _) => [base]
   }
+}
+
+pub spec fn are_needed(nodes: [Size], needed: [Bool]) -> Bool {
+  every node in nodes { node < needed.size and needed[node] }
 }
 
 spec fn Node.reads_only(self, needed: [Bool]) -> Bool {

@@ -7,14 +7,21 @@ import ./machine { Run }
 import ./modular
 import ./modulus { Modulus }
 import ./reduction
+import ./rounds { Loop }
 import ./routine { Operation, Overflow, Routine, StepLimit, TooLong, Word, max_steps }
 import ./wide { Wide }
 
 pub type WordBits = Int where 2 <= it <= max_bits
 pub type PieceBits = Int where 1 <= it <= max_bits
 
-// A routine, the pieces of each output, and a heading for the first step of each section.
-pub data Lowered { code: Routine, outputs: List<Wide>, headings: Map<Size, Text> }
+// A routine, its repeats, the pieces of each output, and a heading for the first step of each
+// section.
+pub data Lowered {
+  code: Routine,
+  loops: List<Loop>,
+  outputs: List<Wide>,
+  headings: Map<Size, Text>,
+}
 
 // Whether the routine takes every input in the declared ranges, and gives each formula's exact
 // remainder, with no carry left in any piece.
@@ -90,62 +97,120 @@ pub fn lower(
     every x in result.outputs { x.pieces.size == source.modulus.bits.ceil_div(piece_bits) }
   }
 
-  // Until an output is reduced fully, four functions make all the carries. Each of them claims that
-  // the bounds called for it.
-  claim never uses Routine.shift except [wide.add_with_carry, Wide.carry, reduction.reduce_fully]
+  // Until a `with` name is set or an output is reduced fully, four functions make all the carries.
+  // Each of them claims that the bounds called for it.
+  claim never uses Routine.shift except [
+    wide.add_with_carry,
+    Wide.carry,
+    reduction.reduce_loosely,
+    reduction.reduce_fully,
+  ]
   claim never uses Wide.carry except [
     Wide.narrow,
     modular.carry_until_product_fits,
+    reduction.reduce_loosely,
     reduction.reduce_fully,
   ]
   claim never uses Wide.narrow except [Wide.add_product, modular.make_room_to_pad]
+  claim never uses reduction.reduce_loosely except [Draft.set_names]
+  claim Draft.set_names.calls.size <= 2 * source.repeats.size
   claim reduction.reduce_fully.calls.size <= source.outputs.size
 
   // A word has to have room for a full piece and a carry.
   if piece_bits >= word_bits { fail Overflow { bits: piece_bits + 1 } }
 
-  var code = Routine(word_bits, piece_bits, source.inputs.map(input => input.most), step_limit)
-  var values = List<Wide>(), outputs = List<Wide>(), headings = Map<Size, Text>()
+  var code = Routine(word_bits, piece_bits, limits_for(source), step_limit)
   needed = source.needed_nodes()
-  uses = source.use_counts(needed)
-  for at in 0..source.nodes.size {
-    invariant if code.has_small_pieces() {
-      every x in values { x.is_workable(code) }
-    }
-
-    // A value is only reduced fully if it's an output. Until then, just its remainder is right.
-    invariant every run: Run {
-      if run.follows(code) { stand_for_nodes(run, source, needed, values) }
-    }
-
-    // An unused formula mustn't get a piece size refused, or change the steps of the others.
-    if not needed[at] {
-      values.push(Wide {})
-      continue
-    }
-
-    if source.titles.get(at) is some(title) { headings[code.steps.size] = title }
-    var value = lower_next(edit code, source, values)
-
-    // Otherwise each sum that it's in would be long too, and need a fold of its own.
-    if uses[at] > 1 { reduction.fold(edit code, source.modulus, edit value) }
-    values.push(value)
+  var draft = Draft { needed, uses: source.use_counts(needed) }
+  var loops = List<Loop>(), outputs = List<Wide>()
+  for repeat in source.repeats {
+    draft.lower_nodes(edit code, source, repeat.first)
+    starts = draft.set_names(edit code, source, repeat.names, repeat.starts)
+    first = code.steps.size
+    draft.lower_nodes(edit code, source, repeat.end)
+    nexts = draft.set_names(edit code, source, repeat.names, repeat.nexts)
+    code.stop_sharing(first)
+    loops.push(Loop { count: repeat.count, first, end: code.steps.size, starts, nexts })
   }
 
+  draft.lower_nodes(edit code, source, source.nodes.size)
   for at, output in source.outputs {
     invariant outputs.size == at
     invariant every run: Run {
       if run.follows(code) {
-        stand_for_nodes(run, source, needed, values)
+        stand_for_nodes(run, source, draft.needed, draft.values)
           and every i in 0..at { is_answer(run, source, source.outputs[i].node, outputs[i]) }
       }
     }
 
-    headings[code.steps.size] = "Reduce {output.name} fully"
-    outputs.push(reduction.reduce_fully(edit code, source.modulus, values[output.node]))
+    draft.headings[code.steps.size] = "Reduce {output.name} fully"
+    outputs.push(reduction.reduce_fully(edit code, source.modulus, draft.values[output.node]))
   }
 
-  Lowered { code, outputs, headings }
+  Lowered { code, loops, outputs, headings: draft.headings }
+}
+
+// Returns the largest that each named value can be. A `with` name is reduced loosely whenever it's
+// set, so one limit serves for all of them, in every round.
+fn limits_for(source: Formulas) -> List<big.Nat> {
+  var limits = source.inputs.map(input => input.most)
+  limits.grow_to(source.names().size, routine.all_ones(source.modulus.loose_bits()))
+  limits
+}
+
+// The nodes that have been lowered so far.
+type Draft {
+  needed: List<Bool>,
+  uses: List<Int>,
+  values: List<Wide> = [],
+  headings: Map<Size, Text> = Map(),
+}
+
+// Lowers the nodes that follow those that are done, up to `end`.
+fn Draft.lower_nodes(edit self, edit code: Routine, source: Formulas, end: Size)
+    fails Overflow | TooLong {
+  require @values.size <= end
+
+  for at in @values.size..end {
+    invariant if code.has_small_pieces() {
+      every x in @values { x.is_workable(code) }
+    }
+
+    // A value is only reduced fully if it's an output. Until then, just its remainder is right.
+    invariant every run: Run {
+      if run.follows(code) { stand_for_nodes(run, source, @needed, @values) }
+    }
+
+    // An unused formula mustn't get a piece size refused, or change the steps of the others.
+    if not @needed[at] {
+      @values.push(Wide {})
+      continue
+    }
+
+    if source.titles.get(at) is some(title) { @headings[code.steps.size] = title }
+    var value = lower_next(edit code, source, @values)
+
+    // Otherwise each sum that it's in would be long too, and need a fold of its own.
+    if @uses[at] > 1 { reduction.fold(edit code, source.modulus, edit value) }
+    @values.push(value)
+  }
+}
+
+// Returns the pieces that set each of `names` to its node.
+fn Draft.set_names(
+  edit self,
+  edit code: Routine,
+  source: Formulas,
+  names: [Text],
+  nodes: [Size],
+) -> List<Wide> fails Overflow | TooLong {
+  var numbers = List<Wide>()
+  for at, node in nodes {
+    @headings[code.steps.size] = "Carry {names[at]}"
+    numbers.push(reduction.reduce_loosely(edit code, source.modulus, @values[node]))
+  }
+
+  numbers
 }
 
 // Uses the piece size that takes the fewest steps. Pieces below a quarter of a word aren't tried,
@@ -251,8 +316,8 @@ fn lower_next(edit code: Routine, source: Formulas, values: [Wide]) -> Wide
   }
 }
 
-// Returns, for each step, whether an output depends on it. Some don't, such as the masks in a chain
-// of carries that only finds a quotient.
+// Returns, for each step, whether an output or a `with` name depends on it. Some don't, such as the
+// masks in a chain of carries that only finds a quotient.
 pub fn Lowered.needed_steps(self) -> List<Bool> {
   // Nothing that an output or a needed step reads is left out.
   claim result.size == @code.steps.size
@@ -271,6 +336,10 @@ pub fn Lowered.needed_steps(self) -> List<Bool> {
     }
 
     mark(edit needed, output.pieces)
+  }
+
+  for repeat in @loops {
+    for number in repeat.starts + repeat.nexts { mark(edit needed, number.pieces) }
   }
 
   for at, step in reverse @code.steps {

@@ -382,3 +382,98 @@ test shifts_for {
   "2^255 - 19", 128, 51, "x^5"                            => 24
   "2^256 - 2^224 + 2^192 + 2^96 - 1", 64, 28, "t * t - x" => 127
 }
+
+// The lines as `let`s in a round, whose names v0 and v1 take the values that are `back` from the
+// end.
+fn round_text(lines: [Line], back: [Small; 2]) -> Text {
+  var text = ""
+  for at, line in lines { text.add("let v{at + 2} = {line.expression(at + 1)}\n") }
+  for at, count in back {
+    text.add("next v{at} = v{lines.size + 1 - count % (lines.size + 2)}\n")
+  }
+
+  text
+}
+
+test "a repeat always works with a piece of up to half a word" (
+  lines: Lines,
+  back: [Small; 2],
+  modulus_bits: ModulusBits,
+  gap_seed: u32,
+  most: u32,
+  piece_bits: SmallPiece,
+  spare_bits: Small,
+) {
+  gap = 1 + Int(gap_seed) % (1 << (modulus_bits - 2))
+  source = parser.parse("""
+    modulus 2^{modulus_bits} - {gap} input x <= {most} input y
+    repeat 5 with v0 = x, v1 = x * y - 1 \{ {round_text(lines, back)} }
+    output r = v0 - v1
+    """)
+
+  trials.run_trials(source, lower(source, 2 * piece_bits + spare_bits, piece_bits), 8, 1)
+}
+
+test "a repeat with a larger piece either works or is refused" (
+  lines: Lines,
+  back: [Small; 2],
+  modulus_bits: ModulusBits,
+  piece_bits: SmallPiece,
+  spare_bits: Small,
+) {
+  source = parser.parse("""
+    modulus 2^{modulus_bits} - 1 input x, y
+    repeat 5 with v0 = x, v1 = y \{ {round_text(lines, back)} }
+    output r = v0 - v1
+    """)
+
+  lowered = lower(source, max(piece_bits + spare_bits, 2), piece_bits) catch Overflow(_) { return }
+  trials.run_trials(source, lowered, 8, 1)
+}
+
+test "a piece of over half a word works for rounds of sums" {
+  text = `modulus 2^255 - 19 input x repeat 99 with s = x { next s = 3 * s - x } output r = s`
+  expect_works(text, 64, each(51, 60))
+}
+
+// The operations of the first repeat's round that are listed, apart from loads.
+fn Lowered.round_operations(self) -> List<routine.Step> {
+  needed = @needed_steps()
+  var steps = List<routine.Step>()
+  for at in @loops[0].first..@loops[0].end {
+    if needed[at] and @code.steps[at].operation is not :load(_, _) { steps.push(@code.steps[at]) }
+  }
+
+  steps
+}
+
+test "a Lucas-Lehmer round takes 56 operations" {
+  source = parser.parse(`modulus 2^127 - 1 repeat 125 with s = 4 { next s = s^2 - 2 } output r = s`)
+  expect lower_shortest(source, 64).round_operations().size == 56
+  expect lower(source, 64, each(26, 27)).round_operations().size == 56
+}
+
+test "a round that only swaps names takes no operations" {
+  text = `modulus 251 input x repeat 9 with a = x * x, b = 1 { next a = b next b = a } output r = a`
+  expect lower(parser.parse(text), 16, each(1..=8)).round_operations().is_empty()
+}
+
+test "a product from before a repeat is folded before it" {
+  start = "modulus 2^12 - 3 input x let t = x * x"
+  source = parser.parse(start + ` repeat 9 with s = x { next s = s + t } output r = s`)
+
+  // The one product that's left wraps the top of the sum around.
+  operations = lower(source, 64, 5).round_operations()
+  expect operations.count(step => step.operation is :multiply(_, _)) == 1
+}
+
+test "no step of a round is used after it" {
+  text = `modulus 251 input x repeat 9 with s = x { next s = s + x * x } output r = s + x * x`
+  lowered = lower(parser.parse(text), 16, 4)
+  round = lowered.loops[0]
+  for step in lowered.code.steps[round.end..] {
+    for word in step.operation.operands() {
+      if word is :step(at) { expect at < round.first or at >= round.end }
+    }
+  }
+}

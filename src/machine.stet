@@ -4,7 +4,8 @@ import ./routine { Operation, Routine, Step, Word }
 import ./wide { Wide }
 
 // The inputs of one run, the size of their pieces, and what each step gave. The steps are worked
-// out exactly, so that one which leaves its bounds shows, and doesn't wrap.
+// out exactly, so that one which leaves its bounds shows, and doesn't wrap. A run has one round of
+// each repeat, so the values of the `with` names are among its inputs.
 pub data Run { piece_bits: Size, inputs: List<Nat>, results: List<Integer> }
 
 // Whether this is a run of `code`, on inputs that are within their ranges. The claims about a
@@ -57,14 +58,18 @@ pub fn execute(code: Routine, inputs: [Nat]) -> Run {
   claim if result.is_within(code.input_limits) { result.follows(code) }
 
   var run = Run { piece_bits: code.piece_bits, inputs: copy inputs, results: [] }
-  for at, step in code.steps {
-    invariant run.results.size == at and run.performs(code.steps[..at])
-
-    value = run.perform(step.operation)
-    run.results.push(value)
-  }
-
+  run.advance(code, code.steps.size)
   run
+}
+
+// Performs the steps that follow those that are done, up to `end`.
+pub fn Run.advance(edit self, code: Routine, end: Size) {
+  require @results.size <= end
+
+  for step in code.steps[@results.size..end] {
+    value = @perform(step.operation)
+    @results.push(value)
+  }
 }
 
 pub fn Run.read(self, word: Word) -> Integer {
@@ -92,16 +97,24 @@ pub fn Run.assemble(self, pieces: [Word]) -> Integer {
   total
 }
 
-// Returns the position of the first step that went below zero, over its bound or out of a word.
-pub fn Run.first_overflow(self, code: Routine) -> Size? {
+// Whether any piece is over the piece size.
+pub fn Run.has_carry(self, number: Wide) -> Bool {
+  number.pieces.any(piece => @read(piece).magnitude.bit_length() > @piece_bits)
+}
+
+// Returns the position of the first step from `start` on that went below zero, over its bound or
+// out of a word.
+pub fn Run.first_overflow(self, code: Routine, start: Size = 0) -> Size? {
   claim if result is none {
-    every at, step in code.steps {
-      0 <= @result(at) <= step.most.value() and @result(at) < power(2, code.word_bits)
+    every at in start..@results.size {
+      at < code.steps.size
+        and 0 <= @result(at) <= code.steps[at].most.value()
+        and @result(at) < power(2, code.word_bits)
     }
   }
 
-  for at, step in code.steps {
-    value = @results[at]
+  for at in start..@results.size {
+    (value, step) = (@results[at], code.steps[at])
     if value.negative or value.magnitude.compare(step.most) > 0 { return at }
     if value.magnitude.bit_length() > code.word_bits { return at }
   }

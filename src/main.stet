@@ -1,7 +1,7 @@
 import cli
 import io
 import system
-import ./formulas { Formulas }
+import ./formulas { Formulas, max_rounds }
 import ./given
 import ./listing
 import ./lowering { Lowered, PieceBits, WordBits }
@@ -71,6 +71,10 @@ fn print_listing(options: Options) fails Failure {
   claim never uses Stdout except [io.with_stdout]
 
   source = read_formulas(options.file)
+  if not source.repeats.is_empty() {
+    fail Failure { problem: :bad_input, message: "a repeat can't be listed yet" }
+  }
+
   lowered = generate(source, options.word_bits, options.piece_bits)
   trials.run_trials(source, lowered, options.trials, options.seed) catch disagreement {
     fail Failure { problem: :wrong, message: describe(source, disagreement) }
@@ -80,9 +84,11 @@ fn print_listing(options: Options) fails Failure {
 }
 
 fn print_outputs(options: Options) fails Failure {
-  // What's run is the proved routine, for the file and the sizes that were asked for.
-  claim before trials.checked_outputs(source, lowered, _) {
-    lowered.computes(source)
+  // What's run is the proved routine, with every round, for the file and the sizes that were asked
+  // for.
+  claim before trials.checked_outputs(source, lowered, _, most_rounds) {
+    most_rounds == 1_000_000_000
+      and lowered.computes(source)
       and lowered.code.word_bits == options.word_bits
       and (options.piece_bits is none or options.piece_bits == lowered.code.piece_bits)
       and any read_formulas returned parsed { identical(parsed, source) }
@@ -98,7 +104,7 @@ fn print_outputs(options: Options) fails Failure {
   }
 
   lowered = generate(source, options.word_bits, options.piece_bits)
-  values = trials.checked_outputs(source, lowered, inputs) catch fault {
+  values = trials.checked_outputs(source, lowered, inputs, max_rounds) catch fault {
     message = describe(source, trials.Disagreement { inputs, fault })
     fail Failure { problem: :wrong, message }
   }
@@ -156,20 +162,15 @@ fn read_formulas(file: cli.FileOrDash) -> Formulas fails Failure {
   }
 
   text = bytes.utf8() else fail Failure { problem: :bad_input, message: "{file.text()}: not UTF-8" }
-  source = parser.parse(text) catch e {
+  parser.parse(text) catch e {
     fail Failure { problem: :bad_input, message: "{file.text()}:{e.line}:{e.column}: {e.message}" }
   }
-
-  if not source.repeats.is_empty() {
-    fail Failure { problem: :bad_input, message: "a repeat can't be listed or run yet" }
-  }
-
-  source
 }
 
 fn describe(source: Formulas, disagreement: trials.Disagreement) -> Text {
   var text = match disagreement.fault {
     :overflow(step) => "step {step} left its bounds"
+    :badly_set(name) => "{name} was set to pieces that are over their bounds"
     :wrong_output(name) => "{name} isn't what slow arithmetic gives"
   }
 

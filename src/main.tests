@@ -249,6 +249,96 @@ test "--run prints each output in decimal, in the file's order" with scenarios {
   })
 }
 
+test "--run runs a whole Lucas-Lehmer test" with scenarios {
+  with_tool(() => {
+    prime = `
+      modulus 2^521 - 1
+      repeat 521 - 2 with s = 4 {
+        let square = s^2
+        next s = square - 2
+      }
+      output residue = s
+      `
+
+    expect run_command("- --word 64 --run", input: prime)
+      == CommandResult { exit_code: 0, stdout: "residue = 0\n" }
+
+    composite = `
+      modulus 2^67 - 1
+      input seed
+      repeat 65 with s = seed { next s = s^2 - 2 }
+      output residue = s
+      `
+
+    expect run_command("- --word 32 --piece 16 --run --set seed=0x4", input: composite)
+      == CommandResult { exit_code: 0, stdout: "residue = 44350645312365507266\n" }
+  })
+}
+
+test "--run swaps names" with scenarios {
+  with_tool(() => {
+    text = `
+      modulus 2^130 - 5
+      input x, y
+      repeat 1001 with a = x, b = y, c = 0 {
+        next a = b
+        next b = a
+        next c = 3 * c + a - b
+      }
+      output total = c
+      output first = a
+      output second = b
+      `
+
+    x = "1361129467683753853853498429727072845818"
+    expect run_command("- --word 64 --run --set y=7 --set x={x}", input: text).stdout
+      == "total = 1354931443079095042082196382463583932134\nfirst = 7\nsecond = {x}\n"
+  })
+}
+
+test "--run runs one repeat after another" with scenarios {
+  with_tool(() => {
+    text = `
+      modulus 2^31 - 1
+      input with < 2^40
+      repeat 100000 with repeat = 0 { next repeat = repeat + with }
+      repeat 0 with t = repeat + 1 { next t = t * t }
+      repeat 30 with u = t { next u = u^2 + repeat }
+      output next = u
+      output sum = repeat
+      `
+
+    expect run_command("- --word 16 --run --set with=1099511627775", input: text).stdout
+      == "next = 221073997\nsum = 51100000\n"
+  })
+}
+
+test "a bad count, a name that's gone and a seed that's too large exit with 2" with scenarios {
+  with_tool(() => {
+    start = "modulus 2^127 - 1\ninput x\n"
+    for (options, rest, message) in [
+      (
+        "",
+        `repeat 3^modulus with s = x { next s = s^2 }`,
+        "-:3:10: this power is too large for a count",
+      ),
+      (
+        "",
+        "repeat 5 with s = x \{\n  let square = s^2\n  next s = square - 2\n}\noutput r = square",
+        "-:7:12: square isn't defined",
+      ),
+      (
+        "--run --set seed=8191 --set x=0",
+        `input seed < 8191 repeat 11 with s = seed { next s = s^2 - 2 } output residue = s`,
+        `"seed" is set to a number that's outside its range`,
+      ),
+    ] {
+      expect run_command("- --word 64 {options}", input: start + rest)
+        == CommandResult { exit_code: 2, stderr: "widewords: {message}\n" }
+    }
+  })
+}
+
 test "each input needs exactly one good --set" with scenarios {
   with_tool(() => {
     text = "modulus 251 input x input unused <= 300 output r = x"

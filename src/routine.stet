@@ -35,7 +35,7 @@ pub type StepLimit = Size where it <= max_steps
 pub type Routine {
   pub readonly word_bits: Bits,
   pub readonly piece_bits: Bits,
-  pub readonly input_limits: List<Nat>,  // The largest value of each input
+  pub readonly input_limits: List<Nat>,  // The largest value of each input and `with` name
   pub readonly step_limit: StepLimit,
   pub readonly steps: List<Step> = [],
   positions: Map<Operation, Size> = Map(),  // Lets an operation that's asked for twice be shared.
@@ -260,6 +260,13 @@ pub fn Routine.mask(edit self, word: Word, bits: Size) -> Word fails Overflow | 
   if @most(word).bit_length() <= bits { return word }
   proof big.power_of_two_is_monotonic(bits, @most(word).bit_length() - 1)
   @emit(:mask(word, bits))
+}
+
+// Keeps later steps from sharing those from `start` on, as they mustn't once a round has ended.
+pub fn Routine.stop_sharing(edit self, start: Size) {
+  claim @steps == old @steps
+
+  for step in @steps[start..] { _ = @positions.swap_remove(step.operation) }
 }
 
 // Gives a * b and b * a the same spelling, so that they share a step.

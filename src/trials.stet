@@ -1,12 +1,15 @@
 // Runs a routine against slow arithmetic.
 import big { Nat }
 import random
-import ./formulas { Formulas }
-import ./lowering { Lowered, is_answer }
-import ./machine
+import ./formulas { Formulas, Rounds }
+import ./lowering { Lowered }
+import ./rounds
 import ./routine { all_ones }
 
-pub type Fault = overflow(step: Size) | wrong_output(name: Text)
+// A trial stops each repeat after this many rounds.
+pub const trial_rounds = 20
+
+pub type Fault = overflow(step: Size) | badly_set(name: Text) | wrong_output(name: Text)
 pub data Disagreement { inputs: List<Nat>, fault: Fault }
 
 // How an input is chosen. Evenly random numbers almost never fill a word, or land on the edge of a
@@ -65,43 +68,57 @@ fn draw(edit rng: random.Rng, pick: Pick, most: Nat, modulus: Nat) -> Nat {
 pub fn find_fault(source: Formulas, lowered: Lowered, inputs: [Nat]) -> Fault? {
   // A trial passes only if its run was checked, and had no fault.
   claim if result is none {
-    any checked_outputs(formulas, tried, given) returned _ {
-      identical(formulas, source) and identical(tried, lowered) and given == inputs
+    any checked_outputs(formulas, tried, given, most_rounds) returned _ {
+      identical(formulas, source)
+        and identical(tried, lowered)
+        and given == inputs
+        and most_rounds == 20
     }
   }
 
-  _ = checked_outputs(source, lowered, inputs) catch fault { return fault }
+  _ = checked_outputs(source, lowered, inputs, trial_rounds) catch fault { return fault }
   none
 }
 
-// Runs the routine, and returns the value of each output.
-pub fn checked_outputs(source: Formulas, lowered: Lowered, inputs: [Nat]) -> List<Nat> fails Fault {
+// Runs the routine, with at most `most_rounds` of each repeat, and returns the value of each
+// output.
+pub fn checked_outputs(
+  source: Formulas,
+  lowered: Lowered,
+  inputs: [Nat],
+  most_rounds: Rounds,
+) -> List<Nat> fails Fault {
   // It succeeds only if the run kept its bounds, and gave each fully reduced remainder.
   claim if succeeds {
-    result.size == source.outputs.size and any machine.execute returned run {
-      run.inputs == inputs
+    result.size == source.outputs.size and any rounds.execute returned run {
+      inputs.is_prefix_of(run.inputs)
         and (every at, step in lowered.code.steps { 0 <= run.result(at) <= step.most.value() })
         and (every at, output in source.outputs {
           at < lowered.outputs.size
-            and is_answer(run, source, output.node, lowered.outputs[at])
+            and lowered.outputs[at].is_carried(run, lowered.outputs[at].pieces.size)
+            and lowered.outputs[at].value(run) == source.answer(inputs, most_rounds, output.node)
             and result[at].value() == lowered.outputs[at].value(run)
         })
     }
   }
 
-  run = machine.execute(lowered.code, inputs)
-  if run.first_overflow(lowered.code) is some(step) { fail Fault.overflow(step) }
+  run = rounds.execute(lowered.code, lowered.loops, inputs, most_rounds) catch e {
+    match e {
+      :step(step) => fail Fault.overflow(step)
+      :named(at) => fail Fault.badly_set(source.names()[at])
+    }
+  }
 
-  outputs = source.evaluate(inputs)
+  outputs = source.evaluate(inputs, most_rounds)
   for at, expected in outputs {
     invariant every i in 0..at {
       i < lowered.outputs.size
-        and is_answer(run, source, source.outputs[i].node, lowered.outputs[i])
+        and lowered.outputs[i].is_carried(run, lowered.outputs[i].pieces.size)
+        and lowered.outputs[i].value(run) == outputs[i].value()
     }
 
     pieces = lowered.outputs[at].pieces
-    has_carry = pieces.any(piece => run.read(piece).magnitude.bit_length() > run.piece_bits)
-    if has_carry or run.assemble(pieces) != expected.to_integer() {
+    if run.has_carry(lowered.outputs[at]) or run.assemble(pieces) != expected.to_integer() {
       fail Fault.wrong_output(source.outputs[at].name)
     }
 

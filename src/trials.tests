@@ -96,3 +96,29 @@ test "each kind of input is within its range" (seed: u64, pick: Pick, most: u16)
   expect draw(edit rng, pick, Nat.from_u64(most), Nat.from_u64(251)).compare(Nat.from_u64(most))
     <= 0
 }
+
+fn counter(count: Int, step: Str) -> Formulas {
+  parser.parse("modulus 251 repeat {count} with s = 1 \{ next s = {step} } output r = s")
+}
+
+test "a trial stops each repeat after 20 rounds, and a whole run doesn't" {
+  lowered = lowering.lower(counter(21, "s + 1"), 16, 4)
+  expect find_fault(counter(1_000_000_000, "s + 1"), lowered, []) is none
+  expect find_fault(counter(20, "s + 1"), lowered, []) is none
+  expect find_fault(counter(19, "s + 1"), lowered, []) == :wrong_output("r")
+  expect checked_outputs(counter(21, "s + 1"), lowered, [], 1000) == [Nat.from_u64(22)]
+  expect checked_outputs(counter(22, "s + 1"), lowered, [], 1000) fails :wrong_output("r")
+}
+
+test "a round that goes wrong only after the first is caught" {
+  lowered = lowering.lower(counter(2, "s^2 + 1"), 16, 4)
+  expect find_fault(counter(2, "s + 1"), lowered, []) == :wrong_output("r")
+}
+
+test "a name that's set to pieces over their bounds is caught, even with the right remainder" {
+  source = counter(2, "s + 1")
+  var lowered = lowering.lower(source, 16, 4)
+  pieces: List<Int> = each([252], [2, 15, 2])
+  lowered.loops[0].starts[0].pieces = pieces.map(piece => :constant(Nat.from_u64(u64(piece))))
+  expect find_fault(source, lowered, []) == :badly_set("s")
+}
