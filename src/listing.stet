@@ -2,33 +2,44 @@
 import big { Nat }
 import ./formulas { Formulas }
 import ./lowering { Lowered }
+import ./modulus { Modulus }
 import ./pruning { Pruned }
-import ./routine { Operation, Step, Word }
+import ./reduction
+import ./routine { Bits, Operation, Step, Word }
+import ./wide { Wide }
 
 const code_width = 36
 
 pub fn render(source: Formulas, lowered: Lowered) -> Text {
-  claim before body(formulas, pruned) {
+  claim before body(formulas, pruned, _) {
     identical(formulas, source)
       and if lowered.computes(source) { pruned.computes(source, lowered.code) } else { true }
   }
 
-  claim before body(_, pruned) { pruned.steps.size <= 5_000_000 }
+  claim before body(_, pruned, _) { pruned.steps.size <= 5_000_000 }
 
   pruned = pruning.prune(source, lowered)
   header(source, lowered)
-    + body(source, pruned)
+    + body(source, pruned, lowered.code.piece_bits)
     + "\n"
     + summary(pruned.steps, lowered.code.word_bits)
 }
 
-fn body(source: Formulas, pruned: Pruned) -> Text {
-  var text = ""
-  for at, step in pruned.steps {
-    if pruned.headings.get(at) is some(title) { text.add("\n# {title}\n") }
-    text.add(line(operand(:step(at)), expression(source, step.operation), step.most))
+fn body(source: Formulas, pruned: Pruned, piece_bits: Bits) -> Text {
+  names = source.names()
+  var text = "", done = 0
+  for at, repeat in pruned.loops {
+    with_names = source.repeats[at].names
+    add_steps(edit text, names, pruned, done, repeat.first)
+    add_settings(edit text, with_names, repeat.starts, source.modulus, piece_bits)
+    text.add("\nrepeat {repeat.count} \{\n")
+    add_steps(edit text, names, pruned, repeat.first, repeat.end)
+    add_settings(edit text, with_names, repeat.nexts, source.modulus, piece_bits)
+    text.add("}\n")
+    done = repeat.end
   }
 
+  add_steps(edit text, names, pruned, done, pruned.steps.size)
   for output in pruned.outputs {
     text.add("\n# Output {output.name}\n")
     for index, piece in output.number.pieces {
@@ -42,6 +53,31 @@ fn body(source: Formulas, pruned: Pruned) -> Text {
   }
 
   text
+}
+
+fn add_steps(edit text: Text, names: [Text], pruned: Pruned, start: Size, end: Size) {
+  for at in start..end {
+    step = pruned.steps[at]
+    if pruned.headings.get(at) is some(title) { text.add("\n# {title}\n") }
+    text.add(line(operand(:step(at)), expression(names, step.operation), step.most))
+  }
+}
+
+// These lines read only steps and constants, so setting one name can't change what another gets.
+fn add_settings(
+  edit text: Text,
+  names: [Text],
+  numbers: [Wide],
+  modulus: Modulus,
+  piece_bits: Bits,
+) {
+  for at, name in names {
+    text.add("\n# Set {name}\n")
+    for index, piece in numbers[at].pieces {
+      most = reduction.loose_bound(modulus, piece_bits, index)
+      text.add(line("{name}[{index}]", operand(piece), most))
+    }
+  }
 }
 
 fn header(source: Formulas, lowered: Lowered) -> Text {
@@ -76,9 +112,9 @@ fn line(target: Str, value: Str, most: Nat) -> Text {
   "{statement}  # <= {literal(most)} ({most.bit_length().with_noun("bit", "bits")})\n"
 }
 
-fn expression(source: Formulas, operation: Operation) -> Text {
+fn expression(names: [Text], operation: Operation) -> Text {
   match operation {
-    :load(input, piece) => "{source.inputs[input].name}[{piece}]"
+    :load(input, piece) => "{names[input]}[{piece}]"
     :add(a, b) => "{operand(a)} + {operand(b)}"
     :subtract(a, b) => "{operand(a)} - {operand(b)}"
     :multiply(a, b) => "{operand(a)} * {operand(b)}"

@@ -65,22 +65,20 @@ fn print_listing(options: Options) fails Failure {
   // Nothing is printed before the trials end, and then only that routine and their number.
   claim before io.with_stdout(_) { trials.run_trials returned _ }
   claim if succeeds {
-    any listing.render returned text { io.printed() == text + verdict(options.trials) }
+    any listing.render(source, _) returned text {
+      io.printed() == text + verdict(source, options.trials)
+    }
   }
 
   claim never uses Stdout except [io.with_stdout]
 
   source = read_formulas(options.file)
-  if not source.repeats.is_empty() {
-    fail Failure { problem: :bad_input, message: "a repeat can't be listed yet" }
-  }
-
   lowered = generate(source, options.word_bits, options.piece_bits)
   trials.run_trials(source, lowered, options.trials, options.seed) catch disagreement {
     fail Failure { problem: :wrong, message: describe(source, disagreement) }
   }
 
-  print(listing.render(source, lowered) + verdict(options.trials))
+  print(listing.render(source, lowered) + verdict(source, options.trials))
 }
 
 fn print_outputs(options: Options) fails Failure {
@@ -120,8 +118,14 @@ fn print(text: Str) fails Failure {
   }
 }
 
-fn verdict(count: TrialCount) -> Text {
-  "# Agreed with slow arithmetic in {count.with_noun("trial", "trials")}.\n"
+fn verdict(source: Formulas, count: TrialCount) -> Text {
+  cut = if source.repeats.any(repeat => repeat.count > trials.trial_rounds) {
+    ", with repeats cut short after {trials.trial_rounds} rounds"
+  } else {
+    ""
+  }
+
+  "# Agreed with slow arithmetic in {count.with_noun("trial", "trials")}{cut}.\n"
 }
 
 fn generate(source: Formulas, word_bits: WordBits, wanted: PieceBits?) -> Lowered fails Failure {

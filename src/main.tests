@@ -249,6 +249,111 @@ test "--run prints each output in decimal, in the file's order" with scenarios {
   })
 }
 
+test "a round is listed once, between the lines that set its names" with scenarios {
+  with_tool(() => {
+    text = `modulus 3 input x repeat 7 with a = x, b = 1 { next a = b next b = a + a } output r = b`
+    expect run_command("- -w 8 -p 3", input: text).stdout == """
+      # Modulus: 2^2 - 1
+      # Words: 8 bits, unsigned
+      # Pieces: 3 bits, lowest first
+      # Input x: 0 to 2
+
+      # Load x
+      _0 = x[0]                             # <= 2 (2 bits)
+
+      # Set a
+      a[0] = _0                             # <= 7 (3 bits)
+
+      # Set b
+      b[0] = 1                              # <= 7 (3 bits)
+
+      repeat 7 \{
+
+      # Load a
+      _1 = a[0]                             # <= 7 (3 bits)
+
+      # Load b
+      _2 = b[0]                             # <= 7 (3 bits)
+
+      # Work out the next b
+      _3 = _1 + _1                          # <= 14 (4 bits)
+
+      # Carry b
+      _4 = _3 >> 2                          # <= 3 (2 bits)
+      _5 = _3 & 3                           # <= 3 (2 bits)
+      _6 = _4 + _5                          # <= 6 (3 bits)
+
+      # Set a
+      a[0] = _2                             # <= 7 (3 bits)
+
+      # Set b
+      b[0] = _6                             # <= 7 (3 bits)
+      }
+
+      # Load b
+      _7 = b[0]                             # <= 7 (3 bits)
+
+      # Reduce r fully
+      _8 = _7 >> 2                          # <= 1 (1 bit)
+      _9 = _7 & 3                           # <= 3 (2 bits)
+      _10 = _8 + _9                         # <= 4 (3 bits)
+      _11 = _10 + 1                         # <= 5 (3 bits)
+      _12 = _11 >> 2                        # <= 1 (1 bit)
+      _13 = _10 + _12                       # <= 5 (3 bits)
+      _14 = _13 & 3                         # <= 3 (2 bits)
+
+      # Output r
+      r[0] = _14                            # <= 3 (2 bits)
+
+      # 0 products, 5 sums, 0 differences, 3 shifts, 3 masks
+      # The fullest word uses 4 of its 8 bits.
+      # Agreed with slow arithmetic in 200 trials.
+
+      """
+  })
+}
+
+fn doubling(count: Str) -> Text {
+  "modulus 2^61 - 1 input x repeat {count} with s = x \{ next s = s + s } output r = s"
+}
+
+test "the count changes no step, and the last line says if the trials stopped early"
+    with scenarios {
+  with_tool(() => {
+    twenty = run_command("- -w 32 -p 13 --trials 3", input: doubling("20")).stdout
+    expect twenty.ends_with("\n# Agreed with slow arithmetic in 3 trials.\n")
+    for count in [1, 2, 21, 1_000_000_000] {
+      ending = if count > 20 {
+        "trials, with repeats cut short after 20 rounds."
+      } else {
+        "trials."
+      }
+
+      expect run_command("- -w 32 -p 13 --trials 3", input: doubling("{count}")).stdout
+        == twenty.replace("repeat 20 ", "repeat {count} ").replace("trials.", ending)
+    }
+  })
+}
+
+test "a repeat or a name that no output depends on changes nothing" with scenarios {
+  with_tool(() => {
+    // A product would get this piece size refused, and this power would be too long.
+    start = "modulus 2^127 - 1 input x let t = x + x"
+    plain = `repeat 5 with s = t { next s = s + t }`
+    for cluttered in [
+      `repeat 5 with u = t * t, s = t { let v = s * u next u = v^2^2^20 next s = s + t }`,
+      `repeat 10^9 with u = t { next u = u * t }` + plain + `repeat 10^9 with v = s { next v = u }`,
+      `repeat 0 with u = t { next u = u * t } repeat 5 with s = u { next s = s + u }`,
+    ] {
+      for options in ["-p 51 --trials 3", "--trials 3", "--run --set x=5"] {
+        expected = run_command("- -w 64 {options}", input: "{start} {plain} output r = s")
+        text = "{start} {cluttered} output r = s"
+        expect expected.exit_code == 0 and run_command("- -w 64 {options}", input: text) == expected
+      }
+    }
+  })
+}
+
 test "--run runs a whole Lucas-Lehmer test" with scenarios {
   with_tool(() => {
     prime = `

@@ -5,13 +5,19 @@ import big
 import ./formulas { Formulas }
 import ./lowering { Lowered, is_answer, is_marked }
 import ./machine { Run }
+import ./rounds { Loop }
 import ./routine { Operation, Routine, Step, Word }
 import ./wide { Wide }
 
 pub data NamedOutput { name: Text, number: Wide }
 
 // The lines of a listing. A heading goes above the step at its position.
-pub data Pruned { steps: List<Step>, headings: Map<Size, Text>, outputs: List<NamedOutput> }
+pub data Pruned {
+  steps: List<Step>,
+  loops: List<Loop>,
+  headings: Map<Size, Text>,
+  outputs: List<NamedOutput>,
+}
 
 // Whether these lines are right with nothing else: on any inputs that `code` can be run on, each
 // step keeps its bound, and each name gets its own formula's fully reduced remainder.
@@ -80,6 +86,16 @@ pub fn prune(source: Formulas, lowered: Lowered) -> Pruned {
     positions.push(position)
   }
 
+  var loops = List<Loop>()
+  for repeat in lowered.loops {
+    // A round can end where the steps do.
+    (first, end) =
+      (positions.get(repeat.first) else steps.size, positions.get(repeat.end) else steps.size)
+    starts = renumber_all(repeat.starts, positions)
+    nexts = renumber_all(repeat.nexts, positions)
+    loops.push(Loop { count: repeat.count, first, end, starts, nexts })
+  }
+
   var outputs = List<NamedOutput>()
   for at, output in source.outputs {
     invariant outputs.map(done => done.name) == source.outputs[..at].map(done => done.name)
@@ -92,7 +108,7 @@ pub fn prune(source: Formulas, lowered: Lowered) -> Pruned {
       }
     }
 
-    number = Wide { pieces: lowered.outputs[at].pieces.map(piece => renumber(piece, positions)) }
+    number = renumber_pieces(lowered.outputs[at], positions)
     prove every whole: Run, run: Run {
       if lowered.computes(source) and are_twins(whole, code, run, steps) {
         is_answer(run, source, output.node, number)
@@ -109,7 +125,15 @@ pub fn prune(source: Formulas, lowered: Lowered) -> Pruned {
     outputs.push(NamedOutput { name: output.name, number })
   }
 
-  Pruned { steps, headings, outputs }
+  Pruned { steps, loops, headings, outputs }
+}
+
+fn renumber_all(numbers: [Wide], positions: [Size]) -> List<Wide> {
+  numbers.map(number => renumber_pieces(number, positions))
+}
+
+fn renumber_pieces(number: Wide, positions: [Size]) -> Wide {
+  Wide { pieces: number.pieces.map(piece => renumber(piece, positions)) }
 }
 
 fn renumber_operands(operation: Operation, positions: [Size]) -> Operation {

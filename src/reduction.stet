@@ -96,6 +96,11 @@ pub fn reduce_loosely(edit code: Routine, modulus: Modulus, number: Wide) -> Wid
   divide(edit code, x, bits).0
 }
 
+// Returns the largest that the piece at `at` can be, in a loosely reduced number.
+pub fn loose_bound(modulus: Modulus, piece_bits: Bits, at: Size) -> Nat {
+  all_ones(min(piece_bits, modulus.loose_bits() - at * piece_bits))
+}
+
 // Moves what's above the modulus's bits to the bottom. Only the highest pieces carry first, since
 // the lower ones will have to afterward.
 fn wrap_top(edit code: Routine, modulus: Modulus, edit x: Wide) fails Overflow | TooLong {
