@@ -213,7 +213,7 @@ fn Draft.set_names(
   numbers
 }
 
-// Uses the piece size that takes the fewest steps. Pieces below a quarter of a word aren't tried,
+// Uses the piece size that runs the fewest steps. Pieces below a quarter of a word aren't tried,
 // since they only add products, and nor are those that are wider than the modulus.
 pub fn lower_shortest(
   source: Formulas,
@@ -241,15 +241,14 @@ pub fn lower_shortest(
 
   claim lower.calls.size == widest + 1 - min(word_bits.ceil_div(4), widest)
 
-  var best: Lowered? = none, fewest = Int.max_value(), too_long: TooLong? = none
+  var best: Lowered? = none, fewest = 0, too_long: TooLong? = none
   largest = min(word_bits - 1, source.modulus.bits)
   for piece_bits in reverse min(word_bits.ceil_div(4), largest)..largest + 1 {
     invariant lower.calls.size == largest + 1 - piece_bits
 
     // A size of up to half a word either works or is too long.
     invariant if best is none {
-      fewest == Int.max_value()
-        and lower never returned _
+      lower never returned _
         and (too_long is not none or piece_bits > largest or 2 * piece_bits > word_bits)
     }
 
@@ -259,7 +258,7 @@ pub fn lower_shortest(
     }
 
     steps = lowered.length()
-    if steps < fewest { (best, fewest) = (lowered, steps) }
+    if best is none or steps < fewest { (best, fewest) = (lowered, steps) }
   }
 
   // The smallest size that's tried is at most half a word.
@@ -365,7 +364,16 @@ pub spec fn has_operands_marked(needed: [Bool], operation: Operation) -> Bool {
   }
 }
 
-fn Lowered.length(self) -> Int { @needed_steps().count(is_needed => is_needed) }
+// Returns how many of the listed steps would be run, counting every round.
+fn Lowered.length(self) -> Int {
+  needed = @needed_steps()
+  var total = needed.count(is_needed => is_needed)
+  for repeat in @loops {
+    total += (repeat.count - 1) * needed[repeat.first..repeat.end].count(is_needed => is_needed)
+  }
+
+  total
+}
 
 fn mark(edit needed: [Bool], words: [Word]) {
   claim every word in words { is_marked(needed, word) }

@@ -477,3 +477,22 @@ test "no step of a round is used after it" {
     }
   }
 }
+
+test "the size is chosen by the steps that would be run" {
+  // Small pieces suit the one product, and large ones suit the rounds of sums.
+  (count, piece_bits) = each((1, 27), (1_000_000_000, 32))
+  source = parser.parse("""
+    modulus 2^127 - 1 input x, y
+    repeat {count} with s = x * y \{ next s = s + x }
+    output r = s
+    """)
+
+  expect lower_shortest(source, 64).code.piece_bits == piece_bits
+}
+
+test "the limit on steps counts a round once" {
+  source = parser.parse(`modulus 251 input x repeat 10^9 with s = x { next s = s^2 } output r = s`)
+  count = lower(source, 16, 4).code.steps.size
+  expect count < 100 and lower(source, 16, 4, count).length() > 1_000_000_000
+  expect lower(source, 16, 4, count - 1) fails TooLong { .. }
+}
