@@ -2,7 +2,7 @@
 """Runs the printed text of routines, and compares it with Python's own arithmetic.
 
 This shares nothing with the program, so it also covers the parser and the printer. It works out
-each line's bound again from the text alone, so those are checked for every input.
+each line's bound again from the text alone, so those are checked for every input and every round.
 """
 import collections
 import os
@@ -12,6 +12,7 @@ import subprocess
 
 LINE = re.compile(r"(\S+) = (\S+)(?: (\S+) (\S+))? +# <= (\w+) \((\d+) bits?\)")
 PIECE = re.compile(r"(\w+)\[(\d+)\]")
+REPEAT = re.compile(r"repeat (\d+) \{")
 KINDS = {"*": "product", "+": "sum", "-": "difference", ">>": "shift", "&": "mask"}
 rng = random.Random(1)
 
@@ -24,8 +25,33 @@ def counted(count, noun):
     return f"{count:,} {noun}" + "s" * (count != 1)
 
 
+def spell(keyword, name, expression):
+    if keyword != "repeat":
+        return f"{keyword} {name} = {expression}"
+    count, (starts, body) = name, expression
+    names = ", ".join(f"{name} = {start}" for name, start in starts.items())
+    return f"repeat {count} with {names} {{ {' '.join(spell(*formula) for formula in body)} }}"
+
+
+def work_out(formulas, values, modulus):
+    """Adds the names that the formulas define to `values`, and returns each `next`."""
+    nexts = {}
+    for keyword, name, expression in formulas:
+        if keyword == "repeat":
+            count, (starts, body) = name, expression
+            values |= {name: evaluate(start, values) % modulus for name, start in starts.items()}
+            for _ in range(count):
+                values |= work_out(body, dict(values), modulus)
+        else:
+            (nexts if keyword == "next" else values)[name] = evaluate(expression, values) % modulus
+    return nexts
+
+
 class Routine:
-    """What's printed for a file. Each formula is a keyword, a name and an expression."""
+    """What's printed for a file. Each formula is a keyword, a name and an expression.
+
+    A repeat has its count in place of a name, and then its starting values and its formulas.
+    """
 
     def __init__(self, modulus, limits, formulas, word, piece):
         self.modulus, self.limits, self.formulas = evaluate(modulus, {}), limits, formulas
@@ -34,11 +60,11 @@ class Routine:
         file = [f"modulus {modulus}"]
         for name, most in limits.items():
             file.append(f"input {name}" + f" <= {most}" * (most != self.modulus - 1))
-        file += [f"{keyword} {name} = {expression}" for keyword, name, expression in formulas]
+        file += [spell(*formula) for formula in formulas]
         command = [os.environ["PROGRAM"], "-", "--word", str(word)]
         if piece:
             command += ["--piece", str(piece)]
-        self.case = (file, word, piece)
+        self.command, self.file, self.case = command, file, (file, word, piece)
         self.text = subprocess.run(
             command, input="\n".join(file), text=True, capture_output=True, check=True
         ).stdout
@@ -57,41 +83,78 @@ class Routine:
         ] + [f"# Input {name}: 0 to {most}" for name, most in self.limits.items()], self.case
 
     def read_lines(self):
-        self.lines, self.bounds = [], {}
+        """Splits the lines into blocks, each with the number of times that it's run."""
+        self.blocks, self.bounds = [(1, [])], {}
         operators, read = collections.Counter(), set()
+        is_in_round, held, gone = False, set(), set()
         for line in self.text.splitlines():
             if not line or line.startswith("#"):
                 continue
+            if count := REPEAT.fullmatch(line):
+                assert not is_in_round, self.case
+                is_in_round = True
+                self.blocks.append((int(count[1]), []))
+                continue
+            if line == "}":
+                # The round has set just the pieces that were set before it.
+                targets = {target for target, _, _ in self.blocks[-1][1]}
+                assert is_in_round and held == set(filter(PIECE.fullmatch, targets)), self.case
+                is_in_round, held, gone = False, set(), gone | (targets - held)
+                self.blocks.append((1, []))
+                continue
+
             target, a, operator, b, bound, bits = LINE.fullmatch(line).groups()
             bound = int(bound, 0)
             assert bound.bit_length() == int(bits) <= self.word, (self.case, line)
-            assert bound == self.bound_of_line(a, operator, b), (self.case, line)
-            assert target not in self.bounds, (self.case, line)
+            assert not {a, b} & gone, (self.case, line)
+            if self.is_held(target):
+                # A piece has one bound, which each value that it's set to keeps.
+                assert self.bound_of_line(a, operator, b) <= bound, (self.case, line)
+                earlier = bound if is_in_round else None
+                assert self.bounds.get(target) == earlier, (self.case, line)
+                held.add(target)
+            else:
+                assert bound == self.bound_of_line(a, operator, b), (self.case, line)
+                assert target not in self.bounds, (self.case, line)
             self.bounds[target] = bound
             code = f"{a} {operator} {b}" if operator else a
-            self.lines.append((target, compile(code, "routine", "eval"), bound))
+            self.blocks[-1][1].append((target, compile(code, "routine", "eval"), bound))
             operators[operator] += 1
             read |= {a, b}
 
         # Every step is used, and the rest of the lines are each output's pieces, in order.
+        assert not is_in_round and not held, self.case
         count = -(-self.modulus.bit_length() // self.piece)
-        steps = [target for target in self.bounds if target.startswith("_")]
+        targets = [target for target in self.bounds if not self.is_held(target)]
+        steps = [target for target in targets if target.startswith("_")]
         assert steps == [f"_{at}" for at in range(len(steps))] and set(steps) <= read, self.case
-        assert list(self.bounds)[len(steps):] == [
+        assert targets[len(steps):] == [
             f"{name}[{at}]" for name in self.outputs for at in range(count)
         ], self.case
         for name in self.outputs:
             assert f"\n# Output {name}\n{name}[0] = " in self.text, self.case
 
         fullest = max((self.bounds[step].bit_length() for step in steps), default=0)
+        is_cut = any(count > 20 for count, _ in self.blocks)
+        cut = ", with repeats cut short after 20 rounds" * is_cut
         assert self.text.splitlines()[-3:] == [
             "# " + ", ".join(counted(operators[sign], kind) for sign, kind in KINDS.items()),
             f"# The fullest word uses {fullest} of its {self.word} bits.",
-            "# Agreed with slow arithmetic in 200 trials.",
+            f"# Agreed with slow arithmetic in 200 trials{cut}.",
         ], self.case
 
+    def is_held(self, word):
+        """Whether this is a piece of a `with` name."""
+        piece = PIECE.fullmatch(word)
+        return piece and piece[1] not in self.limits and piece[1] not in self.outputs
+
+    def steps_run(self):
+        return sum(
+            count for count, lines in self.blocks for target, _, _ in lines if target[0] == "_"
+        )
+
     def bound_of(self, operand):
-        if operand.startswith("_"):
+        if operand.startswith("_") or self.is_held(operand):
             return self.bounds[operand]
         if loaded := PIECE.fullmatch(operand):
             most = min(self.limits[loaded[1]] >> int(loaded[2]) * self.piece, 2**self.piece - 1)
@@ -125,20 +188,36 @@ class Routine:
             for name, most in self.limits.items()
         }
         results = dict.fromkeys(self.outputs, 0)
-        for target, code, bound in self.lines:
-            words[target] = value = eval(code, {}, words)
-            assert 0 <= value <= bound, (self.case, target, inputs)
-            if output := PIECE.fullmatch(target):
+        for count, lines in self.blocks:
+            for target, code, bound in lines * count:
+                words[target] = value = eval(code, {}, words)
+                assert 0 <= value <= bound, (self.case, target, inputs)
+                if not (piece := PIECE.fullmatch(target)):
+                    continue
                 assert value < 2**self.piece, (self.case, target, inputs)
-                results[output[1]] += value << (self.piece * int(output[2]))
+                if piece[1] in results:
+                    results[piece[1]] += value << (self.piece * int(piece[2]))
+                else:
+                    words.setdefault(piece[1], {})[int(piece[2])] = value
         return results
 
-    def compare(self, **inputs):
+    def expected(self, inputs):
         values = dict(inputs, modulus=self.modulus)
-        for _, name, expression in self.formulas:
-            values[name] = evaluate(expression, values) % self.modulus
-        expected = {name: values[name] for name in self.outputs}
-        assert self.run(**inputs) == expected, (self.case, inputs)
+        work_out(self.formulas, values, self.modulus)
+        return {name: values[name] for name in self.outputs}
+
+    def compare(self, **inputs):
+        assert self.run(**inputs) == self.expected(inputs), (self.case, inputs)
+
+    def compare_run_option(self, **inputs):
+        command = self.command + ["--run"]
+        for name, value in inputs.items():
+            command += ["--set", f"{name}={rng.choice([str, hex])(value)}"]
+        printed = subprocess.run(
+            command, input="\n".join(self.file), text=True, capture_output=True, check=True
+        ).stdout
+        lines = [f"{name} = {value}\n" for name, value in self.expected(inputs).items()]
+        assert printed == "".join(lines), (self.case, inputs)
 
 
 def compare(modulus, formula, word, piece):
@@ -160,7 +239,23 @@ def random_expression(names, depth):
     return rng.choice([f"{a} + {b}", f"{a} - {b}", f"{a} * {b}", f"({a})", f"-{a}", power])
 
 
-def compare_random_file():
+def random_repeat(names, prefix):
+    """Its names may swap, stay as they are or go unused. It adds them to `names`."""
+    starts = {
+        f"{prefix}{letter}": random_expression(names, rng.randrange(2))
+        for letter in "abc"[: rng.randint(1, 3)]
+    }
+    names += starts
+    inner, body = names + list(starts), []
+    for at in range(rng.randrange(3)):
+        body.append(("let", f"inner{at}", random_expression(inner, rng.randrange(3))))
+        inner.append(f"inner{at}")
+    for name in rng.sample(list(starts), len(starts)):
+        body.append(("next", name, random_expression(inner, rng.randrange(3))))
+    return "repeat", rng.choice([0, 1, 2, 3, 20, 21, 30]), (starts, body)
+
+
+def compare_random_file(with_repeats=False):
     """Tries a file with several inputs and outputs, which may use, repeat or ignore each other."""
     bits = rng.choice([2, 8, 31, 64, 89])
     gap = rng.choice([1, rng.randint(1, 2 ** (bits - 2))])
@@ -171,26 +266,29 @@ def compare_random_file():
     }
     names, formulas = list(limits), []
     for at, keyword in enumerate(rng.choices(["let", "output"], k=3) + ["output"]):
+        while with_repeats and rng.random() < 0.4:
+            formulas.append(random_repeat(names, f"w{len(formulas)}"))
         formulas.append((keyword, f"v{9 - at}", random_expression(names, rng.randrange(4))))
         names.append(f"v{9 - at}")
     word = rng.choice([16, 32, 64])
     piece = rng.choice([None, word // 2, rng.randint(word // 4, word // 2)])
     routine = Routine(f"2^{bits} - {gap}", limits, formulas, word, piece)
     routine.compare(**limits)
+    routine.compare_run_option(**{name: rng.randint(0, most) for name, most in limits.items()})
     for _ in range(8):
         routine.compare(**{
             name: rng.choice([0, most, rng.randint(0, most)]) for name, most in limits.items()
         })
 
 
-def check_chosen_piece(modulus, formula, word):
-    """The chosen size prints the fewest lines of those that are tried, and wins ties if larger."""
+def check_chosen_piece(modulus, formulas, word):
+    """The chosen size runs the fewest steps of those that are tried, and wins ties if larger."""
     p = evaluate(modulus, {})
-    file = (modulus, {"x": p - 1, "y": p - 1}, [("output", "r", formula)], word)
+    file = (modulus, {"x": p - 1, "y": p - 1}, formulas, word)
     largest, lengths = min(word - 1, p.bit_length()), {}
     for piece in range(largest, min(-(-word // 4), largest) - 1, -1):
         try:
-            lengths[piece] = Routine(*file, piece).text.count("\n_")
+            lengths[piece] = Routine(*file, piece).steps_run()
         except subprocess.CalledProcessError as refusal:
             assert refusal.returncode == 1 and 2 * piece > word and not refusal.stdout, file
     assert Routine(*file, None).piece == min(lengths, key=lengths.get), (file, lengths)
@@ -227,7 +325,12 @@ for modulus in ["2^61 - 1", "2^255 - 19", "2^256 - 2^32 - 977", "2^521 - 1"]:
 for modulus in ["2^5 - 3", "2^21 - 9", "2^89 - 1"]:
     for formula in ["x", "x + y", "x * y", "(x - y)^9"]:
         for word in [7, 16, 32]:
-            check_chosen_piece(modulus, formula, word)
+            check_chosen_piece(modulus, [("output", "r", formula)], word)
+
+for count in [1, 2, 5, 10**9]:
+    for start, formula in [("x * y", "s + x"), ("x - y", "s^2 - 2")]:
+        repeat = ("repeat", count, ({"s": start}, [("next", "s", formula)]))
+        check_chosen_piece("2^89 - 1", [repeat, ("output", "r", "s")], 32)
 
 for modulus in ["2^2 - 1", "2^8 - 2", "2^64 - 59", "2^255 - 19"]:
     for word in [16, 64]:
@@ -235,6 +338,18 @@ for modulus in ["2^2 - 1", "2^8 - 2", "2^64 - 59", "2^255 - 19"]:
 
 for _ in range(300):
     compare_random_file()
+
+for _ in range(200):
+    compare_random_file(with_repeats=True)
+
+for modulus in ["2^127 - 1", "2^130 - 5", "2^256 - 2^224 + 2^192 + 2^96 - 1"]:
+    p = evaluate(modulus, {})
+    body = [("next", "a", "b"), ("next", "b", "a^2 - x * b"), ("next", "c", "3 * c - a")]
+    formulas = [("repeat", 30, ({"a": "x", "b": "-x", "c": "1"}, body)), ("output", "r", "c")]
+    for word, piece in [(32, 13), (64, 26), (64, 32), (64, None)]:
+        routine = Routine(modulus, {"x": 4 * p}, formulas, word, piece)
+        for x in [0, p - 1, 4 * p]:
+            routine.compare(x=x)
 
 assert [n for n in range(3, 130) if is_mersenne_prime(n, 32, 14)] == [
     3, 5, 7, 13, 17, 19, 31, 61, 89, 107, 127,
