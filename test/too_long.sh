@@ -24,3 +24,7 @@ formulas='modulus 2^31 - 1 input x output r = x * 3^(modulus - 2)'
 echo "$formulas" | "$PROGRAM" - --word 64 --piece 31 > plain
 echo "$formulas let unused = x^2^2^20" | "$PROGRAM" - --word 64 --piece 31 > cluttered
 cmp plain cluttered
+
+# Nor does it help to put it in a round.
+formulas='modulus 2^127 - 1 input x repeat 2 with s = x { next s = s^2^2^20 } output r = s'
+expect_too_long "$formulas" --word 64 --piece 26 --run --set x=3
