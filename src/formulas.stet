@@ -1,4 +1,6 @@
 // What a maintainer's file says, and its value by slow arithmetic.
+part proofs/formulas
+
 import big { Integer, Nat }
 import ./machine { Run }
 import ./modulus { Modulus }
@@ -91,6 +93,13 @@ pub spec fn Formulas.answer(self, inputs: [Nat], most_rounds: Int, node: Int) ->
   @modulus.residue(@value_of(@after_repeats(inputs, most_rounds, @repeats.size), node))
 }
 
+// Whether each of `named` has the same remainder as the exact value at its position.
+pub spec fn Formulas.stand_in(self, named: [Nat], exact: [Int]) -> Bool {
+  named.size == exact.size and every at, number in named {
+    @modulus.residue(number.value()) == @modulus.residue(exact[at])
+  }
+}
+
 // Returns each output's value, worked out with big integers and division.
 pub fn Formulas.evaluate(self, inputs: [Nat], most_rounds: Rounds = max_rounds) -> List<Nat> {
   claim result.size == @outputs.size
@@ -99,30 +108,63 @@ pub fn Formulas.evaluate(self, inputs: [Nat], most_rounds: Rounds = max_rounds) 
   }
 
   var named = copy inputs, values = List<Nat>()
-  for repeat in @repeats {
+  for done, repeat in @repeats {
+    spec before = @after_repeats(inputs, most_rounds, done)
+
+    invariant @are_worked_out(values, named) and @stand_in(named, before)
+
     @work_out(edit values, named, repeat.first)
     earlier = named.size
     var latest = repeat.starts.map(node => values[node])
-    for _ in 0..min(repeat.count, most_rounds) {
+    spec earlier_named = named
+    spec earlier_values = values
+    proof @gives_residues(values, named, before)
+    for round in 0..min(repeat.count, most_rounds) {
+      invariant earlier_named.is_prefix_of(named) and earlier_values.is_prefix_of(values)
+      invariant @are_worked_out(values, named)
+      invariant @stand_in(latest, @after_rounds(before, repeat, round))
+      invariant if round > 0 {
+        @stand_in(named, before + @after_rounds(before, repeat, round - 1))
+      }
+
       named.truncate(earlier)
+      prove named == earlier_named
+      proof @both_stand_in(named, before, latest, @after_rounds(before, repeat, round))
       named.append(latest)
       values.truncate(repeat.first)
+      prove values == earlier_values
+      proof @ignores_later_names(values, earlier_named, named)
       @work_out(edit values, named, repeat.end)
+      proof @gives_residues(values, named, before + @after_rounds(before, repeat, round))
       latest = repeat.nexts.map(node => values[node])
     }
 
+    spec rounds = min(repeat.count, most_rounds)
+    proof @ignores_later_names(values, named, named + latest)
+    proof @both_stand_in(
+      named,
+      before + @after_rounds(before, repeat, rounds - 1),
+      latest,
+      @after_rounds(before, repeat, rounds),
+    )
     named.append(latest)
   }
 
   @work_out(edit values, named, @nodes.size)
+  proof @gives_residues(values, named, @after_repeats(inputs, most_rounds, @repeats.size))
   @outputs.map(output => values[output.node])
 }
 
 // Adds the remainders of the nodes that follow those in `values`, up to `end`.
 fn Formulas.work_out(self, edit values: List<Nat>, named: [Nat], end: Size) {
   require values.size <= end
+  proved require @are_worked_out(values, named)
+  claim @are_worked_out(values, named) and values.size == end
 
+  spec given = numbers(named)
   for done in values.size..end {
+    invariant values.size == done and @are_worked_out(values, named)
+
     exact = match @nodes[done] {
       :input(at) => named[at].to_integer()
       :constant(number) => number
@@ -133,6 +175,17 @@ fn Formulas.work_out(self, edit values: List<Nat>, named: [Nat], end: Size) {
       :power(base, exponent) => {
         power = big.pow_mod(values[base], exponent, @modulus.value) else panic("a bad modulus")
         power.to_integer()
+      }
+    }
+
+    prove @modulus.residue(exact.value()) == @modulus.residue(@value_of(given, done)) by {
+      match @nodes[done] {
+        :input(_) | :constant(_) | :unused => {}
+        :sum(a, b) | :difference(a, b) =>
+          @modulus.keeps_sums(@value_of(given, a), @value_of(given, b))
+        :product(a, b) => @modulus.keeps_products(@value_of(given, a), @value_of(given, b))
+        :power(base, exponent) =>
+          @modulus.keeps_powers(values[base].value(), @value_of(given, base), exponent.value())
       }
     }
 
@@ -154,9 +207,7 @@ pub fn Formulas.needed_nodes(self) -> List<Bool> {
     are_needed(repeat.starts, result) and are_needed(repeat.nexts, result)
   }
 
-  claim every at, node in @nodes {
-    if result[at] { node.reads_only(result) }
-  }
+  claim @is_closed(result)
 
   var needed = List.filled(@nodes.size, false)
   for output in @outputs { needed[output.node] = true }
@@ -205,6 +256,13 @@ pub fn Node.operands(self) -> List<Size> {
 
 pub spec fn are_needed(nodes: [Size], needed: [Bool]) -> Bool {
   every node in nodes { node < needed.size and needed[node] }
+}
+
+// Whether all that a needed node reads is needed too.
+pub spec fn Formulas.is_closed(self, needed: [Bool]) -> Bool {
+  needed.size == @nodes.size and every at, node in @nodes {
+    if needed[at] { node.reads_only(needed) }
+  }
 }
 
 spec fn Node.reads_only(self, needed: [Bool]) -> Bool {

@@ -1,5 +1,5 @@
 // Turns formulas into a routine.
-part proofs/lowering
+part proofs/in_full, proofs/lowering
 
 import big
 import ./formulas { Formulas, max_bits }
@@ -24,15 +24,45 @@ pub data Lowered {
 }
 
 // Whether the routine takes every input in the declared ranges, and gives each formula's exact
-// remainder, with no carry left in any piece.
+// remainder, with no carry left in any piece. That's for any loose values of the `with` names, and
+// it sets them only to such values. `run_in_full` puts the rounds together.
 pub spec fn Lowered.computes(self, source: Formulas) -> Bool {
-  @code.input_limits == source.inputs.map(input => input.most)
+  are_limits(source, @code.input_limits)
     and @outputs.size == source.outputs.size
+    and @loops.map(repeat => repeat.count) == source.repeats.map(repeat => repeat.count)
     and every run: Run {
       if run.follows(@code) {
-        every at, output in source.outputs { is_answer(run, source, output.node, @outputs[at]) }
+        go_round(run, source, @loops) and every at, output in source.outputs {
+          is_answer(run, source, output.node, @outputs[at])
+        }
       }
     }
+}
+
+pub spec fn are_limits(source: Formulas, limits: [big.Nat]) -> Bool {
+  source.inputs.size <= limits.size and every at, limit in limits {
+    if at < source.inputs.size {
+      limit == source.inputs[at].most
+    } else {
+      limit.value() == big.power(2, source.modulus.bits + 1) - 1
+    }
+  }
+}
+
+// Whether each of `loops` sets its repeat's names rightly, before a round and at its end.
+pub spec fn go_round(run: Run, source: Formulas, loops: [Loop]) -> Bool {
+  loops.size <= source.repeats.size and every at, repeat in loops {
+    are_settings(run, source, source.repeats[at].starts, repeat.starts)
+      and are_settings(run, source, source.repeats[at].nexts, repeat.nexts)
+  }
+}
+
+pub spec fn are_settings(run: Run, source: Formulas, nodes: [Size], numbers: [Wide]) -> Bool {
+  numbers.size == nodes.size and every at, x in numbers { is_setting(run, source, nodes[at], x) }
+}
+
+pub spec fn is_setting(run: Run, source: Formulas, node: Int, x: Wide) -> Bool {
+  stands_for(run, source, node, x) and reduction.is_loose(run, source.modulus, x)
 }
 
 pub spec fn is_answer(run: Run, source: Formulas, node: Int, x: Wide) -> Bool {
@@ -40,11 +70,21 @@ pub spec fn is_answer(run: Run, source: Formulas, node: Int, x: Wide) -> Bool {
     and x.is_carried(run, x.pieces.size)
 }
 
+// Whether these are inputs in the declared ranges, followed by any loose values of `with` names.
+pub spec fn are_in_range(source: Formulas, named: [big.Nat]) -> Bool {
+  every at, number in named {
+    if at < source.inputs.size {
+      number.value() <= source.inputs[at].most.value()
+    } else {
+      number.value() < big.power(2, source.modulus.bits + 1)
+    }
+  }
+}
+
 // What a volunteer relies on, said of an actual run: on any inputs in the declared ranges, every
 // step fits in a word, and every output is below the modulus.
 pub proof fn never_overflows(source: Formulas, lowered: Lowered, inputs: List<big.Nat>) {
-  require lowered.computes(source), inputs.size == source.inputs.size
-  require every at, input in source.inputs { inputs[at].value() <= input.most.value() }
+  require lowered.computes(source), are_in_range(source, inputs)
 
   claim if machine.execute(lowered.code, inputs) returns run {
     run.follows(lowered.code)
@@ -71,7 +111,7 @@ spec fn stand_for_operands(run: Run, source: Formulas, values: [Wide]) -> Bool {
   }
 }
 
-spec fn stands_for(run: Run, source: Formulas, node: Int, x: Wide) -> Bool {
+pub spec fn stands_for(run: Run, source: Formulas, node: Int, x: Wide) -> Bool {
   source.modulus.residue(x.value(run)) == source.modulus.residue(source.exact(run, node))
 }
 
@@ -121,9 +161,17 @@ pub fn lower(
 
   var code = Routine(word_bits, piece_bits, limits_for(source), step_limit)
   needed = source.needed_nodes()
+  spec all_needed = needed
   var draft = Draft { needed, uses: source.use_counts(needed) }
   var loops = List<Loop>(), outputs = List<Wide>()
-  for repeat in source.repeats {
+  for at, repeat in source.repeats {
+    invariant loops.size == at and draft.needed == all_needed
+    invariant every i, done in loops { done.count == source.repeats[i].count }
+    invariant if code.has_small_pieces() { draft.is_workable(code) }
+    invariant every run: Run {
+      if run.follows(code) { draft.is_right(run, source) and go_round(run, source, loops) }
+    }
+
     draft.lower_nodes(edit code, source, repeat.first)
     starts = draft.set_names(edit code, source, repeat.names, repeat.starts)
     first = code.steps.size
@@ -138,7 +186,8 @@ pub fn lower(
     invariant outputs.size == at
     invariant every run: Run {
       if run.follows(code) {
-        stand_for_nodes(run, source, draft.needed, draft.values)
+        draft.is_right(run, source)
+          and go_round(run, source, loops)
           and every i in 0..at { is_answer(run, source, source.outputs[i].node, outputs[i]) }
       }
     }
@@ -153,6 +202,8 @@ pub fn lower(
 // Returns the largest that each named value can be. A `with` name is reduced loosely whenever it's
 // set, so one limit serves for all of them, in every round.
 fn limits_for(source: Formulas) -> List<big.Nat> {
+  claim are_limits(source, result)
+
   var limits = source.inputs.map(input => input.most)
   limits.grow_to(source.names().size, routine.all_ones(source.modulus.loose_bits()))
   limits
@@ -166,19 +217,36 @@ type Draft {
   headings: Map<Size, Text> = Map(),
 }
 
+spec fn Draft.is_workable(self, code: Routine) -> Bool {
+  every x in @values { x.is_workable(code) }
+}
+
+// A value is only reduced fully if it's an output. Until then, just its remainder is right.
+spec fn Draft.is_right(self, run: Run, source: Formulas) -> Bool {
+  stand_for_nodes(run, source, @needed, @values)
+}
+
 // Lowers the nodes that follow those that are done, up to `end`.
 fn Draft.lower_nodes(edit self, edit code: Routine, source: Formulas, end: Size)
     fails Overflow | TooLong {
   require @values.size <= end
+  proved require source.is_closed(@needed)
+  claim @needed == old @needed
+  spec has_room = (old code).has_small_pieces() and (old self).is_workable(old code)
+  claim if has_room { fails TooLong or (succeeds and @is_workable(code)) }
+  claim every run: Run {
+    if succeeds and run.follows(code) {
+      run.follows(old code) and (not (old self).is_right(run, source) or @is_right(run, source))
+    }
+  }
 
   for at in @values.size..end {
-    invariant if code.has_small_pieces() {
-      every x in @values { x.is_workable(code) }
-    }
-
-    // A value is only reduced fully if it's an output. Until then, just its remainder is right.
+    invariant @values.size == at
+    invariant if has_room { @is_workable(code) }
     invariant every run: Run {
-      if run.follows(code) { stand_for_nodes(run, source, @needed, @values) }
+      if run.follows(code) {
+        run.follows(old code) and (not (old self).is_right(run, source) or @is_right(run, source))
+      }
     }
 
     // An unused formula mustn't get a piece size refused, or change the steps of the others.
@@ -204,8 +272,27 @@ fn Draft.set_names(
   names: [Text],
   nodes: [Size],
 ) -> List<Wide> fails Overflow | TooLong {
+  proved require formulas.are_needed(nodes, @needed)
+  claim @needed == old @needed and @values == old @values
+  claim if (old self).is_workable(old code) { never fails Overflow }
+  claim every run: Run {
+    if succeeds and run.follows(code) {
+      run.follows(old code)
+        and (not @is_right(run, source) or are_settings(run, source, nodes, result))
+    }
+  }
+
   var numbers = List<Wide>()
   for at, node in nodes {
+    invariant numbers.size == at
+    invariant every run: Run {
+      if run.follows(code) {
+        run.follows(old code)
+          and (not @is_right(run, source)
+            or every i, x in numbers { is_setting(run, source, nodes[i], x) })
+      }
+    }
+
     @headings[code.steps.size] = "Carry {names[at]}"
     numbers.push(reduction.reduce_loosely(edit code, source.modulus, @values[node]))
   }
@@ -318,10 +405,11 @@ fn lower_next(edit code: Routine, source: Formulas, values: [Wide]) -> Wide
 // Returns, for each step, whether an output or a `with` name depends on it. Some don't, such as the
 // masks in a chain of carries that only finds a quotient.
 pub fn Lowered.needed_steps(self) -> List<Bool> {
-  // Nothing that an output or a needed step reads is left out.
+  // Nothing that an output, a `with` name or a needed step reads is left out.
   claim result.size == @code.steps.size
-  claim every output in @outputs {
-    every piece in output.pieces { is_marked(result, piece) }
+  claim are_marked(result, @outputs)
+  claim every repeat in @loops {
+    are_marked(result, repeat.starts) and are_marked(result, repeat.nexts)
   }
 
   claim every at, step in @code.steps {
@@ -329,19 +417,20 @@ pub fn Lowered.needed_steps(self) -> List<Bool> {
   }
 
   var needed = List.filled(@code.steps.size, false)
-  for at, output in @outputs {
-    invariant every done in @outputs[..at] {
-      every piece in done.pieces { is_marked(needed, piece) }
+  mark_numbers(edit needed, @outputs)
+  for at, repeat in @loops {
+    invariant are_marked(needed, @outputs)
+    invariant every done in @loops[..at] {
+      are_marked(needed, done.starts) and are_marked(needed, done.nexts)
     }
 
-    mark(edit needed, output.pieces)
+    mark_numbers(edit needed, repeat.starts)
+    mark_numbers(edit needed, repeat.nexts)
   }
 
-  for repeat in @loops {
-    for number in repeat.starts + repeat.nexts { mark(edit needed, number.pieces) }
-  }
-
+  spec roots = needed
   for at, step in reverse @code.steps {
+    invariant every i in 0..needed.size { needed[i] or not roots[i] }
     invariant every i in at..needed.size {
       if needed[i] { has_operands_marked(needed, @code.steps[i].operation) }
     }
@@ -350,6 +439,12 @@ pub fn Lowered.needed_steps(self) -> List<Bool> {
   }
 
   needed
+}
+
+pub spec fn are_marked(needed: [Bool], numbers: [Wide]) -> Bool {
+  every number in numbers {
+    every piece in number.pieces { is_marked(needed, piece) }
+  }
 }
 
 pub spec fn is_marked(needed: [Bool], word: Word) -> Bool {
@@ -373,6 +468,17 @@ fn Lowered.length(self) -> Int {
   }
 
   total
+}
+
+fn mark_numbers(edit needed: [Bool], numbers: [Wide]) {
+  claim are_marked(needed, numbers)
+  claim every at in 0..needed.size { needed[at] or not (old needed)[at] }
+
+  for at, number in numbers {
+    invariant are_marked(needed, numbers[..at])
+
+    mark(edit needed, number.pieces)
+  }
 }
 
 fn mark(edit needed: [Bool], words: [Word]) {

@@ -22,6 +22,14 @@ pub spec fn Run.performs(self, steps: [Step]) -> Bool {
   every at, step in steps { @result(at) == @outcome(step.operation) }
 }
 
+// Whether each result so far is its step's outcome, and would be with more inputs too.
+pub spec fn Run.has_begun(self, code: Routine) -> Bool {
+  @results.size <= code.steps.size and every at in 0..@results.size {
+    @result(at) == @outcome(code.steps[at].operation)
+      and if code.steps[at].operation is :load(input, _) { input < @inputs.size } else { true }
+  }
+}
+
 // What an operation means. Nothing wraps here, so an overflow would be a value outside the word.
 pub spec fn Run.outcome(self, operation: Operation) -> Int {
   match operation {
@@ -65,9 +73,14 @@ pub fn execute(code: Routine, inputs: [Nat]) -> Run {
 // Performs the steps that follow those that are done, up to `end`.
 pub fn Run.advance(edit self, code: Routine, end: Size) {
   require @results.size <= end
+  proved require @has_begun(code)
+  claim @has_begun(code) and @results.size == end and (old @results).is_prefix_of(@results)
+  claim @inputs == old @inputs and @piece_bits == old @piece_bits
 
-  for step in code.steps[@results.size..end] {
-    value = @perform(step.operation)
+  for at in @results.size..end {
+    invariant @results.size == at and @has_begun(code) and (old @results).is_prefix_of(@results)
+
+    value = @perform(code.steps[at].operation)
     @results.push(value)
   }
 }
@@ -124,6 +137,7 @@ pub fn Run.first_overflow(self, code: Routine, start: Size = 0) -> Size? {
 
 fn Run.perform(self, operation: Operation) -> Integer {
   claim result.value() == @outcome(operation)
+  claim if operation is :load(input, _) { input < @inputs.size }
 
   match operation {
     :load(input, piece) =>

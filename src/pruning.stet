@@ -3,7 +3,7 @@ part proofs/pruning
 
 import big
 import ./formulas { Formulas }
-import ./lowering { Lowered, is_answer, is_marked }
+import ./lowering { Lowered, are_marked, are_settings, go_round, is_answer, is_marked, is_setting }
 import ./machine { Run }
 import ./rounds { Loop }
 import ./routine { Operation, Routine, Step, Word }
@@ -20,15 +20,19 @@ pub data Pruned {
 }
 
 // Whether these lines are right with nothing else: on any inputs that `code` can be run on, each
-// step keeps its bound, and each name gets its own formula's fully reduced remainder.
+// step keeps its bound, each `with` name is set rightly, and each output gets its own formula's
+// fully reduced remainder.
 pub spec fn Pruned.computes(self, source: Formulas, code: Routine) -> Bool {
   @outputs.map(output => output.name) == source.outputs.map(output => output.name)
+    and @loops.map(repeat => repeat.count) == source.repeats.map(repeat => repeat.count)
     and are_valid(@steps, code.word_bits)
     and every whole: Run, run: Run {
       if are_twins(whole, code, run, @steps) {
-        keeps_bounds(run, @steps) and every at, output in source.outputs {
-          is_answer(run, source, output.node, @outputs[at].number)
-        }
+        keeps_bounds(run, @steps)
+          and go_round(run, source, @loops)
+          and every at, output in source.outputs {
+            is_answer(run, source, output.node, @outputs[at].number)
+          }
       }
     }
 }
@@ -87,12 +91,32 @@ pub fn prune(source: Formulas, lowered: Lowered) -> Pruned {
   }
 
   var loops = List<Loop>()
-  for repeat in lowered.loops {
+  for at, repeat in lowered.loops {
+    invariant loops.size == at and every i, done in loops { done.count == lowered.loops[i].count }
+    invariant every whole: Run, run: Run {
+      if lowered.computes(source) and are_twins(whole, code, run, steps) {
+        go_round(run, source, loops)
+      }
+    }
+
     // A round can end where the steps do.
     (first, end) =
       (positions.get(repeat.first) else steps.size, positions.get(repeat.end) else steps.size)
     starts = renumber_all(repeat.starts, positions)
     nexts = renumber_all(repeat.nexts, positions)
+    prove every whole: Run, run: Run {
+      if lowered.computes(source) and are_twins(whole, code, run, steps) {
+        are_settings(run, source, source.repeats[at].starts, starts)
+          and are_settings(run, source, source.repeats[at].nexts, nexts)
+      }
+    } by {
+      prove go_round(whole, source, lowered.loops)
+      prove are_alike(whole, repeat.starts, run, starts)
+      prove are_alike(whole, repeat.nexts, run, nexts)
+      same_settings(source, source.repeats[at].starts, whole, repeat.starts, run, starts)
+      same_settings(source, source.repeats[at].nexts, whole, repeat.nexts, run, nexts)
+    }
+
     loops.push(Loop { count: repeat.count, first, end, starts, nexts })
   }
 
@@ -119,7 +143,6 @@ pub fn prune(source: Formulas, lowered: Lowered) -> Pruned {
       }
 
       same_value(lowered.outputs[at], whole, number, run, number.pieces.size)
-      same_exact_value(source, whole, run, output.node)
     }
 
     outputs.push(NamedOutput { name: output.name, number })

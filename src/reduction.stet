@@ -69,8 +69,15 @@ pub fn reduce_fully(edit code: Routine, modulus: Modulus, number: Wide) -> Wide
   subtract_once(edit code, modulus, x)
 }
 
-// Returns a number with the same remainder, which has no carry left in any piece and at most one
-// bit more than the modulus.
+// Whether `x` has at most one bit more than the modulus, a piece for each of those bits, and no
+// carry left in any piece.
+pub spec fn is_loose(run: Run, modulus: Modulus, x: Wide) -> Bool {
+  0 <= x.value(run) < power(2, modulus.bits + 1)
+    and x.pieces.size * run.piece_bits >= modulus.bits + 1
+    and x.is_carried(run, x.pieces.size)
+}
+
+// Returns a loose number with the same remainder.
 pub fn reduce_loosely(edit code: Routine, modulus: Modulus, number: Wide) -> Wide
     fails Overflow | TooLong {
   claim if number.is_workable(code) { never fails Overflow }
@@ -78,13 +85,8 @@ pub fn reduce_loosely(edit code: Routine, modulus: Modulus, number: Wide) -> Wid
     if succeeds and run.follows(code) {
       run.follows(old code)
         and modulus.residue(result.value(run)) == modulus.residue(number.value(run))
-        and 0 <= result.value(run) < power(2, modulus.bits + 1)
-        and result.is_carried(run, result.pieces.size)
+        and is_loose(run, modulus, result)
     }
-  }
-
-  claim if succeeds {
-    result.pieces.size == (modulus.bits + 1).ceil_div(code.piece_bits)
   }
 
   // Each stage is made only if those before it weren't enough.
@@ -93,11 +95,24 @@ pub fn reduce_loosely(edit code: Routine, modulus: Modulus, number: Wide) -> Wid
   if x.most(code).bit_length() > bits { fold(edit code, modulus, edit x) }
   if x.most(code).bit_length() > bits { wrap_top(edit code, modulus, edit x) }
   if x.most(code).bit_length() > bits { _ = reduce_below_double(edit code, modulus, edit x) }
+  prove every run: Run {
+    if run.follows(code) { 0 <= x.value(run) < power(2, bits) }
+  }
+
   divide(edit code, x, bits).0
 }
 
 // Returns the largest that the piece at `at` can be, in a loosely reduced number.
 pub fn loose_bound(modulus: Modulus, piece_bits: Bits, at: Size) -> Nat {
+  claim every run: Run, x: Wide {
+    if run.piece_bits == piece_bits and at < x.pieces.size and is_loose(run, modulus, x) {
+      x.value_at(run, at) <= result.value()
+    }
+  } by {
+    wide.holds_its_piece(x, at, x.pieces.size)
+    big.exponents_add(2, at * piece_bits, modulus.bits + 1 - at * piece_bits)
+  }
+
   all_ones(min(piece_bits, modulus.loose_bits() - at * piece_bits))
 }
 

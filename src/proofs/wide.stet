@@ -53,6 +53,18 @@ proof fn carried_is_bounded(x: Wide, count: Int) {
   }
 }
 
+pub proof fn holds_its_piece(x: Wide, at: Int, count: Int) {
+  claim every run: Run {
+    if x.is_carried(run, count) {
+      x.value_below(run, count) >= 0
+        and (not (0 <= at < count)
+          or x.value_at(run, at) * run.weight(at) <= x.value_below(run, count))
+    }
+  }
+
+  if count > 0 { holds_its_piece(x, at, count - 1) }
+}
+
 pub proof fn zeros_add_no_bound(x: Wide, code: Routine, count: Int) {
   require count >= x.pieces.size
   claim x.bound_below(code, count) == x.bound_below(code, x.pieces.size)

@@ -1,0 +1,123 @@
+// Puts the rounds together. This slow model runs every step of the routine again for each round, so
+// `Lowered.computes` applies each time. Tests compare it with `rounds.execute`.
+part of lowering
+
+// Returns the last run. Every run on the way keeps its bounds, however many rounds there are.
+pub fn run_in_full(source: Formulas, lowered: Lowered, inputs: [big.Nat]) -> Run {
+  proved require lowered.computes(source)
+  proved require inputs.size == source.inputs.size, are_in_range(source, inputs)
+  claim never uses machine.execute except [run_with]
+
+  // Each output is the fully reduced remainder of what the rounds give when they're written out.
+  claim every at, output in source.outputs {
+    lowered.outputs[at].value(result) == source.answer(inputs, formulas.max_rounds, output.node)
+      and lowered.outputs[at].is_carried(result, lowered.outputs[at].pieces.size)
+  }
+
+  var named = copy inputs
+  for done, repeat in lowered.loops {
+    spec before = source.after_repeats(inputs, formulas.max_rounds, done)
+
+    invariant are_held(source, named, before)
+
+    written = source.repeats[done]
+    prove repeat.count == written.count
+    earlier = copy named
+    start = run_with(source, lowered, named)
+    var latest = values_set(source, start, written.starts, repeat.starts)
+    proof follows_exact(source, start, named, before)
+    for round in 0..repeat.count {
+      spec exact = source.after_rounds(before, written, round)
+
+      invariant source.stand_in(latest, exact) and are_loose(source, latest)
+      invariant if round > 0 {
+        are_held(source, named, before + source.after_rounds(before, written, round - 1))
+      }
+
+      proof holds_more(source, earlier, before, latest, exact)
+      named = earlier + latest
+      run = run_with(source, lowered, named)
+      proof follows_exact(source, run, named, before + exact)
+      latest = values_set(source, run, written.nexts, repeat.nexts)
+    }
+
+    spec last_round = before + source.after_rounds(before, written, repeat.count - 1)
+    proof holds_more(
+      source,
+      named,
+      last_round,
+      latest,
+      source.after_rounds(before, written, repeat.count),
+    )
+    named.append(latest)
+  }
+
+  run = run_with(source, lowered, named)
+  proof follows_exact(
+    source,
+    run,
+    named,
+    source.after_repeats(inputs, formulas.max_rounds, source.repeats.size),
+  )
+  run
+}
+
+// The names of later repeats aren't set yet, so they're 0.
+fn run_with(source: Formulas, lowered: Lowered, named: [big.Nat]) -> Run {
+  proved require lowered.computes(source), are_in_range(source, named)
+  claim result.follows(lowered.code) and is_run_on(result, named)
+  claim every at, step in lowered.code.steps { 0 <= result.result(at) <= step.most.value() }
+
+  var inputs = copy named
+  inputs.grow_to(lowered.code.input_limits.size, big.Nat.zero())
+  machine.execute(lowered.code, inputs)
+}
+
+fn values_set(source: Formulas, run: Run, nodes: [Size], numbers: [Wide]) -> List<big.Nat> {
+  proved require are_settings(run, source, nodes, numbers)
+  claim result.size == nodes.size and are_loose(source, result)
+  claim every at, value in result {
+    source.modulus.residue(value.value()) == source.modulus.residue(source.exact(run, nodes[at]))
+  }
+
+  numbers.map(number => run.assemble(number.pieces).magnitude)
+}
+
+spec fn is_run_on(run: Run, named: [big.Nat]) -> Bool {
+  named.size <= run.inputs.size and every at, input in run.inputs {
+    input.value() == if at < named.size { named[at].value() } else { 0 }
+  }
+}
+
+spec fn are_loose(source: Formulas, values: [big.Nat]) -> Bool {
+  every value in values { value.value() < big.power(2, source.modulus.bits + 1) }
+}
+
+// Whether `named` has every input and some `with` names, each in range and with the right
+// remainder.
+spec fn are_held(source: Formulas, named: [big.Nat], exact: [Int]) -> Bool {
+  source.inputs.size <= named.size and are_in_range(source, named) and source.stand_in(named, exact)
+}
+
+proof fn holds_more(
+  source: Formulas,
+  named: [big.Nat],
+  exact: [Int],
+  more: [big.Nat],
+  more_exact: [Int],
+) {
+  require are_held(source, named, exact), are_loose(source, more), source.stand_in(more, more_exact)
+  claim are_held(source, named + more, exact + more_exact)
+
+  source.both_stand_in(named, exact, more, more_exact)
+}
+
+proof fn follows_exact(source: Formulas, run: Run, named: [big.Nat], exact: [Int]) {
+  require is_run_on(run, named), source.stand_in(named, exact)
+  claim every node: Size {
+    source.modulus.residue(source.exact(run, node))
+      == source.modulus.residue(source.value_of(exact, node))
+  } by {
+    source.keeps_residue(formulas.numbers(run.inputs), exact, node)
+  }
+}
