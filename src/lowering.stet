@@ -243,6 +243,8 @@ fn Draft.lower_nodes(edit self, edit code: Routine, source: Formulas, end: Size)
   for at in @values.size..end {
     invariant @values.size == at
     invariant if has_room { @is_workable(code) }
+
+    // Adding steps keeps the earlier values right, and each new one is right because they are.
     invariant every run: Run {
       if run.follows(code) {
         run.follows(old code) and (not (old self).is_right(run, source) or @is_right(run, source))
@@ -285,13 +287,6 @@ fn Draft.set_names(
   var numbers = List<Wide>()
   for at, node in nodes {
     invariant numbers.size == at
-    invariant every run: Run {
-      if run.follows(code) {
-        run.follows(old code)
-          and (not @is_right(run, source)
-            or every i, x in numbers { is_setting(run, source, nodes[i], x) })
-      }
-    }
 
     @headings[code.steps.size] = "Carry {names[at]}"
     numbers.push(reduction.reduce_loosely(edit code, source.modulus, @values[node]))
@@ -419,7 +414,6 @@ pub fn Lowered.needed_steps(self) -> List<Bool> {
   var needed = List.filled(@code.steps.size, false)
   mark_numbers(edit needed, @outputs)
   for at, repeat in @loops {
-    invariant are_marked(needed, @outputs)
     invariant every done in @loops[..at] {
       are_marked(needed, done.starts) and are_marked(needed, done.nexts)
     }
@@ -428,9 +422,7 @@ pub fn Lowered.needed_steps(self) -> List<Bool> {
     mark_numbers(edit needed, repeat.nexts)
   }
 
-  spec roots = needed
   for at, step in reverse @code.steps {
-    invariant every i in 0..needed.size { needed[i] or not roots[i] }
     invariant every i in at..needed.size {
       if needed[i] { has_operands_marked(needed, @code.steps[i].operation) }
     }
@@ -474,11 +466,7 @@ fn mark_numbers(edit needed: [Bool], numbers: [Wide]) {
   claim are_marked(needed, numbers)
   claim every at in 0..needed.size { needed[at] or not (old needed)[at] }
 
-  for at, number in numbers {
-    invariant are_marked(needed, numbers[..at])
-
-    mark(edit needed, number.pieces)
-  }
+  for number in numbers { mark(edit needed, number.pieces) }
 }
 
 fn mark(edit needed: [Bool], words: [Word]) {

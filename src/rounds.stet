@@ -46,9 +46,7 @@ pub fn execute(code: Routine, loops: [Loop], inputs: [Nat], most_rounds: Rounds)
       latest = read_back(run, code, repeat.nexts)
     }
 
-    spec last = run
     run.inputs.append(latest)
-    proof stays_safe(last, run, code)
   }
 
   advance(edit run, code, code.steps.size)

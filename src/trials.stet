@@ -124,7 +124,6 @@ pub fn checked_outputs(
 
     prove every piece in pieces { 0 <= run.value(piece) < run.weight(1) } by {
       prove run.value(piece) >= 0
-      prove run.read(piece).magnitude.bit_length() <= run.piece_bits
       big.power_of_two_is_monotonic(run.read(piece).magnitude.bit_length(), run.piece_bits)
     }
   }

@@ -17,33 +17,11 @@ spec fn Formulas.are_worked_out(self, values: [Nat], named: [Nat]) -> Bool {
     }
 }
 
-proof fn Formulas.ignores_later_name(self, fewer: [Int], more: [Int], at: Int) {
-  require fewer.is_prefix_of(more), @reads_below(at + 1, fewer.size)
-  claim @value_of(more, at) == @value_of(fewer, at)
-  decreases max(at, 0)
-
-  if 0 <= at < @nodes.size {
-    match @nodes[at] {
-      :sum(a, b) | :difference(a, b) | :product(a, b) if max(a, b) < at => {
-        @ignores_later_name(fewer, more, a)
-        @ignores_later_name(fewer, more, b)
-      }
-      :power(base, _) if base < at => @ignores_later_name(fewer, more, base)
-      else => {}
-    }
-  }
-}
-
 proof fn Formulas.ignores_later_names(self, values: [Nat], fewer: [Nat], more: [Nat]) {
   require @are_worked_out(values, fewer), fewer.is_prefix_of(more)
   claim @are_worked_out(values, more)
 
   prove numbers(fewer).is_prefix_of(numbers(more))
-  prove every at in 0..values.size {
-    @value_of(numbers(more), at) == @value_of(numbers(fewer), at)
-  } by {
-    @ignores_later_name(numbers(fewer), numbers(more), at)
-  }
 }
 
 // A named value that's missing counts as 0.

@@ -108,8 +108,6 @@ proof fn holds_more(
 ) {
   require are_held(source, named, exact), are_loose(source, more), source.stand_in(more, more_exact)
   claim are_held(source, named + more, exact + more_exact)
-
-  source.both_stand_in(named, exact, more, more_exact)
 }
 
 proof fn follows_exact(source: Formulas, run: Run, named: [big.Nat], exact: [Int]) {
