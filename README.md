@@ -7,11 +7,18 @@ bounds require it. It runs the routine against slow arithmetic, and then prints 
     stet release -o out/widewords
     out/widewords examples/lucas-lehmer.formulas --word 64
     out/widewords examples/curve.formulas --word 32 --piece 13 --trials 1000
+    out/widewords examples/lucas-lehmer-whole.formulas --word 64 --run --set seed=4
 
 Without `--piece`, it tries the sizes from a quarter of a word up, but none wider than the modulus,
-and picks the one that takes the fewest steps. `--seed` changes the trials' inputs, and a file named
-`-` is standard input. It exits with 1 if the piece size can't work, 2 for a bad file or option or a
-routine that's too long, 3 if output was lost, and 4 if a trial disagreed.
+and picks the one that runs the fewest steps, counting every round. `--seed` changes the trials'
+inputs, and a file named `-` is standard input. It exits with 1 if the piece size can't work, 2 for a
+bad file or option or a routine that's too long, 3 if output was lost, and 4 if the routine disagreed
+with slow arithmetic.
+
+`--run` runs the routine's word operations, with every round, and checks them against slow arithmetic.
+In place of the listing, it prints a line such as `residue = 0` for each output. Each input needs one
+`--set`, in decimal or 0x hex. A round for 2^127 - 1 takes a microsecond or two, and memory doesn't
+grow with the count.
 
 ## Formulas
 
@@ -24,8 +31,19 @@ routine that's too long, 3 if output was lost, and 4 if a trial disagreed.
 What needs no input is worked out exactly, up to as many bits as 2^2^24 has. In a `let` or an `output`,
 a larger sum, difference, product or power stands for its remainder by the modulus, so
 `x * 3^(modulus - 2)` divides by three. The listing is the one that you'd get by writing that remainder
-out. The modulus, an input's limit and an exponent need the exact value, so there such a constant is
-refused as too large, also when it comes by way of a `let`.
+out. The modulus, an input's limit, an exponent and a count need the exact value, so there such a
+constant is refused as too large, also when it comes by way of a `let`.
+
+    repeat 1000 with a = x, b = 1 {  # from 0 to 1,000,000,000 rounds
+      let t = a * b                  # gone after the braces
+      next a = b                     # one for each name, and all take effect as the round ends
+      next b = t + y
+    }
+    output last = b
+
+Starting values use only names from before the repeat, and a `with` name is never a constant. Repeats
+come after the modulus, and may follow one another but not nest. A name or a repeat that no output
+depends on has no effect. `repeat`, `with` and `next` can still be names.
 
 ## The routine
 
@@ -45,6 +63,22 @@ have the same form, so one can be the next round's input. Any piece of up to hal
 routine isn't too long. A larger one is refused unless the bounds allow it, as they may for sums and
 small factors.
 
+A round is listed once, and the listing is read from top to bottom:
+
+    s[0] = _0                             # <= 0x7ffffff (27 bits)
+    …
+    repeat 125 {
+    _5 = s[0]                             # <= 0x7ffffff (27 bits)
+    …
+    s[0] = _55                            # <= 0x7ffffff (27 bits)
+    …
+    }
+
+Between rounds a name has no carry left in any piece, but it isn't fully reduced: it may have one bit
+more than the modulus. So `s^2 - 2` for 2^127 - 1 takes 56 operations a round in 64-bit words, and not
+77. The summary and the limit on steps count a round once. A trial stops each repeat after 20 rounds,
+and the last line says if that cut one short.
+
 A routine may have 5,000,000 steps at most, which lets in a whole Fermat test for 2^607 - 1 in 32-bit
 words. Steps that are worked out and then left out of the listing count, but a `let` that no output
 uses doesn't. Without `--piece`, a size that's too long is passed over, and the file is refused only if
@@ -54,12 +88,19 @@ no size is left. Each size is built as far as the limit, which takes a few secon
 
 For every routine that's generated, and every input within the declared ranges:
 
-- No word goes below zero or above its bound. Every bound and constant in a step fits in a word, and
-  every shift and mask is by fewer bits than a word has.
-- Each output is exactly its formula's value modulo the modulus. It's below the modulus, and each of
-  its pieces is within the piece size.
-- Both still hold of the lines that are listed, once the unused steps are left out and the rest are
-  numbered afresh. Each output's name goes with its own formula's pieces.
+- No word goes below zero or above its bound, in any round. Every bound and constant in a step fits in
+  a word, and every shift and mask is by fewer bits than a word has.
+- If the `with` names are within their bounds as a round begins, it sets them within their bounds
+  again, each to its formula's remainder plus some multiple of the modulus. Their starting values are
+  set in the same way.
+- Each output is exactly its formula's value modulo the modulus, with every round written out. It's
+  below the modulus, and each of its pieces is within the piece size.
+- All that's said of a single round, or of a file with no repeat, still holds of the lines that are
+  listed, once the unused steps are left out and the rest are numbered afresh. Each output's name goes
+  with its own formula's pieces.
+
+The rounds are put together on a model that runs all the steps again for each round. That it's enough
+to run just those between the braces is tested, and checked by the trials.
 
 Of the generator:
 
@@ -68,16 +109,17 @@ Of the generator:
 - No routine ever has more than 5,000,000 steps, even while it's being built, and a step is refused for
   length only if the routine is full. Without `--piece`, a file is refused only if every size that's
   tried was.
-- Until an output is reduced fully, a carry is made only by an operation whose bounds don't fit in a
-  word: a sum of two pieces, a padded piece in a subtraction, or a product of two pieces or a column
-  of those.
+- Until a `with` name is set or an output is reduced fully, a carry is made only by an operation whose
+  bounds don't fit in a word: a sum of two pieces, a padded piece in a subtraction, or a product of two
+  pieces or a column of those.
 
 Of the command:
 
 - It prints a routine only for the formulas that it read and the sizes that were asked for, and only
   after that routine has passed as many trials as were asked for.
 - A trial passes only if every step kept its bound, and every output was its formula's fully reduced
-  remainder.
+  remainder, with each repeat stopped after 20 rounds. `--run` prints nothing until it has passed the
+  same check with every round. The bounds of the rounds before the last are checked on every run.
 
 The proofs start from the parsed formulas, and end before the lines are spelled as text. They take the
 claims of Stet's big integers as given, and don't cover a run that panics or never ends.
@@ -86,18 +128,22 @@ claims of Stet's big integers as given, and don't cover a run that panics or nev
 
 - Reading the file, and spelling the lines, the header and the summary. test/listing.py runs the
   printed text against Python's own arithmetic, on fixed files and on random ones with several
-  outputs. It also works out each printed bound again from the text.
+  outputs and repeats. It also works out each printed bound again from the text.
+- Dropping the `with` names and repeats that no output depends on, which is part of reading the file.
+- Reading the values of `--set`, though they're proved to be in range, and spelling what `--run` prints.
+- That the count changes no step, and that no step of a round is used after it.
 - That a large constant gives the listing of its remainder, and is refused where its exact value is
   needed. Both are part of reading the file, so the trials don't check them.
 - That the generator finishes, and doesn't panic.
 - The exit code and the words of a refusal. slow/step_limit.sh tries every piece size near the limit on
   steps, which takes too long for the gate. Memory is only measured by hand.
 - That a formula whose values all fit in a word gets no carry before its full reduction. Which pieces
-  give way when one doesn't fit, and the carries of the full reduction, are held only by examples and
-  by counts for typical routines. A product that doesn't fit may make more carries than it needs.
+  give way when one doesn't fit, and the carries that set a name or reduce an output, are held only by
+  examples and by counts for typical routines. A product that doesn't fit may make more carries than
+  it needs.
 - Which pieces of over half a word are accepted. Tests show that an unused formula makes no
   difference, and that `-3 * x` works wherever `0 - 3 * x` does.
-- That the chosen piece size is the shortest of those that are tried.
+- That the chosen piece size runs the fewest steps of those that are tried.
 - That the trials' inputs are in range, and include the extreme ones.
 
 The trials themselves are a check that's made on every run.
