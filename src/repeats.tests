@@ -6,7 +6,9 @@ fn kept_for(output: Str) -> Text {
   source = parser.parse("""
     modulus 251
     input x
-    repeat 3 with a = x, b = 3, c = 4, d = 5 \{ next a = a + 1 next b = c next c = d next d = b + 1 }
+    repeat 3 with a = x, b = 3, c = 4, d = 5 \{
+      next a = a + 1 next b = c next c = d next d = b + 1
+    }
     repeat 2 with e = a, f = 1 \{ next e = e * e next f = f * b }
     output r = {output}
     """)
