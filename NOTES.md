@@ -15,6 +15,7 @@ None.
 7. A routine or a result that disagrees with slow arithmetic is never printed.
 8. No routine of more than 5,000,000 steps is ever built or printed. A round counts once.
 9. A remainder never stands in for the exact value in the modulus, a limit, an exponent or a count.
+10. A quotient is never rounded: multiplied by its divisor, it gives what was divided.
 
 ## Other rules
 - The machine has no double-width multiply: every value, products included, fits in one word. A
@@ -47,6 +48,15 @@ None.
 - A constant with a part that's too large counts as too large itself, even where the parts would
   cancel, as in `big - big` or `big^0`. Its refusal points at that part, or at the name that brings it
   in.
+- A division of exact constants that comes out whole is exact, whatever the modulus is. So `12 / 4` is 3
+  even if the modulus is even, and `modulus / modulus` is 1.
+- Any other division multiplies by the divisor's reciprocal modulo the modulus. It's refused if the
+  divisor shares a factor with the modulus, since then there's no answer or there are several. That
+  goes for `2 * x / 2` with an even modulus too. A divisor may be a fraction, or too large to write out.
+- A constant with a fraction in it is refused in the modulus, a limit, an exponent or a count, even where
+  the fraction would cancel. So `7 / 2 * 4` is refused there, as `big - big` is, and `7 * 4 / 2` isn't.
+- A division that can't be done is refused even if no output depends on it, and the message points at
+  the divisor. A factor that's shared with the modulus is reported only if the file has no other mistake.
 - A word or a piece of more than 2^24 bits is refused. So is a number that's written out with more bits
   than 2^2^24, and an expression that's nested more than 1,000 deep, in parentheses, leading minus signs
   and exponents. These only keep a slip from using up the memory or the stack.
