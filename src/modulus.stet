@@ -29,6 +29,23 @@ pub fn Modulus.remainder(self, number: big.Integer) -> Nat {
   division.remainder.magnitude
 }
 
+// Returns what `number` has to be multiplied by to leave 1, or none if it shares a factor with the
+// modulus. This is Euclid's algorithm, since the modulus needn't be prime.
+pub fn Modulus.reciprocal(self, number: Nat) -> Nat? {
+  // Each of a and b has the same remainder as `number` times its multiplier.
+  var a = copy @value, a_multiplier = big.Integer.from_int(0)
+  var b = copy number, b_multiplier = big.Integer.from_int(1)
+  while a.div_rem(b) is some(division) {
+    next_multiplier = a_multiplier.sub(b_multiplier.mul(division.quotient.to_integer()))
+    (a, b) = (b, division.remainder)
+    (a_multiplier, b_multiplier) = (b_multiplier, next_multiplier)
+  }
+
+  // Now b is 0, and a is the greatest common factor.
+  if a.compare(Nat.from_u64(1)) != 0 { return none }
+  @remainder(a_multiplier)
+}
+
 // Returns how many bits a number may have as it goes from one round to the next. The spare bit
 // saves the work of reducing it fully.
 pub fn Modulus.loose_bits(self) -> Size { @bits + 1 }
@@ -50,4 +67,13 @@ test "a remainder is never negative" {
   expect modulus.bits == 8 and modulus.gap == Nat.from_u64(5)
   expect modulus.remainder(big.Integer.from_int(-1)) == Nat.from_u64(250)
   expect modulus.remainder(big.Integer.from_int(502)) == Nat.zero()
+}
+
+test "a reciprocal is what a search finds, whether or not the modulus is prime" {
+  value = each(3, 6, 7, 12, 15, 243, 251, 254, 255)
+  modulus = Modulus.of(Nat.from_u64(u64(value))) else panic("these are just under powers of two")
+  for number in 0..=2 * value {
+    found = List.filled_by(value, n => n).find_where(n => n * number % value == 1)
+    expect modulus.reciprocal(Nat.from_u64(u64(number))) == found.map(n => Nat.from_u64(u64(n)))
+  }
 }
