@@ -14,12 +14,12 @@ type Constant = Integer where it.magnitude.bit_length() <= max_bits + 1
 type Term = number(Number) | node(Size)
 
 // A value that needs no input is worked out exactly as it's read, unless it or a part of it is too
-// large. Then it's only a position in `Parser.large_nodes`. Remainders wait until the whole file
+// large. Then it's only a position in `Parser.inexact_nodes`. Remainders wait until the whole file
 // has been read, so none can be taken for an exact value, and the modulus can come later.
-type Number = exact(Constant) | large(node: Size, Excess)
+type Number = exact(Constant) | inexact(node: Size, Cause)
 
 // The part of an expression that's too large, such as "this power" or a name, and where it is.
-type Excess { subject: Text, start: Size }
+type Cause { subject: Text, start: Size }
 
 type Parser {
   scanner: scan.Scanner,
@@ -31,12 +31,12 @@ type Parser {
   repeats: List<Repeat> = [],
   has_with_names: Bool = false,
   titles: Map<Size, Text> = Map(),
-  large_nodes: List<Node> = [],  // The formulas of the large numbers, which no routine works out
+  inexact_nodes: List<Node> = [],  // The inexact numbers' formulas, which no routine works out
   blanks: List<Blank> = [],
 }
 
-// A constant in `Parser.nodes` that's waiting for the remainder of a large number.
-type Blank { node: Size, large_node: Size }
+// A constant in `Parser.nodes` that's waiting for the remainder of an inexact number.
+type Blank { node: Size, inexact_node: Size }
 
 pub fn parse(text: Str) -> Formulas fails scan.ParseError {
   // The scanner ends a line, and so a comment, only at a line feed.
@@ -57,11 +57,11 @@ pub fn parse(text: Str) -> Formulas fails scan.ParseError {
   source
 }
 
-// Works out the large numbers by slow arithmetic, as a file of their own.
+// Works out the inexact numbers by slow arithmetic, as a file of their own.
 fn Parser.fill_blanks(edit self, modulus: Modulus) {
-  outputs = @blanks.map(blank => Output { name: "", node: blank.large_node })
-  large = Formulas { modulus, inputs: [], nodes: replace(edit @large_nodes, []), outputs }
-  for at, remainder in large.evaluate([]) {
+  outputs = @blanks.map(blank => Output { name: "", node: blank.inexact_node })
+  inexact = Formulas { modulus, inputs: [], nodes: replace(edit @inexact_nodes, []), outputs }
+  for at, remainder in inexact.evaluate([]) {
     @nodes[@blanks[at].node] = :constant(remainder.to_integer())
   }
 }
@@ -265,8 +265,8 @@ fn Parser.constant(edit self, purpose: Str) -> Constant {
 fn Parser.exact_value(self, take term: Term, purpose: Str, start: Size) -> Constant {
   match take term {
     :number(:exact(value)) => value
-    :number(:large(_, excess)) =>
-      fail @scanner.error_at(excess.start, "{excess.subject} is too large for {purpose}")
+    :number(:inexact(_, cause)) =>
+      fail @scanner.error_at(cause.start, "{cause.subject} is too large for {purpose}")
     :node(_) => {
       culprit = if @has_with_names { "an input or a with name" } else { "an input" }
       fail @scanner.error_at(start, "{purpose} can't depend on {culprit}")
@@ -323,9 +323,9 @@ fn Parser.factor(edit self) -> Term {
         return :number(:exact(power))
       }
 
-      excess = number.excess() else Excess { subject: "this power", start }
-      node = @large_node_of(number)
-      @add_large_node(:power(node, exponent.magnitude), excess)
+      cause = number.cause() else Cause { subject: "this power", start }
+      node = @inexact_node_of(number)
+      @add_inexact_node(:power(node, exponent.magnitude), cause)
     }
   }
 }
@@ -351,9 +351,9 @@ fn Parser.atom(edit self) -> Term {
   start = @token_start()
   word: Text = @scanner.eat_word(word_bytes)
   if @names.get(word) is some(term) {
-    // A `let` may be large, so any mistake is where its name is used.
-    :number(:large(node, _)) = term else return term
-    return :number(:large(node, Excess { subject: word, start }))
+    // A `let` may be inexact, so any mistake is where its name is used.
+    :number(:inexact(node, _)) = term else return term
+    return :number(:inexact(node, Cause { subject: word, start }))
   }
 
   if word.is_empty() or is_keyword(word) {
@@ -408,25 +408,25 @@ fn Parser.combine(
   operation: fn(Size, Size) -> Node,
 ) -> Term {
   if a is :number(x) and b is :number(y) {
-    excess = x.excess() else y.excess() else Excess { subject: "this {kind}", start }
-    (left, right) = (@large_node_of(x), @large_node_of(y))
-    return @add_large_node(operation(left, right), excess)
+    cause = x.cause() else y.cause() else Cause { subject: "this {kind}", start }
+    (left, right) = (@inexact_node_of(x), @inexact_node_of(y))
+    return @add_inexact_node(operation(left, right), cause)
   }
 
   (left, right) = (@node_of(a), @node_of(b))
   @add_node(operation(left, right))
 }
 
-fn Number.excess(self) -> Excess? {
-  if self is :large(_, excess) { excess } else { none }
+fn Number.cause(self) -> Cause? {
+  if self is :inexact(_, cause) { cause } else { none }
 }
 
 fn Parser.node_of(edit self, take term: Term) -> Size {
   match take term {
     :node(node) => return node
     :number(:exact(value)) => @nodes.push(:constant(value))
-    :number(:large(large_node, _)) => {
-      @blanks.push(Blank { node: @nodes.size, large_node })
+    :number(:inexact(inexact_node, _)) => {
+      @blanks.push(Blank { node: @nodes.size, inexact_node })
       @nodes.push(:constant(Integer.from_int(0)))
     }
   }
@@ -434,12 +434,12 @@ fn Parser.node_of(edit self, take term: Term) -> Size {
   @nodes.size - 1
 }
 
-fn Parser.large_node_of(edit self, take number: Number) -> Size {
+fn Parser.inexact_node_of(edit self, take number: Number) -> Size {
   match take number {
-    :large(node, _) => node
+    :inexact(node, _) => node
     :exact(value) => {
-      @large_nodes.push(:constant(value))
-      @large_nodes.size - 1
+      @inexact_nodes.push(:constant(value))
+      @inexact_nodes.size - 1
     }
   }
 }
@@ -449,9 +449,9 @@ fn Parser.add_node(edit self, take node: Node) -> Term {
   :node(@nodes.size - 1)
 }
 
-fn Parser.add_large_node(edit self, take node: Node, take excess: Excess) -> Term {
-  @large_nodes.push(node)
-  :number(:large(@large_nodes.size - 1, excess))
+fn Parser.add_inexact_node(edit self, take node: Node, take cause: Cause) -> Term {
+  @inexact_nodes.push(node)
+  :number(:inexact(@inexact_nodes.size - 1, cause))
 }
 
 fn Parser.token_start(edit self) -> Size {
