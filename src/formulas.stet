@@ -155,6 +155,23 @@ pub fn Formulas.evaluate(self, inputs: [Nat], most_rounds: Rounds = max_rounds) 
   @outputs.map(output => values[output.node])
 }
 
+// The divisor at this position has no reciprocal.
+pub data BadDivisor { at: Size, remainder: Nat }
+
+// Returns the remainder of every node, when the named values are the reciprocals of the nodes in
+// `divisors`. No node may read a reciprocal until after its divisor.
+pub fn Formulas.evaluate_dividing(self, divisors: [Size]) -> List<Nat> fails BadDivisor {
+  var reciprocals = List<Nat>(), values = List<Nat>()
+  for at, node in divisors {
+    if node >= values.size { @work_out(edit values, reciprocals, node + 1) }
+    remainder = values[node]
+    reciprocals.push(@modulus.reciprocal(remainder) else fail BadDivisor { at, remainder })
+  }
+
+  @work_out(edit values, reciprocals, @nodes.size)
+  values
+}
+
 // Adds the remainders of the nodes that follow those in `values`, up to `end`.
 fn Formulas.work_out(self, edit values: List<Nat>, named: [Nat], end: Size) {
   require values.size <= end

@@ -14,12 +14,19 @@ type Constant = Integer where it.magnitude.bit_length() <= max_bits + 1
 type Term = number(Number) | node(Size)
 
 // A value that needs no input is worked out exactly as it's read, unless it or a part of it is too
-// large. Then it's only a position in `Parser.inexact_nodes`. Remainders wait until the whole file
-// has been read, so none can be taken for an exact value, and the modulus can come later.
+// large or is a fraction. Then it's only a position in `Parser.inexact_nodes`. Remainders wait
+// until the whole file has been read, so none can be taken for an exact value, and the modulus can
+// come later.
 type Number = exact(Constant) | inexact(node: Size, Cause)
 
-// The part of an expression that's too large, such as "this power" or a name, and where it is.
-type Cause { subject: Text, start: Size }
+// The part of an expression that has no exact value, such as "this power" or a name, and where it
+// is.
+type Cause { subject: Text, start: Size, flaw: Flaw = :too_large }
+
+table Flaw  | complaint: Str {
+  too_large | "is too large"
+  fraction  | "has a fraction in it, so it can't be used"
+}
 
 type Parser {
   scanner: scan.Scanner,
@@ -33,10 +40,14 @@ type Parser {
   titles: Map<Size, Text> = Map(),
   inexact_nodes: List<Node> = [],  // The inexact numbers' formulas, which no routine works out
   blanks: List<Blank> = [],
+  divisors: List<Divisor> = [],  // Their reciprocals are the named values of `inexact_nodes`
 }
 
 // A constant in `Parser.nodes` that's waiting for the remainder of an inexact number.
 type Blank { node: Size, inexact_node: Size }
+
+// A position in `Parser.inexact_nodes`, and where it is in the file.
+type Divisor { node: Size, start: Size }
 
 pub fn parse(text: Str) -> Formulas fails scan.ParseError {
   // The scanner ends a line, and so a comment, only at a line feed.
@@ -59,10 +70,15 @@ pub fn parse(text: Str) -> Formulas fails scan.ParseError {
 
 // Works out the inexact numbers by slow arithmetic, as a file of their own.
 fn Parser.fill_blanks(edit self, modulus: Modulus) {
-  outputs = @blanks.map(blank => Output { name: "", node: blank.inexact_node })
-  inexact = Formulas { modulus, inputs: [], nodes: replace(edit @inexact_nodes, []), outputs }
-  for at, remainder in inexact.evaluate([]) {
-    @nodes[@blanks[at].node] = :constant(remainder.to_integer())
+  inexact = Formulas { modulus, inputs: [], nodes: replace(edit @inexact_nodes, []), outputs: [] }
+  remainders = inexact.evaluate_dividing(@divisors.map(divisor => divisor.node)) catch e {
+    problem = if e.remainder.is_zero() { "is a multiple of" } else { "shares a factor with" }
+    message = "can't divide by a number that {problem} the modulus"
+    fail @scanner.error_at(@divisors[e.at].start, message)
+  }
+
+  for blank in @blanks {
+    @nodes[blank.node] = :constant(remainders[blank.inexact_node].to_integer())
   }
 }
 
@@ -262,15 +278,21 @@ fn Parser.constant(edit self, purpose: Str) -> Constant {
   @exact_value(term, purpose, start)
 }
 
-fn Parser.exact_value(self, take term: Term, purpose: Str, start: Size) -> Constant {
+fn Parser.number(self, take term: Term, purpose: Str, start: Size) -> Number {
   match take term {
-    :number(:exact(value)) => value
-    :number(:inexact(_, cause)) =>
-      fail @scanner.error_at(cause.start, "{cause.subject} is too large for {purpose}")
+    :number(number) => number
     :node(_) => {
       culprit = if @has_with_names { "an input or a with name" } else { "an input" }
       fail @scanner.error_at(start, "{purpose} can't depend on {culprit}")
     }
+  }
+}
+
+fn Parser.exact_value(self, take term: Term, purpose: Str, start: Size) -> Constant {
+  match @number(term, purpose, start) {
+    :exact(value) => value
+    :inexact(_, cause) =>
+      fail @scanner.error_at(cause.start, "{cause.subject} {cause.flaw.complaint} for {purpose}")
   }
 }
 
@@ -287,13 +309,13 @@ fn Parser.sum(edit self) -> Term {
 
 fn Parser.product(edit self) -> Term {
   var total = @factor()
-  while @scanner.eat_token("*") {
+  loop {
+    is_times = @scanner.eat_token("*")
+    if not is_times and not @scanner.eat_token("/") { return total }
     start = @token_start()
     next = @factor()
-    total = @times(total, next, start)
+    total = if is_times { @times(total, next, start) } else { @divide(total, next, start) }
   }
-
-  total
 }
 
 // As in mathematics, -x^2 is -(x^2), and 2^3^2 is 2^(3^2).
@@ -352,8 +374,8 @@ fn Parser.atom(edit self) -> Term {
   word: Text = @scanner.eat_word(word_bytes)
   if @names.get(word) is some(term) {
     // A `let` may be inexact, so any mistake is where its name is used.
-    :number(:inexact(node, _)) = term else return term
-    return :number(:inexact(node, Cause { subject: word, start }))
+    :number(:inexact(node, cause)) = term else return term
+    return :number(:inexact(node, Cause { subject: word, start, flaw: cause.flaw }))
   }
 
   if word.is_empty() or is_keyword(word) {
@@ -396,9 +418,30 @@ fn Parser.times(edit self, take a: Term, take b: Term, start: Size) -> Term {
   @combine(a, b, "product", start, (left, right) => :product(left, right))
 }
 
+// A quotient of exact numbers is exact if it's whole. Any other is a product with a reciprocal.
+fn Parser.divide(edit self, take a: Term, take b: Term, start: Size) -> Term {
+  divisor = @number(b, "a divisor", start)
+  if divisor is :exact(y) {
+    if y.is_zero() { fail @scanner.error_at(start, "can't divide by zero") }
+    if a is :number(:exact(x)) and whole_quotient(x, y) is some(quotient) { return quotient }
+  }
+
+  cause = divisor.cause() else Cause { subject: "this quotient", start, flaw: :fraction }
+  node = @inexact_node_of(divisor)
+  reciprocal = @add_inexact_node(:input(@divisors.size), cause)
+  @divisors.push(Divisor { node, start })
+  @times(a, reciprocal, start)
+}
+
+fn whole_quotient(x: Integer, y: Integer) -> Term? {
+  division = try x.div_rem_floor(y)
+  if not division.remainder.is_zero() { return none }
+  exact_term(division.quotient)
+}
+
 fn exact_term(take value: Integer) -> Term? { :number(:exact(try Constant.of(value))) }
 
-// Records an operation that has no exact value yet, because it needs an input or is too large.
+// Records an operation that has no exact value yet, because it needs an input or is inexact.
 fn Parser.combine(
   edit self,
   take a: Term,
