@@ -160,6 +160,20 @@ test "a small negative factor costs just what subtracting its product does" (
     == listing_for("{start} output r = {subtraction}", word_bits, piece_bits)
 }
 
+test "a division gives the listing of a product with the reciprocal written out" (
+  divisor: i32,
+  piece_bits: SmallPiece,
+  spare_bits: SmallPiece,
+) {
+  // The modulus is a prime that's above any divisor, so Fermat's little theorem gives reciprocals.
+  if divisor == 0 { return }
+  start = "modulus 2^61 - 1 input x, y let t = {each("x", "x + y", "x * y")}"
+  reciprocal = parser.parse("modulus 2^61 - 1 output r = ({divisor})^(modulus - 2)").evaluate([])[0]
+  word_bits = piece_bits + spare_bits
+  expect listing_for("{start} output r = t / {divisor} + t", word_bits, piece_bits)
+    == listing_for("{start} output r = t * {reciprocal} + t", word_bits, piece_bits)
+}
+
 test "a constant of any size gives the listing of its remainder, wherever the modulus is" (
   lines: Lines,
   base: i32,

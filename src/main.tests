@@ -444,6 +444,109 @@ test "a bad count, a name that's gone and a seed that's too large exit with 2" w
   })
 }
 
+test "--run divides constants, and rounds nothing" with scenarios {
+  with_tool(() => {
+    text = """
+      modulus 2^13 - 1
+      output a = 12 / 4
+      output b = 1 / 2
+      output c = 1 / -2
+      output d = 2^10 / 2^3 * 3 / 4
+      output e = 1 + 2 / 3 - 5 / 7 / 11
+      """
+
+    expect run_command("- --word 16 --run", input: text)
+      == CommandResult { exit_code: 0, stdout: "a = 3\nb = 4096\nc = 4095\nd = 96\ne = 6987\n" }
+  })
+}
+
+test "--run divides inputs" with scenarios {
+  with_tool(() => {
+    text = """
+      modulus 2^255 - 19
+      input x
+      let d = 121666
+      output a = -121665 * x / d
+      output b = x / 2 * 3
+      output c = x / 2^3
+      output back = x / -7 * -7
+      """
+
+    expect run_command("- --word 32 --piece 16 --run --set x=9", input: text).stdout == """
+      a = 44381130318734465529315289057071317072704063254487561048855109777990638452250
+      b = 28948022309329048855892746252171976963317496166410141009864396001978282409988
+      c = 21711016731996786641919559689128982722488122124807605757398297001483711807482
+      back = 9
+
+      """
+  })
+}
+
+test "an exponent, a modulus and a limit can be quotients" with scenarios {
+  with_tool(() => {
+    euler = """
+      modulus 2^127 - 1
+      input u, v
+      output half = (u + v) / 2
+      output euler = u^((modulus - 1) / 2)
+      """
+
+    expect run_command("- --word 64 --run --set u=3 --set v=4", input: euler).stdout == """
+      half = 85070591730234615865843651857942052867
+      euler = 170141183460469231731687303715884105726
+
+      """
+
+    tenth = "modulus (2^32 - 2) / 2 input k < 2^16 / 4 output r = k / 10"
+    expect run_command("- --word 32 --run --set k=16383", input: tenth)
+      == CommandResult { exit_code: 0, stdout: "r = 214750003\n" }
+    expect run_command("- --word 32 --run --set k=16384", input: tenth).exit_code == 2
+  })
+}
+
+test "--run runs a Lucas sequence, which halves in each round" with scenarios {
+  with_tool(() => {
+    text = `
+      modulus 2^61 - 1
+      repeat 600 / 2 with u = 0, v = 2 {
+        next u = (u + v) / 2
+        next v = (5 * u + v) / 2
+      }
+      output fibonacci = u
+      output lucas = v
+      `
+
+    expect run_command("- --word 64 --run", input: text) == CommandResult {
+      exit_code: 0,
+      stdout: "fibonacci = 1641491816935645186\nlucas = 39269010804036767\n",
+    }
+  })
+}
+
+test "a division that can't be done exits with 2, and says where and why" with scenarios {
+  with_tool(() => {
+    for (rest, message) in [
+      ("input x\nlet zero = 3 - 3\noutput r = x / zero", "4:16: can't divide by zero"),
+      ("input x, y\noutput r = x / y", "3:16: a divisor can't depend on an input"),
+      (
+        "input x\nrepeat 5 with s = 2 \{\n  next s = x / s\n}\noutput r = s",
+        "4:16: a divisor can't depend on an input or a with name",
+      ),
+      (
+        "input x\noutput r = x / modulus",
+        "3:16: can't divide by a number that is a multiple of the modulus",
+      ),
+      (
+        "input x\noutput r = x^(modulus / 2)",
+        "3:25: this quotient has a fraction in it, so it can't be used for an exponent",
+      ),
+    ] {
+      expect run_command("- --word 64", input: "modulus 2^127 - 1\n{rest}")
+        == CommandResult { exit_code: 2, stderr: "widewords: -:{message}\n" }
+    }
+  })
+}
+
 test "each input needs exactly one good --set" with scenarios {
   with_tool(() => {
     text = "modulus 251 input x input unused <= 300 output r = x"
