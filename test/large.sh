@@ -19,3 +19,8 @@ expect_agrees "modulus 2^255 - 19 input x output r = $long_sum x" --word 32 --pi
 
 deepest="$(yes '(' | head -n 1000) x $(yes ')' | head -n 1000)"
 expect_agrees "modulus 2^255 - 19 input x output r = $deepest" --word 32
+
+# A divisor as wide as the modulus, a long chain of divisions, and the largest exact quotient.
+expect_agrees 'modulus 2^4423 - 1 input x output r = x / 3^modulus / 5^1900' --word 64
+expect_agrees "modulus 2^127 - 1 input x output r = x $(seq -f '/ %g' 5000)" --word 64 --piece 26
+expect_agrees 'modulus 2^127 - 1 input x output r = x^((2^2^24 - 1) / (2^2^23 - 1) - 2^2^23)' -w 64

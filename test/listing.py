@@ -4,7 +4,10 @@
 This shares nothing with the program, so it also covers the parser and the printer. It works out
 each line's bound again from the text alone, so those are checked for every input and every round.
 """
+import ast
 import collections
+import functools
+import math
 import os
 import random
 import re
@@ -17,8 +20,27 @@ KINDS = {"*": "product", "+": "sum", "-": "difference", ">>": "shift", "&": "mas
 rng = random.Random(1)
 
 
+class CallDivide(ast.NodeTransformer):
+    """Turns `a / b` into `divide(a, b)`, after Python has bound the operators."""
+
+    def visit_BinOp(self, node):
+        self.generic_visit(node)
+        if not isinstance(node.op, ast.Div):
+            return node
+        return ast.Call(ast.Name("divide", ast.Load()), [node.left, node.right], [])
+
+
+@functools.cache
+def compiled(expression):
+    tree = CallDivide().visit(ast.parse(expression.replace("^", "**"), mode="eval"))
+    return compile(ast.fix_missing_locations(tree), "formula", "eval")
+
+
 def evaluate(expression, values):
-    return eval(expression.replace("^", "**"), {}, values)
+    def divide(a, b):
+        return a // b if a % b == 0 else a * pow(b, -1, values["modulus"])
+
+    return eval(compiled(expression), {"divide": divide}, values)
 
 
 def counted(count, noun):
@@ -229,33 +251,43 @@ def compare(modulus, formula, word, piece):
         routine.compare(x=x, y=y)
 
 
-def random_expression(names, depth):
+def random_divisors(modulus):
+    """Returns some constants that any formula can be divided by."""
+    numbers = [1, 2, 3, modulus - 1, modulus + 2] + [rng.getrandbits(n) for n in [4, 12, 70, 200]]
+    a, b = rng.choices([n for n in numbers if math.gcd(n, modulus) == 1], k=2)
+    return [str(a), f"-{b}", f"{a}^2", f"({a} / {b})", f"(modulus - {b})"]
+
+
+def random_expression(names, depth, divisors):
     """Leaves out most parentheses, so that the parser has to bind operators as Python does."""
     if depth == 0:
         number = rng.getrandbits(rng.choice([2, 12, 70]))
         return rng.choice(names * 3 + [str(number), hex(number), "modulus"])
-    a, b = random_expression(names, depth - 1), random_expression(names, rng.randrange(depth))
-    power = f"{rng.choice([f'({a})', random_expression(names, 0)])}^{rng.randrange(4)}"
+    a = random_expression(names, depth - 1, divisors)
+    if divisors and rng.random() < 0.4:
+        return f"{a} / {rng.choice(divisors)}"
+    b = random_expression(names, rng.randrange(depth), divisors)
+    power = f"{rng.choice([f'({a})', random_expression(names, 0, divisors)])}^{rng.randrange(4)}"
     return rng.choice([f"{a} + {b}", f"{a} - {b}", f"{a} * {b}", f"({a})", f"-{a}", power])
 
 
-def random_repeat(names, prefix):
+def random_repeat(names, prefix, divisors):
     """Its names may swap, stay as they are or go unused. It adds them to `names`."""
     starts = {
-        f"{prefix}{letter}": random_expression(names, rng.randrange(2))
+        f"{prefix}{letter}": random_expression(names, rng.randrange(2), divisors)
         for letter in "abc"[: rng.randint(1, 3)]
     }
     names += starts
     inner, body = names + list(starts), []
     for at in range(rng.randrange(3)):
-        body.append(("let", f"inner{at}", random_expression(inner, rng.randrange(3))))
+        body.append(("let", f"inner{at}", random_expression(inner, rng.randrange(3), divisors)))
         inner.append(f"inner{at}")
     for name in rng.sample(list(starts), len(starts)):
-        body.append(("next", name, random_expression(inner, rng.randrange(3))))
+        body.append(("next", name, random_expression(inner, rng.randrange(3), divisors)))
     return "repeat", rng.choice([0, 1, 2, 3, 20, 21, 30]), (starts, body)
 
 
-def compare_random_file(with_repeats=False):
+def compare_random_file(with_repeats=False, with_divisions=False):
     """Tries a file with several inputs and outputs, which may use, repeat or ignore each other."""
     bits = rng.choice([2, 8, 31, 64, 89])
     gap = rng.choice([1, rng.randint(1, 2 ** (bits - 2))])
@@ -265,10 +297,12 @@ def compare_random_file(with_repeats=False):
         for name in ["x", "y2", "Z_z"][: rng.randint(0, 3)]
     }
     names, formulas = list(limits), []
+    divisors = random_divisors(p) if with_divisions else []
     for at, keyword in enumerate(rng.choices(["let", "output"], k=3) + ["output"]):
         while with_repeats and rng.random() < 0.4:
-            formulas.append(random_repeat(names, f"w{len(formulas)}"))
-        formulas.append((keyword, f"v{9 - at}", random_expression(names, rng.randrange(4))))
+            formulas.append(random_repeat(names, f"w{len(formulas)}", divisors))
+        expression = random_expression(names, rng.randrange(4), divisors)
+        formulas.append((keyword, f"v{9 - at}", expression))
         names.append(f"v{9 - at}")
     word = rng.choice([16, 32, 64])
     piece = rng.choice([None, word // 2, rng.randint(word // 4, word // 2)])
@@ -350,6 +384,9 @@ for modulus in ["2^127 - 1", "2^130 - 5", "2^256 - 2^224 + 2^192 + 2^96 - 1"]:
         routine = Routine(modulus, {"x": 4 * p}, formulas, word, piece)
         for x in [0, p - 1, 4 * p]:
             routine.compare(x=x)
+
+for at in range(200):
+    compare_random_file(with_repeats=at % 2 == 1, with_divisions=True)
 
 assert [n for n in range(3, 130) if is_mersenne_prime(n, 32, 14)] == [
     3, 5, 7, 13, 17, 19, 31, 61, 89, 107, 127,
