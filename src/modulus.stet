@@ -32,17 +32,52 @@ pub fn Modulus.remainder(self, number: big.Integer) -> Nat {
 // Returns what `number` has to be multiplied by to leave 1, or none if it shares a factor with the
 // modulus. This is Euclid's algorithm, since the modulus needn't be prime.
 pub fn Modulus.reciprocal(self, number: Nat) -> Nat? {
-  // Each of a and b has the same remainder as `number` times its multiplier.
+  claim if result is some(reciprocal) { @residue(number.value() * reciprocal.value()) == 1 }
+
+  // It gives up only if no number would do.
+  claim if result is none {
+    every other: Int { @residue(number.value() * other) != 1 }
+  }
+
   var a = copy @value, a_multiplier = big.Integer.from_int(0)
   var b = copy number, b_multiplier = big.Integer.from_int(1)
-  while a.div_rem(b) is some(division) {
+
+  // The modulus and `number` stay sums of multiples of a and b, so a factor of those is theirs too.
+  spec var in_modulus = (1, 0)
+  spec var in_number = (0, 1)
+  loop {
+    invariant @residue(a.value()) == @residue(number.value() * a_multiplier.value())
+    invariant @residue(b.value()) == @residue(number.value() * b_multiplier.value())
+    invariant @value.value() == in_modulus.0 * a.value() + in_modulus.1 * b.value()
+    invariant number.value() == in_number.0 * a.value() + in_number.1 * b.value()
+
+    division = a.div_rem(b) else break
+    spec quotient = division.quotient.value()
+    proof @subtracts_multiples(
+      a.value(),
+      number.value() * a_multiplier.value(),
+      b.value(),
+      number.value() * b_multiplier.value(),
+      quotient,
+    )
     next_multiplier = a_multiplier.sub(b_multiplier.mul(division.quotient.to_integer()))
     (a, b) = (b, division.remainder)
     (a_multiplier, b_multiplier) = (b_multiplier, next_multiplier)
+    spec in_modulus = (in_modulus.0 * quotient + in_modulus.1, in_modulus.0)
+    spec in_number = (in_number.0 * quotient + in_number.1, in_number.0)
   }
 
   // Now b is 0, and a is the greatest common factor.
-  if a.compare(Nat.from_u64(1)) != 0 { return none }
+  if a.compare(Nat.from_u64(1)) != 0 {
+    prove every other: Int { @residue(number.value() * other) != 1 } by {
+      @keeps_factor(a.value(), in_modulus.0, in_number.0 * other)
+    }
+
+    return none
+  }
+
+  proof @keeps_products(number.value(), a_multiplier.value())
+  proof @keeps_products(number.value(), @residue(a_multiplier.value()))
   @remainder(a_multiplier)
 }
 

@@ -38,3 +38,23 @@ pub proof fn Modulus.reduces_weight(self, low: Int, high: Int, weight: Int) {
 
   @drops_multiples(low + high * @residue(weight), high * weight.floor_div(@value.value()))
 }
+
+// This is what makes a step of Euclid's algorithm right.
+proof fn Modulus.subtracts_multiples(self, a: Int, x: Int, b: Int, y: Int, times: Int) {
+  require @residue(a) == @residue(x), @residue(b) == @residue(y)
+  claim @residue(a - b * times) == @residue(x - y * times)
+
+  @keeps_products(b, times)
+  @keeps_products(y, times)
+  @keeps_sums(a, b * times)
+  @keeps_sums(x, y * times)
+}
+
+// A multiple of one of the modulus's factors leaves a multiple of that factor, and so never 1.
+proof fn Modulus.keeps_factor(self, factor: Int, cofactor: Int, times: Int) {
+  require @value.value() == cofactor * factor, factor >= 0, factor != 1
+  claim @residue(times * factor) != 1
+
+  left = times - cofactor * (times * factor).floor_div(@value.value())
+  prove @residue(times * factor) == left * factor
+}
