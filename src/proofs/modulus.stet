@@ -54,7 +54,4 @@ proof fn Modulus.subtracts_multiples(self, a: Int, x: Int, b: Int, y: Int, times
 proof fn Modulus.keeps_factor(self, factor: Int, cofactor: Int, times: Int) {
   require @value.value() == cofactor * factor, factor >= 0, factor != 1
   claim @residue(times * factor) != 1
-
-  left = times - cofactor * (times * factor).floor_div(@value.value())
-  prove @residue(times * factor) == left * factor
 }
