@@ -8,6 +8,7 @@ bounds require it. It runs the routine against slow arithmetic, and then prints 
     out/widewords examples/lucas-lehmer.formulas --word 64
     out/widewords examples/curve.formulas --word 32 --piece 13 --trials 1000
     out/widewords examples/lucas-lehmer-whole.formulas --word 64 --run --set seed=4
+    out/widewords examples/lucas-sequence.formulas --word 64 --run
 
 Without `--piece`, it tries the sizes from a quarter of a word up, but none wider than the modulus,
 and picks the one that runs the fewest steps, counting every round. `--seed` changes the trials'
@@ -26,13 +27,20 @@ grow with the count.
     input x, y                   # from 0 up to, but not including, the modulus
     input k < 2^16               # or <=, and it may be above the modulus
     let t = (x + y)^2 - k * x    # + - * and constant powers, in decimal or 0x hex
-    output r = t * y + 3         # as many as you like
+    let half = (t + y) / 2       # / by a constant, which binds as * does
+    output r = half * y + 3      # as many as you like
 
 What needs no input is worked out exactly, up to as many bits as 2^2^24 has. In a `let` or an `output`,
 a larger sum, difference, product or power stands for its remainder by the modulus, so
-`x * 3^(modulus - 2)` divides by three. The listing is the one that you'd get by writing that remainder
+`3^(modulus - 1)` is a whole Fermat test. The listing is the one that you'd get by writing that remainder
 out. The modulus, an input's limit, an exponent and a count need the exact value, so there such a
 constant is refused as too large, also when it comes by way of a `let`.
+
+`a / b` is the number that gives `a` when it's multiplied by `b`, and nothing is rounded. If a division
+of exact constants comes out whole, it can go anywhere, as in `x^((modulus - 1) / 2)`. Any other is done
+modulo the modulus: with 2^13 - 1, `1 / 2` is 4096, and `x / 2` gives the listing of `x * 4096`. Then the
+divisor can't share a factor with the modulus, and the quotient is refused where an exact value is
+needed. No divisor can be zero, or depend on an input or a `with` name.
 
     repeat 1000 with a = x, b = 1 {  # from 0 to 1,000,000,000 rounds
       let t = a * b                  # gone after the braces
@@ -113,6 +121,11 @@ Of the generator:
   bounds don't fit in a word: a sum of two pieces, a padded piece in a subtraction, or a product of two
   pieces or a column of those.
 
+Of division:
+
+- The reciprocal that's worked out for a divisor leaves 1 when it's multiplied by that divisor, modulo
+  the modulus. The search for one gives up only if there's none, whether or not the modulus is prime.
+
 Of the command:
 
 - It prints a routine only for the formulas that it read and the sizes that were asked for, and only
@@ -121,19 +134,22 @@ Of the command:
   remainder, with each repeat stopped after 20 rounds. `--run` prints nothing until it has passed the
   same check with every round. The bounds of the rounds before the last are checked on every run.
 
-The proofs start from the parsed formulas, and end before the lines are spelled as text. They take the
-claims of Stet's big integers as given, and don't cover a run that panics or never ends.
+Apart from the one on reciprocals, the proofs start from the parsed formulas, in which a division is
+already a product or a constant. They end before the lines are spelled as text. They take the claims of
+Stet's big integers as given, and don't cover a run that panics or never ends.
 
 ## What's only tested
 
 - Reading the file, and spelling the lines, the header and the summary. test/listing.py runs the
   printed text against Python's own arithmetic, on fixed files and on random ones with several
-  outputs and repeats. It also works out each printed bound again from the text.
+  outputs, repeats and divisions. It also works out each printed bound again from the text.
 - Dropping the `with` names and repeats that no output depends on, which is part of reading the file.
 - Reading the values of `--set`, though they're proved to be in range, and spelling what `--run` prints.
 - That the count changes no step, and that no step of a round is used after it.
 - That a large constant gives the listing of its remainder, and is refused where its exact value is
   needed. Both are part of reading the file, so the trials don't check them.
+- That `a / b` becomes the whole quotient or else a product with the reciprocal of `b`, that it then has
+  that product's listing, and which divisions are refused. The trials don't check these either.
 - That the generator finishes, and doesn't panic.
 - The exit code and the words of a refusal. slow/step_limit.sh tries every piece size near the limit on
   steps, which takes too long for the gate. Memory is only measured by hand.
