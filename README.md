@@ -98,17 +98,15 @@ For every routine that's generated, and every input within the declared ranges:
 
 - No word goes below zero or above its bound, in any round. Every bound and constant in a step fits in
   a word, and every shift and mask is by fewer bits than a word has.
-- If the `with` names are within their bounds as a round begins, it sets them within their bounds
-  again, each to its formula's remainder plus some multiple of the modulus. Their starting values are
-  set in the same way.
+- Each `with` name starts within its bounds, and every round leaves it within them. It's always set to
+  its formula's value, give or take a multiple of the modulus.
 - Each output is exactly its formula's value modulo the modulus, with every round written out. It's
   below the modulus, and each of its pieces is within the piece size.
-- All that's said of a single round, or of a file with no repeat, still holds of the lines that are
-  listed, once the unused steps are left out and the rest are numbered afresh. Each output's name goes
-  with its own formula's pieces.
+- Leaving the unused steps out of the listing breaks no bound, and changes neither what a round sets nor
+  any output. Each output's name goes with its own formula's pieces.
 
-The rounds are put together on a model that runs all the steps again for each round. That it's enough
-to run just those between the braces is tested, and checked by the trials.
+For a repeat, the proofs run the whole routine again in each round. That the listing's braces enclose
+the right steps is only tested.
 
 Of the generator:
 
@@ -117,9 +115,8 @@ Of the generator:
 - No routine ever has more than 5,000,000 steps, even while it's being built, and a step is refused for
   length only if the routine is full. Without `--piece`, a file is refused only if every size that's
   tried was.
-- Until a `with` name is set or an output is reduced fully, a carry is made only by an operation whose
-  bounds don't fit in a word: a sum of two pieces, a padded piece in a subtraction, or a product of two
-  pieces or a column of those.
+- A sum, difference or product carries only if its bounds show that a word could overflow. Any other
+  carry is there to set a `with` name or to reduce an output fully.
 
 Of division:
 
@@ -132,11 +129,14 @@ Of the command:
   after that routine has passed as many trials as were asked for.
 - A trial passes only if every step kept its bound, and every output was its formula's fully reduced
   remainder, with each repeat stopped after 20 rounds. `--run` prints nothing until it has passed the
-  same check with every round. The bounds of the rounds before the last are checked on every run.
+  same check with every round.
 
-Apart from the one on reciprocals, the proofs start from the parsed formulas, in which a division is
-already a product or a constant. They end before the lines are spelled as text. They take the claims of
-Stet's big integers as given, and don't cover a run that panics or never ends.
+The trials and `--run` use the routine as it was built, before its unused steps are left out. So
+"Agreed with slow arithmetic" doesn't vouch for the listing's text, or for where its braces are.
+
+Apart from finding a reciprocal, the proofs don't cover reading the file, which includes working out its
+constants and turning each division into a product or a constant. Nor do they cover writing the lines as
+text, or a run that panics or never ends. They take the claims of Stet's big integers as given.
 
 ## What's only tested
 
@@ -144,8 +144,10 @@ Stet's big integers as given, and don't cover a run that panics or never ends.
   printed text against Python's own arithmetic, on fixed files and on random ones with several
   outputs, repeats and divisions. It also works out each printed bound again from the text.
 - Dropping the `with` names and repeats that no output depends on, which is part of reading the file.
-- Reading the values of `--set`, though they're proved to be in range, and spelling what `--run` prints.
-- That the count changes no step, and that no step of a round is used after it.
+- That `--run` uses the values that `--set` gives, and prints the results that it checked. A value
+  that's accepted is proved to be in its input's range.
+- That the braces enclose just a round's steps, that none of those is used after them, and that the
+  count changes no step.
 - That a large constant gives the listing of its remainder, and is refused where its exact value is
   needed. Both are part of reading the file, so the trials don't check them.
 - That `a / b` becomes the whole quotient or else a product with the reciprocal of `b`, that it then has
