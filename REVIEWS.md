@@ -1,5 +1,57 @@
 # Reviews
 
+## 2027-01-08, at e93bf83
+
+A second review of the same code. One new bug, which costs time, and the one in the review below is
+still open. No wrong answer, overflow or panic was seen.
+
+### Bug: a formula that no output uses can add minutes to a listing
+
+    modulus 2^19937 - 1
+    input x
+    let fermat = x^(modulus - 1)
+    output r = x^2 - 2
+
+Run it with `--word 64`.
+
+- **Right:** the listing for `x^2 - 2` in 14 s, as without the `let`. README.md says that a name or a repeat
+  that no output depends on has no effect, so a maintainer may keep spare formulas in the file.
+- **Seen:** the same listing, after 444 s. A release build takes 422 s, and 11 s without the `let`.
+
+It's felt only with candidates of thousands of bits. The file takes 0.05 s with 2^607 - 1, 8 s in place of
+0.4 s with 2^4423 - 1, and 89 s in place of 2.4 s with 2^11213 - 1. That last takes 4 s with `--trials 3`.
+It's as slow with either of these in place of the `let`:
+
+    repeat 5 with s = x^(modulus - 1) { next s = s^2 }
+    repeat 0 with s = x { next s = s^(modulus - 1) }
+
+### For the owner to decide
+
+- **A file with no input makes the same trial 200 times.** A whole Lucas-Lehmer test that starts
+  `with s = 4` ends with "Agreed with slow arithmetic in 200 trials", though it has only one case to try. For
+  2^19937 - 1 the listing takes 105 s, and 9 s with `--trials 1`. README.md does promise as many trials as
+  were asked for.
+- **Halving is slow to generate for very wide candidates.** With 2^216091 - 1 and `--word 64`, `x / 2` takes
+  80 s for 50,429 steps, and `x * 2` takes 5 s for 24,404. It isn't counted as a bug, since a square is
+  already too long for the limit on steps at that width.
+
+### What was tried
+
+- 523 random listings, compiled as C with real words of 8 to 128 bits, which wrap. Each gave what `--run` did.
+- The ticket's rule for files without a `/`: 3,000 random ones gave the same output, messages and exit
+  code as the build from before division.
+- The choice of piece size: for 461 files it was the listing that runs the fewest steps, of all the sizes
+  that are tried, with a tie going to the larger piece.
+- 1,500 files of exact quotients, reciprocals and powers against Python, on numbers made of all-zero and
+  all-one words, since the proofs take the big integers as given.
+- 20,000 files with a token dropped, added or swapped, or a name changed to `repeat`, `with` or `next`. Each
+  was accepted, or refused with exit 2 and nothing on standard output.
+- Repeated squaring for 21 moduli, among them Proth, Riesel and NIST ones, with each piece size from a
+  quarter to half of a word of 8 to 64 bits. Only 3 * 2^189 + 1 in 2-bit pieces grew too long.
+- Words of 4,096 and 2^24 bits, a file that arrives slowly through a named pipe, and a closed input.
+- 10^7 rounds for 2^127 - 1 use the same 14 MB as 10^5. A round took 2.5 microseconds, a little over what
+  README.md says.
+
 ## 2027-01-08, at 8c4d912
 
 One bug, which costs time. No wrong answer, overflow or panic was seen.
