@@ -100,6 +100,13 @@ pub spec fn Formulas.stand_in(self, named: [Nat], exact: [Int]) -> Bool {
   }
 }
 
+// Whether every constant is from 0 up to, but not including, the modulus.
+pub spec fn Formulas.has_reduced_constants(self) -> Bool {
+  every node in @nodes {
+    if node is :constant(number) { 0 <= number.value() < @modulus.value.value() }
+  }
+}
+
 // Returns each output's value, worked out with big integers and division.
 pub fn Formulas.evaluate(self, inputs: [Nat], most_rounds: Rounds = max_rounds) -> List<Nat> {
   claim result.size == @outputs.size

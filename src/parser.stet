@@ -50,6 +50,9 @@ type Blank { node: Size, inexact_node: Size }
 type Divisor { node: Size, start: Size }
 
 pub fn parse(text: Str) -> Formulas fails scan.ParseError {
+  // However a constant is written, a round or a trial is left with just its remainder to work on.
+  claim if succeeds { result.has_reduced_constants() }
+
   // The scanner ends a line, and so a comment, only at a line feed.
   plain = text.trim_prefix("\u{feff}").replace("\r\n", "\n").replace("\r", "\n")
   var parser = Parser { scanner: scan.new(plain, scan.Comments { line: "#" }) }
