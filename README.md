@@ -18,8 +18,8 @@ with slow arithmetic.
 
 `--run` runs the routine's word operations, with every round, and checks them against slow arithmetic.
 In place of the listing, it prints a line such as `residue = 0` for each output. Each input needs one
-`--set`, in decimal or 0x hex. A round for 2^127 - 1 takes a microsecond or two, and memory doesn't
-grow with the count.
+`--set`, in decimal or 0x hex. A round for 2^127 - 1 takes a microsecond or two, however long its
+constants are, and memory doesn't grow with the count.
 
 ## Formulas
 
@@ -118,8 +118,10 @@ Of the generator:
 - A sum, difference or product carries only if its bounds show that a word could overflow. Any other
   carry is there to set a `with` name or to reduce an output fully.
 
-Of division:
+Of constants:
 
+- Once the file has been read, every constant in a formula, other than an exponent, is below the
+  modulus and isn't negative.
 - The reciprocal that's worked out for a divisor leaves 1 when it's multiplied by that divisor, modulo
   the modulus. The search for one gives up only if there's none, whether or not the modulus is prime.
 
@@ -134,7 +136,7 @@ Of the command:
 The trials and `--run` use the routine as it was built, before its unused steps are left out. So
 "Agreed with slow arithmetic" doesn't vouch for the listing's text, or for where its braces are.
 
-Apart from finding a reciprocal, the proofs don't cover reading the file, which includes working out its
+Apart from those two facts about constants, the proofs don't cover reading the file, which includes working out its
 constants and turning each division into a product or a constant. Nor do they cover writing the lines as
 text, or a run that panics or never ends. They take the claims of Stet's big integers as given.
 
@@ -148,6 +150,7 @@ text, or a run that panics or never ends. They take the claims of Stet's big int
   that's accepted is proved to be in its input's range.
 - That the braces enclose just a round's steps, that none of those is used after them, and that the
   count changes no step.
+- That a constant is replaced by the right remainder, and that a long one doesn't slow a round.
 - That a large constant gives the listing of its remainder, and is refused where its exact value is
   needed. Both are part of reading the file, so the trials don't check them.
 - That `a / b` becomes the whole quotient or else a product with the reciprocal of `b`, that it then has

@@ -107,6 +107,14 @@ pub spec fn Formulas.has_reduced_constants(self) -> Bool {
   }
 }
 
+pub fn Formulas.reduce_constants(edit self) {
+  claim @has_reduced_constants()
+
+  for edit node in @nodes {
+    if node is :constant(number) { node = :constant(@modulus.remainder(number).to_integer()) }
+  }
+}
+
 // Returns each output's value, worked out with big integers and division.
 pub fn Formulas.evaluate(self, inputs: [Nat], most_rounds: Rounds = max_rounds) -> List<Nat> {
   claim result.size == @outputs.size

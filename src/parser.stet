@@ -68,6 +68,7 @@ pub fn parse(text: Str) -> Formulas fails scan.ParseError {
   Parser { inputs, nodes, outputs, repeats, titles, .. } = take parser
   var source = Formulas { modulus, inputs, nodes, outputs, repeats, titles }
   link_names(edit source)
+  source.reduce_constants()
   source
 }
 
