@@ -38,6 +38,8 @@ None.
 - Without `--piece`, sizes from a quarter of a word up are tried, but none that's wider than the
   modulus. A tie goes to the larger piece.
 - A `let` that no output depends on has no effect on the routine, or on which piece sizes work.
+- A formula that no output depends on isn't worked out, so it takes only the time to read it. That
+  includes working out its exact constants and its divisors, once, since they can have mistakes.
 - A size that both can't work and is too long gets whichever refusal the generator comes to first.
 - An input has only as many pieces as its range needs. An output always has as many as the modulus.
 - The modulus comes before any input, and a name is defined once, before it's used. A name begins with

@@ -145,7 +145,8 @@ text, or a run that panics or never ends. They take the claims of Stet's big int
 - Reading the file, and spelling the lines, the header and the summary. test/listing.py runs the
   printed text against Python's own arithmetic, on fixed files and on random ones with several
   outputs, repeats and divisions. It also works out each printed bound again from the text.
-- Dropping the `with` names and repeats that no output depends on, which is part of reading the file.
+- Dropping the formulas, `with` names and repeats that no output depends on, which is part of reading
+  the file, and that they then take no time.
 - That `--run` uses the values that `--set` gives, and prints the results that it checked. A value
   that's accepted is proved to be in its input's range.
 - That the braces enclose just a round's steps, that none of those is used after them, and that the

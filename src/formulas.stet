@@ -23,7 +23,7 @@ pub type Node =
   | difference(Size, Size)
   | product(Size, Size)
   | power(Size, Nat)
-  | unused  // Part of a repeat that no output depends on
+  | unused  // Part of a formula that no output depends on
 
 // An input can be anything from 0 to `most`.
 pub data Input { name: Text, most: Nat }

@@ -354,6 +354,28 @@ test "a repeat or a name that no output depends on changes nothing" with scenari
   })
 }
 
+test "spare powers are left alone, and a spare division is still refused" with scenarios {
+  with_tool(() => {
+    spares = `
+      let spare = x^2^2^24
+      repeat 5 with s = x^2^2^24 { next s = s^2 }
+      repeat 0 with t = x { next t = t^2^2^24 }
+      `
+
+    (start, end) = ("modulus 2^13 - 1 input x", "output r = x^2 - 2")
+    command = "- --word 64 --piece 16 --trials 1000"
+    plain = run_command(command, input: "{start} {end}")
+    expect plain.stdout.ends_with("\n# Agreed with slow arithmetic in 1,000 trials.\n")
+    expect run_command(command, input: "{start} {spares} {end}") == plain
+
+    expect run_command(command, input: "{start}\nlet spare = x / (2 * modulus) {end}")
+      == CommandResult {
+        exit_code: 2,
+        stderr: "widewords: -:2:17: can't divide by a number that is a multiple of the modulus\n",
+      }
+  })
+}
+
 test "--run runs a whole Lucas-Lehmer test" with scenarios {
   with_tool(() => {
     prime = `

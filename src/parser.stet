@@ -3,7 +3,7 @@ import big { Integer, Nat }
 import scan
 import ./formulas { Formulas, Input, Node, Output, Repeat, Rounds, max_bits, max_rounds }
 import ./modulus { Modulus }
-import ./repeats { link_names }
+import ./repeats { keep_used }
 
 const word_bytes = ascii_set_where(c => c is 'a'..='z' | 'A'..='Z' | '0'..='9' | '_')
 
@@ -64,25 +64,43 @@ pub fn parse(text: Str) -> Formulas fails scan.ParseError {
 
   modulus = parser.modulus else fail parser.scanner.error("the file declares no modulus")
   if parser.outputs.is_empty() { fail parser.scanner.error("the file has no output") }
-  parser.fill_blanks(modulus)
-  Parser { inputs, nodes, outputs, repeats, titles, .. } = take parser
-  var source = Formulas { modulus, inputs, nodes, outputs, repeats, titles }
-  link_names(edit source)
+  var source = Formulas {
+    modulus,
+    inputs: parser.inputs,
+    nodes: replace(edit parser.nodes, []),
+    outputs: parser.outputs,
+    repeats: parser.repeats,
+    titles: parser.titles,
+  }
+
+  keep_used(edit source)
+  parser.fill_blanks(edit source)
   source.reduce_constants()
   source
 }
 
-// Works out the inexact numbers by slow arithmetic, as a file of their own.
-fn Parser.fill_blanks(edit self, modulus: Modulus) {
-  inexact = Formulas { modulus, inputs: [], nodes: replace(edit @inexact_nodes, []), outputs: [] }
-  remainders = inexact.evaluate_dividing(@divisors.map(divisor => divisor.node)) catch e {
+// Works out the inexact numbers by slow arithmetic, as a file of their own. Its outputs are those
+// that `source` still uses, and every divisor, since even a spare one may have to be refused.
+fn Parser.fill_blanks(edit self, edit source: Formulas) {
+  blanks = @blanks.filter(blank => source.nodes[blank.node] is not :unused)
+  divisors = @divisors.map(divisor => divisor.node)
+  wanted = blanks.map(blank => blank.inexact_node) + divisors
+  var inexact = Formulas {
+    modulus: copy source.modulus,
+    inputs: [],
+    nodes: replace(edit @inexact_nodes, []),
+    outputs: wanted.map(node => Output { name: "", node }),
+  }
+
+  keep_used(edit inexact)
+  remainders = inexact.evaluate_dividing(divisors) catch e {
     problem = if e.remainder.is_zero() { "is a multiple of" } else { "shares a factor with" }
     message = "can't divide by a number that {problem} the modulus"
     fail @scanner.error_at(@divisors[e.at].start, message)
   }
 
-  for blank in @blanks {
-    @nodes[blank.node] = :constant(remainders[blank.inexact_node].to_integer())
+  for blank in blanks {
+    source.nodes[blank.node] = :constant(remainders[blank.inexact_node].to_integer())
   }
 }
 
@@ -203,7 +221,7 @@ fn Parser.starting_values(edit self) -> Map<Text, Size> {
   }
 }
 
-// Gives each name a node, which `link_names` fills in if it's used.
+// Gives each name a node, which `keep_used` fills in if it's used.
 fn Parser.add_with_names(edit self, names: [Text]) {
   @has_with_names = true
   for name in names {

@@ -1,17 +1,19 @@
-// Finishes a file's repeats, once all of it has been read.
+// Drops what no output depends on, and finishes a file's repeats, once all of it has been read.
 import ./formulas { Formulas, Repeat }
 
+// Makes each node that no output depends on an unused one, so that it's never worked out.
+//
 // The parser leaves an unused node for each `with` name at the start of its round, and another just
 // after it. If an output depends on the name, this makes those read the right named values.
 // Otherwise it drops the name, and any repeat that has none left, so that no round is spent on it.
-pub fn link_names(edit source: Formulas) {
+pub fn keep_used(edit source: Formulas) {
   is_used = used_nodes(source)
+  for at in 0..source.nodes.size {
+    if not is_used[at] { source.nodes[at] = :unused }
+  }
+
   var named = source.inputs.size
   for repeat in replace(edit source.repeats, []) {
-    for at in repeat.first..repeat.end {
-      if not is_used[at] { source.nodes[at] = :unused }
-    }
-
     kept = List.filled_by(repeat.names.size, at => at).filter(at => is_used[repeat.first + at])
     if kept.is_empty() { continue }
     for start in [repeat.first, repeat.end] {
