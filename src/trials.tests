@@ -122,3 +122,19 @@ test "a name that's set to pieces over their bounds is caught, even with the rig
   lowered.loops[0].starts[0].pieces = pieces.map(piece => :constant(Nat.from_u64(u64(piece))))
   expect find_fault(source, lowered, []) == :badly_set("s")
 }
+
+test "a round that begins where it ends is caught" {
+  source = counter(11, "s^2 - 2")
+  var lowered = lowering.lower(source, 16, 4)
+  lowered.loops[0].first = lowered.loops[0].end
+  expect find_fault(source, lowered, []) is not none
+}
+
+test "a trial runs the steps that are listed, and no others" {
+  // The product is 0, so x's loads aren't listed, and y's second is listed as _1.
+  formula = "output r = 0 * x + y"
+  narrow = lowering.lower(parser.parse("modulus 251 input x, y < 100 {formula}"), 16, 4)
+  source = parser.parse("modulus 251 input x, y {formula}")
+  expect find_fault(source, narrow, [Nat.from_u64(250), Nat.zero()]) is none
+  expect find_fault(source, narrow, [Nat.zero(), Nat.from_u64(250)]) == :overflow(1)
+}
