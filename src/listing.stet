@@ -1,7 +1,6 @@
 // Writes a routine out for people to read and copy.
 import big { Nat }
 import ./formulas { Formulas }
-import ./lowering { Lowered }
 import ./modulus { Modulus }
 import ./pruning { Pruned }
 import ./reduction
@@ -10,31 +9,20 @@ import ./wide { Wide }
 
 const code_width = 36
 
-pub fn render(source: Formulas, lowered: Lowered) -> Text {
-  claim before body(formulas, pruned, _) {
-    identical(formulas, source)
-      and if lowered.computes(source) { pruned.computes(source, lowered.code) } else { true }
-  }
-
-  claim before body(_, pruned, _) { pruned.steps.size <= 5_000_000 }
-
-  pruned = pruning.prune(source, lowered)
-  header(source, lowered)
-    + body(source, pruned, lowered.code.piece_bits)
-    + "\n"
-    + summary(pruned.steps, lowered.code.word_bits)
+pub fn render(source: Formulas, pruned: Pruned) -> Text {
+  header(source, pruned) + body(source, pruned) + "\n" + summary(pruned.steps, pruned.word_bits)
 }
 
-fn body(source: Formulas, pruned: Pruned, piece_bits: Bits) -> Text {
+fn body(source: Formulas, pruned: Pruned) -> Text {
   names = source.names()
   var text = "", done = 0
   for at, repeat in pruned.loops {
     with_names = source.repeats[at].names
     add_steps(edit text, names, pruned, done, repeat.first)
-    add_settings(edit text, with_names, repeat.starts, source.modulus, piece_bits)
+    add_settings(edit text, with_names, repeat.starts, source.modulus, pruned.piece_bits)
     text.add("\nrepeat {repeat.count} \{\n")
     add_steps(edit text, names, pruned, repeat.first, repeat.end)
-    add_settings(edit text, with_names, repeat.nexts, source.modulus, piece_bits)
+    add_settings(edit text, with_names, repeat.nexts, source.modulus, pruned.piece_bits)
     text.add("}\n")
     done = repeat.end
   }
@@ -80,8 +68,8 @@ fn add_settings(
   }
 }
 
-fn header(source: Formulas, lowered: Lowered) -> Text {
-  (word_bits, piece_bits) = (lowered.code.word_bits, lowered.code.piece_bits)
+fn header(source: Formulas, pruned: Pruned) -> Text {
+  (word_bits, piece_bits) = (pruned.word_bits, pruned.piece_bits)
   var text = "# Modulus: 2^{source.modulus.bits} - {literal(source.modulus.gap)}\n"
   text.add("# Words: {word_bits} bits, unsigned\n")
   text.add("# Pieces: {piece_bits.with_noun("bit", "bits")}, lowest first\n")

@@ -1,6 +1,7 @@
 import big { Nat }
 import ./listing
 import ./parser
+import ./pruning { prune }
 import ./trials
 
 fn expect_works(text: Str, word_bits: Int, piece_bits: Int) {
@@ -123,7 +124,7 @@ test "a product that no output uses doesn't get a piece size refused" {
 fn listing_for(text: Str, word_bits: Int, piece_bits: Int) -> Text? {
   source = parser.parse(text)
   lowered = lower(source, word_bits, piece_bits) catch Overflow(_) { return none }
-  listing.render(source, lowered)
+  listing.render(source, prune(source, lowered))
 }
 
 test "formulas that no output uses change neither the routine nor a refusal" (
@@ -236,8 +237,8 @@ test "a routine may have as many steps as its limit, and no more" (
   source = parser.parse("modulus 2^{modulus_bits} - 1 input v0, v1\n{formula_text(lines)}")
   whole = lower(source, 24, piece_bits)
   count = whole.code.steps.size
-  expect listing.render(source, lower(source, 24, piece_bits, count))
-    == listing.render(source, whole)
+  expect listing.render(source, prune(source, lower(source, 24, piece_bits, count)))
+    == listing.render(source, prune(source, whole))
 
   if count == 0 { return }
   limit = each(count - 1, Int(limit_seed) % count)

@@ -6,6 +6,7 @@ import ./given
 import ./listing
 import ./lowering { Lowered, PieceBits, WordBits }
 import ./parser
+import ./pruning
 import ./routine { Overflow, TooLong }
 import ./trials
 
@@ -45,18 +46,22 @@ data Failure { problem: Problem, message: Text }
 
 fn print_listing(options: Options) fails Failure {
   // The routine that's printed is the proved one, for the file and the sizes that were asked for.
-  claim before listing.render(source, lowered) {
-    lowered.computes(source)
-      and lowered.code.word_bits == options.word_bits
-      and (options.piece_bits is none or options.piece_bits == lowered.code.piece_bits)
+  claim before listing.render(source, pruned) {
+    (any generate returned lowered {
+      lowered.computes(source) and pruned.computes(source, lowered.code)
+    })
+      and pruned.word_bits == options.word_bits
+      and (options.piece_bits is none or options.piece_bits == pruned.piece_bits)
+      and pruned.steps.size <= 5_000_000
       and any read_formulas returned parsed { identical(parsed, source) }
   }
 
   // That same routine has passed as many trials as were asked for.
-  claim before listing.render(source, lowered) {
+  claim before listing.render(source, pruned) {
     any trials.run_trials(formulas, tried, count, seed) returned _ {
       identical(formulas, source)
-        and identical(tried, lowered)
+        and identical(tried.code.steps, pruned.steps)
+        and identical(tried.loops, pruned.loops)
         and count == options.trials
         and seed == options.seed
     }
@@ -78,7 +83,7 @@ fn print_listing(options: Options) fails Failure {
     fail Failure { problem: :wrong, message: describe(source, disagreement) }
   }
 
-  print(listing.render(source, lowered) + verdict(source, options.trials))
+  print(listing.render(source, pruning.prune(source, lowered)) + verdict(source, options.trials))
 }
 
 fn print_outputs(options: Options) fails Failure {

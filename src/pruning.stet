@@ -1,18 +1,21 @@
 // Leaves out the steps that no output needs, and numbers the rest as they're printed.
 part proofs/pruning
 
-import big
+import big { Nat }
 import ./formulas { Formulas }
 import ./lowering { Lowered, are_marked, are_settings, go_round, is_answer, is_marked, is_setting }
 import ./machine { Run }
 import ./rounds { Loop }
-import ./routine { Operation, Routine, Step, Word }
+import ./routine { Bits, Operation, Routine, Step, Word }
 import ./wide { Wide }
 
 pub data NamedOutput { name: Text, number: Wide }
 
-// The lines of a listing. A heading goes above the step at its position.
+// A routine as it's listed. A heading goes above the step at its position.
 pub data Pruned {
+  word_bits: Bits,
+  piece_bits: Bits,
+  input_limits: List<Nat>,
   steps: List<Step>,
   loops: List<Loop>,
   headings: Map<Size, Text>,
@@ -25,6 +28,8 @@ pub data Pruned {
 pub spec fn Pruned.computes(self, source: Formulas, code: Routine) -> Bool {
   @outputs.map(output => output.name) == source.outputs.map(output => output.name)
     and @loops.map(repeat => repeat.count) == source.repeats.map(repeat => repeat.count)
+    and @word_bits == code.word_bits
+    and @piece_bits == code.piece_bits
     and are_valid(@steps, code.word_bits)
     and every whole: Run, run: Run {
       if are_twins(whole, code, run, @steps) {
@@ -148,7 +153,15 @@ pub fn prune(source: Formulas, lowered: Lowered) -> Pruned {
     outputs.push(NamedOutput { name: output.name, number })
   }
 
-  Pruned { steps, loops, headings, outputs }
+  Pruned {
+    word_bits: code.word_bits,
+    piece_bits: code.piece_bits,
+    input_limits: code.input_limits,
+    steps,
+    loops,
+    headings,
+    outputs,
+  }
 }
 
 fn renumber_all(numbers: [Wide], positions: [Size]) -> List<Wide> {
