@@ -12,7 +12,8 @@ None.
    fit, its factors may carry from the lowest piece up, even where fewer carries would do. And a `with`
    name is carried whenever it's set, so that the same bounds hold in every round.
 6. A piece size that can't work is refused, and one of up to half a word is refused only for length.
-7. A routine or a result that disagrees with slow arithmetic is never printed.
+7. A routine or a result that disagrees with slow arithmetic is never printed. What's compared with it
+   is the routine as it's listed: just those steps, in that order, with the braces where they're printed.
 8. No routine of more than 5,000,000 steps is ever built or printed. A round counts once.
 9. A remainder never stands in for the exact value in the modulus, a limit, an exponent or a count.
 10. A quotient is never rounded: multiplied by its divisor, it gives what was divided.
@@ -75,4 +76,6 @@ None.
 - The name of an inner `let` can be defined again after the braces.
 - `--run` makes no trials, so `--trials` and `--seed` do nothing there. An input that no output uses
   still needs its `--set`, and a bad `--set` is reported before a piece size is refused.
+- A listed line that reads something before it's set counts as a disagreement, and exits with 4. The
+  message gives a step's number as it's listed.
 - The same file and options always give the same output.

@@ -2,7 +2,8 @@
 
 Lowers formulas on very wide integers into straight-line word operations. It splits each number into
 pieces, tracks the largest value that every word could hold, and puts off each carry until those
-bounds require it. It runs the routine against slow arithmetic, and then prints it with its bounds.
+bounds require it. It runs the routine, as it's listed, against slow arithmetic, and then prints it with
+its bounds.
 
     stet release -o out/widewords
     out/widewords examples/lucas-lehmer.formulas --word 64
@@ -16,7 +17,7 @@ inputs, and a file named `-` is standard input. It exits with 1 if the piece siz
 bad file or option or a routine that's too long, 3 if output was lost, and 4 if the routine disagreed
 with slow arithmetic.
 
-`--run` runs the routine's word operations, with every round, and checks them against slow arithmetic.
+`--run` runs the listed word operations, with every round, and checks them against slow arithmetic.
 In place of the listing, it prints a line such as `residue = 0` for each output. Each input needs one
 `--set`, in decimal or 0x hex. A round for 2^127 - 1 takes a microsecond or two, however long its
 constants are, and memory doesn't grow with the count.
@@ -106,7 +107,7 @@ For every routine that's generated, and every input within the declared ranges:
   any output. Each output's name goes with its own formula's pieces.
 
 For a repeat, the proofs run the whole routine again in each round. That the listing's braces enclose
-the right steps is only tested.
+the right steps isn't proved, but every trial and `--run` goes by the braces as they're listed.
 
 Of the generator:
 
@@ -128,17 +129,18 @@ Of constants:
 Of the command:
 
 - It prints a routine only for the formulas that it read and the sizes that were asked for, and only
-  after that routine has passed as many trials as were asked for.
-- A trial passes only if every step kept its bound, and every output was its formula's fully reduced
-  remainder, with each repeat stopped after 20 rounds. `--run` prints nothing until it has passed the
-  same check with every round.
+  after that routine, with just its listed steps, has passed as many trials as were asked for.
+- A trial passes only if every listed step kept its bound, and every output was its formula's fully
+  reduced remainder, with each repeat stopped after 20 rounds. `--run` prints nothing until it has
+  passed the same check with every round.
 
-The trials and `--run` use the routine as it was built, before its unused steps are left out. So
-"Agreed with slow arithmetic" doesn't vouch for the listing's text, or for where its braces are.
+The trials, `--run` and the printer all follow one layout of the steps and the braces. So "Agreed with
+slow arithmetic" vouches for the order of the lines, but not for how they're spelled.
 
-Apart from those two facts about constants, the proofs don't cover reading the file, which includes working out its
-constants and turning each division into a product or a constant. Nor do they cover writing the lines as
-text, or a run that panics or never ends. They take the claims of Stet's big integers as given.
+Apart from those two facts about constants, the proofs don't cover reading the file, which includes
+working out its constants and turning each division into a product or a constant. Nor do they cover
+writing the lines as text, or a run that panics or never ends. They take the claims of Stet's big
+integers as given.
 
 ## What's only tested
 
@@ -149,8 +151,9 @@ text, or a run that panics or never ends. They take the claims of Stet's big int
   the file, and that they then take no time.
 - That `--run` uses the values that `--set` gives, and prints the results that it checked. A value
   that's accepted is proved to be in its input's range.
-- That the braces enclose just a round's steps, that none of those is used after them, and that the
-  count changes no step.
+- That the trials and the printer follow the layout, and that a line which reads something before it's
+  set is caught.
+- That no step between the braces is used after them, and that the count changes no step.
 - That a constant is replaced by the right remainder, and that a long one doesn't slow a round.
 - That a large constant gives the listing of its remainder, and is refused where its exact value is
   needed. Both are part of reading the file, so the trials don't check them.

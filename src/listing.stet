@@ -15,19 +15,16 @@ pub fn render(source: Formulas, pruned: Pruned) -> Text {
 
 fn body(source: Formulas, pruned: Pruned) -> Text {
   names = source.names()
-  var text = "", done = 0
-  for at, repeat in pruned.loops {
-    with_names = source.repeats[at].names
-    add_steps(edit text, names, pruned, done, repeat.first)
-    add_settings(edit text, with_names, repeat.starts, source.modulus, pruned.piece_bits)
-    text.add("\nrepeat {repeat.count} \{\n")
-    add_steps(edit text, names, pruned, repeat.first, repeat.end)
-    add_settings(edit text, with_names, repeat.nexts, source.modulus, pruned.piece_bits)
-    text.add("}\n")
-    done = repeat.end
+  var text = "", done = 0, named = source.inputs.size
+  for block in pruned.blocks() {
+    if block.count is some(count) { text.add("\nrepeat {count} \{\n") }
+    add_steps(edit text, names, pruned, done, block.end)
+    add_settings(edit text, names[named..], block.settings, source.modulus, pruned.piece_bits)
+    if block.count is not none { text.add("}\n") }
+    done = block.end
+    named += block.settings.size
   }
 
-  add_steps(edit text, names, pruned, done, pruned.steps.size)
   for output in pruned.outputs {
     text.add("\n# Output {output.name}\n")
     for index, piece in output.number.pieces {
@@ -59,9 +56,10 @@ fn add_settings(
   modulus: Modulus,
   piece_bits: Bits,
 ) {
-  for at, name in names {
+  for at, number in numbers {
+    name = names[at]
     text.add("\n# Set {name}\n")
-    for index, piece in numbers[at].pieces {
+    for index, piece in number.pieces {
       most = reduction.loose_bound(modulus, piece_bits, index)
       text.add(line("{name}[{index}]", operand(piece), most))
     }

@@ -6,7 +6,7 @@ import ./trials
 
 fn expect_works(text: Str, word_bits: Int, piece_bits: Int) {
   source = parser.parse(text)
-  trials.run_trials(source, lower(source, word_bits, piece_bits), 12, 1)
+  trials.run_trials(source, prune(source, lower(source, word_bits, piece_bits)), 12, 1)
 }
 
 test "well-known moduli work on common machines" {
@@ -27,11 +27,11 @@ test "well-known moduli work on common machines" {
 test "every pair of inputs gives the right result, on a small machine" {
   source = parser.parse("modulus 29 input x, y <= 40 output r = (x - y) * (x + y) - y^3")
   piece_bits = each(1..=5)
-  lowered = lower(source, 2 * piece_bits, piece_bits)
+  pruned = prune(source, lower(source, 2 * piece_bits, piece_bits))
   for x in 0..=40 {
     for y in 0..=40 {
       inputs = [Nat.from_u64(u64(x)), Nat.from_u64(u64(y))]
-      expect trials.find_fault(source, lowered, inputs) is none
+      expect trials.find_fault(source, pruned, inputs) is none
     }
   }
 }
@@ -94,7 +94,7 @@ test "a larger piece either works or is refused" (
     return
   }
 
-  trials.run_trials(source, lowered, 12, 1)
+  trials.run_trials(source, prune(source, lowered), 12, 1)
 }
 
 test "a piece of over half a word works for sums, and is refused for products" {
@@ -221,7 +221,7 @@ test "no piece size is shorter than the one that's chosen" {
   formula = each("x + y", "x * y", "(x - y)^5")
   source = parser.parse("modulus 2^89 - 1 input x, y output r = {formula}")
   chosen = lower_shortest(source, 32)
-  trials.run_trials(source, chosen, 12, 1)
+  trials.run_trials(source, prune(source, chosen), 12, 1)
   for piece_bits in 1..32 {
     other = lower(source, 32, piece_bits) catch Overflow(_) { continue }
     expect chosen.length() <= other.length()
@@ -426,7 +426,8 @@ test "a repeat always works with a piece of up to half a word" (
     output r = v0 - v1
     """)
 
-  trials.run_trials(source, lower(source, 2 * piece_bits + spare_bits, piece_bits), 8, 1)
+  lowered = lower(source, 2 * piece_bits + spare_bits, piece_bits)
+  trials.run_trials(source, prune(source, lowered), 8, 1)
 }
 
 test "a repeat with a larger piece either works or is refused" (
@@ -443,7 +444,7 @@ test "a repeat with a larger piece either works or is refused" (
     """)
 
   lowered = lower(source, max(piece_bits + spare_bits, 2), piece_bits) catch Overflow(_) { return }
-  trials.run_trials(source, lowered, 8, 1)
+  trials.run_trials(source, prune(source, lowered), 8, 1)
 }
 
 test "a piece of over half a word works for rounds of sums" {

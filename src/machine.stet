@@ -23,10 +23,9 @@ pub spec fn Run.performs(self, steps: [Step]) -> Bool {
 }
 
 // Whether each result so far is its step's outcome, and would be with more inputs too.
-pub spec fn Run.has_begun(self, code: Routine) -> Bool {
-  @results.size <= code.steps.size and every at in 0..@results.size {
-    @result(at) == @outcome(code.steps[at].operation)
-      and if code.steps[at].operation is :load(input, _) { input < @inputs.size } else { true }
+pub spec fn Run.has_begun(self, steps: [Step]) -> Bool {
+  @results.size <= steps.size and every at in 0..@results.size {
+    @result(at) == @outcome(steps[at].operation) and steps[at].operation.is_ready(at, @inputs.size)
   }
 }
 
@@ -66,21 +65,21 @@ pub fn execute(code: Routine, inputs: [Nat]) -> Run {
   claim if result.is_within(code.input_limits) { result.follows(code) }
 
   var run = Run { piece_bits: code.piece_bits, inputs: copy inputs, results: [] }
-  run.advance(code, code.steps.size)
+  run.advance(code.steps, code.steps.size)
   run
 }
 
 // Performs the steps that follow those that are done, up to `end`.
-pub fn Run.advance(edit self, code: Routine, end: Size) {
+pub fn Run.advance(edit self, steps: [Step], end: Size) {
   require @results.size <= end
-  proved require @has_begun(code)
-  claim @has_begun(code) and @results.size == end and (old @results).is_prefix_of(@results)
+  proved require @has_begun(steps)
+  claim @has_begun(steps) and @results.size == end and (old @results).is_prefix_of(@results)
   claim @inputs == old @inputs and @piece_bits == old @piece_bits
 
   for at in @results.size..end {
-    invariant @results.size == at and @has_begun(code) and (old @results).is_prefix_of(@results)
+    invariant @results.size == at and @has_begun(steps) and (old @results).is_prefix_of(@results)
 
-    value = @perform(code.steps[at].operation)
+    value = @perform(steps[at].operation)
     @results.push(value)
   }
 }
@@ -117,19 +116,19 @@ pub fn Run.has_carry(self, number: Wide) -> Bool {
 
 // Returns the position of the first step from `start` on that went below zero, over its bound or
 // out of a word.
-pub fn Run.first_overflow(self, code: Routine, start: Size = 0) -> Size? {
+pub fn Run.first_overflow(self, steps: [Step], word_bits: Size, start: Size = 0) -> Size? {
   claim if result is none {
     every at in start..@results.size {
-      at < code.steps.size
-        and 0 <= @result(at) <= code.steps[at].most.value()
-        and @result(at) < power(2, code.word_bits)
+      at < steps.size
+        and 0 <= @result(at) <= steps[at].most.value()
+        and @result(at) < power(2, word_bits)
     }
   }
 
   for at in start..@results.size {
-    (value, step) = (@results[at], code.steps[at])
+    (value, step) = (@results[at], steps[at])
     if value.negative or value.magnitude.compare(step.most) > 0 { return at }
-    if value.magnitude.bit_length() > code.word_bits { return at }
+    if value.magnitude.bit_length() > word_bits { return at }
   }
 
   none
@@ -137,7 +136,7 @@ pub fn Run.first_overflow(self, code: Routine, start: Size = 0) -> Size? {
 
 fn Run.perform(self, operation: Operation) -> Integer {
   claim result.value() == @outcome(operation)
-  claim if operation is :load(input, _) { input < @inputs.size }
+  claim operation.is_ready(@results.size, @inputs.size)
 
   match operation {
     :load(input, piece) =>

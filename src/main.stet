@@ -60,8 +60,7 @@ fn print_listing(options: Options) fails Failure {
   claim before listing.render(source, pruned) {
     any trials.run_trials(formulas, tried, count, seed) returned _ {
       identical(formulas, source)
-        and identical(tried.code.steps, pruned.steps)
-        and identical(tried.loops, pruned.loops)
+        and identical(tried, pruned)
         and count == options.trials
         and seed == options.seed
     }
@@ -78,22 +77,24 @@ fn print_listing(options: Options) fails Failure {
   claim never uses Stdout except [io.with_stdout]
 
   source = read_formulas(options.file)
-  lowered = generate(source, options.word_bits, options.piece_bits)
-  trials.run_trials(source, lowered, options.trials, options.seed) catch disagreement {
+  pruned = pruning.prune(source, generate(source, options.word_bits, options.piece_bits))
+  trials.run_trials(source, pruned, options.trials, options.seed) catch disagreement {
     fail Failure { problem: :wrong, message: describe(source, disagreement) }
   }
 
-  print(listing.render(source, pruning.prune(source, lowered)) + verdict(source, options.trials))
+  print(listing.render(source, pruned) + verdict(source, options.trials))
 }
 
 fn print_outputs(options: Options) fails Failure {
   // What's run is the proved routine, with every round, for the file and the sizes that were asked
   // for.
-  claim before trials.checked_outputs(source, lowered, _, most_rounds) {
+  claim before trials.checked_outputs(source, pruned, _, most_rounds) {
     most_rounds == 1_000_000_000
-      and lowered.computes(source)
-      and lowered.code.word_bits == options.word_bits
-      and (options.piece_bits is none or options.piece_bits == lowered.code.piece_bits)
+      and (any generate returned lowered {
+        lowered.computes(source) and pruned.computes(source, lowered.code)
+      })
+      and pruned.word_bits == options.word_bits
+      and (options.piece_bits is none or options.piece_bits == pruned.piece_bits)
       and any read_formulas returned parsed { identical(parsed, source) }
   }
 
@@ -106,8 +107,8 @@ fn print_outputs(options: Options) fails Failure {
     fail Failure { problem: :bad_input, message: "\"{e.name}\" {e.problem.message}" }
   }
 
-  lowered = generate(source, options.word_bits, options.piece_bits)
-  values = trials.checked_outputs(source, lowered, inputs, max_rounds) catch fault {
+  pruned = pruning.prune(source, generate(source, options.word_bits, options.piece_bits))
+  values = trials.checked_outputs(source, pruned, inputs, max_rounds) catch fault {
     message = describe(source, trials.Disagreement { inputs, fault })
     fail Failure { problem: :wrong, message }
   }
@@ -179,6 +180,7 @@ fn read_formulas(file: cli.FileOrDash) -> Formulas fails Failure {
 fn describe(source: Formulas, disagreement: trials.Disagreement) -> Text {
   var text = match disagreement.fault {
     :overflow(step) => "step {step} left its bounds"
+    :out_of_order(step) => "the lines are out of order at step {step}"
     :badly_set(name) => "{name} was set to pieces that are over their bounds"
     :wrong_output(name) => "{name} isn't what slow arithmetic gives"
   }

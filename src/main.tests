@@ -617,4 +617,6 @@ test "a disagreement is reported with its inputs" {
     == "this is a bug in widewords: r isn't what slow arithmetic gives, with x = 7"
   expect describe(source, trials.Disagreement { ..disagreement, fault: :overflow(3) })
     == "this is a bug in widewords: step 3 left its bounds, with x = 7"
+  expect describe(source, trials.Disagreement { ..disagreement, fault: :out_of_order(1) })
+    == "this is a bug in widewords: the lines are out of order at step 1, with x = 7"
 }

@@ -2,7 +2,7 @@
 part proofs/pruning
 
 import big { Nat }
-import ./formulas { Formulas }
+import ./formulas { Formulas, Rounds }
 import ./lowering { Lowered, are_marked, are_settings, go_round, is_answer, is_marked, is_setting }
 import ./machine { Run }
 import ./rounds { Loop }
@@ -20,6 +20,22 @@ pub data Pruned {
   loops: List<Loop>,
   headings: Map<Size, Text>,
   outputs: List<NamedOutput>,
+}
+
+// A stretch of a listing: the steps that follow the last block's, up to `end`, and then the lines
+// that set the next named values. If it has a count, all of those are between a repeat's braces.
+pub data Block { count: Rounds? = none, end: Size, settings: List<Wide> = [] }
+
+// Lays the routine out from top to bottom. It's both printed and run by these blocks, so a trial
+// finds the braces where a reader does.
+pub fn Pruned.blocks(self) -> List<Block> {
+  var blocks = List<Block>()
+  for repeat in @loops {
+    blocks.push(Block { end: repeat.first, settings: repeat.starts })
+    blocks.push(Block { count: repeat.count, end: repeat.end, settings: repeat.nexts })
+  }
+
+  blocks + [Block { end: @steps.size }]
 }
 
 // Whether these lines are right with nothing else: on any inputs that `code` can be run on, each

@@ -14,7 +14,7 @@ fn expect_reduces_all(value: Int, most: Int, word_bits: Int, piece_bits: Int) {
 
   for n in 0..=most {
     run = machine.execute(code, [Nat.from_u64(u64(n))])
-    expect run.first_overflow(code) is none
+    expect run.first_overflow(code.steps, code.word_bits) is none
     expect run.assemble(reduced.pieces).to_int() == n % value
   }
 }
@@ -65,7 +65,7 @@ test "every small number is reduced loosely, by every small modulus" {
 
     for n in 0..=200 {
       run = machine.execute(code, [Nat.from_u64(u64(n))])
-      expect run.first_overflow(code) is none
+      expect run.first_overflow(code.steps, code.word_bits) is none
       expect modulus.remainder(run.assemble(loose.pieces))
         == modulus.remainder(big.Integer.from_int(3 * n))
     }

@@ -1,8 +1,9 @@
-// Runs a routine whose repeats go round.
+// Runs a routine as it's listed, with its repeats going round.
 import big { Nat }
 import ./formulas { Rounds }
 import ./machine { Run }
-import ./routine { Routine }
+import ./pruning { Block, Pruned }
+import ./routine { Step }
 import ./wide { Wide }
 
 // The steps from `first` up to `end` are one round. The `with` names are set to `starts` before the
@@ -12,77 +13,105 @@ pub data Loop { count: Rounds, first: Size, end: Size, starts: List<Wide>, nexts
 // A step left its bounds, or the pieces that were given to a named value did.
 pub type OutOfBounds = step(Size) | named(Size)
 
+// After this many steps, a line reads something that isn't set yet, or a line is out of its place.
+pub data OutOfOrder { done: Size }
+
 // Returns the run as it ends, with each repeat's last round in it.
-pub fn execute(code: Routine, loops: [Loop], inputs: [Nat], most_rounds: Rounds) -> Run
-    fails OutOfBounds {
+pub fn execute(pruned: Pruned, inputs: [Nat], most_rounds: Rounds) -> Run
+    fails OutOfBounds | OutOfOrder {
   claim if succeeds {
     inputs.is_prefix_of(result.inputs)
-      and result.performs(code.steps)
-      and is_safe(result, code)
-      and result.results.size == code.steps.size
+      and result.performs(pruned.steps)
+      and is_safe(result, pruned.steps)
+      and result.results.size == pruned.steps.size
   }
 
   // The earlier rounds aren't in the result, but they were checked in the same way.
   claim never uses Run.advance except [advance]
   claim if succeeds { advance never failed }
 
-  var run = Run { piece_bits: code.piece_bits, inputs: copy inputs, results: [] }
-  for repeat in loops {
-    invariant inputs.is_prefix_of(run.inputs) and is_safe(run, code)
+  var run = Run { piece_bits: pruned.piece_bits, inputs: copy inputs, results: [] }
+  var latest = List<Nat>()  // What the lines just above have set
+  for block in pruned.blocks() {
+    invariant inputs.is_prefix_of(run.inputs) and is_safe(run, pruned.steps)
 
-    advance(edit run, code, repeat.first)
-    earlier = run.inputs.size
-    var latest = read_back(run, code, repeat.starts)
+    (earlier, first) = (run.inputs.size, run.results.size)
+    check_order(pruned.steps, block, first, earlier + latest.size)
+
+    // A round sets just the names that were set above its braces.
+    if block.count is not none and block.settings.size != latest.size {
+      fail OutOfOrder { done: first }
+    }
+
     spec before = run
-    for _ in 0..min(repeat.count, most_rounds) {
+    for _ in 0..min(block.count else 1, most_rounds) {
       invariant before.inputs.is_prefix_of(run.inputs) and before.results.is_prefix_of(run.results)
-      invariant run.piece_bits == before.piece_bits and is_safe(run, code)
+      invariant run.piece_bits == before.piece_bits and is_safe(run, pruned.steps)
 
       run.inputs.truncate(earlier)
       run.inputs.append(latest)
-      run.results.truncate(repeat.first)
-      proof stays_safe(before, run, code)
-      advance(edit run, code, repeat.end)
-      latest = read_back(run, code, repeat.nexts)
+      run.results.truncate(first)
+      proof stays_safe(before, run, pruned.steps)
+      advance(edit run, pruned, block.end)
+      latest = read_back(run, pruned, block.settings)
     }
-
-    run.inputs.append(latest)
   }
 
-  advance(edit run, code, code.steps.size)
+  done = run.results.size
+  if done != pruned.steps.size or not pruned.outputs.all(output => is_ready(output.number, done)) {
+    fail OutOfOrder { done }
+  }
+
   run
 }
 
 // Whether each step so far gave its outcome, and kept its bound.
-pub spec fn is_safe(run: Run, code: Routine) -> Bool {
-  run.has_begun(code)
-    and every at in 0..run.results.size { 0 <= run.result(at) <= code.steps[at].most.value() }
+pub spec fn is_safe(run: Run, steps: [Step]) -> Bool {
+  run.has_begun(steps)
+    and every at in 0..run.results.size { 0 <= run.result(at) <= steps[at].most.value() }
 }
 
-proof fn stays_safe(run: Run, longer: Run, code: Routine) {
-  require is_safe(run, code), run.inputs.is_prefix_of(longer.inputs)
+proof fn stays_safe(run: Run, longer: Run, steps: [Step]) {
+  require is_safe(run, steps), run.inputs.is_prefix_of(longer.inputs)
   require longer.results == run.results, longer.piece_bits == run.piece_bits
-  claim is_safe(longer, code)
+  claim is_safe(longer, steps)
 }
 
-fn advance(edit run: Run, code: Routine, end: Size) fails OutOfBounds {
-  proved require is_safe(run, code)
-  claim if succeeds { is_safe(run, code) and run.results.size == end }
+fn advance(edit run: Run, pruned: Pruned, end: Size) fails OutOfBounds {
+  proved require is_safe(run, pruned.steps)
+  claim if succeeds { is_safe(run, pruned.steps) and run.results.size == end }
   claim (old run.results).is_prefix_of(run.results)
   claim run.inputs == old run.inputs and run.piece_bits == old run.piece_bits
 
   start = run.results.size
-  run.advance(code, end)
-  if run.first_overflow(code, start) is some(step) { fail OutOfBounds.step(step) }
+  run.advance(pruned.steps, end)
+  if run.first_overflow(pruned.steps, pruned.word_bits, start) is some(step) {
+    fail OutOfBounds.step(step)
+  }
 }
 
+// Fails unless each of the block's lines reads only what's set, when it comes after `first` steps
+// and `named` named values.
+fn check_order(steps: [Step], block: Block, first: Size, named: Size) fails OutOfOrder {
+  if not (first <= block.end <= steps.size) { fail OutOfOrder { done: first } }
+  for done in first..block.end {
+    if not steps[done].operation.is_ready(done, named) { fail OutOfOrder { done } }
+  }
+
+  if not block.settings.all(number => is_ready(number, block.end)) {
+    fail OutOfOrder { done: block.end }
+  }
+}
+
+fn is_ready(number: Wide, done: Size) -> Bool { number.pieces.all(piece => piece.is_set(done)) }
+
 // Returns the run's next named values. Each has to be what loading it would give, piece by piece.
-fn read_back(run: Run, code: Routine, numbers: [Wide]) -> List<Nat> fails OutOfBounds {
+fn read_back(run: Run, pruned: Pruned, numbers: [Wide]) -> List<Nat> fails OutOfBounds {
   var values = List<Nat>()
   for number in numbers {
     named = run.inputs.size + values.size
     value = run.assemble(number.pieces).magnitude
-    if run.has_carry(number) or value.compare(code.input_limits[named]) > 0 {
+    if run.has_carry(number) or value.compare(pruned.input_limits[named]) > 0 {
       fail OutOfBounds.named(named)
     }
 

@@ -23,6 +23,9 @@ test "running just each round's steps ends as running every step again does" (
 
   lowered = lowering.lower(source, 16, piece_bits)
   inputs = [Nat.from_u64(x), Nat.from_u64(y)]
-  expect execute(lowered.code, lowered.loops, inputs, max_rounds)
-    == lowering.run_in_full(source, lowered, inputs)
+
+  // The slow model has the unused steps too, so they're put back.
+  pruned = pruning.prune(source, lowered)
+  whole = Pruned { ..pruned, steps: lowered.code.steps, loops: lowered.loops }
+  expect execute(whole, inputs, max_rounds) == lowering.run_in_full(source, lowered, inputs)
 }

@@ -83,6 +83,19 @@ pub fn Operation.operands(self) -> List<Word> {
   }
 }
 
+// Whether all that this reads is set, after `done` steps and with `named` named values.
+pub fn Operation.is_ready(self, done: Size, named: Size) -> Bool {
+  match self {
+    :load(input, _) => input < named
+    :add(a, b) | :subtract(a, b) | :multiply(a, b) => a.is_set(done) and b.is_set(done)
+    :shift(a, _) | :mask(a, _) => a.is_set(done)
+  }
+}
+
+pub fn Word.is_set(self, done: Size) -> Bool {
+  if self is :step(at) { at < done } else { true }
+}
+
 pub spec fn Operation.can_run(self, position: Int, word_bits: Int) -> Bool {
   match self {
     :load(_, _) => true

@@ -1,15 +1,20 @@
-// Runs a routine against slow arithmetic.
+// Runs a routine, as it's listed, against slow arithmetic.
 import big { Nat }
 import random
 import ./formulas { Formulas, Rounds }
-import ./lowering { Lowered }
-import ./rounds
+import ./pruning { Pruned }
+import ./rounds { OutOfBounds, OutOfOrder }
 import ./routine { all_ones }
 
 // A trial stops each repeat after this many rounds.
 pub const trial_rounds = 20
 
-pub type Fault = overflow(step: Size) | badly_set(name: Text) | wrong_output(name: Text)
+pub type Fault =
+  | overflow(step: Size)
+  | out_of_order(step: Size)
+  | badly_set(name: Text)
+  | wrong_output(name: Text)
+
 pub data Disagreement { inputs: List<Nat>, fault: Fault }
 
 // How an input is chosen. Evenly random numbers almost never fill a word, or land on the edge of a
@@ -18,7 +23,7 @@ type Pick = largest | zero | full_pieces | near_largest | near_zero | near_modul
 
 // The first trials give every input the same kind of value, and the rest mix them. The same seed
 // gives the same trials.
-pub fn run_trials(source: Formulas, lowered: Lowered, count: Int, seed: u64) fails Disagreement {
+pub fn run_trials(source: Formulas, pruned: Pruned, count: Int, seed: u64) fails Disagreement {
   // It succeeds only after `count` trials of this routine, none of which found a fault.
   claim if succeeds { find_fault.calls.size == max(count, 0) }
   claim if succeeds {
@@ -26,7 +31,7 @@ pub fn run_trials(source: Formulas, lowered: Lowered, count: Int, seed: u64) fai
   }
 
   claim before find_fault(formulas, tried, _) {
-    identical(formulas, source) and identical(tried, lowered)
+    identical(formulas, source) and identical(tried, pruned)
   }
 
   var rng = random.new(seed)
@@ -44,7 +49,7 @@ pub fn run_trials(source: Formulas, lowered: Lowered, count: Int, seed: u64) fai
       inputs.push(draw(edit rng, pick, input.most, source.modulus.value))
     }
 
-    if find_fault(source, lowered, inputs) is some(fault) { fail Disagreement { inputs, fault } }
+    if find_fault(source, pruned, inputs) is some(fault) { fail Disagreement { inputs, fault } }
   }
 }
 
@@ -65,18 +70,18 @@ fn draw(edit rng: random.Rng, pick: Pick, most: Nat, modulus: Nat) -> Nat {
   division.remainder.magnitude
 }
 
-pub fn find_fault(source: Formulas, lowered: Lowered, inputs: [Nat]) -> Fault? {
+pub fn find_fault(source: Formulas, pruned: Pruned, inputs: [Nat]) -> Fault? {
   // A trial passes only if its run was checked, and had no fault.
   claim if result is none {
     any checked_outputs(formulas, tried, given, most_rounds) returned _ {
       identical(formulas, source)
-        and identical(tried, lowered)
+        and identical(tried, pruned)
         and given == inputs
         and most_rounds == 20
     }
   }
 
-  _ = checked_outputs(source, lowered, inputs, trial_rounds) catch fault { return fault }
+  _ = checked_outputs(source, pruned, inputs, trial_rounds) catch fault { return fault }
   none
 }
 
@@ -84,7 +89,7 @@ pub fn find_fault(source: Formulas, lowered: Lowered, inputs: [Nat]) -> Fault? {
 // output.
 pub fn checked_outputs(
   source: Formulas,
-  lowered: Lowered,
+  pruned: Pruned,
   inputs: [Nat],
   most_rounds: Rounds,
 ) -> List<Nat> fails Fault {
@@ -92,33 +97,35 @@ pub fn checked_outputs(
   claim if succeeds {
     result.size == source.outputs.size and any rounds.execute returned run {
       inputs.is_prefix_of(run.inputs)
-        and (every at, step in lowered.code.steps { 0 <= run.result(at) <= step.most.value() })
+        and (every at, step in pruned.steps { 0 <= run.result(at) <= step.most.value() })
         and (every at, output in source.outputs {
-          at < lowered.outputs.size
-            and lowered.outputs[at].is_carried(run, lowered.outputs[at].pieces.size)
-            and lowered.outputs[at].value(run) == source.answer(inputs, most_rounds, output.node)
-            and result[at].value() == lowered.outputs[at].value(run)
+          at < pruned.outputs.size
+            and pruned.outputs[at].number.is_carried(run, pruned.outputs[at].number.pieces.size)
+            and pruned.outputs[at].number.value(run)
+              == source.answer(inputs, most_rounds, output.node)
+            and result[at].value() == pruned.outputs[at].number.value(run)
         })
     }
   }
 
-  run = rounds.execute(lowered.code, lowered.loops, inputs, most_rounds) catch e {
+  run = rounds.execute(pruned, inputs, most_rounds) catch e {
     match e {
-      :step(step) => fail Fault.overflow(step)
-      :named(at) => fail Fault.badly_set(source.names()[at])
+      OutOfBounds(:step(step)) => fail Fault.overflow(step)
+      OutOfBounds(:named(at)) => fail Fault.badly_set(source.names()[at])
+      OutOfOrder(disorder) => fail Fault.out_of_order(disorder.done)
     }
   }
 
   outputs = source.evaluate(inputs, most_rounds)
   for at, expected in outputs {
     invariant every i in 0..at {
-      i < lowered.outputs.size
-        and lowered.outputs[i].is_carried(run, lowered.outputs[i].pieces.size)
-        and lowered.outputs[i].value(run) == outputs[i].value()
+      i < pruned.outputs.size
+        and pruned.outputs[i].number.is_carried(run, pruned.outputs[i].number.pieces.size)
+        and pruned.outputs[i].number.value(run) == outputs[i].value()
     }
 
-    pieces = lowered.outputs[at].pieces
-    if run.has_carry(lowered.outputs[at]) or run.assemble(pieces) != expected.to_integer() {
+    pieces = pruned.outputs[at].number.pieces
+    if run.has_carry(pruned.outputs[at].number) or run.assemble(pieces) != expected.to_integer() {
       fail Fault.wrong_output(source.outputs[at].name)
     }
 
