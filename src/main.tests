@@ -335,6 +335,30 @@ test "the count changes no step, and the last line says if the trials stopped ea
   })
 }
 
+test "a file with no input gets one trial, however many are asked for" with scenarios {
+  with_tool(() => {
+    text = `modulus 2^31 - 1 repeat 29 with s = 4 { next s = s^2 - 2 } output r = s`
+    one = run_command("- --word 64 --piece 32 --trials 1", input: text)
+    expect one.stdout.ends_with(" in 1 trial, with repeats cut short after 20 rounds.\n")
+    for trials in ["", "--trials 2", "--trials 1000000000"] {
+      expect run_command("- --word 64 --piece 32 {trials}", input: text) == one
+    }
+
+    expect run_command("- --word 64", input: "modulus 2^127 - 1 output r = 3^(modulus - 1)").stdout
+      .ends_with("\n# Agreed with slow arithmetic in 1 trial.\n")
+  })
+}
+
+test "a file that declares an input gets every trial, even if it makes no difference"
+    with scenarios {
+  with_tool(() => {
+    for rest in ["input x output r = 4", "input x < 1 output r = x"] {
+      expect run_command("- --word 16 --trials 7", input: "modulus 251 {rest}").stdout
+        .ends_with("\n# Agreed with slow arithmetic in 7 trials.\n")
+    }
+  })
+}
+
 test "a repeat or a name that no output depends on changes nothing" with scenarios {
   with_tool(() => {
     // A product would get this piece size refused, and this power would be too long.
