@@ -56,21 +56,25 @@ fn print_listing(options: Options) fails Failure {
       and any read_formulas returned parsed { identical(parsed, source) }
   }
 
-  // That same routine has passed as many trials as were asked for.
+  // That same routine has passed as many trials as were asked for, or just one if there's only one
+  // case to try.
   claim before listing.render(source, pruned) {
     any trials.run_trials(formulas, tried, count, seed) returned _ {
       identical(formulas, source)
         and identical(tried, pruned)
-        and count == options.trials
+        and count == (if source.inputs.is_empty() { 1 } else { options.trials })
         and seed == options.seed
     }
   }
 
-  // Nothing is printed before the trials end, and then only that routine and their number.
+  // Nothing is printed before the trials end, and then only that routine and the number of trials
+  // that it passed.
   claim before io.with_stdout(_) { trials.run_trials returned _ }
   claim if succeeds {
     any listing.render(source, _) returned text {
-      io.printed() == text + verdict(source, options.trials)
+      any trials.run_trials(_, _, count, _) returned _ {
+        count >= 1 and io.printed() == text + verdict(source, count)
+      }
     }
   }
 
