@@ -14,6 +14,7 @@ None.
 6. A piece size that can't work is refused, and one of up to half a word is refused only for length.
 7. A routine or a result that disagrees with slow arithmetic is never printed. What's compared with it
    is the routine as it's listed: just those steps, in that order, with the braces where they're printed.
+   A printed routine has passed as many trials as its last line says.
 8. No routine of more than 5,000,000 steps is ever built or printed. A round counts once.
 9. A remainder never stands in for the exact value in the modulus, a limit, an exponent or a count.
 10. A quotient is never rounded: multiplied by its divisor, it gives what was divided.
@@ -74,6 +75,7 @@ None.
 - An output depends on a `with` name if it mentions it, directly or by way of other names, even as
   `0 * s`. Then it depends on both that name's starting value and its `next`.
 - The name of an inner `let` can be defined again after the braces.
+- A file that declares an input gets every trial, even if no output uses it or it has only one value.
 - `--run` makes no trials, so `--trials` and `--seed` do nothing there. An input that no output uses
   still needs its `--set`, and a bad `--set` is reported before a piece size is refused.
 - A listed line that reads something before it's set counts as a disagreement, and exits with 4. The

@@ -17,6 +17,9 @@ inputs, and a file named `-` is standard input. It exits with 1 if the piece siz
 bad file or option or a routine that's too long, 3 if output was lost, and 4 if the routine disagreed
 with slow arithmetic.
 
+There are 200 trials unless `--trials` says otherwise. A file that declares no input has only one case
+to try, so it gets one trial, however many are asked for.
+
 `--run` runs the listed word operations, with every round, and checks them against slow arithmetic.
 In place of the listing, it prints a line such as `residue = 0` for each output. Each input needs one
 `--set`, in decimal or 0x hex. A round for 2^127 - 1 takes a microsecond or two, however long its
@@ -129,7 +132,8 @@ Of constants:
 Of the command:
 
 - It prints a routine only for the formulas that it read and the sizes that were asked for, and only
-  after that routine, with just its listed steps, has passed as many trials as were asked for.
+  after that routine, with just its listed steps, has passed as many trials as were asked for, or one
+  if the file declares no input. That's the number that the last line is given to spell.
 - A trial passes only if every listed step kept its bound, and every output was its formula's fully
   reduced remainder, with each repeat stopped after 20 rounds. `--run` prints nothing until it has
   passed the same check with every round.

@@ -19,7 +19,7 @@ data Options {
   word_bits: WordBits,   // the size of the machine's word
   // the size of a number's pieces, by default the one with the fewest steps of the sizes tried
   piece_bits: PieceBits?,
-  trials: TrialCount = 200,  // how many sets of inputs to try
+  trials: TrialCount = 200,  // how many sets of inputs to try, if the file has any input
   seed: u64 = 1,             // chooses those inputs
   run: Bool,                 // print each output's value in place of the routine
   settings: List<Text>,      // an input's value for --run, in decimal or 0x hex
@@ -82,11 +82,12 @@ fn print_listing(options: Options) fails Failure {
 
   source = read_formulas(options.file)
   pruned = pruning.prune(source, generate(source, options.word_bits, options.piece_bits))
-  trials.run_trials(source, pruned, options.trials, options.seed) catch disagreement {
+  trial_count = if source.inputs.is_empty() { 1 } else { options.trials }
+  trials.run_trials(source, pruned, trial_count, options.seed) catch disagreement {
     fail Failure { problem: :wrong, message: describe(source, disagreement) }
   }
 
-  print(listing.render(source, pruned) + verdict(source, options.trials))
+  print(listing.render(source, pruned) + verdict(source, trial_count))
 }
 
 fn print_outputs(options: Options) fails Failure {

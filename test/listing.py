@@ -159,10 +159,11 @@ class Routine:
         fullest = max((self.bounds[step].bit_length() for step in steps), default=0)
         is_cut = any(count > 20 for count, _ in self.blocks)
         cut = ", with repeats cut short after 20 rounds" * is_cut
+        trials = "200 trials" if self.limits else "1 trial"
         assert self.text.splitlines()[-3:] == [
             "# " + ", ".join(counted(operators[sign], kind) for sign, kind in KINDS.items()),
             f"# The fullest word uses {fullest} of its {self.word} bits.",
-            f"# Agreed with slow arithmetic in 200 trials{cut}.",
+            f"# Agreed with slow arithmetic in {trials}{cut}.",
         ], self.case
 
     def is_held(self, word):
