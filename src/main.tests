@@ -593,6 +593,19 @@ test "a division that can't be done exits with 2, and says where and why" with s
   })
 }
 
+test "a refused division says if what's divided was too large to work out" with scenarios {
+  with_tool(() => {
+    quotient = "\noutput r = (2^modulus - 2) / modulus"
+    expect run_command("- --word 64 --run", input: "modulus 2^13 - 1{quotient}").stdout
+      == "r = 1260\n"
+    expect run_command("- --word 64", input: "modulus 2^31 - 1{quotient}") == CommandResult {
+      exit_code: 2,
+      stderr: "widewords: -:2:30: can't divide by a number that is a multiple of the modulus, "
+        + "and what's divided is too large to work out exactly\n",
+    }
+  })
+}
+
 test "each input needs exactly one good --set" with scenarios {
   with_tool(() => {
     text = "modulus 251 input x input unused <= 300 output r = x"
