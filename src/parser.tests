@@ -383,3 +383,44 @@ test "a divisor is a constant" {
     expect problem_with(start + rest).ends_with("a divisor can't depend on an input or a with name")
   }
 }
+
+// Only the last of these isn't a constant.
+table Operand | text: Str                | is_large: Bool {
+  whole       | "7"                      | false
+  fraction    | "(1 / 2)"                | false
+  named_half  | "half"                   | false
+  large       | "7^2^40"                 | true
+  named_large | "big"                    | true
+  under_large | "(1 / (half + big * 3))" | true
+  variable    | "x"                      | false
+}
+
+type Operator = plus | minus | times
+type Terms = List<(Operator, Operand)> where it.size <= 3
+
+test "a refused division says too large just when what's divided is a constant with a large part" (
+  first: Operand,
+  rest: Terms,
+) {
+  // The 1 keeps an exact sum from being 0, which any divisor goes into.
+  var divided: Text = "1 + {first.text}"
+  for (operator, operand) in rest {
+    divided.add(" {["+", "-", "*"][Int(operator)]} {operand.text}")
+  }
+
+  operands = rest.map(term => term.1) + [first]
+  is_large = operands.any(operand => operand.is_large) and not operands.has(:variable)
+  reason = if is_large { ", and what's divided is too large to work out exactly" } else { "" }
+
+  start = "modulus 2^31 - 5 input x let half = 1 / 2 let big = 2^2^40"
+  dividend = each("({divided})", "named", "-named^2 / 2")
+  for (divisor, problem) in [
+    ("modulus^20", "a number that is a multiple of the modulus{reason}"),
+    ("3^50", "a number that shares a factor with the modulus{reason}"),
+    ("3^2^40", "a number that shares a factor with the modulus{reason}"),
+    ("0", "zero"),
+  ] {
+    text = "{start} let named = {divided} output r = {dividend} /\n{divisor}"
+    expect problem_with(text) == "2:1: can't divide by {problem}"
+  }
+}
