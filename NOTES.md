@@ -61,6 +61,9 @@ None.
   the fraction would cancel. So `7 / 2 * 4` is refused there, as `big - big` is, and `7 * 4 / 2` isn't.
 - A division that can't be done is refused even if no output depends on it, and the message points at
   the divisor. A factor that's shared with the modulus is reported only if the file has no other mistake.
+- When a divisor shares a factor with the modulus, the message adds "too large" if what's divided is a
+  constant with any part that's too large, even beside a fraction, as in `(1 / 2 + big) / modulus`. It
+  doesn't if that depends on an input or a `with` name, as in `x * big / modulus`.
 - A word or a piece of more than 2^24 bits is refused. So is a number that's written out with more bits
   than 2^2^24, and an expression that's nested more than 1,000 deep, in parentheses, leading minus signs
   and exponents. These only keep a slip from using up the memory or the stack.

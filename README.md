@@ -44,7 +44,9 @@ constant is refused as too large, also when it comes by way of a `let`.
 of exact constants comes out whole, it can go anywhere, as in `x^((modulus - 1) / 2)`. Any other is done
 modulo the modulus: with 2^13 - 1, `1 / 2` is 4096, and `x / 2` gives the listing of `x * 4096`. Then the
 divisor can't share a factor with the modulus, and the quotient is refused where an exact value is
-needed. No divisor can be zero, or depend on an input or a `with` name.
+needed. No divisor can be zero, or depend on an input or a `with` name. A constant that's too large to
+work out exactly is always divided modulo the modulus, so `(2^modulus - 2) / modulus` is refused for
+2^31 - 1, and the message says that what's divided is too large.
 
     repeat 1000 with a = x, b = 1 {  # from 0 to 1,000,000,000 rounds
       let t = a * b                  # gone after the braces
@@ -133,7 +135,7 @@ Of the command:
 
 - It prints a routine only for the formulas that it read and the sizes that were asked for, and only
   after that routine, with just its listed steps, has passed as many trials as were asked for, or one
-  if the file declares no input. That's the number that the last line is given to spell.
+  if the file declares no input. The last line is made from that same number.
 - A trial passes only if every listed step kept its bound, and every output was its formula's fully
   reduced remainder, with each repeat stopped after 20 rounds. `--run` prints nothing until it has
   passed the same check with every round.

@@ -20,8 +20,8 @@ type Term = number(Number) | node(Size)
 type Number = exact(Constant) | inexact(node: Size, Cause)
 
 // The part of an expression that has no exact value, such as "this power" or a name, and where it
-// is.
-type Cause { subject: Text, start: Size, flaw: Flaw = :too_large }
+// is. It's the first such part, so a fraction may have a large part after it.
+type Cause { subject: Text, start: Size, flaw: Flaw = :too_large, has_large_part: Bool = true }
 
 table Flaw  | complaint: Str {
   too_large | "is too large"
@@ -46,8 +46,9 @@ type Parser {
 // A constant in `Parser.nodes` that's waiting for the remainder of an inexact number.
 type Blank { node: Size, inexact_node: Size }
 
-// A position in `Parser.inexact_nodes`, and where it is in the file.
-type Divisor { node: Size, start: Size }
+// A position in `Parser.inexact_nodes`, and where it is in the file. If it divides a constant
+// that's too large, there's no telling whether that comes out whole.
+type Divisor { node: Size, start: Size, is_dividend_large: Bool }
 
 pub fn parse(text: Str) -> Formulas fails scan.ParseError {
   // However a constant is written, a round or a trial is left with just its remainder to work on.
@@ -95,8 +96,13 @@ fn Parser.fill_blanks(edit self, edit source: Formulas) {
   keep_used(edit inexact)
   remainders = inexact.evaluate_dividing(divisors) catch e {
     problem = if e.remainder.is_zero() { "is a multiple of" } else { "shares a factor with" }
-    message = "can't divide by a number that {problem} the modulus"
-    fail @scanner.error_at(@divisors[e.at].start, message)
+    divisor = @divisors[e.at]
+    var message: Text = "can't divide by a number that {problem} the modulus"
+    if divisor.is_dividend_large {
+      message.add(", and what's divided is too large to work out exactly")
+    }
+
+    fail @scanner.error_at(divisor.start, message)
   }
 
   for blank in blanks {
@@ -397,7 +403,7 @@ fn Parser.atom(edit self) -> Term {
   if @names.get(word) is some(term) {
     // A `let` may be inexact, so any mistake is where its name is used.
     :number(:inexact(node, cause)) = term else return term
-    return :number(:inexact(node, Cause { subject: word, start, flaw: cause.flaw }))
+    return :number(:inexact(node, Cause { ..cause, subject: word, start }))
   }
 
   if word.is_empty() or is_keyword(word) {
@@ -448,10 +454,12 @@ fn Parser.divide(edit self, take a: Term, take b: Term, start: Size) -> Term {
     if a is :number(:exact(x)) and whole_quotient(x, y) is some(quotient) { return quotient }
   }
 
-  cause = divisor.cause() else Cause { subject: "this quotient", start, flaw: :fraction }
+  cause = divisor.cause()
+    else Cause { subject: "this quotient", start, flaw: :fraction, has_large_part: false }
   node = @inexact_node_of(divisor)
   reciprocal = @add_inexact_node(:input(@divisors.size), cause)
-  @divisors.push(Divisor { node, start })
+  is_dividend_large = a is :number(dividend) and dividend.has_large_part()
+  @divisors.push(Divisor { node, start, is_dividend_large })
   @times(a, reciprocal, start)
 }
 
@@ -473,7 +481,8 @@ fn Parser.combine(
   operation: fn(Size, Size) -> Node,
 ) -> Term {
   if a is :number(x) and b is :number(y) {
-    cause = x.cause() else y.cause() else Cause { subject: "this {kind}", start }
+    first = x.cause() else y.cause() else Cause { subject: "this {kind}", start }
+    cause = Cause { ..first, has_large_part: first.has_large_part or y.has_large_part() }
     (left, right) = (@inexact_node_of(x), @inexact_node_of(y))
     return @add_inexact_node(operation(left, right), cause)
   }
@@ -485,6 +494,8 @@ fn Parser.combine(
 fn Number.cause(self) -> Cause? {
   if self is :inexact(_, cause) { cause } else { none }
 }
+
+fn Number.has_large_part(self) -> Bool { self is :inexact(_, cause) and cause.has_large_part }
 
 fn Parser.node_of(edit self, take term: Term) -> Size {
   match take term {

@@ -364,7 +364,7 @@ test "a division that can't be done is reported at its divisor, even if it isn't
     ("3 * x / 3", "2:9: {factor}"),
     ("3 / 6", "2:5: {factor}"),
     ("x / 5^2^40", "2:5: {factor}"),
-    ("5^2^40 / 5", "2:10: {factor}"),
+    ("5^2^40 / 5", "2:10: {factor}, and what's divided is too large to work out exactly"),
     ("x // 2", "2:4: expected a number, a name or a parenthesis"),
   ] {
     expect problem_with("modulus 255 input x {before}\n{formula} {after}") == problem
