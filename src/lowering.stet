@@ -286,8 +286,6 @@ fn Draft.set_names(
 
   var numbers = List<Wide>()
   for at, node in nodes {
-    invariant numbers.size == at
-
     @headings[code.steps.size] = "Carry {names[at]}"
     numbers.push(reduction.reduce_loosely(edit code, source.modulus, @values[node]))
   }

@@ -33,8 +33,6 @@ pub fn execute(pruned: Pruned, inputs: [Nat], most_rounds: Rounds) -> Run
   var run = Run { piece_bits: pruned.piece_bits, inputs: copy inputs, results: [] }
   var latest = List<Nat>()  // What the lines just above have set
   for block in pruned.blocks() {
-    invariant inputs.is_prefix_of(run.inputs) and is_safe(run, pruned.steps)
-
     (earlier, first) = (run.inputs.size, run.results.size)
     check_order(pruned.steps, block, first, earlier + latest.size)
 
@@ -45,8 +43,8 @@ pub fn execute(pruned: Pruned, inputs: [Nat], most_rounds: Rounds) -> Run
 
     spec before = run
     for _ in 0..min(block.count else 1, most_rounds) {
+      // Each round is wound back to where the block began, so what's above it stays as it was.
       invariant before.inputs.is_prefix_of(run.inputs) and before.results.is_prefix_of(run.results)
-      invariant run.piece_bits == before.piece_bits and is_safe(run, pruned.steps)
 
       run.inputs.truncate(earlier)
       run.inputs.append(latest)

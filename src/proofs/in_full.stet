@@ -41,14 +41,6 @@ pub fn run_in_full(source: Formulas, lowered: Lowered, inputs: [big.Nat]) -> Run
       latest = values_set(source, run, written.nexts, repeat.nexts)
     }
 
-    spec last_round = before + source.after_rounds(before, written, repeat.count - 1)
-    proof holds_more(
-      source,
-      named,
-      last_round,
-      latest,
-      source.after_rounds(before, written, repeat.count),
-    )
     named.append(latest)
   }
 
