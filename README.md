@@ -143,7 +143,7 @@ Of the command:
 The trials, `--run` and the printer all follow one layout of the steps and the braces. So "Agreed with
 slow arithmetic" vouches for the order of the lines, but not for how they're spelled.
 
-Apart from those two facts about constants, the proofs don't cover reading the file, which includes
+Apart from what's listed above for constants, the proofs don't cover reading the file, which includes
 working out its constants and turning each division into a product or a constant. Nor do they cover
 writing the lines as text, or a run that panics or never ends. They take the claims of Stet's big
 integers as given.

@@ -313,6 +313,65 @@ test "a round is listed once, between the lines that set its names" with scenari
   })
 }
 
+test "a squaring is listed between its braces, after s is set" with scenarios {
+  with_tool(() => {
+    text = `modulus 2^13 - 1 input x repeat 11 with s = x { next s = s^2 - 2 } output r = s`
+    expect run_command("- --word 64 --piece 16", input: text).stdout == """
+      # Modulus: 2^13 - 1
+      # Words: 64 bits, unsigned
+      # Pieces: 16 bits, lowest first
+      # Input x: 0 to 0x1ffe
+
+      # Load x
+      _0 = x[0]                             # <= 0x1ffe (13 bits)
+
+      # Set s
+      s[0] = _0                             # <= 0x3fff (14 bits)
+
+      repeat 11 \{
+
+      # Load s
+      _1 = s[0]                             # <= 0x3fff (14 bits)
+
+      # Work out the next s
+      _2 = _1 * _1                          # <= 0xfff8001 (28 bits)
+      _3 = _2 + 0x1ffd                      # <= 0xfff9ffe (28 bits)
+
+      # Carry s
+      _4 = _3 >> 13                         # <= 0x7ffc (15 bits)
+      _5 = _3 & 0x1fff                      # <= 0x1fff (13 bits)
+      _6 = _4 + _5                          # <= 0x9ffb (16 bits)
+      _7 = _6 >> 13                         # <= 4 (3 bits)
+      _8 = _6 & 0x1fff                      # <= 0x1fff (13 bits)
+      _9 = _7 + _8                          # <= 0x2003 (14 bits)
+
+      # Set s
+      s[0] = _9                             # <= 0x3fff (14 bits)
+      }
+
+      # Load s
+      _10 = s[0]                            # <= 0x3fff (14 bits)
+
+      # Reduce r fully
+      _11 = _10 >> 13                       # <= 1 (1 bit)
+      _12 = _10 & 0x1fff                    # <= 0x1fff (13 bits)
+      _13 = _11 + _12                       # <= 0x2000 (14 bits)
+      _14 = _13 + 1                         # <= 0x2001 (14 bits)
+      _15 = _14 >> 13                       # <= 1 (1 bit)
+      _16 = _13 + _15                       # <= 0x2001 (14 bits)
+      _17 = _16 & 0x1fff                    # <= 0x1fff (13 bits)
+
+      # Output r
+      r[0] = _17                            # <= 0x1fff (13 bits)
+
+      # 1 product, 6 sums, 0 differences, 4 shifts, 4 masks
+      # The fullest word uses 28 of its 64 bits.
+      # Agreed with slow arithmetic in 200 trials.
+
+      """
+  })
+}
+
 fn doubling(count: Str) -> Text {
   "modulus 2^61 - 1 input x repeat {count} with s = x \{ next s = s + s } output r = s"
 }
