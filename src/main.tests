@@ -698,6 +698,185 @@ test "--set is refused without --run" with scenarios {
   })
 }
 
+test "a listing has just the repeats and names that its output depends on" with scenarios {
+  with_tool(() => {
+    text = `
+      modulus 2^5 - 1
+      input x
+      repeat 3 with spare = x * x, a = x {
+        next spare = spare * a
+        next a = a + 1
+      }
+      input y < 4
+      repeat 9 with idle = a { next idle = idle^2 }
+      repeat 25 with b = y { next b = b + a }
+      output r = b
+      `
+
+    expect run_command("- --word 16 --piece 8 --trials 5", input: text).stdout == """
+      # Modulus: 2^5 - 1
+      # Words: 16 bits, unsigned
+      # Pieces: 8 bits, lowest first
+      # Input x: 0 to 30
+      # Input y: 0 to 3
+
+      # Load x
+      _0 = x[0]                             # <= 30 (5 bits)
+
+      # Set a
+      a[0] = _0                             # <= 63 (6 bits)
+
+      repeat 3 \{
+
+      # Load a
+      _1 = a[0]                             # <= 63 (6 bits)
+
+      # Work out the next a
+      _2 = _1 + 1                           # <= 64 (7 bits)
+
+      # Carry a
+      _3 = _2 >> 5                          # <= 2 (2 bits)
+      _4 = _2 & 31                          # <= 31 (5 bits)
+      _5 = _3 + _4                          # <= 33 (6 bits)
+
+      # Set a
+      a[0] = _5                             # <= 63 (6 bits)
+      }
+
+      # Load a
+      _6 = a[0]                             # <= 63 (6 bits)
+
+      # Load y
+      _7 = y[0]                             # <= 3 (2 bits)
+
+      # Set b
+      b[0] = _7                             # <= 63 (6 bits)
+
+      repeat 25 \{
+
+      # Load b
+      _8 = b[0]                             # <= 63 (6 bits)
+
+      # Work out the next b
+      _9 = _6 + _8                          # <= 126 (7 bits)
+
+      # Carry b
+      _10 = _9 >> 5                         # <= 3 (2 bits)
+      _11 = _9 & 31                         # <= 31 (5 bits)
+      _12 = _10 + _11                       # <= 34 (6 bits)
+
+      # Set b
+      b[0] = _12                            # <= 63 (6 bits)
+      }
+
+      # Load b
+      _13 = b[0]                            # <= 63 (6 bits)
+
+      # Reduce r fully
+      _14 = _13 >> 5                        # <= 1 (1 bit)
+      _15 = _13 & 31                        # <= 31 (5 bits)
+      _16 = _14 + _15                       # <= 32 (6 bits)
+      _17 = _16 + 1                         # <= 33 (6 bits)
+      _18 = _17 >> 5                        # <= 1 (1 bit)
+      _19 = _16 + _18                       # <= 33 (6 bits)
+      _20 = _19 & 31                        # <= 31 (5 bits)
+
+      # Output r
+      r[0] = _20                            # <= 31 (5 bits)
+
+      # 0 products, 7 sums, 0 differences, 4 shifts, 4 masks
+      # The fullest word uses 7 of its 16 bits.
+      # Agreed with slow arithmetic in 5 trials, with repeats cut short after 20 rounds.
+
+      """
+  })
+}
+
+test "--run works out fractions and large constants from before the modulus" with scenarios {
+  with_tool(() => {
+    text = `
+      let half = 1 / 2
+      let big = 7^2^40
+      let spare = big / 11
+      modulus 2^64 - 1
+      input x
+      repeat 4 with s = half { next s = s / (half * big) + x }
+      output a = x / half
+      output b = big / 7
+      output c = 15 / 3
+      output r = s
+      `
+
+    expect run_command("- --word 32 --run --set x=0x123456789abcdef", input: text)
+      == CommandResult {
+        exit_code: 0,
+        stdout: "a = 163971058432973790\nb = 1420534732964090233\nc = 5\nr = 12648249582755153438\n",
+      }
+  })
+}
+
+test "--run reads a file with mixed line endings, and inputs above the modulus" with scenarios {
+  with_tool(() => {
+    text = "\u{feff}modulus 2^255 - 19 # a comment ends here\rinput x, y < 2^256\r\n"
+      + "output r = -3 * x + y\routput zero = y\r"
+    scenarios.write_file("sums.formulas", text)
+    settings = "--set x=0x{"f".repeat(64)} --set y=0x7{"f".repeat(61)}ed"
+    expect run_command("sums.formulas --word 64 --piece 51 --run {settings}") == CommandResult {
+      exit_code: 0,
+      stdout: "r = 57896044618658097711785492504343953926634992332820282019728792003956564819838\n"
+        + "zero = 0\n",
+    }
+  })
+}
+
+test "a product is refused with pieces of one bit over half a word" with scenarios {
+  with_tool(() => {
+    text = "modulus 2^255 - 19\ninput x, y\noutput r = x * y\n"
+    expect run_command("- --word 64 --piece 33", input: text) == CommandResult {
+      exit_code: 1,
+      stderr: "widewords: 33-bit pieces can't work in 64-bit words: a step could need 66 bits. "
+        + "Try --piece 32 or less, or leave it out\n",
+    }
+  })
+}
+
+test "a limit is for every input in its list" with scenarios {
+  with_tool(() => {
+    text = "modulus 2^13 - 1\ninput x, k < 16\noutput r = x * k\n"
+    expect run_command("- --word 16 --run --set x=16 --set k=1", input: text) == CommandResult {
+      exit_code: 2,
+      stderr: "widewords: \"x\" is set to a number that's outside its range\n",
+    }
+  })
+}
+
+test "only a whole quotient of exact constants gets past a shared factor, or into an exponent"
+    with scenarios {
+  with_tool(() => {
+    for (text, message) in [
+      (
+        "modulus 2^8 - 2\ninput x\noutput a = 12 / 4\noutput r = 2 * x / 2\n",
+        "4:20: can't divide by a number that shares a factor with the modulus",
+      ),
+      (
+        "modulus 2^13 - 1\ninput x\noutput r = x^(7 / 2 * 4)\n",
+        "3:19: this quotient has a fraction in it, so it can't be used for an exponent",
+      ),
+    ] {
+      expect run_command("- --word 16", input: text)
+        == CommandResult { exit_code: 2, stderr: "widewords: -:{message}\n" }
+    }
+  })
+}
+
+test "any other mistake is reported before a shared factor" with scenarios {
+  with_tool(() => {
+    text = "modulus 2^8 - 2\ninput x\nlet half = x / 2\noutput r = x + y\n"
+    expect run_command("- --word 16", input: text)
+      == CommandResult { exit_code: 2, stderr: "widewords: -:4:16: y isn't defined\n" }
+  })
+}
+
 test "a reader that goes away ends the tool with 141" with scenarios {
   with_tool(() => {
     process = start_command("square -w 8 -p 4")
