@@ -170,43 +170,6 @@ pub fn Formulas.evaluate(self, inputs: [Nat], most_rounds: Rounds = max_rounds) 
   @outputs.map(output => values[output.node])
 }
 
-// The divisor at this position has no reciprocal.
-pub data BadDivisor { at: Size, remainder: Nat }
-
-// Returns the remainder of every node, when the named values are the reciprocals of the nodes in
-// `divisors`. No node may read a reciprocal until after its divisor.
-pub fn Formulas.evaluate_dividing(self, divisors: [Size]) -> List<Nat> fails BadDivisor {
-  claim if succeeds {
-    any reciprocals: [Nat] {
-      @divides(reciprocals, divisors, result) and result.size == @nodes.size
-    }
-  }
-
-  claim if fails { Modulus.reciprocal returned none }
-
-  var reciprocals = List<Nat>(), values = List<Nat>()
-  for at, node in divisors {
-    invariant @divides(reciprocals, divisors[..at], values)
-
-    if node >= values.size { @work_out(edit values, reciprocals, node + 1) }
-    remainder = values[node]
-    reciprocal = @modulus.reciprocal(remainder) else fail BadDivisor { at, remainder }
-    proof @ignores_later_names(values, reciprocals, reciprocals + [reciprocal])
-    reciprocals.push(reciprocal)
-  }
-
-  @work_out(edit values, reciprocals, @nodes.size)
-  values
-}
-
-// Whether `values` has the remainders of the first nodes, given named values that each leave 1 when
-// they're multiplied by their divisor.
-spec fn Formulas.divides(self, named: [Nat], divisors: [Size], values: [Nat]) -> Bool {
-  @are_worked_out(values, named) and named.size == divisors.size and every at, node in divisors {
-    node < values.size and @modulus.residue(values[node].value() * named[at].value()) == 1
-  }
-}
-
 // Adds the remainders of the nodes that follow those in `values`, up to `end`.
 fn Formulas.work_out(self, edit values: List<Nat>, named: [Nat], end: Size) {
   require values.size <= end

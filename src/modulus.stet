@@ -33,6 +33,7 @@ pub fn Modulus.remainder(self, number: big.Integer) -> Nat {
 // modulus. This is Euclid's algorithm, since the modulus needn't be prime.
 pub fn Modulus.reciprocal(self, number: Nat) -> Nat? {
   claim if result is some(reciprocal) { @residue(number.value() * reciprocal.value()) == 1 }
+  claim if result is some(reciprocal) { reciprocal.value() < @value.value() }
 
   // It gives up only if no number would do.
   claim if result is none {

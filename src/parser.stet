@@ -1,32 +1,15 @@
 // Reads a file of formulas. README.md describes the language.
 import big { Integer, Nat }
 import scan
-import ./formulas { Formulas, Input, Node, Output, Repeat, Rounds, max_bits, max_rounds }
+import ./constants { Constant, Constants, Exact, Mistake, Operator, Remainders }
+import ./formulas { Formulas, Input, Node, Output, Repeat, Rounds, max_rounds }
 import ./modulus { Modulus }
 import ./repeats { keep_used }
 
 const word_bytes = ascii_set_where(c => c is 'a'..='z' | 'A'..='Z' | '0'..='9' | '_')
 
-// The limit lets in 2^max_bits itself.
-type Constant = Integer where it.magnitude.bit_length() <= max_bits + 1
-
 // The value of an expression.
-type Term = number(Number) | node(Size)
-
-// A value that needs no input is worked out exactly as it's read, unless it or a part of it is too
-// large or is a fraction. Then it's only a position in `Parser.inexact_nodes`. Remainders wait
-// until the whole file has been read, so none can be taken for an exact value, and the modulus can
-// come later.
-type Number = exact(Constant) | inexact(node: Size, Cause)
-
-// The part of an expression that has no exact value, such as "this power" or a name, and where it
-// is. It's the first such part, so a fraction may have a large part after it.
-type Cause { subject: Text, start: Size, flaw: Flaw = :too_large, has_large_part: Bool = true }
-
-table Flaw  | complaint: Str {
-  too_large | "is too large"
-  fraction  | "has a fraction in it, so it can't be used"
-}
+type Term = constant(Constant) | node(Size)
 
 type Parser {
   scanner: scan.Scanner,
@@ -38,17 +21,12 @@ type Parser {
   repeats: List<Repeat> = [],
   has_with_names: Bool = false,
   titles: Map<Size, Text> = Map(),
-  inexact_nodes: List<Node> = [],  // The inexact numbers' formulas, which no routine works out
+  constants: Constants = Constants(),
   blanks: List<Blank> = [],
-  divisors: List<Divisor> = [],  // Their reciprocals are the named values of `inexact_nodes`
 }
 
-// A constant in `Parser.nodes` that's waiting for the remainder of an inexact number.
-type Blank { node: Size, inexact_node: Size }
-
-// A position in `Parser.inexact_nodes`, and where it is in the file. If it divides a constant
-// that's too large, there's no telling whether that comes out whole.
-type Divisor { node: Size, start: Size, is_dividend_large: Bool }
+// A constant in `Parser.nodes` that's waiting for its remainder.
+type Blank { node: Size, constant: Constant }
 
 pub fn parse(text: Str) -> Formulas fails scan.ParseError {
   // However a constant is written, a round or a trial is left with just its remainder to work on.
@@ -57,57 +35,38 @@ pub fn parse(text: Str) -> Formulas fails scan.ParseError {
   // The scanner ends a line, and so a comment, only at a line feed.
   plain = text.trim_prefix("\u{feff}").replace("\r\n", "\n").replace("\r", "\n")
   var parser = Parser { scanner: scan.new(plain, scan.Comments { line: "#" }) }
-  while parser.scanner.skip_to_token() is not none {
-    parser.statement() catch TooDeep(_) {
-      fail parser.scanner.error("this expression is nested too deeply")
+  parser.file() catch e {
+    match e {
+      scan.ParseError(error) => fail error
+      Mistake(mistake) => fail parser.scanner.error_at(mistake.start, mistake.message)
+      TooDeep(_) => fail parser.scanner.error("this expression is nested too deeply")
     }
   }
+}
 
-  modulus = parser.modulus else fail parser.scanner.error("the file declares no modulus")
-  if parser.outputs.is_empty() { fail parser.scanner.error("the file has no output") }
+fn Parser.file(edit self) -> Formulas {
+  while @scanner.skip_to_token() is not none { @statement() }
+
+  modulus = @modulus else fail @scanner.error("the file declares no modulus")
+  if @outputs.is_empty() { fail @scanner.error("the file has no output") }
   var source = Formulas {
     modulus,
-    inputs: parser.inputs,
-    nodes: replace(edit parser.nodes, []),
-    outputs: parser.outputs,
-    repeats: parser.repeats,
-    titles: parser.titles,
+    inputs: @inputs,
+    nodes: replace(edit @nodes, []),
+    outputs: @outputs,
+    repeats: @repeats,
+    titles: @titles,
   }
 
   keep_used(edit source)
-  parser.fill_blanks(edit source)
+  var remainders = Remainders(replace(edit @constants, Constants()), source.modulus)
+  for blank in @blanks {
+    if source.nodes[blank.node] is :unused { continue }
+    source.nodes[blank.node] = :constant(remainders.of(blank.constant).to_integer())
+  }
+
   source.reduce_constants()
   source
-}
-
-// Works out the inexact numbers by slow arithmetic, as a file of their own. Its outputs are those
-// that `source` still uses, and every divisor, since even a spare one may have to be refused.
-fn Parser.fill_blanks(edit self, edit source: Formulas) {
-  blanks = @blanks.filter(blank => source.nodes[blank.node] is not :unused)
-  divisors = @divisors.map(divisor => divisor.node)
-  wanted = blanks.map(blank => blank.inexact_node) + divisors
-  var inexact = Formulas {
-    modulus: copy source.modulus,
-    inputs: [],
-    nodes: replace(edit @inexact_nodes, []),
-    outputs: wanted.map(node => Output { name: "", node }),
-  }
-
-  keep_used(edit inexact)
-  remainders = inexact.evaluate_dividing(divisors) catch e {
-    problem = if e.remainder.is_zero() { "is a multiple of" } else { "shares a factor with" }
-    divisor = @divisors[e.at]
-    var message: Text = "can't divide by a number that {problem} the modulus"
-    if divisor.is_dividend_large {
-      message.add(", and what's divided is too large to work out exactly")
-    }
-
-    fail @scanner.error_at(divisor.start, message)
-  }
-
-  for blank in blanks {
-    source.nodes[blank.node] = :constant(remainders[blank.inexact_node].to_integer())
-  }
 }
 
 fn Parser.statement(edit self) {
@@ -140,7 +99,7 @@ fn Parser.statement(edit self) {
 
 fn Parser.declare_modulus(edit self) {
   start = @token_start()
-  value = @constant("the modulus")
+  value = @exact("the modulus")
   if value.negative {
     fail @scanner.error_at(start, "the modulus can't be negative")
   }
@@ -150,7 +109,7 @@ fn Parser.declare_modulus(edit self) {
     fail @scanner.error_at(start, message)
   }
 
-  @names["modulus"] = :number(:exact(value))
+  @names["modulus"] = :constant(:exact(value))
 }
 
 // Reads `x, y < 100`, in which the limit is for all the names.
@@ -166,9 +125,9 @@ fn Parser.declare_inputs(edit self, modulus: Integer) {
 
   start = @token_start()
   most = if @scanner.eat_token("<=") {
-    @constant("an input's limit")
+    @exact("an input's limit")
   } else if @scanner.eat_token("<") {
-    @constant("an input's limit").sub_int(1)
+    @exact("an input's limit").sub_int(1)
   } else {
     modulus.sub_int(1)
   }
@@ -207,7 +166,7 @@ fn Parser.repeat(edit self) {
 // Returns none for a count of 0.
 fn Parser.round_count(edit self) -> Rounds? {
   start = @token_start()
-  count = @constant("a count")
+  count = @exact("a count")
   if count.negative { fail @scanner.error_at(start, "a count can't be negative") }
   if count.to_int() is some(rounds) and rounds <= max_rounds { return Rounds.of(rounds) }
   fail @scanner.error_at(start, "this count is too large: the most is {max_rounds.with_commas()}")
@@ -300,27 +259,19 @@ fn Parser.name(edit self) -> Text {
 // The words of a repeat aren't among these, since no name could be where they are.
 fn is_keyword(word: Str) -> Bool { word is "modulus" | "input" | "let" | "output" }
 
-fn Parser.constant(edit self, purpose: Str) -> Constant {
+fn Parser.exact(edit self, purpose: Str) -> Exact {
   start = @token_start()
   term = @sum()
-  @exact_value(term, purpose, start)
+  @as_constant(term, purpose, start).exact_value(purpose)
 }
 
-fn Parser.number(self, take term: Term, purpose: Str, start: Size) -> Number {
+fn Parser.as_constant(self, take term: Term, purpose: Str, start: Size) -> Constant {
   match take term {
-    :number(number) => number
+    :constant(constant) => constant
     :node(_) => {
       culprit = if @has_with_names { "an input or a with name" } else { "an input" }
       fail @scanner.error_at(start, "{purpose} can't depend on {culprit}")
     }
-  }
-}
-
-fn Parser.exact_value(self, take term: Term, purpose: Str, start: Size) -> Constant {
-  match @number(term, purpose, start) {
-    :exact(value) => value
-    :inexact(_, cause) =>
-      fail @scanner.error_at(cause.start, "{cause.subject} {cause.flaw.complaint} for {purpose}")
   }
 }
 
@@ -331,7 +282,7 @@ fn Parser.sum(edit self) -> Term {
     if not is_plus and not @scanner.eat_token("-") { return total }
     start = @token_start()
     next = @product()
-    total = if is_plus { @plus(total, next, start) } else { @minus(total, next, start) }
+    total = @combine(if is_plus { :sum } else { :difference }, total, next, start)
   }
 }
 
@@ -342,7 +293,11 @@ fn Parser.product(edit self) -> Term {
     if not is_times and not @scanner.eat_token("/") { return total }
     start = @token_start()
     next = @factor()
-    total = if is_times { @times(total, next, start) } else { @divide(total, next, start) }
+    total = if is_times {
+      @combine(:product, total, next, start)
+    } else {
+      @divide(total, next, start)
+    }
   }
 }
 
@@ -353,7 +308,7 @@ fn Parser.factor(edit self) -> Term {
   if @scanner.eat_token("-") {
     start = @token_start()
     negated = @factor()
-    return @minus(:number(:exact(Integer.from_int(0))), negated, start)
+    return @combine(:difference, :constant(:exact(Integer.from_int(0))), negated, start)
   }
 
   base = @atom()
@@ -361,34 +316,15 @@ fn Parser.factor(edit self) -> Term {
 
   start = @token_start()
   term = @factor()
-  exponent = @exact_value(term, "an exponent", start)
+  exponent = @as_constant(term, "an exponent", start).exact_value("an exponent")
   if exponent.negative {
     fail @scanner.error_at(start, "an exponent can't be negative")
   }
 
   match base {
     :node(node) => @add_node(:power(node, exponent.magnitude))
-    :number(number) => {
-      if number is :exact(x) and exact_power(x, exponent) is some(power) {
-        return :number(:exact(power))
-      }
-
-      cause = number.cause() else Cause { subject: "this power", start }
-      node = @inexact_node_of(number)
-      @add_inexact_node(:power(node, exponent.magnitude), cause)
-    }
+    :constant(constant) => :constant(@constants.power(constant, exponent.magnitude, start))
   }
-}
-
-fn exact_power(base: Integer, exponent: Integer) -> Constant? {
-  // The powers of 0, 1 and -1 repeat, from the first one on.
-  if base.magnitude.bit_length() <= 1 and not exponent.magnitude.is_zero() {
-    return Constant.of(base.pow(if exponent.magnitude.has_bit(0) { 1 } else { 2 }))
-  }
-
-  count = try Size.of(try exponent.to_int())
-  if i128(base.magnitude.bit_length() - 1) * count > max_bits { return none }
-  Constant.of(base.pow(count))
 }
 
 fn Parser.atom(edit self) -> Term {
@@ -401,9 +337,8 @@ fn Parser.atom(edit self) -> Term {
   start = @token_start()
   word: Text = @scanner.eat_word(word_bytes)
   if @names.get(word) is some(term) {
-    // A `let` may be inexact, so any mistake is where its name is used.
-    :number(:inexact(node, cause)) = term else return term
-    return :number(:inexact(node, Cause { ..cause, subject: word, start }))
+    :constant(constant) = term else return term
+    return :constant(constant.used_as(word, start))
   }
 
   if word.is_empty() or is_keyword(word) {
@@ -412,7 +347,9 @@ fn Parser.atom(edit self) -> Term {
 
   if not word[0].is_digit() { fail @scanner.error_at(start, "{word} isn't defined") }
   number = parse_number(word) else fail @scanner.error_at(start, "{word} isn't a number")
-  exact_term(number.to_integer()) else fail @scanner.error_at(start, "this number is too large")
+  value =
+    Exact.of(number.to_integer()) else fail @scanner.error_at(start, "this number is too large")
+  :constant(:exact(value))
 }
 
 pub fn parse_number(word: Str) -> Nat? {
@@ -420,89 +357,31 @@ pub fn parse_number(word: Str) -> Nat? {
   Nat.parse_decimal(word, word.size)
 }
 
-fn Parser.plus(edit self, take a: Term, take b: Term, start: Size) -> Term {
-  if a is :number(:exact(x)) and b is :number(:exact(y)) and exact_term(x.add(y)) is some(sum) {
-    return sum
-  }
-
-  @combine(a, b, "sum", start, (left, right) => :sum(left, right))
-}
-
-fn Parser.minus(edit self, take a: Term, take b: Term, start: Size) -> Term {
-  if a is :number(:exact(x))
-      and b is :number(:exact(y))
-      and exact_term(x.sub(y)) is some(difference) {
-    return difference
-  }
-
-  @combine(a, b, "difference", start, (left, right) => :difference(left, right))
-}
-
-fn Parser.times(edit self, take a: Term, take b: Term, start: Size) -> Term {
-  if a is :number(:exact(x)) and b is :number(:exact(y)) and exact_term(x.mul(y)) is some(product) {
-    return product
-  }
-
-  @combine(a, b, "product", start, (left, right) => :product(left, right))
-}
-
-// A quotient of exact numbers is exact if it's whole. Any other is a product with a reciprocal.
 fn Parser.divide(edit self, take a: Term, take b: Term, start: Size) -> Term {
-  divisor = @number(b, "a divisor", start)
-  if divisor is :exact(y) {
-    if y.is_zero() { fail @scanner.error_at(start, "can't divide by zero") }
-    if a is :number(:exact(x)) and whole_quotient(x, y) is some(quotient) { return quotient }
-  }
-
-  cause = divisor.cause()
-    else Cause { subject: "this quotient", start, flaw: :fraction, has_large_part: false }
-  node = @inexact_node_of(divisor)
-  reciprocal = @add_inexact_node(:input(@divisors.size), cause)
-  is_dividend_large = a is :number(dividend) and dividend.has_large_part()
-  @divisors.push(Divisor { node, start, is_dividend_large })
-  @times(a, reciprocal, start)
+  divisor = @as_constant(b, "a divisor", start)
+  if a is :constant(x) { return :constant(@constants.divide(x, divisor, start)) }
+  reciprocal = @constants.reciprocal(divisor, start, is_dividend_large: false)
+  @combine(:product, a, :constant(reciprocal), start)
 }
 
-fn whole_quotient(x: Integer, y: Integer) -> Term? {
-  division = try x.div_rem_floor(y)
-  if not division.remainder.is_zero() { return none }
-  exact_term(division.quotient)
-}
-
-fn exact_term(take value: Integer) -> Term? { :number(:exact(try Constant.of(value))) }
-
-// Records an operation that has no exact value yet, because it needs an input or is inexact.
-fn Parser.combine(
-  edit self,
-  take a: Term,
-  take b: Term,
-  kind: Str,
-  start: Size,
-  operation: fn(Size, Size) -> Node,
-) -> Term {
-  if a is :number(x) and b is :number(y) {
-    first = x.cause() else y.cause() else Cause { subject: "this {kind}", start }
-    cause = Cause { ..first, has_large_part: first.has_large_part or y.has_large_part() }
-    (left, right) = (@inexact_node_of(x), @inexact_node_of(y))
-    return @add_inexact_node(operation(left, right), cause)
+fn Parser.combine(edit self, operator: Operator, take a: Term, take b: Term, start: Size) -> Term {
+  if a is :constant(x) and b is :constant(y) {
+    return :constant(@constants.combine(operator, x, y, start))
   }
 
   (left, right) = (@node_of(a), @node_of(b))
-  @add_node(operation(left, right))
+  @add_node(match operator {
+    :sum => :sum(left, right)
+    :difference => :difference(left, right)
+    :product => :product(left, right)
+  })
 }
-
-fn Number.cause(self) -> Cause? {
-  if self is :inexact(_, cause) { cause } else { none }
-}
-
-fn Number.has_large_part(self) -> Bool { self is :inexact(_, cause) and cause.has_large_part }
 
 fn Parser.node_of(edit self, take term: Term) -> Size {
   match take term {
     :node(node) => return node
-    :number(:exact(value)) => @nodes.push(:constant(value))
-    :number(:inexact(inexact_node, _)) => {
-      @blanks.push(Blank { node: @nodes.size, inexact_node })
+    :constant(constant) => {
+      @blanks.push(Blank { node: @nodes.size, constant })
       @nodes.push(:constant(Integer.from_int(0)))
     }
   }
@@ -510,24 +389,9 @@ fn Parser.node_of(edit self, take term: Term) -> Size {
   @nodes.size - 1
 }
 
-fn Parser.inexact_node_of(edit self, take number: Number) -> Size {
-  match take number {
-    :inexact(node, _) => node
-    :exact(value) => {
-      @inexact_nodes.push(:constant(value))
-      @inexact_nodes.size - 1
-    }
-  }
-}
-
 fn Parser.add_node(edit self, take node: Node) -> Term {
   @nodes.push(node)
   :node(@nodes.size - 1)
-}
-
-fn Parser.add_inexact_node(edit self, take node: Node, take cause: Cause) -> Term {
-  @inexact_nodes.push(node)
-  :number(:inexact(@inexact_nodes.size - 1, cause))
 }
 
 fn Parser.token_start(edit self) -> Size {

@@ -395,8 +395,8 @@ table Operand | text: Str                | is_large: Bool {
   variable    | "x"                      | false
 }
 
-type Operator = plus | minus | times
-type Terms = List<(Operator, Operand)> where it.size <= 3
+type Sign = plus | minus | times
+type Terms = List<(Sign, Operand)> where it.size <= 3
 
 test "a refused division says too large just when what's divided is a constant with a large part" (
   first: Operand,
@@ -404,9 +404,7 @@ test "a refused division says too large just when what's divided is a constant w
 ) {
   // The 1 keeps an exact sum from being 0, which any divisor goes into.
   var divided: Text = "1 + {first.text}"
-  for (operator, operand) in rest {
-    divided.add(" {["+", "-", "*"][Int(operator)]} {operand.text}")
-  }
+  for (sign, operand) in rest { divided.add(" {["+", "-", "*"][Int(sign)]} {operand.text}") }
 
   operands = rest.map(term => term.1) + [first]
   is_large = operands.any(operand => operand.is_large) and not operands.has(:variable)
