@@ -13,11 +13,11 @@ pub const max_rounds = 1_000_000_000
 
 pub type Rounds = Int where 1 <= it <= max_rounds
 
-// One value in a formula. A Size is the position of an earlier node, or for `input`, of a named
-// value. Those are the file's inputs, and then for each repeat, its `with` names as a round begins,
-// followed by the same names once it has finished.
+// One value in a formula. A Size is the position of an earlier node, or of a variable. Those are
+// the file's inputs, and then for each repeat, its `with` names as a round begins, followed by the
+// same names once it has finished.
 pub type Node =
-  | input(Size)
+  | variable(Size)
   | constant(Integer)
   | sum(Size, Size)
   | difference(Size, Size)
@@ -50,36 +50,36 @@ pub data Formulas {
   titles: Map<Size, Text> = Map(),  // What each statement does, by its first node
 }
 
-// The exact value of the node at `at` on a run's inputs, with no modulus.
-pub spec fn Formulas.exact(self, run: Run, at: Int) -> Int { @value_of(numbers(run.inputs), at) }
+// The exact value of the node at `at` on a run's variables, with no modulus.
+pub spec fn Formulas.exact(self, run: Run, at: Int) -> Int { @value_of(numbers(run.variables), at) }
 
-pub spec fn numbers(named: [Nat]) -> [Int] { named.map(number => number.value()) }
+pub spec fn numbers(variables: [Nat]) -> [Int] { variables.map(number => number.value()) }
 
-// The same, given each named value. A node that refers to itself or to a later one counts as 0
+// The same, given each variable. A node that refers to itself or to a later one counts as 0
 // here, and is never lowered.
-pub spec fn Formulas.value_of(self, named: [Int], at: Int) -> Int {
+pub spec fn Formulas.value_of(self, variables: [Int], at: Int) -> Int {
   decreases max(at, 0)
 
   if not (0 <= at < @nodes.size) { return 0 }
   match @nodes[at] {
-    :input(input) if input < named.size => named[input]
+    :variable(variable) if variable < variables.size => variables[variable]
     :constant(number) => number.value()
-    :sum(a, b) if max(a, b) < at => @value_of(named, a) + @value_of(named, b)
-    :difference(a, b) if max(a, b) < at => @value_of(named, a) - @value_of(named, b)
-    :product(a, b) if max(a, b) < at => @value_of(named, a) * @value_of(named, b)
-    :power(base, exponent) if base < at => big.power(@value_of(named, base), exponent.value())
+    :sum(a, b) if max(a, b) < at => @value_of(variables, a) + @value_of(variables, b)
+    :difference(a, b) if max(a, b) < at => @value_of(variables, a) - @value_of(variables, b)
+    :product(a, b) if max(a, b) < at => @value_of(variables, a) * @value_of(variables, b)
+    :power(base, exponent) if base < at => big.power(@value_of(variables, base), exponent.value())
     else => 0
   }
 }
 
-// The exact values of a repeat's names after some rounds, given the named values from before it.
+// The exact values of a repeat's names after some rounds, given the variables from before it.
 pub spec fn Formulas.after_rounds(self, before: [Int], repeat: Repeat, rounds: Int) -> [Int] {
   if rounds <= 0 { return repeat.starts.map(node => @value_of(before, node)) }
-  named = before + @after_rounds(before, repeat, rounds - 1)
-  repeat.nexts.map(node => @value_of(named, node))
+  variables = before + @after_rounds(before, repeat, rounds - 1)
+  repeat.nexts.map(node => @value_of(variables, node))
 }
 
-// The exact named values after the first `count` repeats, if each stops after `most_rounds`.
+// The exact variables after the first `count` repeats, if each stops after `most_rounds`.
 pub spec fn Formulas.after_repeats(self, inputs: [Nat], most_rounds: Int, count: Int) -> [Int] {
   if not (0 < count <= @repeats.size) { return numbers(inputs) }
   before = @after_repeats(inputs, most_rounds, count - 1)
@@ -93,9 +93,9 @@ pub spec fn Formulas.answer(self, inputs: [Nat], most_rounds: Int, node: Int) ->
   @modulus.residue(@value_of(@after_repeats(inputs, most_rounds, @repeats.size), node))
 }
 
-// Whether each of `named` has the same remainder as the exact value at its position.
-pub spec fn Formulas.stand_in(self, named: [Nat], exact: [Int]) -> Bool {
-  named.size == exact.size and every at, number in named {
+// Whether each of `variables` has the same remainder as the exact value at its position.
+pub spec fn Formulas.stand_in(self, variables: [Nat], exact: [Int]) -> Bool {
+  variables.size == exact.size and every at, number in variables {
     @modulus.residue(number.value()) == @modulus.residue(exact[at])
   }
 }
@@ -122,66 +122,66 @@ pub fn Formulas.evaluate(self, inputs: [Nat], most_rounds: Rounds = max_rounds) 
     result[at].value() == @answer(inputs, most_rounds, output.node)
   }
 
-  var named = copy inputs, values = List<Nat>()
+  var variables = copy inputs, values = List<Nat>()
   for done, repeat in @repeats {
     spec before = @after_repeats(inputs, most_rounds, done)
 
-    invariant @are_worked_out(values, named) and @stand_in(named, before)
+    invariant @are_worked_out(values, variables) and @stand_in(variables, before)
 
-    @work_out(edit values, named, repeat.first)
-    earlier = named.size
+    @work_out(edit values, variables, repeat.first)
+    earlier = variables.size
     var latest = repeat.starts.map(node => values[node])
-    spec earlier_named = named
+    spec earlier_variables = variables
     spec earlier_values = values
-    proof @gives_residues(values, named, before)
+    proof @gives_residues(values, variables, before)
     for round in 0..min(repeat.count, most_rounds) {
-      invariant earlier_named.is_prefix_of(named) and earlier_values.is_prefix_of(values)
-      invariant @are_worked_out(values, named)
+      invariant earlier_variables.is_prefix_of(variables) and earlier_values.is_prefix_of(values)
+      invariant @are_worked_out(values, variables)
       invariant @stand_in(latest, @after_rounds(before, repeat, round))
       invariant if round > 0 {
-        @stand_in(named, before + @after_rounds(before, repeat, round - 1))
+        @stand_in(variables, before + @after_rounds(before, repeat, round - 1))
       }
 
-      named.truncate(earlier)
-      prove named == earlier_named
-      proof @both_stand_in(named, before, latest, @after_rounds(before, repeat, round))
-      named.append(latest)
+      variables.truncate(earlier)
+      prove variables == earlier_variables
+      proof @both_stand_in(variables, before, latest, @after_rounds(before, repeat, round))
+      variables.append(latest)
       values.truncate(repeat.first)
       prove values == earlier_values
-      proof @ignores_later_names(values, earlier_named, named)
-      @work_out(edit values, named, repeat.end)
-      proof @gives_residues(values, named, before + @after_rounds(before, repeat, round))
+      proof @ignores_later_variables(values, earlier_variables, variables)
+      @work_out(edit values, variables, repeat.end)
+      proof @gives_residues(values, variables, before + @after_rounds(before, repeat, round))
       latest = repeat.nexts.map(node => values[node])
     }
 
     spec rounds = min(repeat.count, most_rounds)
-    proof @ignores_later_names(values, named, named + latest)
+    proof @ignores_later_variables(values, variables, variables + latest)
     proof @both_stand_in(
-      named,
+      variables,
       before + @after_rounds(before, repeat, rounds - 1),
       latest,
       @after_rounds(before, repeat, rounds),
     )
-    named.append(latest)
+    variables.append(latest)
   }
 
-  @work_out(edit values, named, @nodes.size)
-  proof @gives_residues(values, named, @after_repeats(inputs, most_rounds, @repeats.size))
+  @work_out(edit values, variables, @nodes.size)
+  proof @gives_residues(values, variables, @after_repeats(inputs, most_rounds, @repeats.size))
   @outputs.map(output => values[output.node])
 }
 
 // Adds the remainders of the nodes that follow those in `values`, up to `end`.
-fn Formulas.work_out(self, edit values: List<Nat>, named: [Nat], end: Size) {
+fn Formulas.work_out(self, edit values: List<Nat>, variables: [Nat], end: Size) {
   require values.size <= end
-  proved require @are_worked_out(values, named)
-  claim @are_worked_out(values, named) and values.size == end
+  proved require @are_worked_out(values, variables)
+  claim @are_worked_out(values, variables) and values.size == end
 
-  spec given = numbers(named)
+  spec given = numbers(variables)
   for done in values.size..end {
-    invariant values.size == done and @are_worked_out(values, named)
+    invariant values.size == done and @are_worked_out(values, variables)
 
     exact = match @nodes[done] {
-      :input(at) => named[at].to_integer()
+      :variable(at) => variables[at].to_integer()
       :constant(number) => number
       :unused => Integer.from_int(0)
       :sum(a, b) => values[a].add(values[b]).to_integer()
@@ -195,7 +195,7 @@ fn Formulas.work_out(self, edit values: List<Nat>, named: [Nat], end: Size) {
 
     prove @modulus.residue(exact.value()) == @modulus.residue(@value_of(given, done)) by {
       match @nodes[done] {
-        :input(_) | :constant(_) | :unused => {}
+        :variable(_) | :constant(_) | :unused => {}
         :sum(a, b) | :difference(a, b) =>
           @modulus.keeps_sums(@value_of(given, a), @value_of(given, b))
         :product(a, b) => @modulus.keeps_products(@value_of(given, a), @value_of(given, b))
@@ -208,7 +208,7 @@ fn Formulas.work_out(self, edit values: List<Nat>, named: [Nat], end: Size) {
   }
 }
 
-// Returns the name of each named value.
+// Returns the name of each variable.
 pub fn Formulas.names(self) -> List<Text> {
   @inputs.map(input => input.name) + @repeats.flat_map(repeat => repeat.names + repeat.names)
 }
@@ -263,7 +263,7 @@ pub fn Formulas.use_counts(self, needed: [Bool]) -> List<Int> {
 
 pub fn Node.operands(self) -> List<Size> {
   match self {
-    :input(_) | :constant(_) | :unused => []
+    :variable(_) | :constant(_) | :unused => []
     :sum(a, b) | :difference(a, b) | :product(a, b) => [a, b]
     :power(base, _) => [base]
   }
@@ -289,7 +289,7 @@ test "slow arithmetic works out each kind of node" {
     modulus: Modulus.of(Nat.from_u64(251)) else panic("251 is just under 256"),
     inputs: [Input { name: "x", most: Nat.from_u64(999) }],
     nodes: [
-      :input(0),
+      :variable(0),
       :constant(Integer.from_int(-2)),
       :sum(0, 1),
       :difference(0, 1),

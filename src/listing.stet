@@ -15,14 +15,14 @@ pub fn render(source: Formulas, pruned: Pruned) -> Text {
 
 fn body(source: Formulas, pruned: Pruned) -> Text {
   names = source.names()
-  var text = "", done = 0, named = source.inputs.size
+  var text = "", done = 0, variable = source.inputs.size
   for block in pruned.blocks() {
     if block.count is some(count) { text.add("\nrepeat {count} \{\n") }
     add_steps(edit text, names, pruned, done, block.end)
-    add_settings(edit text, names[named..], block.settings, source.modulus, pruned.piece_bits)
+    add_settings(edit text, names[variable..], block.settings, source.modulus, pruned.piece_bits)
     if block.count is not none { text.add("}\n") }
     done = block.end
-    named += block.settings.size
+    variable += block.settings.size
   }
 
   for output in pruned.outputs {
@@ -100,7 +100,7 @@ fn line(target: Str, value: Str, most: Nat) -> Text {
 
 fn expression(names: [Text], operation: Operation) -> Text {
   match operation {
-    :load(input, piece) => "{names[input]}[{piece}]"
+    :load(variable, piece) => "{names[variable]}[{piece}]"
     :add(a, b) => "{operand(a)} + {operand(b)}"
     :subtract(a, b) => "{operand(a)} - {operand(b)}"
     :multiply(a, b) => "{operand(a)} * {operand(b)}"

@@ -27,7 +27,7 @@ pub data Lowered {
 // remainder, with no carry left in any piece. That's for any loose values of the `with` names, and
 // it sets them only to such values. `run_in_full` puts the rounds together.
 pub spec fn Lowered.computes(self, source: Formulas) -> Bool {
-  are_limits(source, @code.input_limits)
+  are_limits(source, @code.variable_limits)
     and @outputs.size == source.outputs.size
     and @loops.map(repeat => repeat.count) == source.repeats.map(repeat => repeat.count)
     and every run: Run {
@@ -71,8 +71,8 @@ pub spec fn is_answer(run: Run, source: Formulas, node: Int, x: Wide) -> Bool {
 }
 
 // Whether these are inputs in the declared ranges, followed by any loose values of `with` names.
-pub spec fn are_in_range(source: Formulas, named: [big.Nat]) -> Bool {
-  every at, number in named {
+pub spec fn are_in_range(source: Formulas, variables: [big.Nat]) -> Bool {
+  every at, number in variables {
     if at < source.inputs.size {
       number.value() <= source.inputs[at].most.value()
     } else {
@@ -83,10 +83,10 @@ pub spec fn are_in_range(source: Formulas, named: [big.Nat]) -> Bool {
 
 // What a volunteer relies on, said of an actual run: on any inputs in the declared ranges, every
 // step fits in a word, and every output is below the modulus.
-pub proof fn never_overflows(source: Formulas, lowered: Lowered, inputs: List<big.Nat>) {
-  require lowered.computes(source), are_in_range(source, inputs)
+pub proof fn never_overflows(source: Formulas, lowered: Lowered, variables: List<big.Nat>) {
+  require lowered.computes(source), are_in_range(source, variables)
 
-  claim if machine.execute(lowered.code, inputs) returns run {
+  claim if machine.execute(lowered.code, variables) returns run {
     run.follows(lowered.code)
       and (every at in 0..lowered.code.steps.size {
         0 <= run.result(at) < big.power(2, lowered.code.word_bits)
@@ -199,7 +199,7 @@ pub fn lower(
   Lowered { code, loops, outputs, headings: draft.headings }
 }
 
-// Returns the largest that each named value can be. A `with` name is reduced loosely whenever it's
+// Returns the largest that each variable can be. A `with` name is reduced loosely whenever it's
 // set, so one limit serves for all of them, in every round.
 fn limits_for(source: Formulas) -> List<big.Nat> {
   claim are_limits(source, result)
@@ -365,7 +365,7 @@ fn lower_next(edit code: Routine, source: Formulas, values: [Wide]) -> Wide
 
   modulus = source.modulus
   match source.nodes[values.size] {
-    :input(input) => Wide.load(edit code, input)
+    :variable(variable) => Wide.load(edit code, variable)
     :constant(number) => Wide.constant(code, modulus.remainder(number))
     :unused => panic("only the nodes that an output depends on are lowered")
     :sum(a, b) => {

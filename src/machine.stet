@@ -3,36 +3,38 @@ import big { Integer, Nat, power }
 import ./routine { Operation, Routine, Step, Word }
 import ./wide { Wide }
 
-// The inputs of one run, the size of their pieces, and what each step gave. The steps are worked
+// The variables of one run, the size of their pieces, and what each step gave. The steps are worked
 // out exactly, so that one which leaves its bounds shows, and doesn't wrap. A run has one round of
-// each repeat, so the values of the `with` names are among its inputs.
-pub data Run { piece_bits: Size, inputs: List<Nat>, results: List<Integer> }
+// each repeat.
+pub data Run { piece_bits: Size, variables: List<Nat>, results: List<Integer> }
 
-// Whether this is a run of `code`, on inputs that are within their ranges. The claims about a
+// Whether this is a run of `code`, on variables that are within their ranges. The claims about a
 // routine are about every such run.
 pub spec fn Run.follows(self, code: Routine) -> Bool {
-  @is_within(code.input_limits) and @piece_bits == code.piece_bits and @performs(code.steps)
+  @is_within(code.variable_limits) and @piece_bits == code.piece_bits and @performs(code.steps)
 }
 
 pub spec fn Run.is_within(self, limits: [Nat]) -> Bool {
-  every at, limit in limits { @input(at) <= limit.value() }
+  every at, limit in limits { @variable(at) <= limit.value() }
 }
 
 pub spec fn Run.performs(self, steps: [Step]) -> Bool {
   every at, step in steps { @result(at) == @outcome(step.operation) }
 }
 
-// Whether each result so far is its step's outcome, and would be with more inputs too.
+// Whether each result so far is its step's outcome, and would be with more variables too.
 pub spec fn Run.has_begun(self, steps: [Step]) -> Bool {
   @results.size <= steps.size and every at in 0..@results.size {
-    @result(at) == @outcome(steps[at].operation) and steps[at].operation.is_ready(at, @inputs.size)
+    @result(at) == @outcome(steps[at].operation)
+      and steps[at].operation.is_ready(at, @variables.size)
   }
 }
 
 // What an operation means. Nothing wraps here, so an overflow would be a value outside the word.
 pub spec fn Run.outcome(self, operation: Operation) -> Int {
   match operation {
-    :load(input, piece) => @input(input) / power(2, piece * @piece_bits) % power(2, @piece_bits)
+    :load(variable, piece) =>
+      @variable(variable) / power(2, piece * @piece_bits) % power(2, @piece_bits)
     :add(a, b) => @value(a) + @value(b)
     :subtract(a, b) => @value(a) - @value(b)
     :multiply(a, b) => @value(a) * @value(b)
@@ -51,20 +53,20 @@ pub spec fn Run.value(self, word: Word) -> Int {
 // The unit that a number's piece counts.
 pub spec fn Run.weight(self, at: Int) -> Int { power(2, at * @piece_bits) }
 
-pub spec fn Run.input(self, at: Int) -> Int {
-  if 0 <= at < @inputs.size { @inputs[at].value() } else { 0 }
+pub spec fn Run.variable(self, at: Int) -> Int {
+  if 0 <= at < @variables.size { @variables[at].value() } else { 0 }
 }
 
 pub spec fn Run.result(self, at: Int) -> Int {
   if 0 <= at < @results.size { @results[at].value() } else { 0 }
 }
 
-pub fn execute(code: Routine, inputs: [Nat]) -> Run {
-  // So every input in range has a run, and the claims about runs aren't empty.
-  claim result.inputs == inputs
-  claim if result.is_within(code.input_limits) { result.follows(code) }
+pub fn execute(code: Routine, variables: [Nat]) -> Run {
+  // So there's a run for any variables in range, and the claims about runs aren't empty.
+  claim result.variables == variables
+  claim if result.is_within(code.variable_limits) { result.follows(code) }
 
-  var run = Run { piece_bits: code.piece_bits, inputs: copy inputs, results: [] }
+  var run = Run { piece_bits: code.piece_bits, variables: copy variables, results: [] }
   run.advance(code.steps, code.steps.size)
   run
 }
@@ -74,7 +76,7 @@ pub fn Run.advance(edit self, steps: [Step], end: Size) {
   require @results.size <= end
   proved require @has_begun(steps)
   claim @has_begun(steps) and @results.size == end and (old @results).is_prefix_of(@results)
-  claim @inputs == old @inputs and @piece_bits == old @piece_bits
+  claim @variables == old @variables and @piece_bits == old @piece_bits
 
   for at in @results.size..end {
     invariant @results.size == at and @has_begun(steps) and (old @results).is_prefix_of(@results)
@@ -136,11 +138,11 @@ pub fn Run.first_overflow(self, steps: [Step], word_bits: Size, start: Size = 0)
 
 fn Run.perform(self, operation: Operation) -> Integer {
   claim result.value() == @outcome(operation)
-  claim operation.is_ready(@results.size, @inputs.size)
+  claim operation.is_ready(@results.size, @variables.size)
 
   match operation {
-    :load(input, piece) =>
-      @inputs[input].shr(piece * @piece_bits).low_bits(@piece_bits).to_integer()
+    :load(variable, piece) =>
+      @variables[variable].shr(piece * @piece_bits).low_bits(@piece_bits).to_integer()
     :add(a, b) => @read(a).add(@read(b))
     :subtract(a, b) => @read(a).sub(@read(b))
     :multiply(a, b) => @read(a).mul(@read(b))

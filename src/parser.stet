@@ -118,7 +118,7 @@ fn Parser.declare_inputs(edit self, modulus: Integer) {
   loop {
     name = @new_name()
     @titles[@nodes.size] = "Load {name}"
-    @names[name] = @add_node(:input(@inputs.size + names.size))
+    @names[name] = @add_node(:variable(@inputs.size + names.size))
     names.push(name)
     if not @scanner.eat_token(",") { break }
   }

@@ -15,7 +15,7 @@ pub data NamedOutput { name: Text, number: Wide }
 pub data Pruned {
   word_bits: Bits,
   piece_bits: Bits,
-  input_limits: List<Nat>,
+  variable_limits: List<Nat>,
   steps: List<Step>,
   loops: List<Loop>,
   headings: Map<Size, Text>,
@@ -23,7 +23,7 @@ pub data Pruned {
 }
 
 // A stretch of a listing: the steps that follow the last block's, up to `end`, and then the lines
-// that set the next named values. If it has a count, all of those are between a repeat's braces.
+// that set the next variables. If it has a count, all of those are between a repeat's braces.
 pub data Block { count: Rounds? = none, end: Size, settings: List<Wide> = [] }
 
 // Lays the routine out from top to bottom. It's both printed and run by these blocks, so a trial
@@ -38,9 +38,9 @@ pub fn Pruned.blocks(self) -> List<Block> {
   blocks + [Block { end: @steps.size }]
 }
 
-// Whether these lines are right with nothing else: on any inputs that `code` can be run on, each
-// step keeps its bound, each `with` name is set rightly, and each output gets its own formula's
-// fully reduced remainder.
+// Whether these lines are right with nothing else: with any variables that `code` can be run on,
+// each step keeps its bound, each `with` name is set rightly, and each output gets its own
+// formula's fully reduced remainder.
 pub spec fn Pruned.computes(self, source: Formulas, code: Routine) -> Bool {
   @outputs.map(output => output.name) == source.outputs.map(output => output.name)
     and @loops.map(repeat => repeat.count) == source.repeats.map(repeat => repeat.count)
@@ -58,10 +58,10 @@ pub spec fn Pruned.computes(self, source: Formulas, code: Routine) -> Bool {
     }
 }
 
-// Whether `whole` is a run of `code`, and `run` is one of just `steps`, on the same inputs.
+// Whether `whole` is a run of `code`, and `run` is one of just `steps`, with the same variables.
 pub spec fn are_twins(whole: Run, code: Routine, run: Run, steps: [Step]) -> Bool {
   whole.follows(code)
-    and run.inputs == whole.inputs
+    and run.variables == whole.variables
     and run.piece_bits == whole.piece_bits
     and run.performs(steps)
 }
@@ -172,7 +172,7 @@ pub fn prune(source: Formulas, lowered: Lowered) -> Pruned {
   Pruned {
     word_bits: code.word_bits,
     piece_bits: code.piece_bits,
-    input_limits: code.input_limits,
+    variable_limits: code.variable_limits,
     steps,
     loops,
     headings,
@@ -190,7 +190,7 @@ fn renumber_pieces(number: Wide, positions: [Size]) -> Wide {
 
 fn renumber_operands(operation: Operation, positions: [Size]) -> Operation {
   match operation {
-    :load(input, piece) => :load(input, piece)
+    :load(variable, piece) => :load(variable, piece)
     :add(a, b) => :add(renumber(a, positions), renumber(b, positions))
     :subtract(a, b) => :subtract(renumber(a, positions), renumber(b, positions))
     :multiply(a, b) => :multiply(renumber(a, positions), renumber(b, positions))

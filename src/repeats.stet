@@ -4,7 +4,7 @@ import ./formulas { Formulas, Repeat }
 // Makes each node that no output depends on an unused one, so that it's never worked out.
 //
 // The parser leaves an unused node for each `with` name at the start of its round, and another just
-// after it. If an output depends on the name, this makes those read the right named values.
+// after it. If an output depends on the name, this makes those read the right variables.
 // Otherwise it drops the name, and any repeat that has none left, so that no round is spent on it.
 pub fn keep_used(edit source: Formulas) {
   is_used = used_nodes(source)
@@ -12,14 +12,14 @@ pub fn keep_used(edit source: Formulas) {
     if not is_used[at] { source.nodes[at] = :unused }
   }
 
-  var named = source.inputs.size
+  var variable = source.inputs.size
   for repeat in replace(edit source.repeats, []) {
     kept = List.filled_by(repeat.names.size, at => at).filter(at => is_used[repeat.first + at])
     if kept.is_empty() { continue }
     for start in [repeat.first, repeat.end] {
       for at in kept {
-        source.nodes[start + at] = :input(named)
-        named += 1
+        source.nodes[start + at] = :variable(variable)
+        variable += 1
       }
     }
 

@@ -7,11 +7,11 @@ import ./routine { Step }
 import ./wide { Wide }
 
 // The steps from `first` up to `end` are one round. The `with` names are set to `starts` before the
-// first round, and to `nexts` at the end of each. Steps load them as they do inputs.
+// first round, and to `nexts` at the end of each.
 pub data Loop { count: Rounds, first: Size, end: Size, starts: List<Wide>, nexts: List<Wide> }
 
-// A step left its bounds, or the pieces that were given to a named value did.
-pub type OutOfBounds = step(Size) | named(Size)
+// A step left its bounds, or the pieces that were given to a variable did.
+pub type OutOfBounds = step(Size) | variable(Size)
 
 // After this many steps, a line reads something that isn't set yet, or a line is out of its place.
 pub data OutOfOrder { done: Size }
@@ -20,7 +20,7 @@ pub data OutOfOrder { done: Size }
 pub fn execute(pruned: Pruned, inputs: [Nat], most_rounds: Rounds) -> Run
     fails OutOfBounds | OutOfOrder {
   claim if succeeds {
-    inputs.is_prefix_of(result.inputs)
+    inputs.is_prefix_of(result.variables)
       and result.performs(pruned.steps)
       and is_safe(result, pruned.steps)
       and result.results.size == pruned.steps.size
@@ -30,10 +30,10 @@ pub fn execute(pruned: Pruned, inputs: [Nat], most_rounds: Rounds) -> Run
   claim never uses Run.advance except [advance]
   claim if succeeds { advance never failed }
 
-  var run = Run { piece_bits: pruned.piece_bits, inputs: copy inputs, results: [] }
+  var run = Run { piece_bits: pruned.piece_bits, variables: copy inputs, results: [] }
   var latest = List<Nat>()  // What the lines just above have set
   for block in pruned.blocks() {
-    (earlier, first) = (run.inputs.size, run.results.size)
+    (earlier, first) = (run.variables.size, run.results.size)
     check_order(pruned.steps, block, first, earlier + latest.size)
 
     // A round sets just the names that were set above its braces.
@@ -44,10 +44,11 @@ pub fn execute(pruned: Pruned, inputs: [Nat], most_rounds: Rounds) -> Run
     spec before = run
     for _ in 0..min(block.count else 1, most_rounds) {
       // Each round is wound back to where the block began, so what's above it stays as it was.
-      invariant before.inputs.is_prefix_of(run.inputs) and before.results.is_prefix_of(run.results)
+      invariant before.variables.is_prefix_of(run.variables)
+        and before.results.is_prefix_of(run.results)
 
-      run.inputs.truncate(earlier)
-      run.inputs.append(latest)
+      run.variables.truncate(earlier)
+      run.variables.append(latest)
       run.results.truncate(first)
       proof stays_safe(before, run, pruned.steps)
       advance(edit run, pruned, block.end)
@@ -70,7 +71,7 @@ pub spec fn is_safe(run: Run, steps: [Step]) -> Bool {
 }
 
 proof fn stays_safe(run: Run, longer: Run, steps: [Step]) {
-  require is_safe(run, steps), run.inputs.is_prefix_of(longer.inputs)
+  require is_safe(run, steps), run.variables.is_prefix_of(longer.variables)
   require longer.results == run.results, longer.piece_bits == run.piece_bits
   claim is_safe(longer, steps)
 }
@@ -79,7 +80,7 @@ fn advance(edit run: Run, pruned: Pruned, end: Size) fails OutOfBounds {
   proved require is_safe(run, pruned.steps)
   claim if succeeds { is_safe(run, pruned.steps) and run.results.size == end }
   claim (old run.results).is_prefix_of(run.results)
-  claim run.inputs == old run.inputs and run.piece_bits == old run.piece_bits
+  claim run.variables == old run.variables and run.piece_bits == old run.piece_bits
 
   start = run.results.size
   run.advance(pruned.steps, end)
@@ -89,11 +90,11 @@ fn advance(edit run: Run, pruned: Pruned, end: Size) fails OutOfBounds {
 }
 
 // Fails unless each of the block's lines reads only what's set, when it comes after `first` steps
-// and `named` named values.
-fn check_order(steps: [Step], block: Block, first: Size, named: Size) fails OutOfOrder {
+// and `variable_count` variables.
+fn check_order(steps: [Step], block: Block, first: Size, variable_count: Size) fails OutOfOrder {
   if not (first <= block.end <= steps.size) { fail OutOfOrder { done: first } }
   for done in first..block.end {
-    if not steps[done].operation.is_ready(done, named) { fail OutOfOrder { done } }
+    if not steps[done].operation.is_ready(done, variable_count) { fail OutOfOrder { done } }
   }
 
   if not block.settings.all(number => is_ready(number, block.end)) {
@@ -103,14 +104,14 @@ fn check_order(steps: [Step], block: Block, first: Size, named: Size) fails OutO
 
 fn is_ready(number: Wide, done: Size) -> Bool { number.pieces.all(piece => piece.is_set(done)) }
 
-// Returns the run's next named values. Each has to be what loading it would give, piece by piece.
+// Returns the run's next variables. Each has to be what loading it would give, piece by piece.
 fn read_back(run: Run, pruned: Pruned, numbers: [Wide]) -> List<Nat> fails OutOfBounds {
   var values = List<Nat>()
   for number in numbers {
-    named = run.inputs.size + values.size
+    variable = run.variables.size + values.size
     value = run.assemble(number.pieces).magnitude
-    if run.has_carry(number) or value.compare(pruned.input_limits[named]) > 0 {
-      fail OutOfBounds.named(named)
+    if run.has_carry(number) or value.compare(pruned.variable_limits[variable]) > 0 {
+      fail OutOfBounds.variable(variable)
     }
 
     values.push(value)

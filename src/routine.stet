@@ -9,7 +9,7 @@ import ./modulus { power_of_two }
 pub type Word = constant(Nat) | step(Size)
 
 pub type Operation =
-  | load(input: Size, piece: Size)
+  | load(variable: Size, piece: Size)
   | add(Word, Word)
   | subtract(Word, Word)
   | multiply(Word, Word)
@@ -35,14 +35,14 @@ pub type StepLimit = Size where it <= max_steps
 pub type Routine {
   pub readonly word_bits: Bits,
   pub readonly piece_bits: Bits,
-  pub readonly input_limits: List<Nat>,  // The largest value of each input and `with` name
+  pub readonly variable_limits: List<Nat>,  // The largest value of each
   pub readonly step_limit: StepLimit,
   pub readonly steps: List<Step> = [],
   positions: Map<Operation, Size> = Map(),  // Lets an operation that's asked for twice be shared.
 }
-  // No word is ever below zero or above its bound, for any inputs within their ranges.
+  // No word is ever below zero or above its bound, for any variables within their ranges.
   claim every run: Run {
-    if run.is_within(@input_limits) and run.piece_bits == @piece_bits and run.performs(@steps) {
+    if run.is_within(@variable_limits) and run.piece_bits == @piece_bits and run.performs(@steps) {
       every at, step in @steps { 0 <= run.result(at) <= step.most.value() }
     }
   }
@@ -63,10 +63,10 @@ pub type Routine {
 pub fn Routine.new(
   word_bits: Bits,
   piece_bits: Bits,
-  take input_limits: List<Nat>,
+  take variable_limits: List<Nat>,
   step_limit: StepLimit = max_steps,
 ) -> Routine {
-  Routine { word_bits, piece_bits, input_limits, step_limit }
+  Routine { word_bits, piece_bits, variable_limits, step_limit }
 }
 
 pub fn zero() -> Word { :constant(Nat.zero()) }
@@ -83,10 +83,10 @@ pub fn Operation.operands(self) -> List<Word> {
   }
 }
 
-// Whether all that this reads is set, after `done` steps and with `named` named values.
-pub fn Operation.is_ready(self, done: Size, named: Size) -> Bool {
+// Whether all that this reads is set, after `done` steps and with `variable_count` variables.
+pub fn Operation.is_ready(self, done: Size, variable_count: Size) -> Bool {
   match self {
-    :load(input, _) => input < named
+    :load(variable, _) => variable < variable_count
     :add(a, b) | :subtract(a, b) | :multiply(a, b) => a.is_set(done) and b.is_set(done)
     :shift(a, _) | :mask(a, _) => a.is_set(done)
   }
@@ -170,16 +170,16 @@ pub fn Routine.fits(self, value: Nat) -> Bool {
 
 pub fn Routine.can_add(self, a: Word, b: Word) -> Bool { @fits(@most(a).add(@most(b))) }
 
-pub fn Routine.load(edit self, input: Size, piece: Size) -> Word fails Overflow | TooLong {
+pub fn Routine.load(edit self, variable: Size, piece: Size) -> Word fails Overflow | TooLong {
   claim if @has_small_pieces() { fails TooLong or (succeeds and result.fits(@word_bits)) }
   claim every run: Run {
     if succeeds and run.follows(self) {
-      run.follows(old self) and run.value(result) == run.outcome(:load(input, piece))
+      run.follows(old self) and run.value(result) == run.outcome(:load(variable, piece))
     }
   }
 
   proof big.power_of_two_is_monotonic(min(@piece_bits, @word_bits), @word_bits)
-  @emit(:load(input, piece))
+  @emit(:load(variable, piece))
 }
 
 pub fn Routine.add(edit self, a: Word, b: Word) -> Word fails Overflow | TooLong {
@@ -354,7 +354,8 @@ fn Routine.bound(self, operation: Operation) -> Nat {
   }
 
   match operation {
-    :load(input, piece) => masked_bound(@input_limits[input].shr(piece * @piece_bits), @piece_bits)
+    :load(variable, piece) =>
+      masked_bound(@variable_limits[variable].shr(piece * @piece_bits), @piece_bits)
     :add(a, b) => @most(a).add(@most(b))
     :subtract(a, _) => @most(a)
     :multiply(a, b) => @most(a).mul(@most(b))

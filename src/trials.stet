@@ -96,7 +96,7 @@ pub fn checked_outputs(
   // It succeeds only if the run kept its bounds, and gave each fully reduced remainder.
   claim if succeeds {
     result.size == source.outputs.size and any rounds.execute returned run {
-      inputs.is_prefix_of(run.inputs)
+      inputs.is_prefix_of(run.variables)
         and (every at, step in pruned.steps { 0 <= run.result(at) <= step.most.value() })
         and (every at, output in source.outputs {
           at < pruned.outputs.size
@@ -111,7 +111,7 @@ pub fn checked_outputs(
   run = rounds.execute(pruned, inputs, most_rounds) catch e {
     match e {
       OutOfBounds(:step(step)) => fail Fault.overflow(step)
-      OutOfBounds(:named(at)) => fail Fault.badly_set(source.names()[at])
+      OutOfBounds(:variable(at)) => fail Fault.badly_set(source.names()[at])
       OutOfOrder(disorder) => fail Fault.out_of_order(disorder.done)
     }
   }

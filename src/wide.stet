@@ -73,27 +73,27 @@ pub fn Wide.constant(code: Routine, value: Nat) -> Wide {
   x
 }
 
-pub fn Wide.load(edit code: Routine, input: Size) -> Wide fails Overflow | TooLong {
+pub fn Wide.load(edit code: Routine, variable: Size) -> Wide fails Overflow | TooLong {
   claim if code.has_small_pieces() { fails TooLong or (succeeds and result.is_workable(code)) }
   claim every run: Run {
     if succeeds and run.follows(code) {
-      run.follows(old code) and result.value(run) == run.input(input)
+      run.follows(old code) and result.value(run) == run.variable(variable)
     }
   }
 
   var x = Wide {}
-  bits = code.input_limits[input].bit_length()
+  bits = code.variable_limits[variable].bit_length()
   count = piece_count(code, bits)
   for at in 0..count {
     invariant x.pieces.size == at
     invariant every run: Run {
       if run.follows(code) {
-        run.follows(old code) and x.value(run) == run.input(input) % run.weight(at)
+        run.follows(old code) and x.value(run) == run.variable(variable) % run.weight(at)
       }
     }
 
     proof weights_multiply(at, 1)
-    x.push(code.load(input, at))
+    x.push(code.load(variable, at))
   }
 
   proof big.power_of_two_is_monotonic(bits, count * code.piece_bits)

@@ -1,30 +1,30 @@
-// Lemmas which show that remainders can stand in for the exact named values.
+// Lemmas which show that remainders can stand in for the exact variables.
 part of formulas
 
-// Whether the first `count` nodes read none but the first `named` values.
-spec fn Formulas.reads_below(self, count: Int, named: Int) -> Bool {
+// Whether the first `count` nodes read none but the first `variable_count` variables.
+spec fn Formulas.reads_below(self, count: Int, variable_count: Int) -> Bool {
   every at in 0..min(count, @nodes.size) {
-    if @nodes[at] is :input(input) { input < named } else { true }
+    if @nodes[at] is :variable(variable) { variable < variable_count } else { true }
   }
 }
 
-// Whether `values` has the remainders of the first nodes, which need nothing but `named`.
-spec fn Formulas.are_worked_out(self, values: [Nat], named: [Nat]) -> Bool {
+// Whether `values` has the remainders of the first nodes, which need nothing but `variables`.
+spec fn Formulas.are_worked_out(self, values: [Nat], variables: [Nat]) -> Bool {
   values.size <= @nodes.size
-    and @reads_below(values.size, named.size)
+    and @reads_below(values.size, variables.size)
     and every at, value in values {
-      value.value() == @modulus.residue(@value_of(numbers(named), at))
+      value.value() == @modulus.residue(@value_of(numbers(variables), at))
     }
 }
 
-proof fn Formulas.ignores_later_names(self, values: [Nat], fewer: [Nat], more: [Nat]) {
+proof fn Formulas.ignores_later_variables(self, values: [Nat], fewer: [Nat], more: [Nat]) {
   require @are_worked_out(values, fewer), fewer.is_prefix_of(more)
   claim @are_worked_out(values, more)
 
   prove numbers(fewer).is_prefix_of(numbers(more))
 }
 
-// A named value that's missing counts as 0.
+// A variable that's missing counts as 0.
 pub proof fn Formulas.keeps_residue(self, given: [Int], exact: [Int], at: Int) {
   require exact.size <= given.size,
     every i, number in given {
@@ -53,10 +53,10 @@ pub proof fn Formulas.keeps_residue(self, given: [Int], exact: [Int], at: Int) {
   }
 }
 
-proof fn Formulas.gives_residues(self, values: [Nat], named: [Nat], exact: [Int]) {
-  require @are_worked_out(values, named), @stand_in(named, exact)
+proof fn Formulas.gives_residues(self, values: [Nat], variables: [Nat], exact: [Int]) {
+  require @are_worked_out(values, variables), @stand_in(variables, exact)
   claim every at, value in values { value.value() == @modulus.residue(@value_of(exact, at)) } by {
-    @keeps_residue(numbers(named), exact, at)
+    @keeps_residue(numbers(variables), exact, at)
   }
 }
 

@@ -14,55 +14,55 @@ pub fn run_in_full(source: Formulas, lowered: Lowered, inputs: [big.Nat]) -> Run
       and lowered.outputs[at].is_carried(result, lowered.outputs[at].pieces.size)
   }
 
-  var named = copy inputs
+  var variables = copy inputs
   for done, repeat in lowered.loops {
     spec before = source.after_repeats(inputs, formulas.max_rounds, done)
 
-    invariant are_held(source, named, before)
+    invariant are_held(source, variables, before)
 
     written = source.repeats[done]
     prove repeat.count == written.count
-    earlier = copy named
-    start = run_with(source, lowered, named)
+    earlier = copy variables
+    start = run_with(source, lowered, variables)
     var latest = values_set(source, start, written.starts, repeat.starts)
-    proof follows_exact(source, start, named, before)
+    proof follows_exact(source, start, variables, before)
     for round in 0..repeat.count {
       spec exact = source.after_rounds(before, written, round)
 
       invariant source.stand_in(latest, exact) and are_loose(source, latest)
       invariant if round > 0 {
-        are_held(source, named, before + source.after_rounds(before, written, round - 1))
+        are_held(source, variables, before + source.after_rounds(before, written, round - 1))
       }
 
       proof holds_more(source, earlier, before, latest, exact)
-      named = earlier + latest
-      run = run_with(source, lowered, named)
-      proof follows_exact(source, run, named, before + exact)
+      variables = earlier + latest
+      run = run_with(source, lowered, variables)
+      proof follows_exact(source, run, variables, before + exact)
       latest = values_set(source, run, written.nexts, repeat.nexts)
     }
 
-    named.append(latest)
+    variables.append(latest)
   }
 
-  run = run_with(source, lowered, named)
+  run = run_with(source, lowered, variables)
   proof follows_exact(
     source,
     run,
-    named,
+    variables,
     source.after_repeats(inputs, formulas.max_rounds, source.repeats.size),
   )
   run
 }
 
 // The names of later repeats aren't set yet, so they're 0.
-fn run_with(source: Formulas, lowered: Lowered, named: [big.Nat]) -> Run {
-  proved require lowered.computes(source), are_in_range(source, named)
-  claim result.follows(lowered.code) and is_run_on(result, named)
+fn run_with(source: Formulas, lowered: Lowered, variables: [big.Nat]) -> Run {
+  proved require lowered.computes(source), are_in_range(source, variables)
+  claim result.follows(lowered.code) and is_run_on(result, variables)
   claim every at, step in lowered.code.steps { 0 <= result.result(at) <= step.most.value() }
 
-  var inputs = copy named
-  inputs.grow_to(lowered.code.input_limits.size, big.Nat.zero())
-  machine.execute(lowered.code, inputs)
+  var padded = copy variables
+  padded.grow_to(lowered.code.variable_limits.size, big.Nat.zero())
+  machine.execute(lowered.code, padded)
 }
 
 fn values_set(source: Formulas, run: Run, nodes: [Size], numbers: [Wide]) -> List<big.Nat> {
@@ -75,9 +75,9 @@ fn values_set(source: Formulas, run: Run, nodes: [Size], numbers: [Wide]) -> Lis
   numbers.map(number => run.assemble(number.pieces).magnitude)
 }
 
-spec fn is_run_on(run: Run, named: [big.Nat]) -> Bool {
-  named.size <= run.inputs.size and every at, input in run.inputs {
-    input.value() == if at < named.size { named[at].value() } else { 0 }
+spec fn is_run_on(run: Run, variables: [big.Nat]) -> Bool {
+  variables.size <= run.variables.size and every at, number in run.variables {
+    number.value() == if at < variables.size { variables[at].value() } else { 0 }
   }
 }
 
@@ -85,29 +85,33 @@ spec fn are_loose(source: Formulas, values: [big.Nat]) -> Bool {
   every value in values { value.value() < big.power(2, source.modulus.bits + 1) }
 }
 
-// Whether `named` has every input and some `with` names, each in range and with the right
+// Whether `variables` has every input and some `with` names, each in range and with the right
 // remainder.
-spec fn are_held(source: Formulas, named: [big.Nat], exact: [Int]) -> Bool {
-  source.inputs.size <= named.size and are_in_range(source, named) and source.stand_in(named, exact)
+spec fn are_held(source: Formulas, variables: [big.Nat], exact: [Int]) -> Bool {
+  source.inputs.size <= variables.size
+    and are_in_range(source, variables)
+    and source.stand_in(variables, exact)
 }
 
 proof fn holds_more(
   source: Formulas,
-  named: [big.Nat],
+  variables: [big.Nat],
   exact: [Int],
   more: [big.Nat],
   more_exact: [Int],
 ) {
-  require are_held(source, named, exact), are_loose(source, more), source.stand_in(more, more_exact)
-  claim are_held(source, named + more, exact + more_exact)
+  require are_held(source, variables, exact),
+    are_loose(source, more),
+    source.stand_in(more, more_exact)
+  claim are_held(source, variables + more, exact + more_exact)
 }
 
-proof fn follows_exact(source: Formulas, run: Run, named: [big.Nat], exact: [Int]) {
-  require is_run_on(run, named), source.stand_in(named, exact)
+proof fn follows_exact(source: Formulas, run: Run, variables: [big.Nat], exact: [Int]) {
+  require is_run_on(run, variables), source.stand_in(variables, exact)
   claim every node: Size {
     source.modulus.residue(source.exact(run, node))
       == source.modulus.residue(source.value_of(exact, node))
   } by {
-    source.keeps_residue(formulas.numbers(run.inputs), exact, node)
+    source.keeps_residue(formulas.numbers(run.variables), exact, node)
   }
 }

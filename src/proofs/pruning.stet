@@ -1,4 +1,4 @@
-// Lemmas about two runs on the same inputs.
+// Lemmas about two runs with the same variables.
 part of pruning
 
 proof fn same_value(x: Wide, whole: Run, y: Wide, run: Run, count: Int) {
@@ -22,7 +22,7 @@ proof fn same_settings(
   run: Run,
   ys: [Wide],
 ) {
-  require whole.inputs == run.inputs, whole.piece_bits == run.piece_bits
+  require whole.variables == run.variables, whole.piece_bits == run.piece_bits
   require are_settings(whole, source, nodes, xs), are_alike(whole, xs, run, ys)
   claim are_settings(run, source, nodes, ys)
 
