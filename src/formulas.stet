@@ -4,6 +4,7 @@ part proofs/formulas
 import big { Integer, Nat }
 import ./machine { Run }
 import ./modulus { Modulus }
+import ./variables { Variables }
 
 // A word's bounds and a constant are worked out in full, so without a limit on their
 // sizes, a slip such as 2^2^127 would use up all memory.
@@ -13,9 +14,7 @@ pub const max_rounds = 1_000_000_000
 
 pub type Rounds = Int where 1 <= it <= max_rounds
 
-// One value in a formula. A Size is the position of an earlier node, or of a variable. Those are
-// the file's inputs, and then for each repeat, its `with` names as a round begins, followed by the
-// same names once it has finished.
+// One value in a formula. A Size is the position of a variable, or else of an earlier node.
 pub type Node =
   | variable(Size)
   | constant(Integer)
@@ -208,10 +207,7 @@ fn Formulas.work_out(self, edit values: List<Nat>, variables: [Nat], end: Size) 
   }
 }
 
-// Returns the name of each variable.
-pub fn Formulas.names(self) -> List<Text> {
-  @inputs.map(input => input.name) + @repeats.flat_map(repeat => repeat.names + repeat.names)
-}
+pub fn Formulas.variables(self) -> Variables { Variables(@inputs, @repeats) }
 
 // Returns, for each node, whether an output or a `with` name depends on it.
 pub fn Formulas.needed_nodes(self) -> List<Bool> {

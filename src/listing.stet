@@ -2,10 +2,9 @@
 import big { Nat }
 import ./formulas { Formulas }
 import ./modulus { Modulus }
-import ./pruning { Pruned }
+import ./pruning { Pruned, Setting }
 import ./reduction
-import ./routine { Bits, Operation, Step, Word }
-import ./wide { Wide }
+import ./routine { Operation, Step, Word }
 
 const code_width = 36
 
@@ -14,15 +13,13 @@ pub fn render(source: Formulas, pruned: Pruned) -> Text {
 }
 
 fn body(source: Formulas, pruned: Pruned) -> Text {
-  names = source.names()
-  var text = "", done = 0, variable = source.inputs.size
+  var text = "", done = 0
   for block in pruned.blocks() {
     if block.count is some(count) { text.add("\nrepeat {count} \{\n") }
-    add_steps(edit text, names, pruned, done, block.end)
-    add_settings(edit text, names[variable..], block.settings, source.modulus, pruned.piece_bits)
+    add_steps(edit text, pruned, done, block.end)
+    for setting in block.settings { add_setting(edit text, pruned, source.modulus, setting) }
     if block.count is not none { text.add("}\n") }
     done = block.end
-    variable += block.settings.size
   }
 
   for output in pruned.outputs {
@@ -40,29 +37,23 @@ fn body(source: Formulas, pruned: Pruned) -> Text {
   text
 }
 
-fn add_steps(edit text: Text, names: [Text], pruned: Pruned, start: Size, end: Size) {
+fn add_steps(edit text: Text, pruned: Pruned, start: Size, end: Size) {
   for at in start..end {
     step = pruned.steps[at]
     if pruned.headings.get(at) is some(title) { text.add("\n# {title}\n") }
-    text.add(line(operand(:step(at)), expression(names, step.operation), step.most))
+    text.add(
+      line(operand(:step(at)), expression(pruned.variables.names, step.operation), step.most)
+    )
   }
 }
 
 // These lines read only steps and constants, so setting one name can't change what another gets.
-fn add_settings(
-  edit text: Text,
-  names: [Text],
-  numbers: [Wide],
-  modulus: Modulus,
-  piece_bits: Bits,
-) {
-  for at, number in numbers {
-    name = names[at]
-    text.add("\n# Set {name}\n")
-    for index, piece in number.pieces {
-      most = reduction.loose_bound(modulus, piece_bits, index)
-      text.add(line("{name}[{index}]", operand(piece), most))
-    }
+fn add_setting(edit text: Text, pruned: Pruned, modulus: Modulus, setting: Setting) {
+  name = pruned.variables.names[setting.variable]
+  text.add("\n# Set {name}\n")
+  for index, piece in setting.number.pieces {
+    most = reduction.loose_bound(modulus, pruned.piece_bits, index)
+    text.add(line("{name}[{index}]", operand(piece), most))
   }
 }
 

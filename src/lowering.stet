@@ -205,7 +205,7 @@ fn limits_for(source: Formulas) -> List<big.Nat> {
   claim are_limits(source, result)
 
   var limits = source.inputs.map(input => input.most)
-  limits.grow_to(source.names().size, routine.all_ones(source.modulus.loose_bits()))
+  limits.grow_to(source.variables().names.size, routine.all_ones(source.modulus.loose_bits()))
   limits
 }
 

@@ -7,6 +7,7 @@ import ./lowering { Lowered, are_marked, are_settings, go_round, is_answer, is_m
 import ./machine { Run }
 import ./rounds { Loop }
 import ./routine { Bits, Operation, Routine, Step, Word }
+import ./variables { Variables }
 import ./wide { Wide }
 
 pub data NamedOutput { name: Text, number: Wide }
@@ -15,6 +16,7 @@ pub data NamedOutput { name: Text, number: Wide }
 pub data Pruned {
   word_bits: Bits,
   piece_bits: Bits,
+  variables: Variables,
   variable_limits: List<Nat>,
   steps: List<Step>,
   loops: List<Loop>,
@@ -23,19 +25,32 @@ pub data Pruned {
 }
 
 // A stretch of a listing: the steps that follow the last block's, up to `end`, and then the lines
-// that set the next variables. If it has a count, all of those are between a repeat's braces.
-pub data Block { count: Rounds? = none, end: Size, settings: List<Wide> = [] }
+// that set variables. If it has a count, all of those are between a repeat's braces.
+pub data Block { count: Rounds? = none, end: Size, settings: List<Setting> = [] }
+
+// The lines that set one variable's pieces. At the end of a round, that's the variable for after
+// the repeat, and any further round begins with the same value.
+pub data Setting { variable: Size, number: Wide }
 
 // Lays the routine out from top to bottom. It's both printed and run by these blocks, so a trial
 // finds the braces where a reader does.
 pub fn Pruned.blocks(self) -> List<Block> {
   var blocks = List<Block>()
-  for repeat in @loops {
-    blocks.push(Block { end: repeat.first, settings: repeat.starts })
-    blocks.push(Block { count: repeat.count, end: repeat.end, settings: repeat.nexts })
+  for at, repeat in @loops {
+    starts = settings_for(repeat.starts, name => @variables.in_round(at, name))
+    nexts = settings_for(repeat.nexts, name => @variables.after_repeat(at, name))
+    blocks.push(Block { end: repeat.first, settings: starts })
+    blocks.push(Block { count: repeat.count, end: repeat.end, settings: nexts })
   }
 
   blocks + [Block { end: @steps.size }]
+}
+
+fn settings_for(numbers: [Wide], variable_of: fn(Size) -> Size) -> List<Setting> {
+  List.filled_by(numbers.size, name => Setting {
+    variable: variable_of(name),
+    number: numbers[name],
+  })
 }
 
 // Whether these lines are right with nothing else: with any variables that `code` can be run on,
@@ -172,6 +187,7 @@ pub fn prune(source: Formulas, lowered: Lowered) -> Pruned {
   Pruned {
     word_bits: code.word_bits,
     piece_bits: code.piece_bits,
+    variables: source.variables(),
     variable_limits: code.variable_limits,
     steps,
     loops,

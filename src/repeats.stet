@@ -12,23 +12,26 @@ pub fn keep_used(edit source: Formulas) {
     if not is_used[at] { source.nodes[at] = :unused }
   }
 
-  var variable = source.inputs.size
+  var kept_names = List<List<Int>>()
   for repeat in replace(edit source.repeats, []) {
     kept = List.filled_by(repeat.names.size, at => at).filter(at => is_used[repeat.first + at])
     if kept.is_empty() { continue }
-    for start in [repeat.first, repeat.end] {
-      for at in kept {
-        source.nodes[start + at] = :variable(variable)
-        variable += 1
-      }
-    }
-
     source.repeats.push(Repeat {
       ..repeat,
       names: kept.map(at => repeat.names[at]),
       starts: kept.map(at => repeat.starts[at]),
       nexts: kept.map(at => repeat.nexts[at]),
     })
+
+    kept_names.push(kept)
+  }
+
+  variables = source.variables()
+  for position, repeat in source.repeats {
+    for name, at in kept_names[position] {
+      source.nodes[repeat.first + at] = :variable(variables.in_round(position, name))
+      source.nodes[repeat.end + at] = :variable(variables.after_repeat(position, name))
+    }
   }
 }
 

@@ -2,7 +2,7 @@
 import big { Nat }
 import ./formulas { Rounds }
 import ./machine { Run }
-import ./pruning { Block, Pruned }
+import ./pruning { Block, Pruned, Setting }
 import ./routine { Step }
 import ./wide { Wide }
 
@@ -90,32 +90,31 @@ fn advance(edit run: Run, pruned: Pruned, end: Size) fails OutOfBounds {
 }
 
 // Fails unless each of the block's lines reads only what's set, when it comes after `first` steps
-// and `variable_count` variables.
+// and `variable_count` variables, and unless it sets the variables that are next.
 fn check_order(steps: [Step], block: Block, first: Size, variable_count: Size) fails OutOfOrder {
   if not (first <= block.end <= steps.size) { fail OutOfOrder { done: first } }
   for done in first..block.end {
     if not steps[done].operation.is_ready(done, variable_count) { fail OutOfOrder { done } }
   }
 
-  if not block.settings.all(number => is_ready(number, block.end)) {
-    fail OutOfOrder { done: block.end }
+  for at, setting in block.settings {
+    if setting.variable != variable_count + at or not is_ready(setting.number, block.end) {
+      fail OutOfOrder { done: block.end }
+    }
   }
 }
 
 fn is_ready(number: Wide, done: Size) -> Bool { number.pieces.all(piece => piece.is_set(done)) }
 
-// Returns the run's next variables. Each has to be what loading it would give, piece by piece.
-fn read_back(run: Run, pruned: Pruned, numbers: [Wide]) -> List<Nat> fails OutOfBounds {
-  var values = List<Nat>()
-  for number in numbers {
-    variable = run.variables.size + values.size
-    value = run.assemble(number.pieces).magnitude
-    if run.has_carry(number) or value.compare(pruned.variable_limits[variable]) > 0 {
-      fail OutOfBounds.variable(variable)
+// Returns the values that are set. Each has to be what loading it would give, piece by piece.
+fn read_back(run: Run, pruned: Pruned, settings: [Setting]) -> List<Nat> fails OutOfBounds {
+  settings.map(setting => {
+    value = run.assemble(setting.number.pieces).magnitude
+    if run.has_carry(setting.number)
+        or value.compare(pruned.variable_limits[setting.variable]) > 0 {
+      fail OutOfBounds.variable(setting.variable)
     }
 
-    values.push(value)
-  }
-
-  values
+    value
+  })
 }

@@ -111,7 +111,7 @@ pub fn checked_outputs(
   run = rounds.execute(pruned, inputs, most_rounds) catch e {
     match e {
       OutOfBounds(:step(step)) => fail Fault.overflow(step)
-      OutOfBounds(:variable(at)) => fail Fault.badly_set(source.names()[at])
+      OutOfBounds(:variable(at)) => fail Fault.badly_set(pruned.variables.names[at])
       OutOfOrder(disorder) => fail Fault.out_of_order(disorder.done)
     }
   }

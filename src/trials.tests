@@ -195,3 +195,10 @@ test "a round that leaves a name unset is caught" {
   _ = pruned.loops[each(0, 1)].nexts.pop()
   expect find_fault(source, pruned, [Nat.from_u64(7)]) is some(:out_of_order(_))
 }
+
+test "a line that sets another variable than the one that's next is caught" {
+  source = counter(2, "s + 1")
+  var pruned = listed(source, 16, 4)
+  pruned.variables = two_repeats().variables()
+  expect find_fault(source, pruned, []) == :out_of_order(0)
+}
