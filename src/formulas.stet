@@ -22,7 +22,6 @@ pub type Node =
   | difference(Size, Size)
   | product(Size, Size)
   | power(Size, Nat)
-  | unused  // Part of a formula that no output depends on
 
 // An input can be anything from 0 to `most`.
 pub data Input { name: Text, most: Nat }
@@ -40,6 +39,8 @@ pub data Repeat {
   nexts: List<Size>,
 }
 
+// Some output depends on every node, `with` name and repeat here, since `Written.finish` drops the
+// rest.
 pub data Formulas {
   modulus: Modulus,
   inputs: List<Input>,
@@ -103,14 +104,6 @@ pub spec fn Formulas.stand_in(self, variables: [Nat], exact: [Int]) -> Bool {
 pub spec fn Formulas.has_reduced_constants(self) -> Bool {
   every node in @nodes {
     if node is :constant(number) { 0 <= number.value() < @modulus.value.value() }
-  }
-}
-
-pub fn Formulas.reduce_constants(edit self) {
-  claim @has_reduced_constants()
-
-  for edit node in @nodes {
-    if node is :constant(number) { node = :constant(@modulus.remainder(number).to_integer()) }
   }
 }
 
@@ -182,7 +175,6 @@ fn Formulas.work_out(self, edit values: List<Nat>, variables: [Nat], end: Size) 
     exact = match @nodes[done] {
       :variable(at) => variables[at].to_integer()
       :constant(number) => number
-      :unused => Integer.from_int(0)
       :sum(a, b) => values[a].add(values[b]).to_integer()
       :difference(a, b) => values[a].to_integer().sub(values[b].to_integer())
       :product(a, b) => values[a].mul(values[b]).to_integer()
@@ -194,7 +186,7 @@ fn Formulas.work_out(self, edit values: List<Nat>, variables: [Nat], end: Size) 
 
     prove @modulus.residue(exact.value()) == @modulus.residue(@value_of(given, done)) by {
       match @nodes[done] {
-        :variable(_) | :constant(_) | :unused => {}
+        :variable(_) | :constant(_) => {}
         :sum(a, b) | :difference(a, b) =>
           @modulus.keeps_sums(@value_of(given, a), @value_of(given, b))
         :product(a, b) => @modulus.keeps_products(@value_of(given, a), @value_of(given, b))
@@ -259,7 +251,7 @@ pub fn Formulas.use_counts(self, needed: [Bool]) -> List<Int> {
 
 pub fn Node.operands(self) -> List<Size> {
   match self {
-    :variable(_) | :constant(_) | :unused => []
+    :variable(_) | :constant(_) => []
     :sum(a, b) | :difference(a, b) | :product(a, b) => [a, b]
     :power(base, _) => [base]
   }

@@ -367,7 +367,6 @@ fn lower_next(edit code: Routine, source: Formulas, values: [Wide]) -> Wide
   match source.nodes[values.size] {
     :variable(variable) => Wide.load(edit code, variable)
     :constant(number) => Wide.constant(code, modulus.remainder(number))
-    :unused => panic("only the nodes that an output depends on are lowered")
     :sum(a, b) => {
       var sum = copy values[a]
       sum.add(edit code, values[b])

@@ -1,32 +1,22 @@
-// Reads a file of formulas. README.md describes the language.
+// The grammar of a file of formulas, which README.md describes. This module checks the names and
+// the declarations, and hands each formula's operations to `Written`.
 import big { Integer, Nat }
 import scan
-import ./constants { Constant, Constants, Exact, Mistake, Operator, Remainders }
-import ./formulas { Formulas, Input, Node, Output, Repeat, Rounds, max_rounds }
+import ./constants { Constant, Exact, Mistake }
+import ./formulas { Formulas, Input, Rounds, max_rounds }
 import ./modulus { Modulus }
-import ./repeats { keep_used }
+import ./written { Term, Written }
 
 const word_bytes = ascii_set_where(c => c is 'a'..='z' | 'A'..='Z' | '0'..='9' | '_')
-
-// The value of an expression.
-type Term = constant(Constant) | node(Size)
 
 type Parser {
   scanner: scan.Scanner,
   modulus: Modulus? = none,
-  names: Map<Text, Term> = Map(),
   inputs: List<Input> = [],
-  nodes: List<Node> = [],
-  outputs: List<Output> = [],
-  repeats: List<Repeat> = [],
+  names: Map<Text, Term> = Map(),
   has_with_names: Bool = false,
-  titles: Map<Size, Text> = Map(),
-  constants: Constants = Constants(),
-  blanks: List<Blank> = [],
+  written: Written = Written(),
 }
-
-// A constant in `Parser.nodes` that's waiting for its remainder.
-type Blank { node: Size, constant: Constant }
 
 pub fn parse(text: Str) -> Formulas fails scan.ParseError {
   // However a constant is written, a round or a trial is left with just its remainder to work on.
@@ -48,25 +38,8 @@ fn Parser.file(edit self) -> Formulas {
   while @scanner.skip_to_token() is not none { @statement() }
 
   modulus = @modulus else fail @scanner.error("the file declares no modulus")
-  if @outputs.is_empty() { fail @scanner.error("the file has no output") }
-  var source = Formulas {
-    modulus,
-    inputs: @inputs,
-    nodes: replace(edit @nodes, []),
-    outputs: @outputs,
-    repeats: @repeats,
-    titles: @titles,
-  }
-
-  keep_used(edit source)
-  var remainders = Remainders(replace(edit @constants, Constants()), source.modulus)
-  for blank in @blanks {
-    if source.nodes[blank.node] is :unused { continue }
-    source.nodes[blank.node] = :constant(remainders.of(blank.constant).to_integer())
-  }
-
-  source.reduce_constants()
-  source
+  if not @written.has_output() { fail @scanner.error("the file has no output") }
+  replace(edit @written, Written()).finish(modulus, @inputs)
 }
 
 fn Parser.statement(edit self) {
@@ -84,8 +57,7 @@ fn Parser.statement(edit self) {
     _ = @define()
   } else if @scanner.eat_keyword("output", word_bytes) {
     (name, term) = @define()
-    node = @node_of(term)
-    @outputs.push(Output { name, node })
+    @written.add_output(name, term)
   } else if @scanner.eat_keyword("repeat", word_bytes) {
     if @modulus is none {
       fail @scanner.error_at(start, "declare the modulus before any repeat")
@@ -117,8 +89,7 @@ fn Parser.declare_inputs(edit self, modulus: Integer) {
   var names = List<Text>()
   loop {
     name = @new_name()
-    @titles[@nodes.size] = "Load {name}"
-    @names[name] = @add_node(:variable(@inputs.size + names.size))
+    @names[name] = @written.add_input(name, @inputs.size + names.size)
     names.push(name)
     if not @scanner.eat_token(",") { break }
   }
@@ -148,19 +119,13 @@ fn Parser.repeat(edit self) {
 
   starts = @starting_values()
   names = starts.keys()
-  first = @nodes.size
-  @add_with_names(names)
+  first = @written.node_count()
+  @has_with_names = true
+  for at, term in @written.begin_round(names) { @names[names[at]] = term }
   nexts = @round(names)
-
-  // After no rounds, nothing depends on what's in the braces.
-  rounds = count else {
-    for name, node in starts { @names[name] = :node(node) }
-    return
+  for at, term in @written.end_repeat(count, first, names, starts.values(), nexts) {
+    @names[names[at]] = term
   }
-
-  end = @nodes.size
-  @add_with_names(names)
-  @repeats.push(Repeat { count: rounds, first, end, names, starts: starts.values(), nexts })
 }
 
 // Returns none for a count of 0.
@@ -181,17 +146,8 @@ fn Parser.starting_values(edit self) -> Map<Text, Size> {
     name = @new_name()
     if starts.has(name) { fail @scanner.error_at(start, "{name} is already defined") }
     term = @formula("Work out the first {name}")
-    starts[name] = @node_of(term)
+    starts[name] = @written.node_of(term)
     if not @scanner.eat_token(",") { return starts }
-  }
-}
-
-// Gives each name a node, which `keep_used` fills in if it's used.
-fn Parser.add_with_names(edit self, names: [Text]) {
-  @has_with_names = true
-  for name in names {
-    @titles[@nodes.size] = "Load {name}"
-    @names[name] = @add_node(:unused)
   }
 }
 
@@ -212,7 +168,7 @@ fn Parser.round(edit self, names: [Text]) -> List<Size> {
       }
 
       term = @formula("Work out the next {name}")
-      nexts[name] = @node_of(term)
+      nexts[name] = @written.node_of(term)
     } else if @scanner.eat_token("}") {
       for name in inner_names { _ = @names.swap_remove(name) }
       return names.map(
@@ -235,7 +191,7 @@ fn Parser.define(edit self) -> (Text, Term) {
 // Reads `= expression`.
 fn Parser.formula(edit self, take title: Text) -> Term {
   @scanner.expect_token("=")
-  @titles[@nodes.size] = title
+  @written.begin_statement(title)
   @sum()
 }
 
@@ -282,7 +238,7 @@ fn Parser.sum(edit self) -> Term {
     if not is_plus and not @scanner.eat_token("-") { return total }
     start = @token_start()
     next = @product()
-    total = @combine(if is_plus { :sum } else { :difference }, total, next, start)
+    total = @written.combine(if is_plus { :sum } else { :difference }, total, next, start)
   }
 }
 
@@ -294,9 +250,9 @@ fn Parser.product(edit self) -> Term {
     start = @token_start()
     next = @factor()
     total = if is_times {
-      @combine(:product, total, next, start)
+      @written.combine(:product, total, next, start)
     } else {
-      @divide(total, next, start)
+      @written.divide(total, @as_constant(next, "a divisor", start), start)
     }
   }
 }
@@ -308,7 +264,7 @@ fn Parser.factor(edit self) -> Term {
   if @scanner.eat_token("-") {
     start = @token_start()
     negated = @factor()
-    return @combine(:difference, :constant(:exact(Integer.from_int(0))), negated, start)
+    return @written.combine(:difference, :constant(:exact(Integer.from_int(0))), negated, start)
   }
 
   base = @atom()
@@ -321,10 +277,7 @@ fn Parser.factor(edit self) -> Term {
     fail @scanner.error_at(start, "an exponent can't be negative")
   }
 
-  match base {
-    :node(node) => @add_node(:power(node, exponent.magnitude))
-    :constant(constant) => :constant(@constants.power(constant, exponent.magnitude, start))
-  }
+  @written.power(base, exponent.magnitude, start)
 }
 
 fn Parser.atom(edit self) -> Term {
@@ -355,43 +308,6 @@ fn Parser.atom(edit self) -> Term {
 pub fn parse_number(word: Str) -> Nat? {
   if word.strip_prefix("0x") is some(digits) { return Nat.parse_radix(digits, 16, digits.size) }
   Nat.parse_decimal(word, word.size)
-}
-
-fn Parser.divide(edit self, take a: Term, take b: Term, start: Size) -> Term {
-  divisor = @as_constant(b, "a divisor", start)
-  if a is :constant(x) { return :constant(@constants.divide(x, divisor, start)) }
-  reciprocal = @constants.reciprocal(divisor, start, is_dividend_large: false)
-  @combine(:product, a, :constant(reciprocal), start)
-}
-
-fn Parser.combine(edit self, operator: Operator, take a: Term, take b: Term, start: Size) -> Term {
-  if a is :constant(x) and b is :constant(y) {
-    return :constant(@constants.combine(operator, x, y, start))
-  }
-
-  (left, right) = (@node_of(a), @node_of(b))
-  @add_node(match operator {
-    :sum => :sum(left, right)
-    :difference => :difference(left, right)
-    :product => :product(left, right)
-  })
-}
-
-fn Parser.node_of(edit self, take term: Term) -> Size {
-  match take term {
-    :node(node) => return node
-    :constant(constant) => {
-      @blanks.push(Blank { node: @nodes.size, constant })
-      @nodes.push(:constant(Integer.from_int(0)))
-    }
-  }
-
-  @nodes.size - 1
-}
-
-fn Parser.add_node(edit self, take node: Node) -> Term {
-  @nodes.push(node)
-  :node(@nodes.size - 1)
 }
 
 fn Parser.token_start(edit self) -> Size {

@@ -37,6 +37,9 @@ pub fn Remainders.new(take constants: Constants, take modulus: Modulus) -> Remai
 }
 
 pub fn Remainders.of(edit self, constant: Constant) -> Nat fails Mistake {
+  claim @modulus == old @modulus
+  claim if succeeds { result.value() < @modulus.value.value() }
+
   match constant {
     :exact(value) => @modulus.remainder(value)
     :inexact(inexact) => @find(inexact.formula)

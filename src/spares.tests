@@ -51,13 +51,7 @@ table Spare | formula: Str {
 
 type Spares = List<(Place, Spare)> where it.size <= 3
 
-// The nodes that slow arithmetic works out, without the positions of their operands.
-fn work_for(text: Str) -> List<Text> {
-  nodes = parser.parse(text).nodes.filter(node => node is not :unused)
-  nodes.map(node => if node.operands().is_empty() { "{node}" } else { "{"{node}".cut('(').0}" })
-}
-
-test "spare formulas leave slow arithmetic with just the work that it had" (spares: [Spares; 3]) {
+test "spare formulas leave no trace in what is read" (spares: [Spares; 3]) {
   var plain: Text = "modulus 2^4423 - 1 input x\n"
   var cluttered = copy plain, count = 0
   for at, statement in [
@@ -73,5 +67,5 @@ test "spare formulas leave slow arithmetic with just the work that it had" (spar
     }
   }
 
-  expect work_for(cluttered) == work_for(plain)
+  expect parser.parse(cluttered) == parser.parse(plain)
 }
