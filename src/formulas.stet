@@ -201,41 +201,11 @@ fn Formulas.work_out(self, edit values: List<Nat>, variables: [Nat], end: Size) 
 
 pub fn Formulas.variables(self) -> Variables { Variables(@inputs, @repeats) }
 
-// Returns, for each node, whether an output or a `with` name depends on it.
-pub fn Formulas.needed_nodes(self) -> List<Bool> {
-  // Nothing that an output, a `with` name or a needed node reads is left out.
-  claim result.size == @nodes.size
-  claim every output in @outputs { output.node < result.size and result[output.node] }
-  claim every repeat in @repeats {
-    are_needed(repeat.starts, result) and are_needed(repeat.nexts, result)
-  }
-
-  claim @is_closed(result)
-
-  var needed = List.filled(@nodes.size, false)
-  for output in @outputs { needed[output.node] = true }
-  for repeat in @repeats {
-    for node in repeat.starts + repeat.nexts { needed[node] = true }
-  }
-
-  for at, node in reverse @nodes {
-    if not needed[at] { continue }
-    for operand in node.operands() {
-      if operand >= at { panic("a node reads only earlier ones") }
-      needed[operand] = true
-    }
-  }
-
-  needed
-}
-
-// Returns how many times each node is used by the needed ones and the `with` names. A use in a
-// round counts twice if the node is from before it, since every round would repeat any work that's
-// left.
-pub fn Formulas.use_counts(self, needed: [Bool]) -> List<Int> {
+// Returns how many times each node is used by the others and by the `with` names. A use in a round
+// counts twice if the node is from before it, since every round would repeat any work that's left.
+pub fn Formulas.use_counts(self) -> List<Int> {
   var counts = List.filled(@nodes.size, 0)
-  for at, node in @nodes {
-    if not needed[at] { continue }
+  for node in @nodes {
     for operand in node.operands() { counts[operand] += 1 }
   }
 
@@ -255,21 +225,6 @@ pub fn Node.operands(self) -> List<Size> {
     :sum(a, b) | :difference(a, b) | :product(a, b) => [a, b]
     :power(base, _) => [base]
   }
-}
-
-pub spec fn are_needed(nodes: [Size], needed: [Bool]) -> Bool {
-  every node in nodes { node < needed.size and needed[node] }
-}
-
-// Whether all that a needed node reads is needed too.
-pub spec fn Formulas.is_closed(self, needed: [Bool]) -> Bool {
-  needed.size == @nodes.size and every at, node in @nodes {
-    if needed[at] { node.reads_only(needed) }
-  }
-}
-
-spec fn Node.reads_only(self, needed: [Bool]) -> Bool {
-  every operand in @operands() { operand < needed.size and needed[operand] }
 }
 
 test "slow arithmetic works out each kind of node" {

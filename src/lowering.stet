@@ -97,18 +97,9 @@ pub proof fn never_overflows(source: Formulas, lowered: Lowered, variables: List
   }
 }
 
-// Whether each of `values` that's needed has the same remainder as the node at its position.
-spec fn stand_for_nodes(run: Run, source: Formulas, needed: [Bool], values: [Wide]) -> Bool {
-  every at, x in values {
-    if at < needed.size and needed[at] { stands_for(run, source, at, x) }
-  }
-}
-
-// The same, of those that the next node reads.
-spec fn stand_for_operands(run: Run, source: Formulas, values: [Wide]) -> Bool {
-  values.size < source.nodes.size and every at in source.nodes[values.size].operands() {
-    if at < values.size { stands_for(run, source, at, values[at]) }
-  }
+// Whether each of `values` has the same remainder as the node at its position.
+spec fn stand_for_nodes(run: Run, source: Formulas, values: [Wide]) -> Bool {
+  every at, x in values { stands_for(run, source, at, x) }
 }
 
 pub spec fn stands_for(run: Run, source: Formulas, node: Int, x: Wide) -> Bool {
@@ -160,12 +151,10 @@ pub fn lower(
   if piece_bits >= word_bits { fail Overflow { bits: piece_bits + 1 } }
 
   var code = Routine(word_bits, piece_bits, limits_for(source), step_limit)
-  needed = source.needed_nodes()
-  spec all_needed = needed
-  var draft = Draft { needed, uses: source.use_counts(needed) }
+  var draft = Draft { uses: source.use_counts() }
   var loops = List<Loop>(), outputs = List<Wide>()
   for at, repeat in source.repeats {
-    invariant loops.size == at and draft.needed == all_needed
+    invariant loops.size == at
     invariant every i, done in loops { done.count == source.repeats[i].count }
     invariant if code.has_small_pieces() { draft.is_workable(code) }
     invariant every run: Run {
@@ -210,12 +199,7 @@ fn limits_for(source: Formulas) -> List<big.Nat> {
 }
 
 // The nodes that have been lowered so far.
-type Draft {
-  needed: List<Bool>,
-  uses: List<Int>,
-  values: List<Wide> = [],
-  headings: Map<Size, Text> = Map(),
-}
+type Draft { uses: List<Int>, values: List<Wide> = [], headings: Map<Size, Text> = Map() }
 
 spec fn Draft.is_workable(self, code: Routine) -> Bool {
   every x in @values { x.is_workable(code) }
@@ -223,15 +207,13 @@ spec fn Draft.is_workable(self, code: Routine) -> Bool {
 
 // A value is only reduced fully if it's an output. Until then, just its remainder is right.
 spec fn Draft.is_right(self, run: Run, source: Formulas) -> Bool {
-  stand_for_nodes(run, source, @needed, @values)
+  stand_for_nodes(run, source, @values)
 }
 
 // Lowers the nodes that follow those that are done, up to `end`.
 fn Draft.lower_nodes(edit self, edit code: Routine, source: Formulas, end: Size)
     fails Overflow | TooLong {
   require @values.size <= end
-  proved require source.is_closed(@needed)
-  claim @needed == old @needed
   spec has_room = (old code).has_small_pieces() and (old self).is_workable(old code)
   claim if has_room { fails TooLong or (succeeds and @is_workable(code)) }
   claim every run: Run {
@@ -251,12 +233,6 @@ fn Draft.lower_nodes(edit self, edit code: Routine, source: Formulas, end: Size)
       }
     }
 
-    // An unused formula mustn't get a piece size refused, or change the steps of the others.
-    if not @needed[at] {
-      @values.push(Wide {})
-      continue
-    }
-
     if source.titles.get(at) is some(title) { @headings[code.steps.size] = title }
     var value = lower_next(edit code, source, @values)
 
@@ -274,8 +250,7 @@ fn Draft.set_names(
   names: [Text],
   nodes: [Size],
 ) -> List<Wide> fails Overflow | TooLong {
-  proved require formulas.are_needed(nodes, @needed)
-  claim @needed == old @needed and @values == old @values
+  claim @values == old @values
   claim if (old self).is_workable(old code) { never fails Overflow }
   claim every run: Run {
     if succeeds and run.follows(code) {
@@ -358,7 +333,7 @@ fn lower_next(edit code: Routine, source: Formulas, values: [Wide]) -> Wide
   }
 
   claim every run: Run {
-    if succeeds and run.follows(code) and stand_for_operands(run, source, values) {
+    if succeeds and run.follows(code) and stand_for_nodes(run, source, values) {
       stands_for(run, source, values.size, result)
     }
   }

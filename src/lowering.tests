@@ -302,9 +302,8 @@ const roomy_bits = 8192
 fn widest_known_piece(source: Formulas, piece_bits: Int) -> Int {
   var code = Routine(roomy_bits, piece_bits, source.inputs.map(input => input.most))
   var values = List<Wide>(), widest = 0
-  needed = source.needed_nodes()
-  for at, uses in source.use_counts(needed) {
-    value = if needed[at] { lower_next(edit code, source, values) } else { Wide {} }
+  for uses in source.use_counts() {
+    value = lower_next(edit code, source, values)
     var folded = copy value
     reduction.fold(edit code, source.modulus, edit folded)
     for piece in value.pieces + folded.pieces {
