@@ -2,13 +2,12 @@
 part proofs/in_full, proofs/lowering
 
 import big
-import ./formulas { Formulas, max_bits }
+import ./formulas { Formulas, Rounds, max_bits }
 import ./machine { Run }
 import ./modular
 import ./modulus { Modulus }
 import ./reduction
-import ./rounds { Loop }
-import ./routine { Operation, Overflow, Routine, StepLimit, TooLong, Word, max_steps }
+import ./routine { Overflow, Routine, StepLimit, TooLong, max_steps }
 import ./wide { Wide }
 
 pub type WordBits = Int where 2 <= it <= max_bits
@@ -22,6 +21,10 @@ pub data Lowered {
   outputs: List<Wide>,
   headings: Map<Size, Text>,
 }
+
+// The steps from `first` up to `end` are one round. The `with` names are set to `starts` before the
+// first round, and to `nexts` at the end of each.
+pub data Loop { count: Rounds, first: Size, end: Size, starts: List<Wide>, nexts: List<Wide> }
 
 // Whether the routine takes every input in the declared ranges, and gives each formula's exact
 // remainder, with no carry left in any piece. That's for any loose values of the `with` names, and
@@ -268,59 +271,6 @@ fn Draft.set_names(
   numbers
 }
 
-// Uses the piece size that runs the fewest steps. Pieces below a quarter of a word aren't tried,
-// since they only add products, and nor are those that are wider than the modulus.
-pub fn lower_shortest(
-  source: Formulas,
-  word_bits: WordBits,
-  step_limit: StepLimit = max_steps,
-) -> Lowered fails TooLong {
-  claim if succeeds {
-    result.computes(source) and result.code.word_bits == word_bits
-  }
-
-  claim if succeeds {
-    every x in result.outputs {
-      x.pieces.size == source.modulus.bits.ceil_div(result.code.piece_bits)
-    }
-  }
-
-  // A size that's too long is passed over, so it fails only if no size is left.
-  claim if fails { lower never returned _ }
-
-  // Each of those sizes is tried once, from the largest down.
-  spec widest = min(word_bits - 1, source.modulus.bits)
-  claim before lower(_, _, size, limit) {
-    size == widest - lower.calls.size and limit == step_limit
-  }
-
-  claim lower.calls.size == widest + 1 - min(word_bits.ceil_div(4), widest)
-
-  var best: Lowered? = none, fewest = 0, too_long: TooLong? = none
-  largest = min(word_bits - 1, source.modulus.bits)
-  for piece_bits in reverse min(word_bits.ceil_div(4), largest)..largest + 1 {
-    invariant lower.calls.size == largest + 1 - piece_bits
-
-    // A size of up to half a word either works or is too long.
-    invariant if best is none {
-      lower never returned _
-        and (too_long is not none or piece_bits > largest or 2 * piece_bits > word_bits)
-    }
-
-    lowered = lower(source, word_bits, piece_bits, step_limit) catch e {
-      if e is TooLong(refusal) { too_long = refusal }
-      continue
-    }
-
-    steps = lowered.length()
-    if best is none or steps < fewest { (best, fewest) = (lowered, steps) }
-  }
-
-  // The smallest size that's tried is at most half a word.
-  prove best is not none or too_long is not none
-  best else fail (too_long else panic("a piece of up to half a word is refused only for length"))
-}
-
 // Lowers the node that follows those in `values`.
 fn lower_next(edit code: Routine, source: Formulas, values: [Wide]) -> Wide
     fails Overflow | TooLong {
@@ -366,88 +316,5 @@ fn lower_next(edit code: Routine, source: Formulas, values: [Wide]) -> Wide
       proof raises_residue(source, values[base], base, exponent.value())
       power
     }
-  }
-}
-
-// Returns, for each step, whether an output or a `with` name depends on it. Some don't, such as the
-// masks in a chain of carries that only finds a quotient.
-pub fn Lowered.needed_steps(self) -> List<Bool> {
-  // Nothing that an output, a `with` name or a needed step reads is left out.
-  claim result.size == @code.steps.size
-  claim are_marked(result, @outputs)
-  claim every repeat in @loops {
-    are_marked(result, repeat.starts) and are_marked(result, repeat.nexts)
-  }
-
-  claim every at, step in @code.steps {
-    if result[at] { has_operands_marked(result, step.operation) }
-  }
-
-  var needed = List.filled(@code.steps.size, false)
-  mark_numbers(edit needed, @outputs)
-  for at, repeat in @loops {
-    invariant every done in @loops[..at] {
-      are_marked(needed, done.starts) and are_marked(needed, done.nexts)
-    }
-
-    mark_numbers(edit needed, repeat.starts)
-    mark_numbers(edit needed, repeat.nexts)
-  }
-
-  for at, step in reverse @code.steps {
-    invariant every i in at..needed.size {
-      if needed[i] { has_operands_marked(needed, @code.steps[i].operation) }
-    }
-
-    if needed[at] { mark(edit needed, step.operation.operands()) }
-  }
-
-  needed
-}
-
-pub spec fn are_marked(needed: [Bool], numbers: [Wide]) -> Bool {
-  every number in numbers {
-    every piece in number.pieces { is_marked(needed, piece) }
-  }
-}
-
-pub spec fn is_marked(needed: [Bool], word: Word) -> Bool {
-  if word is :step(at) { at < needed.size and needed[at] } else { true }
-}
-
-pub spec fn has_operands_marked(needed: [Bool], operation: Operation) -> Bool {
-  match operation {
-    :load(_, _) => true
-    :add(a, b) | :subtract(a, b) | :multiply(a, b) => is_marked(needed, a) and is_marked(needed, b)
-    :shift(a, _) | :mask(a, _) => is_marked(needed, a)
-  }
-}
-
-// Returns how many of the listed steps would be run, counting every round.
-fn Lowered.length(self) -> Int {
-  needed = @needed_steps()
-  var total = needed.count(is_needed => is_needed)
-  for repeat in @loops {
-    total += (repeat.count - 1) * needed[repeat.first..repeat.end].count(is_needed => is_needed)
-  }
-
-  total
-}
-
-fn mark_numbers(edit needed: [Bool], numbers: [Wide]) {
-  claim are_marked(needed, numbers)
-  claim every at in 0..needed.size { needed[at] or not (old needed)[at] }
-
-  for number in numbers { mark(edit needed, number.pieces) }
-}
-
-fn mark(edit needed: [Bool], words: [Word]) {
-  claim every word in words { is_marked(needed, word) }
-  claim every at in 0..needed.size {
-    needed[at] == ((old needed)[at] or words.any(word => word is :step(i) and i == at))
-  }
-
-  for word in words {
-    if word is :step(at) { needed[at] = true }
   }
 }

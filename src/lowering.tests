@@ -1,7 +1,8 @@
 import big { Nat }
 import ./listing
 import ./parser
-import ./pruning { prune }
+import ./piece_sizes { lower_shortest, steps_run }
+import ./pruning { needed_steps, prune }
 import ./trials
 
 fn expect_works(text: Str, word_bits: Int, piece_bits: Int) {
@@ -111,7 +112,7 @@ test "a piece of over half a word works for a small negative factor" {
 
 test "a formula that no output uses costs nothing" {
   source = parser.parse("modulus 251 input x, y < 16 let unused = x * y output r = y + 1")
-  expect lower(source, 16, 8).needed_steps() == [true, true]
+  expect needed_steps(lower(source, 16, 8)) == [true, true]
 }
 
 test "a product that no output uses doesn't get a piece size refused" {
@@ -217,17 +218,6 @@ test "a remainder never stands in for the modulus, a limit or an exponent" (line
   expect false
 }
 
-test "no piece size is shorter than the one that's chosen" {
-  formula = each("x + y", "x * y", "(x - y)^5")
-  source = parser.parse("modulus 2^89 - 1 input x, y output r = {formula}")
-  chosen = lower_shortest(source, 32)
-  trials.run_trials(source, prune(source, chosen), 12, 1)
-  for piece_bits in 1..32 {
-    other = lower(source, 32, piece_bits) catch Overflow(_) { continue }
-    expect chosen.length() <= other.length()
-  }
-}
-
 test "a routine may have as many steps as its limit, and no more" (
   lines: Lines,
   modulus_bits: ModulusBits,
@@ -247,28 +237,7 @@ test "a routine may have as many steps as its limit, and no more" (
 
 test "a formula that no output uses doesn't count toward the limit" {
   source = parser.parse("modulus 251 input x, y < 16 let unused = x^2^2^20 output r = y + 1")
-  expect lower(source, 16, 8, 2).length() == 2
-}
-
-test "a size that's too long is passed over, until none is left" {
-  formula = each("x + y", "x * y", "(x - y)^5")
-  source = parser.parse("modulus 2^89 - 1 input x, y output r = {formula}")
-  var routines = List<Lowered>()
-  for piece_bits in reverse 4..16 {
-    routines.push(lower(source, 16, piece_bits) catch Overflow(_) { continue })
-  }
-
-  // Each size in turn only just fits, and then only just doesn't.
-  for edge in routines {
-    for limit in [edge.code.steps.size, edge.code.steps.size - 1] {
-      left = routines.filter(lowered => lowered.code.steps.size <= limit)
-      if left.min_by(lowered => lowered.length()) is some(shortest) {
-        expect lower_shortest(source, 16, limit).code.piece_bits == shortest.code.piece_bits
-      } else {
-        expect lower_shortest(source, 16, limit) fails TooLong { .. }
-      }
-    }
-  }
+  expect steps_run(lower(source, 16, 8, 2)) == 2
 }
 
 test "a product is folded once, however it's used" {
@@ -276,7 +245,7 @@ test "a product is folded once, however it's used" {
   formula = each("x * y + y * z", "(t + x) * (t + y)")
   source = parser.parse("modulus 2^12 - 3 input x, y, z let t = x * z output r = {formula}")
   lowered = lower(source, 64, 4)
-  needed = lowered.needed_steps()
+  needed = needed_steps(lowered)
   var folds = 0
   for at, step in lowered.code.steps {
     if needed[at] and step.operation is :multiply(:step(from), :constant(_)) {
@@ -376,7 +345,7 @@ fn shifts_for(modulus: Str, word_bits: Int, piece_bits: Int, formula: Str) -> In
   source = parser.parse("modulus {modulus} input x, y let t = x * y output r = {formula}")
   lowered = lower(source, word_bits, piece_bits)
   var needed = List<routine.Step>()
-  for at, is_needed in lowered.needed_steps() {
+  for at, is_needed in needed_steps(lowered) {
     if is_needed { needed.push(lowered.code.steps[at]) }
   }
 
@@ -453,7 +422,7 @@ test "a piece of over half a word works for rounds of sums" {
 
 // The operations of the first repeat's round that are listed, apart from loads.
 fn Lowered.round_operations(self) -> List<routine.Step> {
-  needed = @needed_steps()
+  needed = needed_steps(self)
   var steps = List<routine.Step>()
   for at in @loops[0].first..@loops[0].end {
     if needed[at] and @code.steps[at].operation is not :load(_, _) { steps.push(@code.steps[at]) }
@@ -493,21 +462,9 @@ test "no step of a round is used after it" {
   }
 }
 
-test "the size is chosen by the steps that would be run" {
-  // Small pieces suit the one product, and large ones suit the rounds of sums.
-  (count, piece_bits) = each((1, 27), (1_000_000_000, 32))
-  source = parser.parse("""
-    modulus 2^127 - 1 input x, y
-    repeat {count} with s = x * y \{ next s = s + x }
-    output r = s
-    """)
-
-  expect lower_shortest(source, 64).code.piece_bits == piece_bits
-}
-
 test "the limit on steps counts a round once" {
   source = parser.parse(`modulus 251 input x repeat 10^9 with s = x { next s = s^2 } output r = s`)
   count = lower(source, 16, 4).code.steps.size
-  expect count < 100 and lower(source, 16, 4, count).length() > 1_000_000_000
+  expect count < 100 and steps_run(lower(source, 16, 4, count)) > 1_000_000_000
   expect lower(source, 16, 4, count - 1) fails TooLong { .. }
 }

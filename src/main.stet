@@ -6,6 +6,7 @@ import ./given
 import ./listing
 import ./lowering { Lowered, PieceBits, WordBits }
 import ./parser
+import ./piece_sizes
 import ./pruning
 import ./routine { Overflow, TooLong }
 import ./trials
@@ -148,7 +149,7 @@ fn generate(source: Formulas, word_bits: WordBits, wanted: PieceBits?) -> Lowere
   claim before lowering.lower(_, _, _, limit) { limit == 5_000_000 }
 
   piece_bits = wanted else {
-    return lowering.lower_shortest(source, word_bits) catch e {
+    return piece_sizes.lower_shortest(source, word_bits) catch e {
       fail too_long(e, "any piece size that was tried")
     }
   }

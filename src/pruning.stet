@@ -3,9 +3,8 @@ part proofs/pruning
 
 import big { Nat }
 import ./formulas { Formulas, Rounds }
-import ./lowering { Lowered, are_marked, are_settings, go_round, is_answer, is_marked, is_setting }
+import ./lowering { Loop, Lowered, are_settings, go_round, is_answer, is_setting }
 import ./machine { Run }
-import ./rounds { Loop }
 import ./routine { Bits, Operation, Routine, Step, Word }
 import ./variables { Variables }
 import ./wide { Wide }
@@ -102,7 +101,7 @@ pub fn prune(source: Formulas, lowered: Lowered) -> Pruned {
   claim if lowered.computes(source) { result.computes(source, lowered.code) }
   claim result.steps.size <= lowered.code.steps.size
 
-  (code, needed) = (lowered.code, lowered.needed_steps())
+  (code, needed) = (lowered.code, needed_steps(lowered))
   var steps = List<Step>(), positions = List<Size>(), headings = Map<Size, Text>()
   for at, step in code.steps {
     invariant positions.size == at and are_valid(steps, code.word_bits)
@@ -193,6 +192,78 @@ pub fn prune(source: Formulas, lowered: Lowered) -> Pruned {
     loops,
     headings,
     outputs,
+  }
+}
+
+// Returns, for each step, whether an output or a `with` name depends on it. Some don't, such as the
+// masks in a chain of carries that only finds a quotient.
+pub fn needed_steps(lowered: Lowered) -> List<Bool> {
+  // Nothing that an output, a `with` name or a needed step reads is left out.
+  claim result.size == lowered.code.steps.size
+  claim are_marked(result, lowered.outputs)
+  claim every repeat in lowered.loops {
+    are_marked(result, repeat.starts) and are_marked(result, repeat.nexts)
+  }
+
+  claim every at, step in lowered.code.steps {
+    if result[at] { has_operands_marked(result, step.operation) }
+  }
+
+  var needed = List.filled(lowered.code.steps.size, false)
+  mark_numbers(edit needed, lowered.outputs)
+  for at, repeat in lowered.loops {
+    invariant every done in lowered.loops[..at] {
+      are_marked(needed, done.starts) and are_marked(needed, done.nexts)
+    }
+
+    mark_numbers(edit needed, repeat.starts)
+    mark_numbers(edit needed, repeat.nexts)
+  }
+
+  for at, step in reverse lowered.code.steps {
+    invariant every i in at..needed.size {
+      if needed[i] { has_operands_marked(needed, lowered.code.steps[i].operation) }
+    }
+
+    if needed[at] { mark(edit needed, step.operation.operands()) }
+  }
+
+  needed
+}
+
+spec fn are_marked(needed: [Bool], numbers: [Wide]) -> Bool {
+  every number in numbers {
+    every piece in number.pieces { is_marked(needed, piece) }
+  }
+}
+
+spec fn is_marked(needed: [Bool], word: Word) -> Bool {
+  if word is :step(at) { at < needed.size and needed[at] } else { true }
+}
+
+spec fn has_operands_marked(needed: [Bool], operation: Operation) -> Bool {
+  match operation {
+    :load(_, _) => true
+    :add(a, b) | :subtract(a, b) | :multiply(a, b) => is_marked(needed, a) and is_marked(needed, b)
+    :shift(a, _) | :mask(a, _) => is_marked(needed, a)
+  }
+}
+
+fn mark_numbers(edit needed: [Bool], numbers: [Wide]) {
+  claim are_marked(needed, numbers)
+  claim every at in 0..needed.size { needed[at] or not (old needed)[at] }
+
+  for number in numbers { mark(edit needed, number.pieces) }
+}
+
+fn mark(edit needed: [Bool], words: [Word]) {
+  claim every word in words { is_marked(needed, word) }
+  claim every at in 0..needed.size {
+    needed[at] == ((old needed)[at] or words.any(word => word is :step(i) and i == at))
+  }
+
+  for word in words {
+    if word is :step(at) { needed[at] = true }
   }
 }
 

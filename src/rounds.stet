@@ -6,10 +6,6 @@ import ./pruning { Block, Pruned, Setting }
 import ./routine { Step }
 import ./wide { Wide }
 
-// The steps from `first` up to `end` are one round. The `with` names are set to `starts` before the
-// first round, and to `nexts` at the end of each.
-pub data Loop { count: Rounds, first: Size, end: Size, starts: List<Wide>, nexts: List<Wide> }
-
 // A step left its bounds, or the pieces that were given to a variable did.
 pub type OutOfBounds = step(Size) | variable(Size)
 
