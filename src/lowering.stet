@@ -84,12 +84,14 @@ pub spec fn are_in_range(source: Formulas, variables: [big.Nat]) -> Bool {
   }
 }
 
-// What a volunteer relies on, said of an actual run: on any inputs in the declared ranges, every
-// step fits in a word, and every output is below the modulus.
+// `Lowered.computes` is about every run that follows the routine, and this shows that there are
+// such runs. With any variables in range, running straight through gives one, in which every step
+// fits in a word, and every output is below the modulus. The command runs only the listed steps,
+// which `Pruned.computes` covers.
 pub proof fn never_overflows(source: Formulas, lowered: Lowered, variables: List<big.Nat>) {
   require lowered.computes(source), are_in_range(source, variables)
 
-  claim if machine.execute(lowered.code, variables) returns run {
+  claim if machine.run_straight(lowered.code, variables) returns run {
     run.follows(lowered.code)
       and (every at in 0..lowered.code.steps.size {
         0 <= run.result(at) < big.power(2, lowered.code.word_bits)

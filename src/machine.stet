@@ -61,7 +61,9 @@ pub spec fn Run.result(self, at: Int) -> Int {
   if 0 <= at < @results.size { @results[at].value() } else { 0 }
 }
 
-pub fn execute(code: Routine, variables: [Nat]) -> Run {
+// Performs each step once, with every variable given in advance. Only proofs and tests call this.
+// The command runs a routine by `rounds.run_listing`.
+pub fn run_straight(code: Routine, variables: [Nat]) -> Run {
   // So there's a run for any variables in range, and the claims about runs aren't empty.
   claim result.variables == variables
   claim if result.is_within(code.variable_limits) { result.follows(code) }

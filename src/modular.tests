@@ -17,7 +17,7 @@ fn Bench.new(word_bits: Int, piece_bits: Int) -> Bench {
 }
 
 fn Bench.remainder(self, number: Wide, x: Residue, y: Residue) -> Int? {
-  run = machine.execute(@code, [Nat.from_u64(u64(x)), Nat.from_u64(u64(y))])
+  run = machine.run_straight(@code, [Nat.from_u64(u64(x)), Nat.from_u64(u64(y))])
   expect run.first_overflow(@code.steps, @code.word_bits) is none
   @modulus.remainder(run.assemble(number.pieces)).to_integer().to_int()
 }

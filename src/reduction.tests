@@ -13,7 +13,7 @@ fn expect_reduces_all(value: Int, most: Int, word_bits: Int, piece_bits: Int) {
   expect reduced.widest(code).bit_length() <= piece_bits
 
   for n in 0..=most {
-    run = machine.execute(code, [Nat.from_u64(u64(n))])
+    run = machine.run_straight(code, [Nat.from_u64(u64(n))])
     expect run.first_overflow(code.steps, code.word_bits) is none
     expect run.assemble(reduced.pieces).to_int() == n % value
   }
@@ -46,7 +46,7 @@ test "a fold keeps the remainder, in as many pieces as the modulus has" (n: u32)
   fold(edit code, modulus, edit x)
   expect x.pieces.size == 3
 
-  value = machine.execute(code, [Nat.from_u64(n)]).assemble(x.pieces)
+  value = machine.run_straight(code, [Nat.from_u64(n)]).assemble(x.pieces)
   expect modulus.remainder(value) == Nat.from_u64(n % 1021)
 }
 
@@ -64,7 +64,7 @@ test "every small number is reduced loosely, by every small modulus" {
     expect loose.most(code).bit_length() <= modulus.bits + 1
 
     for n in 0..=200 {
-      run = machine.execute(code, [Nat.from_u64(u64(n))])
+      run = machine.run_straight(code, [Nat.from_u64(u64(n))])
       expect run.first_overflow(code.steps, code.word_bits) is none
       expect modulus.remainder(run.assemble(loose.pieces))
         == modulus.remainder(big.Integer.from_int(3 * n))

@@ -6,15 +6,15 @@ import ./pruning { Block, Pruned, Setting }
 import ./routine { Step }
 import ./wide { Wide }
 
-// A step left its bounds, or the pieces that were given to a variable did.
-pub type OutOfBounds = step(Size) | variable(Size)
-
-// After this many steps, a line reads something that isn't set yet, or a line is out of its place.
-pub data OutOfOrder { done: Size }
+// What can be wrong with a listed routine. Only the last needs slow arithmetic to find.
+pub type Fault =
+  | overflow(step: Size)      // The step left its bounds.
+  | out_of_order(step: Size)  // There, a line reads what isn't set yet, or is out of its place.
+  | badly_set(name: Text)     // A `with` name was set to pieces that are over their bounds.
+  | wrong_output(name: Text)
 
 // Returns the run as it ends, with each repeat's last round in it.
-pub fn execute(pruned: Pruned, inputs: [Nat], most_rounds: Rounds) -> Run
-    fails OutOfBounds | OutOfOrder {
+pub fn run_listing(pruned: Pruned, inputs: [Nat], most_rounds: Rounds) -> Run fails Fault {
   claim if succeeds {
     inputs.is_prefix_of(result.variables)
       and result.performs(pruned.steps)
@@ -23,8 +23,8 @@ pub fn execute(pruned: Pruned, inputs: [Nat], most_rounds: Rounds) -> Run
   }
 
   // The earlier rounds aren't in the result, but they were checked in the same way.
-  claim never uses Run.advance except [advance]
-  claim if succeeds { advance never failed }
+  claim never uses Run.advance except [perform_and_check]
+  claim if succeeds { perform_and_check never failed }
 
   var run = Run { piece_bits: pruned.piece_bits, variables: copy inputs, results: [] }
   var latest = List<Nat>()  // What the lines just above have set
@@ -34,7 +34,7 @@ pub fn execute(pruned: Pruned, inputs: [Nat], most_rounds: Rounds) -> Run
 
     // A round sets just the names that were set above its braces.
     if block.count is not none and block.settings.size != latest.size {
-      fail OutOfOrder { done: first }
+      fail Fault.out_of_order(first)
     }
 
     spec before = run
@@ -47,14 +47,14 @@ pub fn execute(pruned: Pruned, inputs: [Nat], most_rounds: Rounds) -> Run
       run.variables.append(latest)
       run.results.truncate(first)
       proof stays_safe(before, run, pruned.steps)
-      advance(edit run, pruned, block.end)
+      perform_and_check(edit run, pruned, block.end)
       latest = read_back(run, pruned, block.settings)
     }
   }
 
   done = run.results.size
   if done != pruned.steps.size or not pruned.outputs.all(output => is_ready(output.number, done)) {
-    fail OutOfOrder { done }
+    fail Fault.out_of_order(done)
   }
 
   run
@@ -72,7 +72,7 @@ proof fn stays_safe(run: Run, longer: Run, steps: [Step]) {
   claim is_safe(longer, steps)
 }
 
-fn advance(edit run: Run, pruned: Pruned, end: Size) fails OutOfBounds {
+fn perform_and_check(edit run: Run, pruned: Pruned, end: Size) fails Fault {
   proved require is_safe(run, pruned.steps)
   claim if succeeds { is_safe(run, pruned.steps) and run.results.size == end }
   claim (old run.results).is_prefix_of(run.results)
@@ -81,21 +81,21 @@ fn advance(edit run: Run, pruned: Pruned, end: Size) fails OutOfBounds {
   start = run.results.size
   run.advance(pruned.steps, end)
   if run.first_overflow(pruned.steps, pruned.word_bits, start) is some(step) {
-    fail OutOfBounds.step(step)
+    fail Fault.overflow(step)
   }
 }
 
 // Fails unless each of the block's lines reads only what's set, when it comes after `first` steps
 // and `variable_count` variables, and unless it sets the variables that are next.
-fn check_order(steps: [Step], block: Block, first: Size, variable_count: Size) fails OutOfOrder {
-  if not (first <= block.end <= steps.size) { fail OutOfOrder { done: first } }
+fn check_order(steps: [Step], block: Block, first: Size, variable_count: Size) fails Fault {
+  if not (first <= block.end <= steps.size) { fail Fault.out_of_order(first) }
   for done in first..block.end {
-    if not steps[done].operation.is_ready(done, variable_count) { fail OutOfOrder { done } }
+    if not steps[done].operation.is_ready(done, variable_count) { fail Fault.out_of_order(done) }
   }
 
   for at, setting in block.settings {
     if setting.variable != variable_count + at or not is_ready(setting.number, block.end) {
-      fail OutOfOrder { done: block.end }
+      fail Fault.out_of_order(block.end)
     }
   }
 }
@@ -103,12 +103,12 @@ fn check_order(steps: [Step], block: Block, first: Size, variable_count: Size) f
 fn is_ready(number: Wide, done: Size) -> Bool { number.pieces.all(piece => piece.is_set(done)) }
 
 // Returns the values that are set. Each has to be what loading it would give, piece by piece.
-fn read_back(run: Run, pruned: Pruned, settings: [Setting]) -> List<Nat> fails OutOfBounds {
+fn read_back(run: Run, pruned: Pruned, settings: [Setting]) -> List<Nat> fails Fault {
   settings.map(setting => {
     value = run.assemble(setting.number.pieces).magnitude
     if run.has_carry(setting.number)
         or value.compare(pruned.variable_limits[setting.variable]) > 0 {
-      fail OutOfBounds.variable(setting.variable)
+      fail Fault.badly_set(pruned.variables.names[setting.variable])
     }
 
     value

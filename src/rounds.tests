@@ -27,5 +27,5 @@ test "running just each round's steps ends as running every step again does" (
   // The slow model has the unused steps too, so they're put back.
   pruned = pruning.prune(source, lowered)
   whole = Pruned { ..pruned, steps: lowered.code.steps, loops: lowered.loops }
-  expect execute(whole, inputs, max_rounds) == lowering.run_in_full(source, lowered, inputs)
+  expect run_listing(whole, inputs, max_rounds) == lowering.run_in_full(source, lowered, inputs)
 }

@@ -21,7 +21,7 @@ test "each operation tracks its bound, and gives its value" {
 
   expect words.map(word => "{code.most(word)}").join(" ") == "15 5 75 20 20 4 15"
 
-  run = machine.execute(code, [nat(0x3b)])
+  run = machine.run_straight(code, [nat(0x3b)])
   expect words.map(word => "{run.read(word)}").join(" ") == "11 3 33 14 9 2 1"
   expect run.assemble([low, high]).to_int() == 0x3b
   expect run.first_overflow(code.steps, code.word_bits) is none
@@ -56,7 +56,7 @@ test "no step is spent on a known value, or twice on the same one" {
 test "a run on an input that's out of range shows the step that left its bound" {
   var code = small_routine()
   _ = (code.load(0, 0), code.load(0, 1))
-  expect machine.execute(code, [nat(0x60)]).first_overflow(code.steps, code.word_bits) == 1
+  expect machine.run_straight(code, [nat(0x60)]).first_overflow(code.steps, code.word_bits) == 1
 }
 
 test "a full routine refuses a new step, and still gives known and shared values" {

@@ -3,17 +3,11 @@ import big { Nat }
 import random
 import ./formulas { Formulas, Rounds }
 import ./pruning { Pruned }
-import ./rounds { OutOfBounds, OutOfOrder }
+import ./rounds { Fault }
 import ./routine { all_ones }
 
 // A trial stops each repeat after this many rounds.
 pub const trial_rounds = 20
-
-pub type Fault =
-  | overflow(step: Size)
-  | out_of_order(step: Size)
-  | badly_set(name: Text)
-  | wrong_output(name: Text)
 
 pub data Disagreement { inputs: List<Nat>, fault: Fault }
 
@@ -95,7 +89,7 @@ pub fn checked_outputs(
 ) -> List<Nat> fails Fault {
   // It succeeds only if the run kept its bounds, and gave each fully reduced remainder.
   claim if succeeds {
-    result.size == source.outputs.size and any rounds.execute returned run {
+    result.size == source.outputs.size and any rounds.run_listing returned run {
       inputs.is_prefix_of(run.variables)
         and (every at, step in pruned.steps { 0 <= run.result(at) <= step.most.value() })
         and (every at, output in source.outputs {
@@ -108,14 +102,7 @@ pub fn checked_outputs(
     }
   }
 
-  run = rounds.execute(pruned, inputs, most_rounds) catch e {
-    match e {
-      OutOfBounds(:step(step)) => fail Fault.overflow(step)
-      OutOfBounds(:variable(at)) => fail Fault.badly_set(pruned.variables.names[at])
-      OutOfOrder(disorder) => fail Fault.out_of_order(disorder.done)
-    }
-  }
-
+  run = rounds.run_listing(pruned, inputs, most_rounds)
   outputs = source.evaluate(inputs, most_rounds)
   for at, expected in outputs {
     invariant every i in 0..at {

@@ -2,7 +2,7 @@ import ./machine
 
 // Tests that the routine keeps its bounds on these inputs, and returns the value of `number`.
 fn value_of(code: Routine, number: Wide, inputs: [u64]) -> Int? {
-  run = machine.execute(code, inputs.map(input => Nat.from_u64(input)))
+  run = machine.run_straight(code, inputs.map(input => Nat.from_u64(input)))
   expect run.first_overflow(code.steps, code.word_bits) is none
   run.assemble(number.pieces).to_int()
 }

@@ -1,12 +1,12 @@
 // Puts the rounds together. This slow model runs every step of the routine again for each round, so
-// `Lowered.computes` applies each time. Tests compare it with `rounds.execute`.
+// `Lowered.computes` applies each time. Tests compare it with `rounds.run_listing`.
 part of lowering
 
 // Returns the last run. Every run on the way keeps its bounds, however many rounds there are.
 pub fn run_in_full(source: Formulas, lowered: Lowered, inputs: [big.Nat]) -> Run {
   proved require lowered.computes(source)
   proved require inputs.size == source.inputs.size, are_in_range(source, inputs)
-  claim never uses machine.execute except [run_with]
+  claim never uses machine.run_straight except [run_with]
 
   // Each output is the fully reduced remainder of what the rounds give when they're written out.
   claim every at, output in source.outputs {
@@ -62,7 +62,7 @@ fn run_with(source: Formulas, lowered: Lowered, variables: [big.Nat]) -> Run {
 
   var padded = copy variables
   padded.grow_to(lowered.code.variable_limits.size, big.Nat.zero())
-  machine.execute(lowered.code, padded)
+  machine.run_straight(lowered.code, padded)
 }
 
 fn values_set(source: Formulas, run: Run, nodes: [Size], numbers: [Wide]) -> List<big.Nat> {
