@@ -1,4 +1,5 @@
 import big { Nat }
+import ./helpers { carries }
 import ./listing
 import ./parser
 import ./piece_sizes { lower_shortest, steps_run }
@@ -244,14 +245,11 @@ test "a product is folded once, however it's used" {
   // Folding multiplies the two upper pieces by the gap, which is 3.
   formula = each("x * y + y * z", "(t + x) * (t + y)")
   source = parser.parse("modulus 2^12 - 3 input x, y, z let t = x * z output r = {formula}")
-  lowered = lower(source, 64, 4)
-  needed = needed_steps(lowered)
-  var folds = 0
-  for at, step in lowered.code.steps {
-    if needed[at] and step.operation is :multiply(:step(from), :constant(_)) {
-      if lowered.code.steps[from].operation is not :shift(_, _) { folds += 1 }
-    }
-  }
+  steps = prune(source, lower(source, 64, 4)).steps
+  folds = steps.count(step => {
+    step.operation is :multiply(:step(from), :constant(_))
+      and steps[from].operation is not :shift(_, _)
+  })
 
   // The second formula also folds its own result.
   expect folds == if formula.contains("t") { 4 } else { 2 }
@@ -262,8 +260,6 @@ fn Lowered.working_steps(self) -> List<routine.Step> {
   starts = @headings.filter_map((at, title) => if title.starts_with("Reduce") { at } else { none })
   copy @code.steps[..starts.min() else panic("there's an output")]
 }
-
-fn carries(steps: [routine.Step]) -> Int { steps.count(step => step.operation is :shift(_, _)) }
 
 const roomy_bits = 8192
 
@@ -343,13 +339,7 @@ test "a negation carries only if its own padding doesn't fit" {
 // count is welcome, but one that raises it has added a carry that wasn't needed.
 fn shifts_for(modulus: Str, word_bits: Int, piece_bits: Int, formula: Str) -> Int {
   source = parser.parse("modulus {modulus} input x, y let t = x * y output r = {formula}")
-  lowered = lower(source, word_bits, piece_bits)
-  var needed = List<routine.Step>()
-  for at, is_needed in needed_steps(lowered) {
-    if is_needed { needed.push(lowered.code.steps[at]) }
-  }
-
-  carries(needed)
+  carries(prune(source, lower(source, word_bits, piece_bits)).steps)
 }
 
 test shifts_for {
@@ -421,25 +411,22 @@ test "a piece of over half a word works for rounds of sums" {
 }
 
 // The operations of the first repeat's round that are listed, apart from loads.
-fn Lowered.round_operations(self) -> List<routine.Step> {
-  needed = needed_steps(self)
-  var steps = List<routine.Step>()
-  for at in @loops[0].first..@loops[0].end {
-    if needed[at] and @code.steps[at].operation is not :load(_, _) { steps.push(@code.steps[at]) }
-  }
-
-  steps
+fn round_operations(source: Formulas, lowered: Lowered) -> List<routine.Step> {
+  pruned = prune(source, lowered)
+  round = pruned.loops[0]
+  pruned.steps[round.first..round.end].filter(step => step.operation is not :load(_, _))
 }
 
 test "a Lucas-Lehmer round takes 56 operations" {
   source = parser.parse(`modulus 2^127 - 1 repeat 125 with s = 4 { next s = s^2 - 2 } output r = s`)
-  expect lower_shortest(source, 64).round_operations().size == 56
-  expect lower(source, 64, each(26, 27)).round_operations().size == 56
+  expect round_operations(source, lower_shortest(source, 64)).size == 56
+  expect round_operations(source, lower(source, 64, each(26, 27))).size == 56
 }
 
 test "a round that only swaps names takes no operations" {
   text = `modulus 251 input x repeat 9 with a = x * x, b = 1 { next a = b next b = a } output r = a`
-  expect lower(parser.parse(text), 16, each(1..=8)).round_operations().is_empty()
+  source = parser.parse(text)
+  expect round_operations(source, lower(source, 16, each(1..=8))).is_empty()
 }
 
 test "a product from before a repeat is folded before it" {
@@ -447,7 +434,7 @@ test "a product from before a repeat is folded before it" {
   source = parser.parse(start + ` repeat 9 with s = x { next s = s + t } output r = s`)
 
   // The one product that's left wraps the top of the sum around.
-  operations = lower(source, 64, 5).round_operations()
+  operations = round_operations(source, lower(source, 64, 5))
   expect operations.count(step => step.operation is :multiply(_, _)) == 1
 }
 

@@ -1,4 +1,4 @@
-import ./machine
+import ./helpers { carries, checked_value }
 
 const prime = 65_521
 
@@ -17,12 +17,8 @@ fn Bench.new(word_bits: Int, piece_bits: Int) -> Bench {
 }
 
 fn Bench.remainder(self, number: Wide, x: Residue, y: Residue) -> Int? {
-  run = machine.run_straight(@code, [Nat.from_u64(u64(x)), Nat.from_u64(u64(y))])
-  expect run.first_overflow(@code.steps, @code.word_bits) is none
-  @modulus.remainder(run.assemble(number.pieces)).to_integer().to_int()
+  @modulus.remainder(checked_value(@code, number.pieces, [x, y])).to_integer().to_int()
 }
-
-fn Bench.carries(self) -> Int { @code.steps.count(step => step.operation is :shift(_, _)) }
 
 test "a negated product of products has the right remainder" (
   x: Residue,
@@ -52,7 +48,7 @@ fn carries_in_loose_product(word_bits: Int) -> Int {
   var loose = copy bench.x
   for _ in 0..3 { loose.add(edit bench.code, bench.x.pieces_below(1)) }
   _ = multiply(edit bench.code, bench.modulus, bench.y, loose)
-  bench.carries()
+  carries(bench.code.steps)
 }
 
 test "a factor carries only if its product needs it to" {

@@ -1,5 +1,5 @@
 import big
-import ./machine
+import ./helpers { checked_value }
 
 fn modulus_of(value: Int) -> Modulus? { Modulus.of(Nat.from_u64(u64(value))) }
 
@@ -13,9 +13,7 @@ fn expect_reduces_all(value: Int, most: Int, word_bits: Int, piece_bits: Int) {
   expect reduced.widest(code).bit_length() <= piece_bits
 
   for n in 0..=most {
-    run = machine.run_straight(code, [Nat.from_u64(u64(n))])
-    expect run.first_overflow(code.steps, code.word_bits) is none
-    expect run.assemble(reduced.pieces).to_int() == n % value
+    expect checked_value(code, reduced.pieces, [n]).to_int() == n % value
   }
 }
 
@@ -46,7 +44,7 @@ test "a fold keeps the remainder, in as many pieces as the modulus has" (n: u32)
   fold(edit code, modulus, edit x)
   expect x.pieces.size == 3
 
-  value = machine.run_straight(code, [Nat.from_u64(n)]).assemble(x.pieces)
+  value = checked_value(code, x.pieces, [Int(n)])
   expect modulus.remainder(value) == Nat.from_u64(n % 1021)
 }
 
@@ -64,9 +62,7 @@ test "every small number is reduced loosely, by every small modulus" {
     expect loose.most(code).bit_length() <= modulus.bits + 1
 
     for n in 0..=200 {
-      run = machine.run_straight(code, [Nat.from_u64(u64(n))])
-      expect run.first_overflow(code.steps, code.word_bits) is none
-      expect modulus.remainder(run.assemble(loose.pieces))
+      expect modulus.remainder(checked_value(code, loose.pieces, [n]))
         == modulus.remainder(big.Integer.from_int(3 * n))
     }
   }

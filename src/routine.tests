@@ -1,3 +1,4 @@
+import ./helpers { checked_value }
 import ./machine
 
 fn nat(n: u64) -> Nat { Nat.from_u64(n) }
@@ -21,10 +22,8 @@ test "each operation tracks its bound, and gives its value" {
 
   expect words.map(word => "{code.most(word)}").join(" ") == "15 5 75 20 20 4 15"
 
-  run = machine.run_straight(code, [nat(0x3b)])
-  expect words.map(word => "{run.read(word)}").join(" ") == "11 3 33 14 9 2 1"
-  expect run.assemble([low, high]).to_int() == 0x3b
-  expect run.first_overflow(code.steps, code.word_bits) is none
+  expect words.map(word => "{checked_value(code, [word], [0x3b])}").join(" ") == "11 3 33 14 9 2 1"
+  expect checked_value(code, [low, high], [0x3b]).to_int() == 0x3b
 }
 
 test "a step may fill a word, and is refused if it could go one over" {

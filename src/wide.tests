@@ -1,17 +1,8 @@
-import ./machine
-
-// Tests that the routine keeps its bounds on these inputs, and returns the value of `number`.
-fn value_of(code: Routine, number: Wide, inputs: [u64]) -> Int? {
-  run = machine.run_straight(code, inputs.map(input => Nat.from_u64(input)))
-  expect run.first_overflow(code.steps, code.word_bits) is none
-  run.assemble(number.pieces).to_int()
-}
+import ./helpers { carries, checked_value }
 
 fn routine_for_two_u16s(word_bits: Int, piece_bits: Int) -> Routine {
   Routine(word_bits, piece_bits, [Nat.from_u64(0xffff), Nat.from_u64(0xffff)])
 }
-
-fn carries(code: Routine) -> Int { code.steps.count(step => step.operation is :shift(_, _)) }
 
 type PieceBits = Int where 1 <= it <= 17
 type SpareBits = Int where 0 <= it <= 6
@@ -21,7 +12,7 @@ test "a constant is split into pieces" (value: u32, piece_bits: PieceBits) {
   number = Wide.constant(code, Nat.from_u64(value))
   expect number.widest(code).bit_length() <= piece_bits
   expect number.most(code) == Nat.from_u64(value)
-  expect value_of(code, number, [0, 0]) == value
+  expect checked_value(code, number.pieces, [0, 0]).to_int() == value
 }
 
 test "an input has only as many pieces as its range needs" {
@@ -35,12 +26,12 @@ test "sums put off their carries until a word is full" {
   x = Wide.load(edit code, 0)
   var sum = Wide {}
   for _ in 0..17 { sum.add(edit code, x) }
-  expect carries(code) == 0
+  expect carries(code.steps) == 0
   expect sum.widest(code) == Nat.from_u64(255)
 
   sum.add(edit code, x)
-  expect carries(code) == 4
-  expect value_of(code, sum, [0xffff, 0]) == 18 * 0xffff
+  expect carries(code.steps) == 4
+  expect checked_value(code, sum.pieces, [0xffff, 0]).to_int() == 18 * 0xffff
 }
 
 test "sums and products are exact in the tightest words" (
@@ -57,7 +48,7 @@ test "sums and products are exact in the tightest words" (
   second.add_product(edit code, y, first)
 
   for (p, q) in [(Int(a), Int(b)), (0xffff, 0xffff)] {
-    expect value_of(code, second, [u64(p), u64(q)]) == q * (p + p * q + q)
+    expect checked_value(code, second.pieces, [p, q]).to_int() == q * (p + p * q + q)
   }
 }
 
@@ -77,5 +68,5 @@ test "a square is exact in the tightest words" (
   var sum = copy x, square = Wide {}
   sum.add(edit code, y)
   square.add_square(edit code, sum)
-  expect value_of(code, square, [a, 0xffff]) == (Int(a) + 0xffff).pow(2)
+  expect checked_value(code, square.pieces, [Int(a), 0xffff]).to_int() == (Int(a) + 0xffff).pow(2)
 }
