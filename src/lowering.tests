@@ -1,15 +1,10 @@
-import big { Nat }
-import ./helpers { carries }
+import ./drawn_formulas { Line, Lines, ModulusBits, Small, SmallPiece, statements }
+import ./helpers { carries, expect_works, listed, listing_for, nats, outputs_of, problem_with }
 import ./listing
 import ./parser
 import ./piece_sizes { lower_shortest, steps_run }
 import ./pruning { needed_steps, prune }
 import ./trials
-
-fn expect_works(text: Str, word_bits: Int, piece_bits: Int) {
-  source = parser.parse(text)
-  trials.run_trials(source, prune(source, lower(source, word_bits, piece_bits)), 12, 1)
-}
 
 test "well-known moduli work on common machines" {
   modulus = each(
@@ -29,46 +24,13 @@ test "well-known moduli work on common machines" {
 test "every pair of inputs gives the right result, on a small machine" {
   source = parser.parse("modulus 29 input x, y <= 40 output r = (x - y) * (x + y) - y^3")
   piece_bits = each(1..=5)
-  pruned = prune(source, lower(source, 2 * piece_bits, piece_bits))
+  pruned = listed(source, 2 * piece_bits, piece_bits)
   for x in 0..=40 {
     for y in 0..=40 {
-      inputs = [Nat.from_u64(u64(x)), Nat.from_u64(u64(y))]
-      expect trials.find_fault(source, pruned, inputs) is none
+      expect trials.find_fault(source, pruned, nats([x, y])) is none
     }
   }
 }
-
-type Small = Int where 0 <= it <= 5
-type SmallPiece = Int where 1 <= it <= 12
-type ModulusBits = Int where 2 <= it <= 24
-
-// A formula on earlier values, which are counted from the latest.
-type Line =
-  | sum(Small, Small)
-  | difference(Small, Small)
-  | product(Small, Small)
-  | power(Small, Small)
-  | scaled(Small, i32)
-
-// The line's formula, when the values so far are v0 to v{latest}.
-fn Line.expression(self, latest: Int) -> Text {
-  names = List.filled_by(6, back => "v{latest - back % (latest + 1)}")
-  match self {
-    :sum(a, b) => "{names[a]} + {names[b]}"
-    :difference(a, b) => "{names[a]} - {names[b]}"
-    :product(a, b) => "{names[a]} * {names[b]}"
-    :power(a, exponent) => "{names[a]} ^ {exponent}"
-    :scaled(a, factor) => "{names[a]} * {factor}"
-  }
-}
-
-fn formula_text(lines: [Line]) -> Text {
-  var text = ""
-  for at, line in lines { text.add("let v{at + 2} = {line.expression(at + 1)}\n") }
-  text + "output r = v{lines.size + 1}"
-}
-
-type Lines = List<Line> where it.size <= 6
 
 test "a piece of up to half a word always works" (
   lines: Lines,
@@ -79,7 +41,7 @@ test "a piece of up to half a word always works" (
   spare_bits: Small,
 ) {
   gap = 1 + Int(gap_seed) % (1 << (modulus_bits - 2))
-  text = "modulus 2^{modulus_bits} - {gap} input v0 <= {most} input v1\n{formula_text(lines)}"
+  text = "modulus 2^{modulus_bits} - {gap} input v0 <= {most} input v1\n{statements(lines)}"
   expect_works(text, 2 * piece_bits + spare_bits, piece_bits)
 }
 
@@ -89,7 +51,7 @@ test "a larger piece either works or is refused" (
   piece_bits: SmallPiece,
   spare_bits: Small,
 ) {
-  source = parser.parse("modulus 2^{modulus_bits} - 1 input v0, v1\n{formula_text(lines)}")
+  source = parser.parse("modulus 2^{modulus_bits} - 1 input v0, v1\n{statements(lines)}")
   word_bits = max(piece_bits + spare_bits, 2)
   lowered = lower(source, word_bits, piece_bits) catch Overflow(overflow) {
     expect overflow.bits > word_bits
@@ -120,13 +82,6 @@ test "a product that no output uses doesn't get a piece size refused" {
   text = "modulus 2^255 - 19 input x, y let unused = x * y output r = x + y"
   expect_works(text, 64, 51)
   expect lower_shortest(parser.parse(text), 64).code.piece_bits == 62
-}
-
-// Returns none if the piece size is refused.
-fn listing_for(text: Str, word_bits: Int, piece_bits: Int) -> Text? {
-  source = parser.parse(text)
-  lowered = lower(source, word_bits, piece_bits) catch Overflow(_) { return none }
-  listing.render(source, prune(source, lowered))
 }
 
 test "formulas that no output uses change neither the routine nor a refusal" (
@@ -171,7 +126,7 @@ test "a division gives the listing of a product with the reciprocal written out"
   // The modulus is a prime that's above any divisor, so Fermat's little theorem gives reciprocals.
   if divisor == 0 { return }
   start = "modulus 2^61 - 1 input x, y let t = {each("x", "x + y", "x * y")}"
-  reciprocal = parser.parse("modulus 2^61 - 1 output r = ({divisor})^(modulus - 2)").evaluate([])[0]
+  reciprocal = outputs_of("modulus 2^61 - 1 output r = ({divisor})^(modulus - 2)")
   word_bits = piece_bits + spare_bits
   expect listing_for("{start} output r = t / {divisor} + t", word_bits, piece_bits)
     == listing_for("{start} output r = t * {reciprocal} + t", word_bits, piece_bits)
@@ -190,9 +145,9 @@ test "a constant of any size gives the listing of its remainder, wherever the mo
 
   // A formula that needs an input is worked out by slow arithmetic, and has no limit.
   seeds = "input zero let v0 = (zero + {base})^{exponent} let v1 = zero + {small}\n"
-  remainder = parser.parse(modulus + seeds + formula_text(lines)).evaluate([Nat.zero()])[0]
+  remainder = outputs_of(modulus + seeds + statements(lines), [0])
 
-  constants = "let v0 = ({base})^{exponent} let v1 = {small}\n{formula_text(lines)}\n"
+  constants = "let v0 = ({base})^{exponent} let v1 = {small}\n{statements(lines)}\n"
   start = each(modulus + constants, constants + modulus)
   rest = "input x let t = r * x - r output s = t * (t + r^3)"
   expect listing_for(start + rest, 24, piece_bits)
@@ -201,7 +156,7 @@ test "a constant of any size gives the listing of its remainder, wherever the mo
 
 test "a remainder never stands in for the modulus, a limit or an exponent" (lines: Lines) {
   // `zero` is 0 whatever r is, so each of these would be read if its remainder were used.
-  constants = "let v0 = 3^2^40 let v1 = v0\n{formula_text(lines)} let zero = r - r\n"
+  constants = "let v0 = 3^2^40 let v1 = v0\n{statements(lines)} let zero = r - r\n"
   text = each(
     "{constants} modulus 251 + zero",
     "{constants} modulus 251 input x < 9 + zero",
@@ -211,12 +166,7 @@ test "a remainder never stands in for the modulus, a limit or an exponent" (line
     "{constants} output s = 1^(zero * 0) modulus 251",
   )
 
-  _ = parser.parse(text) catch e {
-    expect e.message.contains("too large")
-    return
-  }
-
-  expect false
+  expect problem_with(text).contains("too large")
 }
 
 test "a routine may have as many steps as its limit, and no more" (
@@ -225,7 +175,7 @@ test "a routine may have as many steps as its limit, and no more" (
   piece_bits: SmallPiece,
   limit_seed: u16,
 ) {
-  source = parser.parse("modulus 2^{modulus_bits} - 1 input v0, v1\n{formula_text(lines)}")
+  source = parser.parse("modulus 2^{modulus_bits} - 1 input v0, v1\n{statements(lines)}")
   whole = lower(source, 24, piece_bits)
   count = whole.code.steps.size
   expect listing.render(source, prune(source, lower(source, 24, piece_bits, count)))
@@ -245,7 +195,7 @@ test "a product is folded once, however it's used" {
   // Folding multiplies the two upper pieces by the gap, which is 3.
   formula = each("x * y + y * z", "(t + x) * (t + y)")
   source = parser.parse("modulus 2^12 - 3 input x, y, z let t = x * z output r = {formula}")
-  steps = prune(source, lower(source, 64, 4)).steps
+  steps = listed(source, 64, 4).steps
   folds = steps.count(step => {
     step.operation is :multiply(:step(from), :constant(_))
       and steps[from].operation is not :shift(_, _)
@@ -303,7 +253,7 @@ test "nothing is carried if every value fits in a word without it" (
   // Higher powers could fill even the roomy word.
   tame = lines.map(line => if line is :power(a, n) { Line.power(a, n % 3) } else { line })
   gap = 1 + Int(gap_seed) % (1 << (modulus_bits - 2))
-  text = "modulus 2^{modulus_bits} - {gap} input v0 <= {most} input v1\n{formula_text(tame)}"
+  text = "modulus 2^{modulus_bits} - {gap} input v0 <= {most} input v1\n{statements(tame)}"
   expect_no_needless_carry(text, piece_bits)
 }
 
@@ -339,7 +289,7 @@ test "a negation carries only if its own padding doesn't fit" {
 // count is welcome, but one that raises it has added a carry that wasn't needed.
 fn shifts_for(modulus: Str, word_bits: Int, piece_bits: Int, formula: Str) -> Int {
   source = parser.parse("modulus {modulus} input x, y let t = x * y output r = {formula}")
-  carries(prune(source, lower(source, word_bits, piece_bits)).steps)
+  carries(listed(source, word_bits, piece_bits).steps)
 }
 
 test shifts_for {
@@ -356,18 +306,6 @@ test shifts_for {
   "2^256 - 2^224 + 2^192 + 2^96 - 1", 64, 28, "t * t - x" => 127
 }
 
-// The lines as `let`s in a round, whose names v0 and v1 take the values that are `back` from the
-// end.
-fn round_text(lines: [Line], back: [Small; 2]) -> Text {
-  var text = ""
-  for at, line in lines { text.add("let v{at + 2} = {line.expression(at + 1)}\n") }
-  for at, count in back {
-    text.add("next v{at} = v{lines.size + 1 - count % (lines.size + 2)}\n")
-  }
-
-  text
-}
-
 test "a repeat always works with a piece of up to half a word" (
   lines: Lines,
   back: [Small; 2],
@@ -378,9 +316,10 @@ test "a repeat always works with a piece of up to half a word" (
   spare_bits: Small,
 ) {
   gap = 1 + Int(gap_seed) % (1 << (modulus_bits - 2))
+  round = statements(lines, [("next v0", back[0]), ("next v1", back[1])])
   source = parser.parse("""
     modulus 2^{modulus_bits} - {gap} input x <= {most} input y
-    repeat 5 with v0 = x, v1 = x * y - 1 \{ {round_text(lines, back)} }
+    repeat 5 with v0 = x, v1 = x * y - 1 \{ {round} }
     output r = v0 - v1
     """)
 
@@ -395,9 +334,10 @@ test "a repeat with a larger piece either works or is refused" (
   piece_bits: SmallPiece,
   spare_bits: Small,
 ) {
+  round = statements(lines, [("next v0", back[0]), ("next v1", back[1])])
   source = parser.parse("""
     modulus 2^{modulus_bits} - 1 input x, y
-    repeat 5 with v0 = x, v1 = y \{ {round_text(lines, back)} }
+    repeat 5 with v0 = x, v1 = y \{ {round} }
     output r = v0 - v1
     """)
 

@@ -1,13 +1,4 @@
-// The value of `expression` modulo 251, when x is 7 and y is 10.
-fn value_of(expression: Str) -> Text {
-  parsed = parse("modulus 2^8 - 5 input x, y output r = {expression}")
-  "{parsed.evaluate([Nat.from_u64(7), Nat.from_u64(10)])[0]}"
-}
-
-fn problem_with(text: Str) -> Text {
-  _ = parse(text) catch e { return "{e.line}:{e.column}: {e.message}" }
-  "none"
-}
+import ./helpers { nats, outputs_of, problem_with, value_of }
 
 test "operators bind as they do in mathematics" {
   expect value_of("x + y * 2") == "27"
@@ -39,8 +30,7 @@ test "a file has named constants, ranges, comments and several outputs" {
   expect parsed.inputs.map(input => "{input.name} {input.most}") == ["a 126", "b 9", "c 9", "d 256"]
   expect parsed.outputs.map(output => output.name) == ["twice", "more"]
 
-  results = parsed.evaluate([3, 0, 0, 200].map(n => Nat.from_u64(u64(n))))
-  expect results == [Nat.from_u64(6), Nat.from_u64(79)]
+  expect parsed.evaluate(nats([3, 0, 0, 200])) == nats([6, 79])
 }
 
 test "a mistake in the declarations is reported where it is" {
@@ -88,8 +78,7 @@ test "an exact power can be 2^2^24, and no more" {
 }
 
 test "a sign can be raised to the modulus" {
-  parsed = parse("modulus 2^127 - 1 output r = (-1)^modulus + 3")
-  expect parsed.evaluate([]) == [Nat.from_u64(2)]
+  expect outputs_of("modulus 2^127 - 1 output r = (-1)^modulus + 3") == "2"
 }
 
 test "a power of 0, 1 or -1 is never too large" (factor: u16, shift: u8, offset: u8) {
@@ -121,7 +110,7 @@ test "a constant that's squared again and again doesn't fill the memory" {
   // The Lucas-Lehmer sequence from 4, whose 24th term is the first of over 2^24 bits.
   var text: Text = "modulus 2^127 - 1 let s0 = 4\n"
   for round in 1..=125 { text.add("let s{round} = s{round - 1} * s{round - 1} - 2\n") }
-  expect parse(text + "output r = s125").evaluate([]) == [Nat.zero()]
+  expect outputs_of(text + "output r = s125") == "0"
   expect problem_with(text + "input x < s23 input y < s24")
     == "127:25: s24 is too large for an input's limit"
 }
@@ -168,17 +157,11 @@ test "a file means the same however an editor saved it" (layouts: [Layout; 5], h
   expect parse(saved) == parse(lines.join(" "))
 }
 
-// The outputs of `statements` modulo 251, when x is 7 and y is 10.
-fn outputs_of(statements: Str) -> Text {
-  parsed = parse("modulus 251 input x, y {statements}")
-  parsed.evaluate([Nat.from_u64(7), Nat.from_u64(10)]).map(value => "{value}").join(" ")
-}
-
 test "a repeat's names take their next values together" {
   (count, expected) = each((0, "7 10"), (1, "10 17"), (2, "17 27"), (7, "186 50"))
   round = each("next a = b next b = a + b", "next b = a + b let c = b next a = c")
-  expect outputs_of("repeat {count} with a = x, b = y \{ {round} } output r = a output s = b")
-    == expected
+  text = "modulus 251 input x, y repeat {count} with a = x, b = y \{ {round} }"
+  expect outputs_of("{text} output r = a output s = b", [7, 10]) == expected
 }
 
 test "repeats can follow one another, and inputs can follow them" {
@@ -193,23 +176,25 @@ test "repeats can follow one another, and inputs can follow them" {
     """)
 
   // a is 2^8, or 5, and b gains 15 in each of four rounds.
-  expect parsed.evaluate([Nat.from_u64(2), Nat.from_u64(3)]) == [Nat.from_u64(60)]
-  expect parsed.evaluate([Nat.from_u64(2), Nat.from_u64(3)], 2) == [Nat.from_u64(96)]
+  expect parsed.evaluate(nats([2, 3])) == nats([60])
+  expect parsed.evaluate(nats([2, 3]), 2) == nats([96])
 }
 
 test "repeat, with and next can be names" {
   text = """
+    modulus 251
+    input x, y
     let with = 3
     repeat with with repeat = x, next = y \{ next next = next + with next repeat = repeat - next }
     output r = repeat
     """
 
-  expect outputs_of(text) == "219"
+  expect outputs_of(text, [7, 10]) == "219"
 }
 
 test "a large constant in a repeat stands for its remainder" {
-  expect outputs_of("repeat 2 with s = 3^2^40 \{ next s = s * 5^2^40 } output r = s")
-    == value_of("3^2^40 * 5^2^41")
+  text = `modulus 251 repeat 2 with s = 3^2^40 { next s = s * 5^2^40 } output r = s`
+  expect outputs_of(text) == value_of("3^2^40 * 5^2^41")
 }
 
 test "a count is an exact constant, of up to a billion" {
@@ -284,7 +269,7 @@ test "a quotient is the one number that gives what was divided, and is refused i
       answers = List.filled_by(modulus, n => n).filter(n => (n * b - a) % modulus == 0)
       text = "modulus {modulus} input x output r = x / {b}"
       if answers is [answer] {
-        expect parse(text).evaluate([Nat.from_u64(u64(a))]) == [Nat.from_u64(u64(answer))]
+        expect outputs_of(text, [a]) == "{answer}"
       } else {
         expect problem_with(text).starts_with("1:") and problem_with(text).contains("can't divide")
       }
@@ -311,7 +296,7 @@ test "a whole quotient is exact, whatever the modulus" {
     """)
 
   expect parsed.inputs[0].most == Nat.from_u64(380)
-  expect parsed.evaluate([Nat.from_u64(2)]).map(value => "{value}") == ["4", "251", "5", "0"]
+  expect parsed.evaluate(nats([2])).map(value => "{value}") == ["4", "251", "5", "0"]
 }
 
 test "a fraction is refused where an exact value is needed" {
@@ -336,8 +321,8 @@ test "a fraction is refused where an exact value is needed" {
 }
 
 test "a fraction can come before the modulus, and can be divided by later" {
-  parsed = parse("let a = 1 / 2 let b = a / 3 modulus 251 output r = 1 / b + 1 / a + 6 * b")
-  expect parsed.evaluate([]) == [Nat.from_u64(9)]
+  text = "let a = 1 / 2 let b = a / 3 modulus 251 output r = 1 / b + 1 / a + 6 * b"
+  expect outputs_of(text) == "9"
 }
 
 test "a large constant can be divided, and can divide" {

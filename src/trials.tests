@@ -1,9 +1,5 @@
-import ./lowering
+import ./helpers { listed }
 import ./parser
-
-fn listed(source: Formulas, word_bits: Int, piece_bits: Int) -> Pruned {
-  pruning.prune(source, lowering.lower(source, word_bits, piece_bits))
-}
 
 fn formulas_for(expression: Str) -> Formulas {
   parser.parse("modulus 2^61 - 1 input x, y output r = {expression}")
