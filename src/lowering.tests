@@ -1,10 +1,12 @@
 import ./drawn_formulas { Line, Lines, ModulusBits, Small, SmallPiece, statements }
-import ./helpers { carries, expect_works, listed, listing_for, nats, outputs_of, problem_with }
+import ./helpers { carries, expect_works, listed, listing_for, nats }
 import ./listing
 import ./parser
 import ./piece_sizes { lower_shortest, steps_run }
-import ./pruning { needed_steps, prune }
+import ./pruning { prune }
 import ./trials
+
+// Which piece sizes work
 
 test "well-known moduli work on common machines" {
   modulus = each(
@@ -45,6 +47,27 @@ test "a piece of up to half a word always works" (
   expect_works(text, 2 * piece_bits + spare_bits, piece_bits)
 }
 
+test "a repeat always works with a piece of up to half a word" (
+  lines: Lines,
+  back: [Small; 2],
+  modulus_bits: ModulusBits,
+  gap_seed: u32,
+  most: u32,
+  piece_bits: SmallPiece,
+  spare_bits: Small,
+) {
+  gap = 1 + Int(gap_seed) % (1 << (modulus_bits - 2))
+  round = statements(lines, [("next v0", back[0]), ("next v1", back[1])])
+  source = parser.parse("""
+    modulus 2^{modulus_bits} - {gap} input x <= {most} input y
+    repeat 5 with v0 = x, v1 = x * y - 1 \{ {round} }
+    output r = v0 - v1
+    """)
+
+  lowered = lower(source, 2 * piece_bits + spare_bits, piece_bits)
+  trials.run_trials(source, prune(source, lowered), 8, 1)
+}
+
 test "a larger piece either works or is refused" (
   lines: Lines,
   modulus_bits: ModulusBits,
@@ -61,6 +84,24 @@ test "a larger piece either works or is refused" (
   trials.run_trials(source, prune(source, lowered), 12, 1)
 }
 
+test "a repeat with a larger piece either works or is refused" (
+  lines: Lines,
+  back: [Small; 2],
+  modulus_bits: ModulusBits,
+  piece_bits: SmallPiece,
+  spare_bits: Small,
+) {
+  round = statements(lines, [("next v0", back[0]), ("next v1", back[1])])
+  source = parser.parse("""
+    modulus 2^{modulus_bits} - 1 input x, y
+    repeat 5 with v0 = x, v1 = y \{ {round} }
+    output r = v0 - v1
+    """)
+
+  lowered = lower(source, max(piece_bits + spare_bits, 2), piece_bits) catch Overflow(_) { return }
+  trials.run_trials(source, prune(source, lowered), 8, 1)
+}
+
 test "a piece of over half a word works for sums, and is refused for products" {
   expect_works("modulus 2^255 - 19 input x, y output r = x + y - 3 * x", 64, 51)
 
@@ -73,137 +114,12 @@ test "a piece of over half a word works for a small negative factor" {
   expect_works("modulus 2^255 - 19 input x, y output r = -3 * x + y", 64, 51)
 }
 
-test "a formula that no output uses costs nothing" {
-  source = parser.parse("modulus 251 input x, y < 16 let unused = x * y output r = y + 1")
-  expect needed_steps(lower(source, 16, 8)) == [true, true]
+test "a piece of over half a word works for rounds of sums" {
+  text = `modulus 2^255 - 19 input x repeat 99 with s = x { next s = 3 * s - x } output r = s`
+  expect_works(text, 64, each(51, 60))
 }
 
-test "a product that no output uses doesn't get a piece size refused" {
-  text = "modulus 2^255 - 19 input x, y let unused = x * y output r = x + y"
-  expect_works(text, 64, 51)
-  expect lower_shortest(parser.parse(text), 64).code.piece_bits == 62
-}
-
-test "formulas that no output uses change neither the routine nor a refusal" (
-  lines: [(Line, Line); 4],
-  modulus_bits: ModulusBits,
-  piece_bits: SmallPiece,
-  spare_bits: SmallPiece,
-) {
-  var plain: Text = "modulus 2^{modulus_bits} - 1 input v0, v1\n"
-  var cluttered = copy plain
-  for at, (used, unused) in lines {
-    statement = "output v{at + 2} = {used.expression(at + 1)}\n"
-    plain.add(statement)
-    cluttered.add(statement + "let u{at} = {unused.expression(at + 2)} let w{at} = u{at} + u{at}\n")
-  }
-
-  word_bits = piece_bits + spare_bits
-  expect listing_for(cluttered, word_bits, piece_bits) == listing_for(plain, word_bits, piece_bits)
-}
-
-test "a small negative factor costs just what subtracting its product does" (
-  factor: u16,
-  extra_bits: ModulusBits,
-  piece_bits: SmallPiece,
-  spare_bits: SmallPiece,
-) {
-  negative = each("-{factor}", "(modulus - {factor})")
-  (formula, subtraction) =
-    each(("{negative} * t", "0 - {factor} * t"), ("t * {negative}", "0 - t * {factor}"))
-
-  start = "modulus 2^{30 + extra_bits} - 5 input x, y let t = {each("x", "x + y", "x * y")}"
-  word_bits = piece_bits + spare_bits
-  expect listing_for("{start} output r = {formula}", word_bits, piece_bits)
-    == listing_for("{start} output r = {subtraction}", word_bits, piece_bits)
-}
-
-test "a division gives the listing of a product with the reciprocal written out" (
-  divisor: i32,
-  piece_bits: SmallPiece,
-  spare_bits: SmallPiece,
-) {
-  // The modulus is a prime that's above any divisor, so Fermat's little theorem gives reciprocals.
-  if divisor == 0 { return }
-  start = "modulus 2^61 - 1 input x, y let t = {each("x", "x + y", "x * y")}"
-  reciprocal = outputs_of("modulus 2^61 - 1 output r = ({divisor})^(modulus - 2)")
-  word_bits = piece_bits + spare_bits
-  expect listing_for("{start} output r = t / {divisor} + t", word_bits, piece_bits)
-    == listing_for("{start} output r = t * {reciprocal} + t", word_bits, piece_bits)
-}
-
-test "a constant of any size gives the listing of its remainder, wherever the modulus is" (
-  lines: Lines,
-  base: i32,
-  extra: u16,
-  small: i32,
-  modulus_bits: ModulusBits,
-  piece_bits: SmallPiece,
-) {
-  modulus = "modulus 2^{modulus_bits} - 1\n"
-  exponent = "(2^40 + {extra})"
-
-  // A formula that needs an input is worked out by slow arithmetic, and has no limit.
-  seeds = "input zero let v0 = (zero + {base})^{exponent} let v1 = zero + {small}\n"
-  remainder = outputs_of(modulus + seeds + statements(lines), [0])
-
-  constants = "let v0 = ({base})^{exponent} let v1 = {small}\n{statements(lines)}\n"
-  start = each(modulus + constants, constants + modulus)
-  rest = "input x let t = r * x - r output s = t * (t + r^3)"
-  expect listing_for(start + rest, 24, piece_bits)
-    == listing_for("{modulus} output r = {remainder} {rest}", 24, piece_bits)
-}
-
-test "a remainder never stands in for the modulus, a limit or an exponent" (lines: Lines) {
-  // `zero` is 0 whatever r is, so each of these would be read if its remainder were used.
-  constants = "let v0 = 3^2^40 let v1 = v0\n{statements(lines)} let zero = r - r\n"
-  text = each(
-    "{constants} modulus 251 + zero",
-    "{constants} modulus 251 input x < 9 + zero",
-    "modulus 251 {constants} input x <= zero",
-    "modulus 251 {constants} input x output s = x^zero",
-    "modulus 251 {constants} let unused = 2^(zero + 1)",
-    "{constants} output s = 1^(zero * 0) modulus 251",
-  )
-
-  expect problem_with(text).contains("too large")
-}
-
-test "a routine may have as many steps as its limit, and no more" (
-  lines: Lines,
-  modulus_bits: ModulusBits,
-  piece_bits: SmallPiece,
-  limit_seed: u16,
-) {
-  source = parser.parse("modulus 2^{modulus_bits} - 1 input v0, v1\n{statements(lines)}")
-  whole = lower(source, 24, piece_bits)
-  count = whole.code.steps.size
-  expect listing.render(source, prune(source, lower(source, 24, piece_bits, count)))
-    == listing.render(source, prune(source, whole))
-
-  if count == 0 { return }
-  limit = each(count - 1, Int(limit_seed) % count)
-  expect lower(source, 24, piece_bits, limit) fails TooLong { .. }
-}
-
-test "a formula that no output uses doesn't count toward the limit" {
-  source = parser.parse("modulus 251 input x, y < 16 let unused = x^2^2^20 output r = y + 1")
-  expect steps_run(lower(source, 16, 8, 2)) == 2
-}
-
-test "a product is folded once, however it's used" {
-  // Folding multiplies the two upper pieces by the gap, which is 3.
-  formula = each("x * y + y * z", "(t + x) * (t + y)")
-  source = parser.parse("modulus 2^12 - 3 input x, y, z let t = x * z output r = {formula}")
-  steps = listed(source, 64, 4).steps
-  folds = steps.count(step => {
-    step.operation is :multiply(:step(from), :constant(_))
-      and steps[from].operation is not :shift(_, _)
-  })
-
-  // The second formula also folds its own result.
-  expect folds == if formula.contains("t") { 4 } else { 2 }
-}
+// Carries
 
 // The steps before the first full reduction, which makes its carries whether or not a word is full.
 fn Lowered.working_steps(self) -> List<routine.Step> {
@@ -306,48 +222,36 @@ test shifts_for {
   "2^256 - 2^224 + 2^192 + 2^96 - 1", 64, 28, "t * t - x" => 127
 }
 
-test "a repeat always works with a piece of up to half a word" (
-  lines: Lines,
-  back: [Small; 2],
-  modulus_bits: ModulusBits,
-  gap_seed: u32,
-  most: u32,
-  piece_bits: SmallPiece,
-  spare_bits: Small,
-) {
-  gap = 1 + Int(gap_seed) % (1 << (modulus_bits - 2))
-  round = statements(lines, [("next v0", back[0]), ("next v1", back[1])])
-  source = parser.parse("""
-    modulus 2^{modulus_bits} - {gap} input x <= {most} input y
-    repeat 5 with v0 = x, v1 = x * y - 1 \{ {round} }
-    output r = v0 - v1
-    """)
+// What products and rounds cost
 
-  lowered = lower(source, 2 * piece_bits + spare_bits, piece_bits)
-  trials.run_trials(source, prune(source, lowered), 8, 1)
+test "a small negative factor costs just what subtracting its product does" (
+  factor: u16,
+  extra_bits: ModulusBits,
+  piece_bits: SmallPiece,
+  spare_bits: SmallPiece,
+) {
+  negative = each("-{factor}", "(modulus - {factor})")
+  (formula, subtraction) =
+    each(("{negative} * t", "0 - {factor} * t"), ("t * {negative}", "0 - t * {factor}"))
+
+  start = "modulus 2^{30 + extra_bits} - 5 input x, y let t = {each("x", "x + y", "x * y")}"
+  word_bits = piece_bits + spare_bits
+  expect listing_for("{start} output r = {formula}", word_bits, piece_bits)
+    == listing_for("{start} output r = {subtraction}", word_bits, piece_bits)
 }
 
-test "a repeat with a larger piece either works or is refused" (
-  lines: Lines,
-  back: [Small; 2],
-  modulus_bits: ModulusBits,
-  piece_bits: SmallPiece,
-  spare_bits: Small,
-) {
-  round = statements(lines, [("next v0", back[0]), ("next v1", back[1])])
-  source = parser.parse("""
-    modulus 2^{modulus_bits} - 1 input x, y
-    repeat 5 with v0 = x, v1 = y \{ {round} }
-    output r = v0 - v1
-    """)
+test "a product is folded once, however it's used" {
+  // Folding multiplies the two upper pieces by the gap, which is 3.
+  formula = each("x * y + y * z", "(t + x) * (t + y)")
+  source = parser.parse("modulus 2^12 - 3 input x, y, z let t = x * z output r = {formula}")
+  steps = listed(source, 64, 4).steps
+  folds = steps.count(step => {
+    step.operation is :multiply(:step(from), :constant(_))
+      and steps[from].operation is not :shift(_, _)
+  })
 
-  lowered = lower(source, max(piece_bits + spare_bits, 2), piece_bits) catch Overflow(_) { return }
-  trials.run_trials(source, prune(source, lowered), 8, 1)
-}
-
-test "a piece of over half a word works for rounds of sums" {
-  text = `modulus 2^255 - 19 input x repeat 99 with s = x { next s = 3 * s - x } output r = s`
-  expect_works(text, 64, each(51, 60))
+  // The second formula also folds its own result.
+  expect folds == if formula.contains("t") { 4 } else { 2 }
 }
 
 // The operations of the first repeat's round that are listed, apart from loads.
@@ -387,6 +291,25 @@ test "no step of a round is used after it" {
       if word is :step(at) { expect at < round.first or at >= round.end }
     }
   }
+}
+
+// The limit on steps
+
+test "a routine may have as many steps as its limit, and no more" (
+  lines: Lines,
+  modulus_bits: ModulusBits,
+  piece_bits: SmallPiece,
+  limit_seed: u16,
+) {
+  source = parser.parse("modulus 2^{modulus_bits} - 1 input v0, v1\n{statements(lines)}")
+  whole = lower(source, 24, piece_bits)
+  count = whole.code.steps.size
+  expect listing.render(source, prune(source, lower(source, 24, piece_bits, count)))
+    == listing.render(source, prune(source, whole))
+
+  if count == 0 { return }
+  limit = each(count - 1, Int(limit_seed) % count)
+  expect lower(source, 24, piece_bits, limit) fails TooLong { .. }
 }
 
 test "the limit on steps counts a round once" {

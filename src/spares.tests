@@ -1,5 +1,12 @@
 import big { Nat }
+import ./drawn_formulas { Line, ModulusBits, SmallPiece }
+import ./helpers { expect_works, listing_for }
+import ./lowering { lower }
 import ./parser
+import ./piece_sizes { lower_shortest, steps_run }
+import ./pruning { needed_steps }
+
+// What's kept as the file is read
 
 // Returns the names that are kept, repeat by repeat, and the output's value when x is 2.
 fn kept_for(output: Str) -> Text {
@@ -68,4 +75,40 @@ test "spare formulas leave no trace in what is read" (spares: [Spares; 3]) {
   }
 
   expect parser.parse(cluttered) == parser.parse(plain)
+}
+
+// What that does for the routine
+
+test "a formula that no output uses costs nothing" {
+  source = parser.parse("modulus 251 input x, y < 16 let unused = x * y output r = y + 1")
+  expect needed_steps(lower(source, 16, 8)) == [true, true]
+}
+
+test "a formula that no output uses doesn't count toward the limit" {
+  source = parser.parse("modulus 251 input x, y < 16 let unused = x^2^2^20 output r = y + 1")
+  expect steps_run(lower(source, 16, 8, 2)) == 2
+}
+
+test "a product that no output uses doesn't get a piece size refused" {
+  text = "modulus 2^255 - 19 input x, y let unused = x * y output r = x + y"
+  expect_works(text, 64, 51)
+  expect lower_shortest(parser.parse(text), 64).code.piece_bits == 62
+}
+
+test "formulas that no output uses change neither the routine nor a refusal" (
+  lines: [(Line, Line); 4],
+  modulus_bits: ModulusBits,
+  piece_bits: SmallPiece,
+  spare_bits: SmallPiece,
+) {
+  var plain: Text = "modulus 2^{modulus_bits} - 1 input v0, v1\n"
+  var cluttered = copy plain
+  for at, (used, unused) in lines {
+    statement = "output v{at + 2} = {used.expression(at + 1)}\n"
+    plain.add(statement)
+    cluttered.add(statement + "let u{at} = {unused.expression(at + 2)} let w{at} = u{at} + u{at}\n")
+  }
+
+  word_bits = piece_bits + spare_bits
+  expect listing_for(cluttered, word_bits, piece_bits) == listing_for(plain, word_bits, piece_bits)
 }
