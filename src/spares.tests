@@ -1,7 +1,9 @@
 import big { Nat }
+import server/scenarios { CommandResult }
 import ./drawn_formulas { Line, ModulusBits, SmallPiece }
 import ./helpers { expect_works, listing_for }
 import ./lowering { lower }
+import ./main { run_tool }
 import ./parser
 import ./piece_sizes { lower_shortest, steps_run }
 import ./pruning { needed_steps }
@@ -111,4 +113,42 @@ test "formulas that no output uses change neither the routine nor a refusal" (
 
   word_bits = piece_bits + spare_bits
   expect listing_for(cluttered, word_bits, piece_bits) == listing_for(plain, word_bits, piece_bits)
+}
+
+// What that does for the command
+
+test "a repeat or a name that no output depends on changes nothing" with scenarios {
+  // A product would get this piece size refused, and this power would be too long.
+  start = "modulus 2^127 - 1 input x let t = x + x"
+  plain = `repeat 5 with s = t { next s = s + t }`
+  for cluttered in [
+    `repeat 5 with u = t * t, s = t { let v = s * u next u = v^2^2^20 next s = s + t }`,
+    `repeat 10^9 with u = t { next u = u * t }` + plain + `repeat 10^9 with v = s { next v = u }`,
+    `repeat 0 with u = t { next u = u * t } repeat 5 with s = u { next s = s + u }`,
+  ] {
+    for options in ["-p 51 --trials 3", "--trials 3", "--run --set x=5"] {
+      expected = run_tool("- -w 64 {options}", input: "{start} {plain} output r = s")
+      text = "{start} {cluttered} output r = s"
+      expect expected.exit_code == 0 and run_tool("- -w 64 {options}", input: text) == expected
+    }
+  }
+}
+
+test "spare powers are left alone, and a spare division is still refused" with scenarios {
+  spares = `
+    let spare = x^2^2^24
+    repeat 5 with s = x^2^2^24 { next s = s^2 }
+    repeat 0 with t = x { next t = t^2^2^24 }
+    `
+
+  (start, end) = ("modulus 2^13 - 1 input x", "output r = x^2 - 2")
+  command = "- --word 64 --piece 16 --trials 1000"
+  plain = run_tool(command, input: "{start} {end}")
+  expect plain.stdout.ends_with("\n# Agreed with slow arithmetic in 1,000 trials.\n")
+  expect run_tool(command, input: "{start} {spares} {end}") == plain
+
+  expect run_tool(command, input: "{start}\nlet spare = x / (2 * modulus) {end}") == CommandResult {
+    exit_code: 2,
+    stderr: "widewords: -:2:17: can't divide by a number that is a multiple of the modulus\n",
+  }
 }
