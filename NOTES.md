@@ -31,7 +31,6 @@ These are the ones that neither SPEC.md nor README.md gives.
 ### The file
 - The modulus comes before any input, and a name is defined once, before it's used. A name begins with
   a letter. The name of a `let` in a round can be defined again after the braces.
-- A limit after a list of inputs is for all of them.
 - Line breaks mean nothing, apart from ending a comment. They can be LF, CR LF or CR, and a byte-order
   mark at the start of the file is ignored.
 - A word or a piece of more than 2^24 bits is refused. So is a number that's written out with more bits

@@ -1,31 +1,79 @@
 # widewords
 
-Lowers formulas on very wide integers into straight-line word operations. It splits each number into
-pieces, tracks the largest value that every word could hold, and puts off each carry until those
-bounds require it. It runs the routine, as it's listed, against slow arithmetic, and then prints it with
-its bounds.
+widewords is a command for the maintainer of a prime search, whose volunteers test candidates with the
+same few formulas on integers that are hundreds of bits wide. You write those formulas and a modulus in
+a file, and give the size of the machine's word. It prints a routine of plain word operations that works
+the formulas out, for you to copy into your own program. No word in that routine can overflow, and each
+carry is put off for as long as that's safe.
 
-    stet release -o out/widewords
-    out/widewords examples/lucas-lehmer.formulas --word 64
-    out/widewords examples/curve.formulas --word 32 --piece 13 --trials 1000
-    out/widewords examples/lucas-lehmer-whole.formulas --word 64 --run --set seed=4
-    out/widewords examples/lucas-sequence.formulas --word 64 --run
+## An example
 
-Without `--piece`, it tries the sizes from a quarter of a word up, but none wider than the modulus,
-and picks the one that runs the fewest steps, counting every round. `--seed` changes the trials'
-inputs, and a file named `-` is standard input. It exits with 1 if the piece size can't work, 2 for a
-bad file or option or a routine that's too long, 3 if output was lost, and 4 if the routine disagreed
-with slow arithmetic.
+Build the command with `stet release -o out/widewords`, and run it on a file of formulas. This one has
+a small modulus and 16-bit words, so that its routine is short.
 
-There are 200 trials unless `--trials` says otherwise. A file that declares no input has only one case
-to try, so it gets one trial, however many are asked for.
+    $ cat examples/small.formulas
+    # One round of the Lucas-Lehmer test for the small candidate 2^13 - 1.
+    modulus 2^13 - 1
+    input s
+    output r = s^2 - 2
+    $ out/widewords examples/small.formulas --word 16
+    # Modulus: 2^13 - 1
+    # Words: 16 bits, unsigned
+    # Pieces: 7 bits, lowest first
+    # Input s: 0 to 0x1ffe
 
-`--run` runs the listed word operations, with every round, and checks them against slow arithmetic.
-In place of the listing, it prints a line such as `residue = 0` for each output. Each input needs one
-`--set`, in decimal or 0x hex. A round for 2^127 - 1 takes a microsecond or two, however long its
-constants are, and memory doesn't grow with the count.
+    # Load s
+    _0 = s[0]                             # <= 127 (7 bits)
+    _1 = s[1]                             # <= 63 (6 bits)
 
-## Formulas
+    # Work out r
+    _2 = _0 * _0                          # <= 0x3f01 (14 bits)
+    _3 = _0 + _0                          # <= 254 (8 bits)
+    _4 = _1 * _3                          # <= 0x3e82 (14 bits)
+    _5 = _1 * _1                          # <= 0xf81 (12 bits)
+    _6 = _2 + 125                         # <= 0x3f7e (14 bits)
+    _7 = _4 + 63                          # <= 0x3ec1 (14 bits)
+
+    # Reduce r fully
+    _8 = _5 * 2                           # <= 0x1f02 (13 bits)
+    _9 = _6 + _8                          # <= 0x5e80 (15 bits)
+    _10 = _9 >> 7                         # <= 189 (8 bits)
+    _11 = _9 & 127                        # <= 127 (7 bits)
+    _12 = _7 + _10                        # <= 0x3f7e (14 bits)
+    _13 = _12 >> 6                        # <= 253 (8 bits)
+    _14 = _12 & 63                        # <= 63 (6 bits)
+    _15 = _11 + _13                       # <= 380 (9 bits)
+    _16 = _15 + 1                         # <= 381 (9 bits)
+    _17 = _16 >> 7                        # <= 2 (2 bits)
+    _18 = _14 + _17                       # <= 65 (7 bits)
+    _19 = _18 >> 6                        # <= 1 (1 bit)
+    _20 = _15 + _19                       # <= 381 (9 bits)
+    _21 = _20 >> 7                        # <= 2 (2 bits)
+    _22 = _20 & 127                       # <= 127 (7 bits)
+    _23 = _14 + _21                       # <= 65 (7 bits)
+    _24 = _23 & 63                        # <= 63 (6 bits)
+
+    # Output r
+    r[0] = _22                            # <= 127 (7 bits)
+    r[1] = _24                            # <= 63 (6 bits)
+
+    # 4 products, 10 sums, 0 differences, 5 shifts, 4 masks
+    # The fullest word uses 15 of its 16 bits.
+    # Agreed with slow arithmetic in 200 trials.
+
+Here each number is split into pieces of 7 bits, so `s[0]` is the lowest 7 bits of s, and `s[1]` is the
+rest. Each numbered line is one step, and its comment gives the largest value that the step could have.
+The result comes out in the same kind of pieces, and is below the modulus. Before it printed the routine,
+the command ran it on 200 inputs, and compared the results with slow arithmetic on big integers.
+
+With `--run`, it runs the routine on inputs that you give, and prints just the results.
+
+    $ out/widewords examples/small.formulas --word 16 --run --set s=14
+    r = 194
+
+The other files in examples/ have numbers of a real size, and one is a whole Lucas-Lehmer test.
+
+## Writing formulas
 
     modulus 2^255 - 19           # at least three quarters of the next power of two
     input x, y                   # from 0 up to, but not including, the modulus
@@ -33,6 +81,27 @@ constants are, and memory doesn't grow with the count.
     let t = (x + y)^2 - k * x    # + - * and constant powers, in decimal or 0x hex
     let half = (t + y) / 2       # / by a constant, which binds as * does
     output r = half * y + 3      # as many as you like
+
+**A limit is for every input in its list.** So `input x, k < 2^16` gives a routine that's right only
+when both x and k are below 2^16. To limit just k, declare it by itself, as above.
+
+The modulus needn't be prime. Once it's declared, `modulus` is a constant that you can use. A name or a
+repeat that no output depends on has no effect on the routine, or on which piece sizes work.
+
+### Repeats
+
+    repeat 1000 with a = x, b = 1 {  # from 0 to 1,000,000,000 rounds
+      let t = a * b                  # gone after the braces
+      next a = b                     # one for each name, and all take effect as the round ends
+      next b = t + y
+    }
+    output last = b
+
+Starting values use only names from before the repeat, and a `with` name is never a constant. Repeats
+come after the modulus, and may follow one another but not nest. `repeat`, `with` and `next` can still be
+names.
+
+### Large constants and division
 
 What needs no input is worked out exactly, up to as many bits as 2^2^24 has. In a `let` or an `output`,
 a larger sum, difference, product or power stands for its remainder by the modulus, so
@@ -48,34 +117,28 @@ needed. No divisor can be zero, or depend on an input or a `with` name. A consta
 work out exactly is always divided modulo the modulus, so `(2^modulus - 2) / modulus` is refused for
 2^31 - 1, and the message says that what's divided is too large.
 
-    repeat 1000 with a = x, b = 1 {  # from 0 to 1,000,000,000 rounds
-      let t = a * b                  # gone after the braces
-      next a = b                     # one for each name, and all take effect as the round ends
-      next b = t + y
-    }
-    output last = b
+## Options
 
-Starting values use only names from before the repeat, and a `with` name is never a constant. Repeats
-come after the modulus, and may follow one another but not nest. A name or a repeat that no output
-depends on has no effect. `repeat`, `with` and `next` can still be names.
+| Option | What it does |
+|-|-|
+| `--word BITS` | It gives the size of the machine's word, and is required. |
+| `--piece BITS` | It gives the size of the pieces. Without it, the command tries the sizes from a quarter of a word up, but none wider than the modulus, and picks the one that runs the fewest steps, counting every round. |
+| `--trials N` | It says how many sets of inputs to try, in place of 200. A file that declares no input has only one case to try, so it always gets one trial. |
+| `--seed N` | It changes the trials' inputs, which always begin with the largest ones and with zeros. |
+| `--run` | It runs the routine with every round, checks it against slow arithmetic, and prints each output in decimal. A round for 2^127 - 1 takes a microsecond or two, however long its constants are, and memory doesn't grow with the count. |
+| `--set NAME=VALUE` | It gives an input's value for `--run`, in decimal or 0x hex. Each input needs one, within its range. |
 
-## The routine
+A file named `-` is standard input. The command exits with 1 if the piece size can't work, 2 for a bad
+file or option or a routine that's too long, 3 if output was lost, and 4 if the routine disagreed with
+slow arithmetic.
 
-    $ echo 'modulus 2^13 - 1  input x, y < 100  output r = x * y' | out/widewords - -w 16 -p 7
-    …
-    # Work out r
-    _2 = _0 * _1                          # <= 0x2649 (14 bits)
+## More about the routine
 
-    # Reduce r fully
-    _3 = _2 + 1                           # <= 0x264a (14 bits)
-    _4 = _3 >> 7                          # <= 76 (7 bits)
-    …
-
-Each line is one `+`, `-`, `*`, `>>` or `&` on unsigned words, with no branch and no double-width
-product. With 7-bit pieces, `x[0]` is the lowest 7 bits of x, `x[1]` is the next 7, and so on. Outputs
-have the same form, so one can be the next round's input. Any piece of up to half a word works, if the
-routine isn't too long. A larger one is refused unless the bounds allow it, as they may for sums and
-small factors.
+Each step loads a piece, or is one `+`, `-`, `*`, `>>` or `&` on unsigned words. There's no branch and no
+double-width product, so if your machine has 128-bit products, you can give 128 as the word size. Every
+piece has the same size, apart from a shorter top one. Any piece of up to half a word works, if the routine
+isn't too long. A larger one is refused unless the bounds allow it, as they may for sums and small factors,
+and one as large as the word is always refused.
 
 A round is listed once, and the listing is read from top to bottom:
 
@@ -100,81 +163,38 @@ no size is left. Each size is built as far as the limit, which takes a few secon
 
 ## What's proved
 
-For every routine that's generated, and every input within the declared ranges:
+These hold for every routine that's listed, and every input within the declared ranges:
 
-- No word goes below zero or above its bound, in any round. Every bound and constant in a step fits in
-  a word, and every shift and mask is by fewer bits than a word has.
-- Each `with` name starts within its bounds, and every round leaves it within them. It's always set to
-  its formula's value, give or take a multiple of the modulus.
+- No word goes below zero or above its bound, in any round. Every bound, constant and shift fits the word.
 - Each output is exactly its formula's value modulo the modulus, with every round written out. It's
   below the modulus, and each of its pieces is within the piece size.
-- Leaving the unused steps out of the listing breaks no bound, and changes neither what a round sets nor
-  any output. Each output's name goes with its own formula's pieces.
 
-For a repeat, the proofs run the whole routine again in each round. That the listing's braces enclose
-the right steps isn't proved, but every trial and `--run` goes by the braces as they're listed.
+These hold of the command:
 
-Of the generator:
-
-- A piece size either gives a right routine or gives none. One of up to half a word is refused only
-  for length, and one as large as the word is always refused.
-- No routine ever has more than 5,000,000 steps, even while it's being built, and a step is refused for
-  length only if the routine is full. Without `--piece`, a file is refused only if every size that's
-  tried was.
+- A piece size either gives such a routine or is refused. One of up to half a word is refused only for
+  length, and no routine ever has more than 5,000,000 steps.
 - A sum, difference or product carries only if its bounds show that a word could overflow. Any other
   carry is there to set a `with` name or to reduce an output fully.
+- Nothing is printed until the listed steps have kept their bounds and agreed with slow arithmetic, in as
+  many trials as the last line says, or with every round for `--run`.
 
-Of constants:
-
-- Once the file has been read, every constant in a formula, other than an exponent, is below the
-  modulus and isn't negative.
-- The reciprocal that's worked out for a divisor leaves 1 when it's multiplied by that divisor, modulo
-  the modulus. The search for one gives up only if there's none, whether or not the modulus is prime.
-
-Of the command:
-
-- It prints a routine only for the formulas that it read and the sizes that were asked for, and only
-  after that routine, with just its listed steps, has passed as many trials as were asked for, or one
-  if the file declares no input. The last line is made from that same number.
-- A trial passes only if every listed step kept its bound, and every output was its formula's fully
-  reduced remainder, with each repeat stopped after 20 rounds. `--run` prints nothing until it has
-  passed the same check with every round.
-
-The trials, `--run` and the printer all follow one layout of the steps and the braces. So "Agreed with
-slow arithmetic" vouches for the order of the lines, but not for how they're spelled.
-
-Apart from what's listed above for constants, the proofs don't cover reading the file, which includes
-working out its constants and turning each division into a product or a constant. Nor do they cover
-writing the lines as text, or a run that panics or never ends. They take the claims of Stet's big
-integers as given.
+The proofs are about the formulas once they've been read, and about the steps before they're written as
+text. For a repeat, they run the whole routine again in each round. They take Stet's big integers as
+given, and say nothing of a run that panics or never ends.
 
 ## What's only tested
 
-- Reading the file, and spelling the lines, the header and the summary. test/listing.py runs the
-  printed text against Python's own arithmetic, on fixed files and on random ones with several
-  outputs, repeats and divisions. It also works out each printed bound again from the text.
-- Dropping the formulas, `with` names and repeats that no output depends on, which is part of reading
-  the file, and that they then take no time.
-- That `--run` uses the values that `--set` gives, and prints the results that it checked. A value
-  that's accepted is proved to be in its input's range.
-- That the trials and the printer follow the layout, and that a line which reads something before it's
-  set is caught.
-- That no step between the braces is used after them, and that the count changes no step.
-- That a constant is replaced by the right remainder, and that a long one doesn't slow a round.
-- That a large constant gives the listing of its remainder, and is refused where its exact value is
-  needed. Both are part of reading the file, so the trials don't check them.
-- That `a / b` becomes the whole quotient or else a product with the reciprocal of `b`, that it then has
-  that product's listing, and which divisions are refused. The trials don't check these either.
-- That the generator finishes, and doesn't panic.
-- The exit code and the words of a refusal. slow/step_limit.sh tries every piece size near the limit on
-  steps, which takes too long for the gate. Memory is only measured by hand.
-- That a formula whose values all fit in a word gets no carry before its full reduction. Which pieces
-  give way when one doesn't fit, and the carries that set a name or reduce an output, are held only by
-  examples and by counts for typical routines. A product that doesn't fit may make more carries than
-  it needs.
-- Which pieces of over half a word are accepted. Tests show that an unused formula makes no
-  difference, and that `-3 * x` works wherever `0 - 3 * x` does.
-- That the chosen piece size runs the fewest steps of those that are tried.
-- That the trials' inputs are in range, and include the extreme ones.
+- Reading the file is tested. That includes dropping what no output depends on, deciding which constants
+  are exact, and turning a division into a product, though the reciprocal itself is proved.
+- Writing the lines, the header and the summary is tested. test/listing.py runs the printed text against
+  Python's own arithmetic, and works out each printed bound again.
+- It isn't proved that a repeat's braces enclose the right steps. That's tested, and it's checked by every
+  trial and `--run`, which go by the braces as they're listed.
+- The choices that only affect cost are tested: which piece size runs the fewest steps, which sizes of
+  over half a word work, and which pieces carry when something doesn't fit. A product may make more carries
+  than it needs.
+- The choice of the trials' inputs, the values that `--run` reads and prints, the refusals and their exit
+  codes are tested, and so is that the command finishes without a panic. Memory is only measured by hand.
 
-The trials themselves are a check that's made on every run.
+`stet prove --thorough` checks the proofs, and `stet test --thorough --scripts` runs the tests, apart from
+slow/step_limit.sh, which takes a few minutes.
