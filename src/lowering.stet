@@ -228,7 +228,6 @@ fn Draft.lower_nodes(edit self, edit code: Routine, source: Formulas, end: Size)
   }
 
   for at in @values.size..end {
-    invariant @values.size == at
     invariant if has_room { @is_workable(code) }
 
     // Adding steps keeps the earlier values right, and each new one is right because they are.
