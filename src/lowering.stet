@@ -107,6 +107,13 @@ spec fn stand_for_nodes(run: Run, source: Formulas, values: [Wide]) -> Bool {
   every at, x in values { stands_for(run, source, at, x) }
 }
 
+// The same, of those that the next node reads.
+spec fn stand_for_operands(run: Run, source: Formulas, values: [Wide]) -> Bool {
+  values.size < source.nodes.size and every at in source.nodes[values.size].operands() {
+    if at < values.size { stands_for(run, source, at, values[at]) }
+  }
+}
+
 pub spec fn stands_for(run: Run, source: Formulas, node: Int, x: Wide) -> Bool {
   source.modulus.residue(x.value(run)) == source.modulus.residue(source.exact(run, node))
 }
@@ -284,7 +291,7 @@ fn lower_next(edit code: Routine, source: Formulas, values: [Wide]) -> Wide
   }
 
   claim every run: Run {
-    if succeeds and run.follows(code) and stand_for_nodes(run, source, values) {
+    if succeeds and run.follows(code) and stand_for_operands(run, source, values) {
       stands_for(run, source, values.size, result)
     }
   }
