@@ -175,8 +175,9 @@ These hold of the command:
   length, and no routine ever has more than 5,000,000 steps.
 - A sum, difference or product carries only if its bounds show that a word could overflow. Any other
   carry is there to set a `with` name or to reduce an output fully.
-- Nothing is printed until the listed steps have kept their bounds and agreed with slow arithmetic, in as
-  many trials as the last line says, or with every round for `--run`.
+- No routine is printed until its listed steps have kept their bounds and agreed with slow arithmetic in
+  as many trials as the last line says, with each repeat stopped after 20 rounds. `--run` prints no result
+  until it has passed the same check with every round.
 
 The proofs are about the formulas once they've been read, and about the steps before they're written as
 text. For a repeat, they run the whole routine again in each round. They take Stet's big integers as
